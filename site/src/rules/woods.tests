@@ -1,0 +1,49 @@
+const home: Spot = Spot { x: 100, y: 500 }
+const field: Spot = Spot { x: 500, y: 500 }
+
+// One mango tree with five fruits on it, and one bat.
+fn lone_mango() -> Woods {
+  var woods = Woods([(home, Fruit.mango)])
+  _ = woods.add_bat()
+  woods.set_ripe(0, 5)
+  woods
+}
+
+test "a bat eats what there is, and gets no seed from a bare tree" {
+  var woods = lone_mango()
+  meals = List.filled_by(3, _ => woods.feed(0, 0, 0))
+  expect meals == [4, 1, 0]
+  expect woods.guts[0].seeds.size == 2
+}
+
+test "a seed is carried for a while, and grows where it's dropped" {
+  var woods = lone_mango()
+  _ = woods.feed(0, 0, 800)
+  expect woods.drop_seed(0, field, 879, true) is none
+  seed = woods.drop_seed(0, field, 880, true) else panic("the seed is due")
+  expect woods.trees[1..] == [Tree { at: field, fruit: :mango, origin: :wild(0, seed), born: 1 }]
+}
+
+test "a seed is lost if it's unlucky, or falls beside a trunk" {
+  var woods = lone_mango()
+  for _ in 0..2 { _ = woods.feed(0, 0, 0) }
+  expect woods.drop_seed(0, field, 100, false) is not none
+  expect woods.drop_seed(0, Spot { x: 123, y: 500 }, 100, true) is not none
+  expect woods.trees.size == 1 and woods.guts[0].seeds.is_empty()
+}
+
+test "she plants only on open pasture" {
+  var woods = lone_mango()
+  woods.plant(field, :fig, 0)
+  expect woods.plant(Spot { x: 500, y: 523 }, :fig, 0) fails Refusal.crowded
+  expect woods.plant(Spot { x: 150, y: 600 }, :fig, 0) fails Refusal.not_pasture
+  woods.plant(Spot { x: 500, y: 524 }, :fig, 0)
+  expect woods.saplings_left(0) == 4
+}
+
+test "she has six saplings, and one more in each of the next three years" {
+  var woods = lone_mango()
+  for k in 0..6 { woods.plant(Spot { x: 500, y: i16(k * 50) }, :fig, 0) }
+  expect woods.plant(field, :fig, 7) fails Refusal.no_saplings
+  expect [7, 8, 16, 24, 800].map(night => woods.saplings_left(night)) == [0, 1, 2, 3, 3]
+}
