@@ -1,0 +1,32 @@
+const cave: Spot = Spot { x: 0, y: 0 }
+
+// Every round that a bat thinks of, among trees in a row at these distances from its cave. Each
+// tree has fruit, and the round's second stop gave the least.
+fn ideas(distances: [i16], round: Round) -> List<List<Size>> {
+  var forest = Woods(distances.map(x => (Spot { x, y: 0 }, :fig)))
+  for id in 0..distances.size { forest.set_ripe(id, 3) }
+
+  eaten = List.filled_by(round.size, place => Size(if place == 1 { 0 } else { 5 }))
+  var rng = random.new(1), found = List<List<Size>>()
+  for _ in 0..300 {
+    (_, changed) = propose(round, eaten, cave, forest, edit rng) else continue
+    if not found.has(changed) { found.push(changed) }
+  }
+
+  found.sorted()
+}
+
+test "a bat adds a stop, trades or skips its poorest, or swaps two" {
+  expect ideas([100, 200, 300, 150], [0, 1, 2])
+    == [[0, 2], [0, 2, 1], [0, 3, 1, 2], [0, 3, 2], [1, 0, 2]]
+}
+
+test "a tree is found only if it can be smelled from a stop" {
+  expect ideas([100, 200, 469], [0, 1]).any(round => round.has(2))
+  expect ideas([100, 200, 470], [0, 1]) == [[1, 0]]
+}
+
+test "a round that's too long for one night isn't tried" {
+  expect ideas([1300, 1400, 1500], [0, 1]).any(round => round.has(2))
+  expect ideas([1300, 1400, 1501], [0, 1]) == [[1, 0]]
+}
