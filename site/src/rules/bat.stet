@@ -1,0 +1,100 @@
+// One bat's night: it leaves its cave at dusk, goes over its round until dawn, and flies home.
+import random { Rng }
+import shading { direction, noise, vec2 }
+import ./calendar
+import ./changes { Change }
+import ./flight { Flight, meters_per_tick }
+import ./land { Side, Spot }
+import ./memory { Lesson, Memory, Round, Yield }
+import ./woods { Woods }
+
+// Each `place` is a place in tonight's round, and each `until` is a tick.
+pub type Activity =
+  | asleep
+  | waking(until: Int)
+  | flying(place: Size)
+  | feeding(place: Size, until: Int)
+  | homing
+
+// `change` is the last one that it tried, and `lesson` is what came of its last night. `eaten` is
+// what each stop has given tonight, and `usually_eaten` is the same for its kept round.
+pub type Bat {
+  pub readonly id: Size,
+  pub readonly home: Side,
+  pub readonly memory: Memory,
+  pub readonly flight: Flight,
+  pub readonly activity: Activity = :asleep,
+  pub readonly change: Change? = none,
+  pub readonly lesson: Lesson? = none,
+  eaten: List<Size> = [],
+  usually_eaten: List<Size> = [],
+  visits: Int = 0,
+  dawn: Int = 0,
+}
+
+pub fn Bat.new(id: Size, home: Side, round: Round) -> Bat {
+  Bat { id, home, memory: Memory(round), flight: Flight(land.roost(home).point(), 0) }
+}
+
+pub fn Bat.is_out(self) -> Bool { @activity is not :asleep | :waking(_) }
+
+pub fn Bat.is_airborne(self) -> Bool { @activity is :flying(_) | :homing }
+
+// Dusk. After a change that failed, a bat flies its old round once more before it tries another, so
+// the yield that a trial has to beat is always last night's.
+pub fn Bat.wake(edit self, forest: Woods, now: Size, edit rng: Rng) {
+  if @activity is not :asleep { return }
+  roost = land.roost(@home)
+  if @lesson is some(:usual(_) | :kept(_, _))
+      and changes.propose(@memory.kept, @usually_eaten, roost, forest, edit rng)
+        is some((change, round)) {
+    @change = change
+    @memory.try_out(round)
+  }
+
+  @flight = Flight(roost.point(), F32(rng.float()) * 6.28)
+  (@eaten, @visits) = (List.filled(@memory.tonight().size, 0), 0)
+  @dawn = now + calendar.dark_ticks
+  @activity = :waking(now + rng.below(70))
+}
+
+pub fn Bat.step(edit self, edit forest: Woods, now: Size) {
+  match @activity {
+    :asleep => {}
+    :waking(until) => if now >= until { @activity = :flying(0) }
+    :flying(place) => {
+      tree = @memory.tonight()[place]
+      if @head_for(forest.trees[tree].at) { @eat(place, forest.feed(@id, tree, now), now) }
+    }
+    :feeding(place, until) => if now >= until { @move_on(place, forest, now) }
+    :homing => if @head_for(land.roost(@home)) { @settle() }
+  }
+}
+
+// Each bat has its own way of weaving, and its own side of a tree to land on.
+fn Bat.head_for(edit self, spot: Spot) -> Bool {
+  swerve = noise(vec2(F32(@flight.meters) * 0.012, F32((@id * 7 + @dawn) % 997))) - 0.5
+  @flight.head_for(spot.point() + direction(F32(@id) * 2.4) * 8, swerve * 0.9)
+}
+
+fn Bat.eat(edit self, place: Size, meal: Size, now: Size) {
+  @eaten[place] += meal
+  @visits += 1
+  @activity = :feeding(place, now + (if meal > 0 { 20 } else { 0 }))
+}
+
+// A bat always goes round once. After that it goes on for as long as it can be home by dawn.
+fn Bat.move_on(edit self, place: Size, forest: Woods, now: Size) {
+  round = @memory.tonight()
+  next = (place + 1) % round.size
+  stop = forest.trees[round[next]].at
+  meters = Spot.under(@flight.at).distance(stop) + stop.distance(land.roost(@home))
+  has_time = meters < F64((@dawn - now) * meters_per_tick)
+  @activity = if @visits < round.size or has_time { :flying(next) } else { :homing }
+}
+
+fn Bat.settle(edit self) {
+  lesson = @memory.learn(Yield { fruits: u32(@eaten.sum()), meters: @flight.meters })
+  if lesson is not :given_up(_, _) { @usually_eaten = @eaten }
+  (@lesson, @activity) = (lesson, :asleep)
+}

@@ -1,0 +1,42 @@
+import random
+
+// Four figs east of the west cave, and a bat whose round is the first three, from the last.
+fn bat_among_figs() -> (Bat, Woods) {
+  spots = [(200, 500), (300, 600), (220, 700), (450, 600)]
+  var forest = Woods(spots.map(((x, y)) => (Spot { x: i16(x), y: i16(y) }, :fig)))
+  (Bat(forest.add_bat(), :west, [2, 1, 0]), forest)
+}
+
+// Flies one night, in which each tree starts with these fruits. Returns the trees that it landed
+// in.
+fn fly_night(edit bat: Bat, edit forest: Woods, night: Size, fruits: [Size]) -> List<Size> {
+  for tree, count in fruits { forest.set_ripe(tree, count) }
+
+  dusk = Size(night * calendar.ticks_per_night)
+  var rng = random.new(night), landings = List<Size>()
+  bat.wake(forest, dusk, edit rng)
+  for tick in 0..calendar.ticks_per_night {
+    was_airborne = bat.is_airborne()
+    bat.step(edit forest, Size(dusk + tick))
+    if was_airborne and bat.activity is :feeding(_, _) {
+      under = forest.trees.find_where(tree => tree.at.is_within(17, Spot.under(bat.flight.at)))
+      landings.push(under else panic("it's feeding in the air"))
+    }
+  }
+
+  landings
+}
+
+test "a bat visits its stops in order, over and over, and is home by morning" {
+  var (bat, forest) = bat_among_figs()
+  landings = fly_night(edit bat, edit forest, 0, [1, 2, 3, 50])
+  expect landings[..7] == [2, 1, 0, 2, 1, 0, 2]
+  expect not bat.is_out() and Spot.under(bat.flight.at).is_within(17, land.roost(:west))
+  expect bat.lesson == :usual(Yield { fruits: 6, meters: bat.flight.meters })
+}
+
+test "a bat learns to visit a laden tree" {
+  var (bat, forest) = bat_among_figs()
+  for night in 0..6 { _ = fly_night(edit bat, edit forest, night, [1, 2, 3, 50]) }
+  expect bat.memory.kept.has(3)
+}
