@@ -8,12 +8,15 @@ import ./land { Side, Spot }
 import ./memory { Lesson, Memory, Round, Yield }
 import ./woods { Woods }
 
-// Each `place` is a place in tonight's round, and each `until` is a tick.
+const meals_per_visit = 3
+const ticks_per_meal = 10
+
+// Each `place` is a place in tonight's round, and `until` and `since` are ticks.
 pub type Activity =
   | asleep
   | waking(until: Int)
   | flying(place: Size)
-  | feeding(place: Size, until: Int)
+  | feeding(place: Size, since: Int)
   | homing
 
 // `change` is the last one that it tried, and `lesson` is what came of its last night. `eaten` is
@@ -62,11 +65,11 @@ pub fn Bat.step(edit self, edit forest: Woods, now: Size) {
   match @activity {
     :asleep => {}
     :waking(until) => if now >= until { @activity = :flying(0) }
-    :flying(place) => {
-      tree = @memory.tonight()[place]
-      if @head_for(forest.trees[tree].at) { @eat(place, forest.feed(@id, tree, now), now) }
+    :flying(place) => if @head_for(forest.trees[@memory.tonight()[place]].at) {
+      @visits += 1
+      @activity = :feeding(place, now)
     }
-    :feeding(place, until) => if now >= until { @move_on(place, forest, now) }
+    :feeding(place, since) => @feed(place, now - since, edit forest, now)
     :homing => if @head_for(land.roost(@home)) { @settle() }
   }
 }
@@ -74,13 +77,17 @@ pub fn Bat.step(edit self, edit forest: Woods, now: Size) {
 // Each bat has its own way of weaving, and its own side of a tree to land on.
 fn Bat.head_for(edit self, spot: Spot) -> Bool {
   swerve = noise(vec2(F32(@flight.meters) * 0.012, F32((@id * 7 + @dawn) % 997))) - 0.5
-  @flight.head_for(spot.point() + direction(F32(@id) * 2.4) * 8, swerve * 0.9)
+  @flight.head_for(spot.point() + direction(F32(@id) * 2.4) * 8, swerve * 0.6)
 }
 
-fn Bat.eat(edit self, place: Size, meal: Size, now: Size) {
+// It takes one meal after another, until it has had its fill or the tree is bare.
+fn Bat.feed(edit self, place: Size, ticks_here: Int, edit forest: Woods, now: Size) {
+  if ticks_here % ticks_per_meal != 0 { return }
+  meal = forest.feed(@id, @memory.tonight()[place], now)
   @eaten[place] += meal
-  @visits += 1
-  @activity = :feeding(place, now + (if meal > 0 { 20 } else { 0 }))
+  if meal < woods.largest_meal or ticks_here == meals_per_visit * ticks_per_meal {
+    @move_on(place, forest, now)
+  }
 }
 
 // A bat always goes round once. After that it goes on for as long as it can be home by dawn.

@@ -7,7 +7,7 @@ import ./woods { Woods }
 
 // A bat smells fruit within this many meters of a stop that it already makes. That's why trees have
 // to be planted as stepping stones.
-pub const scent_range = 270
+pub const scent_range = 300
 
 // A bat won't try a round that it couldn't fly in one night.
 const longest_meters = 3000.0

@@ -22,8 +22,8 @@ test "a bat adds a stop, trades or skips its poorest, or swaps two" {
 }
 
 test "a tree is found only if it can be smelled from a stop" {
-  expect ideas([100, 200, 469], [0, 1]).any(round => round.has(2))
-  expect ideas([100, 200, 470], [0, 1]) == [[1, 0]]
+  expect ideas([100, 200, 499], [0, 1]).any(round => round.has(2))
+  expect ideas([100, 200, 500], [0, 1]) == [[1, 0]]
 }
 
 test "a round that's too long for one night isn't tried" {

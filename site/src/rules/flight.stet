@@ -15,7 +15,7 @@ pub fn Flight.new(at: Vec2, heading: F32) -> Flight { Flight { at, heading } }
 pub fn Flight.head_for(edit self, goal: Vec2, swerve: F32) -> Bool {
   distance = max((goal - @at).length(), 1)
   off_course = space.signed_angle_between(direction(@heading), goal - @at)
-  tightest = 0.07 + 2.0 * meters_per_tick / distance
+  tightest = 0.16 + 2.0 * meters_per_tick / distance
   @heading += clamp(off_course + swerve * saturate(distance / 200), -tightest, tightest)
   @at += direction(@heading) * meters_per_tick
   @meters += meters_per_tick

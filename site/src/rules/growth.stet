@@ -61,18 +61,27 @@ pub fn Shade.at(self, spot: Spot) -> Int {
 // sun.
 pub fn crop_of(tree: Tree, night: Size, shade: Shade) -> Size {
   if not is_grown(tree, night) { return 0 }
-  rivals = if tree.origin is :planted { 0 } else { shade.at(tree.at) - 1 }
+  crowding = match tree.origin {
+    :planted => 0
+    :wild(_, _) => shade.at(tree.at)
+    :old_growth => shade.at(tree.at) + 11  // It's hung with vines, too.
+  }
+
   in_full_sun =
     tree.fruit.crop * tree.fruit.ripeness(calendar.season_of(night)) / fruit.full_ripeness
-  Size(Int(in_full_sun).ceil_div(1 + rivals * rivals / 2))
+  Size(Int(in_full_sun).ceil_div(1 + crowding * crowding))
 }
 
-// The chance that a seed survives where it falls. Cattle and drought take nearly all of them.
-pub fn chance_of_rooting(at: Spot, shade: Shade) -> F64 {
+// The chance that a seed survives where it falls, given the droppings that have fallen there
+// lately. A lone seed is nearly always lost in the grass, so trees come up along the busiest
+// flyways.
+pub fn chance_of_rooting(at: Spot, shade: Shade, droppings_nearby: Int) -> F64 {
   if not land.has_soil(at) { return 0.0 }
-  match shade.at(at) {
-    0..=2 => 0.12
-    3..=5 => 0.04
-    else => 0.0
+  in_the_open = match droppings_nearby {
+    0 => 0.03
+    1 => 0.18
+    else => 0.55
   }
+
+  if shade.at(at) < 4 { in_the_open } else { in_the_open / 5.0 }
 }

@@ -37,6 +37,7 @@ pub table roost(side: Side) -> Spot {
 
 pub const hut: Spot = Spot { x: 1010, y: 790 }
 const yard_radius = 50
+const crag_radius = 52
 
 // How far a point is outside the forest on this side. It's negative inside.
 pub fn outside_forest(point: Vec2, side: Side) -> F32 {
@@ -63,6 +64,7 @@ pub fn has_soil(spot: Spot) -> Bool {
     and 0 <= spot.y <= height
     and from_water(spot.point()) > 6
     and not spot.is_within(yard_radius, hut)
+    and not spot.is_within(crag_radius, roost(bank_of(spot)))
 }
 
 pub fn is_pasture(spot: Spot) -> Bool {

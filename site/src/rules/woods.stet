@@ -13,7 +13,7 @@ pub const spacing = 24
 const first_saplings = 6
 pub const most_saplings = 9
 
-// The most fruits that a bat eats at one stop.
+// The most fruits that a bat eats for each seed that it swallows.
 pub const largest_meal = 4
 
 pub type Origin = old_growth | planted | wild(bat: Size, seed: Seed)

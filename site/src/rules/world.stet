@@ -1,0 +1,104 @@
+// The whole world, a tick at a time. It knows nothing of the page or the GPU.
+import random { Rng }
+import ./bat { Bat }
+import ./calendar
+import ./founding
+import ./fruit { Fruit }
+import ./growth { Shade }
+import ./land { Side, Spot }
+import ./woods { Woods }
+
+const bats_per_cave = 50
+
+// A bat whose round gives this many fruits in a night can raise a pup.
+const fruits_for_a_pup = 16
+
+// Fruit ripens a little at a time, so that the first bat to reach a tree doesn't get it all.
+const ripenings_per_night = 24
+const ticks_per_ripening = calendar.ticks_per_night / ripenings_per_night
+
+// How long a dropped seed is remembered, for the picture's sake.
+pub const dropping_ticks = calendar.ticks_per_night * 2
+
+pub data Dropping { at: Spot, fruit: Fruit, tick: Size, took_root: Bool }
+
+// `crops` is how much each tree ripens tonight. One that has sprouted since dusk isn't in it yet.
+pub type World {
+  pub readonly woods: Woods,
+  pub readonly bats: List<Bat>,
+  pub readonly tick: Size = 0,
+  pub readonly droppings: List<Dropping> = [],
+  crops: List<Size> = [],
+  shade: Shade,
+  rng: Rng,
+}
+
+pub fn World.new(seed: Int) -> World {
+  var rng = random.new(seed)
+  var forest = founding.old_forest(edit rng)
+  bats = founding.first_bats(edit forest, edit rng)
+  World { woods: forest, bats, shade: Shade([], 0), rng }
+}
+
+pub fn World.night(self) -> Size { calendar.night_at(@tick) }
+
+pub fn World.plant(edit self, at: Spot, kind: Fruit) { @woods.plant(at, kind, @night()) }
+
+pub fn World.step(edit self) {
+  since_dusk = calendar.since_dusk(@tick)
+  if since_dusk == 0 { @begin_night() }
+  if since_dusk % ticks_per_ripening == 0 { @ripen(since_dusk / ticks_per_ripening) }
+  for id in 0..@bats.size {
+    @bats[id].step(edit @woods, @tick)
+    if @bats[id].is_airborne() { @scatter(id) }
+  }
+
+  @tick += 1
+}
+
+fn World.begin_night(edit self) {
+  night = @night()
+  @shade = Shade(@woods.trees, night)
+  @crops = @woods.trees.map(tree => growth.crop_of(tree, night, @shade))
+  @droppings.retain(dropping => @tick - dropping.tick < dropping_ticks)
+  for side in Side.all { @raise_pup(side) }
+  for edit flier in @bats { flier.wake(@woods, @tick, edit @rng) }
+}
+
+// A night's ripenings add up to the tree's crop, and no more than that hangs before it rots. Each
+// tree starts at its own turn, so that those with a single fruit don't all ripen it at once.
+fn World.ripen(edit self, turn: Int) {
+  for tree, crop in @crops {
+    done = (turn + tree) % ripenings_per_night
+    fresh = crop * (done + 1) / ripenings_per_night - crop * done / ripenings_per_night
+    @woods.set_ripe(tree, Size(min(@woods.ripe[tree] + fresh, crop)))
+  }
+}
+
+// A cave has one pup a night at most, which starts out with its mother's round.
+fn World.raise_pup(edit self, side: Side) {
+  if @bats.count(flier => flier.home == side) >= bats_per_cave { return }
+  rounds = @bats
+    .filter(
+      flier => flier.home == side and (flier.memory.record?.fruits else 0) >= fruits_for_a_pup
+    )
+    .map(mother => mother.memory.kept)
+  round = @rng.choice(rounds) else return
+  @bats.push(Bat(@woods.add_bat(), side, round))
+}
+
+// A seed that's due comes out at some moment in the next second or so, wherever the bat is by then.
+fn World.scatter(edit self, id: Size) {
+  if @woods.guts[id].seeds.is_empty() or not @rng.chance(0.05) { return }
+  at = Spot.under(@bats[id].flight.at)
+  tree_count = @woods.trees.size
+  nearby = @droppings.count(dropping => dropping.at.is_within(16, at))
+  is_lucky = @rng.chance(growth.chance_of_rooting(at, @shade, nearby))
+  seed = @woods.drop_seed(id, at, @tick, is_lucky) else return
+  @droppings.push(Dropping {
+    at,
+    fruit: seed.fruit,
+    tick: @tick,
+    took_root: @woods.trees.size > tree_count,
+  })
+}

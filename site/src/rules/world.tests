@@ -1,0 +1,111 @@
+import ./memory { Round }
+
+fn run_nights(edit world: World, nights: Int) {
+  for _ in 0..nights * calendar.ticks_per_night { world.step() }
+}
+
+// A world with a fig at each of these distances from the west edge, in a line between the caves.
+fn with_figs(seed: Int, distances: [i16]) -> World {
+  var world = World(seed)
+  for x in distances { world.plant(Spot { x, y: 500 }, :fig) }
+  world
+}
+
+const stepping_stones: [i16; 4] = [430, 670, 930, 1180]
+
+fn wild_in_the_middle(world: World) -> Int {
+  world.woods.trees.count(tree => woods.is_wild(tree) and 500 < tree.at.x < 1100)
+}
+
+test "stepping stones draw bats across, and their seeds fill the middle of the pasture" {
+  set_time_limit(2m)
+  var world = with_figs(each(1, 2, 3), stepping_stones)
+  run_nights(edit world, 24)
+  expect wild_in_the_middle(world) > 20
+  expect world.bats.size > 60
+}
+
+test "a tree that's too far out to smell is never visited" {
+  set_time_limit(2m)
+  var world = with_figs(each(1, 2, 3), [830])
+  run_nights(edit world, 24)
+  expect wild_in_the_middle(world) == 0
+}
+
+// The proofs cover a gut and the woods by themselves. This watches the bats as a bystander would,
+// and keeps its own account of who ate where.
+test "each wild tree sprouts under a flying bat, from the oldest meal that it hadn't yet dropped" {
+  set_time_limit(2m)
+  var world = with_figs(each(1, 2), stepping_stones), meals = List.filled(100, List<Size>())
+  for _ in 0..6 * calendar.ticks_per_night {
+    tree_count = world.woods.trees.size
+    world.step()
+    for id, flier in world.bats {
+      gut = world.woods.guts[id]
+      if gut.dropped + gut.seeds.size == meals[id].size { continue }
+      parent = gut.seeds[gut.seeds.size - 1].parent
+      expect world.woods.trees[parent].at.is_within(17, Spot.under(flier.flight.at))
+      meals[id].push(parent)
+    }
+
+    for tree in world.woods.trees[tree_count..] {
+      :wild(carrier, seed) = tree.origin else panic("only bats are at work")
+      expect world.bats[carrier].is_airborne()
+      expect tree.at == Spot.under(world.bats[carrier].flight.at) and land.has_soil(tree.at)
+      expect seed.parent == meals[carrier][world.woods.guts[carrier].dropped - 1]
+    }
+  }
+
+  expect world.woods.trees.count(woods.is_wild) > 10
+}
+
+data Outing { round: Round, fruits: Int, meters: F64 }
+
+// Runs a night with one bat in it, and measures the fruit that goes and the path that's flown.
+fn watch_one_bat(edit world: World) -> Outing {
+  world.begin_night()
+  for turn in 0..ripenings_per_night { world.ripen(turn) }
+
+  var outing = Outing {
+    round: world.bats[0].memory.tonight(),
+    fruits: world.woods.ripe.sum(),
+    meters: 0.0,
+  }
+
+  for _ in 0..calendar.ticks_per_night {
+    from = world.bats[0].flight.at
+    world.bats[0].step(edit world.woods, world.tick)
+    outing.meters += F64((world.bats[0].flight.at - from).length())
+    world.tick += 1
+  }
+
+  Outing { ..outing, fruits: outing.fruits - world.woods.ripe.sum(), meters: outing.meters.round() }
+}
+
+test "a changed round is kept just when it's measured to beat the night before" {
+  var world = with_figs(each(1..5), stepping_stones), kept = 0, given_up = 0
+  var last_night = watch_one_bat(edit world)
+  for _ in 0..40 {
+    usual = world.bats[0].memory.kept
+    tonight = watch_one_bat(edit world)
+    is_better = F64(tonight.fruits) / tonight.meters > F64(last_night.fruits) / last_night.meters
+    expect world.bats[0].memory.kept == (if is_better { tonight.round } else { usual })
+    if tonight.round != usual {
+      expect last_night.round == usual
+      if is_better { kept += 1 } else { given_up += 1 }
+    }
+
+    last_night = tonight
+  }
+
+  expect kept > 0 and given_up > 0
+}
+
+test "a tree ripens exactly its crop in a night, and holds no more" {
+  var world = with_figs(1, [830])
+  fig = world.woods.trees.size - 1
+  run_nights(edit world, 2)
+  expect world.woods.ripe[fig] == 72
+  run_nights(edit world, 1)
+  expect world.woods.ripe[fig] == 72
+}
