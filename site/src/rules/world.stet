@@ -40,6 +40,21 @@ pub fn World.new(seed: Int) -> World {
   World { woods: forest, bats, shade: Shade([], 0), rng }
 }
 
+// The world as a visitor finds it, soon after dark. The restorer has planted her first two
+// saplings, and the bats are just discovering them.
+pub fn World.opening(seed: Int) -> World {
+  var opened = World(seed)
+  for (at, kind) in [
+    (Spot { x: 450, y: 470 }, Fruit.mango),
+    (Spot { x: 1160, y: 560 }, Fruit.fig),
+  ] {
+    opened.plant(at, kind) catch _ { panic("these spots are open pasture") }
+  }
+
+  for _ in 0..2 * calendar.ticks_per_night + 170 { opened.step() }
+  opened
+}
+
 pub fn World.night(self) -> Size { calendar.night_at(@tick) }
 
 pub fn World.plant(edit self, at: Spot, kind: Fruit) { @woods.plant(at, kind, @night()) }

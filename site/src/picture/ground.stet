@@ -1,0 +1,44 @@
+// The pasture and its stream.
+import shading { Rgb, Vec2, abs, noise, rgb, smoothstep, vec2 }
+import ../rules/land
+import ./sky { Sky }
+
+pub fn color_at(at: Vec2, light: Sky) -> Rgb {
+  from_water = land.from_water(at) + (noise(at * 0.07) - 0.5) * 5
+  damp = smoothstep(60, 0, from_water) * 0.7
+  turf = grass(at).mix(rgb(0.08, 0.17, 0.06), damp) * blades(at, light)
+  soil =
+    turf.mix(rgb(0.27, 0.23, 0.17) * (0.6 + noise(at * 0.6) * 0.7), smoothstep(6, 2, from_water))
+
+  // Dry grass is pale, so it's dimmed at night to let the trees and bats stand out.
+  slope = hills(at) - hills(at + light.toward_light * 24)
+  dry_land = light.lit(soil, (0.72 + slope * 3.2) * (1 - light.night * 0.6))
+  dry_land.mix(water(at, from_water, light), light.coverage(from_water))
+}
+
+fn hills(at: Vec2) -> F32 {
+  noise(at * 0.004) + noise(at.rotate(vec2(0.008, 0.006))) * 0.3
+}
+
+// Worn patches, and the narrow tracks that cattle tread along a hillside.
+fn grass(at: Vec2) -> Rgb {
+  patches = noise(at.rotate(vec2(0.005, 0.004))) * 0.65 + noise(at.rotate(vec2(0.02, 0.017))) * 0.35
+  track =
+    smoothstep(0.07, 0.01, abs(shading.fract(hills(at) * 9) - 0.5)) * smoothstep(0.35, 0.7, patches)
+  rgb(0.16, 0.2, 0.085).mix(rgb(0.31, 0.25, 0.12), smoothstep(0.25, 0.75, patches))
+    * (1 - track * 0.2)
+}
+
+// The grain of the grass, which brightens where a gust bends it over.
+fn blades(at: Vec2, light: Sky) -> F32 {
+  gust = noise(at * vec2(0.012, 0.006) - vec2(light.seconds * 0.35, 0))
+  grain = noise(at.rotate(vec2(0.9, 0.4)) * vec2(0.75, 0.2) + vec2(gust * 1.5, 0))
+  0.72 + grain * (0.15 + gust * 0.3) + noise(at.rotate(vec2(0.09, 0.07))) * 0.2
+}
+
+fn water(at: Vec2, from_edge: F32, light: Sky) -> Rgb {
+  flow = vec2((at.x - land.stream_x(at.y)) * 0.4, at.y * 0.07 - light.seconds * 0.9)
+  ripple = noise(flow) * noise(flow * vec2(1.3, 2.4) + vec2(7, light.seconds * 0.6))
+  depth = rgb(0.1, 0.2, 0.22).mix(rgb(0.03, 0.1, 0.2), smoothstep(0, -9, from_edge))
+  light.lit(depth, 0.7) + light.direct * (smoothstep(0.35, 0.8, ripple) * 0.5)
+}
