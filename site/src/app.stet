@@ -32,7 +32,7 @@ task play {
     visit.pass_time(min((now - last_frame) / 1000.0, 0.25))
     last_frame = now
     graphics.resize_to_display(canvas)
-    scene.draw(canvas, visit.pasture, visit.outlook())
+    scene.draw(canvas, visit.pasture, visit.outlook)
   }
 }
 

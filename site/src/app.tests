@@ -1,5 +1,7 @@
+import shading { Vec2, direction }
 import test_tabs { BrowserTab, TestColor, css, open_blank_tab, open_tab, wait }
 import ./rules/land { Spot }
+import ./rules/world { World }
 
 with test_tabs
 
@@ -8,9 +10,9 @@ fn open_world() -> BrowserTab {
   tab = open_blank_tab()
   tab.add_gpu()
   tab.resize(800, 500)
-  tab.set_frame_rate(4)
   tab.visit("/")
-  wait(600ms)
+  tab.set_frame_rate(4)
+  wait(500ms)
   tab
 }
 
@@ -22,6 +24,7 @@ const midstream: Spot = Spot { x: 750, y: 500 }
 const open_field: Spot = Spot { x: 620, y: 400 }
 
 test "a blue stream runs through the pasture" {
+  set_time_limit(3m)
   tab = open_world()
   (water, grass) = (color_over(tab, midstream), color_over(tab, open_field))
   expect water.b > water.r + 20 and water.b > grass.b + 20
@@ -29,4 +32,55 @@ test "a blue stream runs through the pasture" {
 
 test "a browser without WebGPU is told so" {
   expect open_tab("/").is_visible("This page needs a browser with WebGPU.")
+}
+
+const her_mango: Spot = Spot { x: 450, y: 470 }
+const her_fig: Spot = Spot { x: 1160, y: 560 }
+
+// Whether most of five places on the moonlit side of a crown have such a color, since a bat may be
+// over any one.
+fn is_mostly(tab: BrowserTab, spot: Spot, is_right: fn(TestColor) -> Bool) -> Bool {
+  offsets: [(i16, i16); 5] = [(-4, -4), (-16, 0), (0, -16), (-12, -12), (-8, -2)]
+  offsets.count(((x, y)) => is_right(color_over(tab, Spot { x: spot.x + x, y: spot.y + y }))) >= 3
+}
+
+fn is_gold(color: TestColor) -> Bool { color.r > color.g > color.b + 25 }
+
+fn is_violet(color: TestColor) -> Bool { color.b > color.r > color.g + 5 }
+
+test "her trees have the colors of their fruit, and the old forest is green" {
+  set_time_limit(3m)
+  tab = open_world()
+  expect is_mostly(tab, her_mango, is_gold)
+  expect is_mostly(tab, her_fig, is_violet)
+  expect is_mostly(tab, Spot { x: 100, y: 780 }, color => color.g > max(color.r, color.b) + 8)
+}
+
+// The same world as the page's, to say where things should be. Each frame is 15 ticks.
+fn twin_after(frames: Int) -> World {
+  var twin = World.opening(1)
+  for _ in 0..frames * 15 { twin.step() }
+  twin
+}
+
+fn brightness(tab: BrowserTab, point: Vec2) -> Int {
+  color = color_over(tab, Spot.under(point))
+  max(color.r, max(color.g, color.b))
+}
+
+test "each bat is drawn where it is, with its seeds behind it" {
+  set_time_limit(3m)
+  (tab, twin) = (open_world(), twin_after(2))
+  fliers = twin.bats.filter(flier => flier.is_airborne())
+  expect fliers.size > 20
+  for flier in fliers {
+    fur = color_over(tab, Spot.under(flier.flight.at))
+    expect fur.r > fur.b and fur.r > 110
+  }
+
+  carriers = fliers.filter(flier => twin.woods.guts[flier.id].seeds.size >= 2)
+  expect carriers.size > 0
+  for flier in carriers {
+    expect brightness(tab, flier.flight.at - direction(flier.flight.heading) * 15) > 200
+  }
 }

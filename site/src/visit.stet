@@ -5,23 +5,19 @@ import ./rules/calendar
 import ./rules/world { World }
 
 pub var pasture = World.opening(1)
-pub var framing = Lens {}
-var seconds_watched = 0.0
+pub var outlook = Outlook {}
 
 // It starts at a half, so that a frame that's slightly early or late still gets one tick.
 var ticks_owed = 0.5
 
 pub fn pass_time(seconds: F64) {
   (width, height) = Window.size()
-  @framing = Lens { ..@framing, width: F64(width), height: F64(height) }
-  @seconds_watched += seconds
+  @outlook.lens = Lens { ..@outlook.lens, width: F64(width), height: F64(height) }
+  @outlook.seconds += seconds
   @ticks_owed += seconds * calendar.ticks_per_second
   while @ticks_owed >= 1.0 {
     @pasture.step()
+    @outlook.trails.extend(@pasture)
     @ticks_owed -= 1.0
   }
-}
-
-pub fn outlook() -> Outlook {
-  Outlook { lens: @framing, seconds: F32(@seconds_watched), daylight: 1 }
 }

@@ -1,19 +1,28 @@
 // The pasture and its stream.
-import shading { Rgb, Vec2, abs, noise, rgb, smoothstep, vec2 }
+import shading { Rgb, Rgba, Vec2, abs, noise, rgb, smoothstep, vec2, white }
 import ../rules/land
 import ./sky { Sky }
 
-pub fn color_at(at: Vec2, light: Sky) -> Rgb {
+// `shelter` is the sum of what the nearby trees give by Crown.undergrowth_at.
+pub fn color_at(at: Vec2, shelter: Rgba, light: Sky) -> Rgb {
   from_water = land.from_water(at) + (noise(at * 0.07) - 0.5) * 5
-  damp = smoothstep(60, 0, from_water) * 0.7
-  turf = grass(at).mix(rgb(0.08, 0.17, 0.06), damp) * blades(at, light)
-  soil =
-    turf.mix(rgb(0.27, 0.23, 0.17) * (0.6 + noise(at * 0.6) * 0.7), smoothstep(6, 2, from_water))
+  damp = smoothstep(60, 0, from_water) * 0.6
+  turf = grass(at).mix(rgb(0.08, 0.17, 0.07), damp) * blades(at, light)
+  lush = smoothstep(0.02, 0.4, shelter.a * (0.2 + noise(at * 0.11) * 1.4))
+  shingle = rgb(0.3, 0.26, 0.2) * (0.6 + noise(at * 0.6) * 0.7)
+  soil = turf.mix(undergrowth(at, shelter), lush).mix(shingle, smoothstep(6, 2, from_water))
 
-  // Dry grass is pale, so it's dimmed at night to let the trees and bats stand out.
+  // The ground turns dim and blue at night, to let the trees and bats stand out.
   slope = hills(at) - hills(at + light.toward_light * 24)
-  dry_land = light.lit(soil, (0.72 + slope * 3.2) * (1 - light.night * 0.6))
+  dry_land = light.lit(soil, 0.7 + slope * 2.4) * white.mix(rgb(0.17, 0.33, 0.8), light.night)
   dry_land.mix(water(at, from_water, light), light.coverage(from_water))
+}
+
+// Ferns, strewn with petals from the trees above.
+fn undergrowth(at: Vec2, shelter: Rgba) -> Rgb {
+  ferns = rgb(0.03, 0.15, 0.055) * (0.5 + noise(at.rotate(vec2(0.25, 0.17))))
+  petals = smoothstep(0.8, 0.9, noise(at.rotate(vec2(0.3, 0.42))))
+  ferns.mix(shelter.rgb() / max(shelter.a, 0.01), petals * 0.6)
 }
 
 fn hills(at: Vec2) -> F32 {
@@ -25,7 +34,7 @@ fn grass(at: Vec2) -> Rgb {
   patches = noise(at.rotate(vec2(0.005, 0.004))) * 0.65 + noise(at.rotate(vec2(0.02, 0.017))) * 0.35
   track =
     smoothstep(0.07, 0.01, abs(shading.fract(hills(at) * 9) - 0.5)) * smoothstep(0.35, 0.7, patches)
-  rgb(0.16, 0.2, 0.085).mix(rgb(0.31, 0.25, 0.12), smoothstep(0.25, 0.75, patches))
+  rgb(0.2, 0.22, 0.09).mix(rgb(0.31, 0.25, 0.12), smoothstep(0.25, 0.75, patches))
     * (1 - track * 0.2)
 }
 

@@ -1,35 +1,106 @@
 // Draws one frame, from the ground up.
 import browser
-import graphics { Frame }
-import shading { Rgb, Vec2, black, transparent, vec2 }
+import gpu
+import graphics { Frame, RenderPass, Texture }
+import shading { Camera2d, Rgb, Vec2, black, transparent, vec2 }
 import ../lens { Lens }
 import ../rules/world { World }
+import ./crowns { Crown }
+import ./glows { Glows }
 import ./ground
+import ./seeds
 import ./sky { Sky }
+import ./trails { Trails }
+import ./wings
 
 // How the world is being looked at. `seconds` is real time, which moves the wind and the water.
-pub data Outlook { lens: Lens, seconds: F32, daylight: F32 }
+pub data Outlook {
+  lens: Lens = Lens {},
+  seconds: F64 = 0.0,
+  daylight: F32 = 1,
+  trails: Trails = Trails(),
+}
 
 pub fn draw(canvas: HTMLCanvasElement, shown: World, outlook: Outlook) {
   var frame = Frame(canvas)
   (camera, is_tall) = (outlook.lens.camera(), outlook.lens.is_tall())
-  pixel_meters = camera.size.x / F32(if is_tall { frame.height } else { frame.width })
-  light = Sky(shown.tick, outlook.seconds, outlook.daylight, pixel_meters)
+  (width, height) = if is_tall { (frame.height, frame.width) } else { (frame.width, frame.height) }
+  light = Sky(shown.tick, F32(outlook.seconds), outlook.daylight, camera.size.x / F32(width))
+  trees = gpu.Buffer.of(crowns.of_trees(shown.woods.trees, shown.tick))
+  shelter = draw_shelter(edit frame, camera, trees)
 
-  scene = frame.render_to_texture(
-    if is_tall { frame.height } else { frame.width },
-    if is_tall { frame.width } else { frame.height },
-    transparent,
-    (edit pass) => {
-      pass.camera = camera
-      pass.fill(pixel => ground.color_at(pixel.position_2d(), light))
-    },
-  )
+  scene = frame.render_to_texture(width, height, transparent, (edit pass) => {
+    pass.camera = camera
+    pass.fill(pixel => ground.color_at(pixel.position_2d(), pixel.sample(shelter, pixel.uv), light))
+    glows_in_the_grass(shown).draw(edit pass, light.pixel)
+    draw_trees(edit pass, trees, light)
+    glows_in_the_air(shown, outlook).draw(edit pass, light.pixel)
+    draw_bats(edit pass, shown, light)
+  })
 
   frame.render_to_screen(black, (edit pass) => pass.fill(pixel => {
     uv = if is_tall { vec2(pixel.uv.y, pixel.uv.x) } else { pixel.uv }
     develop(pixel.sample(scene, uv).rgb(), uv)
   }))
+}
+
+// A blurred map of the trees, which tells the ground where to be lush.
+fn draw_shelter(edit frame: Frame, camera: Camera2d, trees: gpu.Buffer<Crown>) -> Texture {
+  frame.render_to_texture(480, 300, transparent, (edit pass) => {
+    pass.camera = camera
+    pass.draw_quads(
+      trees,
+      :sum,
+      tree => tree.undergrowth_quad(),
+      (pixel, tree) => tree.undergrowth_at(pixel.uv),
+    )
+  })
+}
+
+fn draw_trees(edit pass: RenderPass, trees: gpu.Buffer<Crown>, light: Sky) {
+  pass.draw_quads(
+    trees,
+    :multiply,
+    tree => tree.shadow_quad(light),
+    (pixel, _) => crowns.shadow_at(pixel.uv),
+  )
+  pass.draw_quads(
+    trees,
+    :alpha,
+    tree => tree.quad(),
+    (pixel, tree) => tree.color_at(pixel.position_2d(), light),
+  )
+}
+
+fn draw_bats(edit pass: RenderPass, shown: World, light: Sky) {
+  poses = gpu.Buffer.of(wings.of_bats(shown.bats, shown.tick))
+  pass.draw_quads(
+    poses,
+    :multiply,
+    pose => pose.shadow_quad(light),
+    (pixel, pose) => pose.shadow_at(pixel.uv),
+  )
+  pass.draw_quads(
+    poses,
+    :alpha,
+    pose => pose.quad(),
+    (pixel, pose) => pose.color_at(pixel.uv, light),
+  )
+}
+
+fn glows_in_the_grass(shown: World) -> Glows {
+  var lights = Glows()
+  seeds.add_fallen(edit lights, shown)
+  lights
+}
+
+fn glows_in_the_air(shown: World, outlook: Outlook) -> Glows {
+  var lights = Glows()
+  seeds.add_fruit(edit lights, shown)
+  seeds.add_falling(edit lights, shown)
+  seeds.add_carried(edit lights, shown)
+  outlook.trails.add_to(edit lights, shown.tick)
+  lights
 }
 
 // Darkens the corners, and lets bright colors fade gently to white.

@@ -5,11 +5,11 @@ import ./calendar { Season, nights_per_year }
 // seed takes at least `gut_ticks` to pass through a bat, and then `nights_to_bear` to become a
 // grown tree.
 pub table Fruit | title: Str | peak: Season | crop: Size | gut_ticks: Size | nights_to_bear: Size {
-  guava         | "Guava"    | 1            | 160        | 30              | 4
-  mango         | "Mango"    | 3            | 200        | 60              | 6
-  palm          | "Palm"     | 5            | 180        | 50              | 5
-  cecropia      | "Cecropia" | 7            | 140        | 25              | 3
-  fig           | "Fig"      | 0            | 72         | 40              | 6
+  guava         | "Guava"    | 1            | 160        | 24              | 4
+  mango         | "Mango"    | 3            | 200        | 42              | 6
+  palm          | "Palm"     | 5            | 180        | 36              | 5
+  cecropia      | "Cecropia" | 7            | 140        | 18              | 3
+  fig           | "Fig"      | 0            | 72         | 30              | 6
 }
 
 pub const full_ripeness = 4

@@ -19,8 +19,8 @@ test "a bat eats what there is, and gets no seed from a bare tree" {
 test "a seed is carried for a while, and grows where it's dropped" {
   var woods = lone_mango()
   _ = woods.feed(0, 0, 800)
-  expect woods.drop_seed(0, field, 859, true) is none
-  seed = woods.drop_seed(0, field, 860, true) else panic("the seed is due")
+  expect woods.drop_seed(0, field, 841, true) is none
+  seed = woods.drop_seed(0, field, 842, true) else panic("the seed is due")
   expect woods.trees[1..] == [Tree { at: field, fruit: :mango, origin: :wild(0, seed), born: 1 }]
 }
 
