@@ -4,3 +4,46 @@
 html, body { margin: 0; height: 100%; overflow: hidden; background: #0b1220; }
 canvas { position: fixed; inset: 0; width: 100%; height: 100%; touch-action: none; }
 .alert { position: fixed; inset: 50% auto auto 50%; translate: -50% -50%; }
+
+/* picture/colors.stet has the same five, for the canvas. */
+.fruit-guava { --fruit: #ff7d8c; }
+.fruit-mango { --fruit: #ffb53d; }
+.fruit-palm { --fruit: #b4e04a; }
+.fruit-cecropia { --fruit: #62e0d2; }
+.fruit-fig { --fruit: #b583f5; }
+
+:root { --font-size: 14px; --font-heading: "Iowan Old Style", Palatino, Georgia, serif; }
+main { color: #e9edf5; }
+.toasts { --toasts-inset: auto 1rem 8.5rem auto; }
+
+.panel {
+  position: fixed;
+  box-sizing: border-box;
+  padding: 0.6rem 0.75rem;
+  border: 1px solid #ffffff1a;
+  border-radius: 14px;
+  background: #0b1322d9;
+}
+.panel p { margin: 0; }
+
+.basket { inset: auto 0.5rem 0.75rem; max-width: 37rem; margin-inline: auto; display: grid; gap: 0.5rem; }
+.advice { color: #b9c3d6; text-align: center; font-size: 13px; }
+.advice strong { color: #ffe2a6; }
+.kinds { display: flex; gap: 0.25rem; }
+.kind {
+  flex: 1;
+  display: grid;
+  justify-content: center;
+  justify-items: center;
+  gap: 0.15rem;
+  padding: 0.3rem 0.2rem 0.45rem;
+  border: 1px solid transparent;
+  border-radius: 9px;
+  color: var(--fruit);
+  cursor: pointer;
+}
+.kind:hover { background: #ffffff10; }
+.kind[aria-pressed="true"] { border-color: var(--fruit); background: #ffffff14; }
+.year { display: flex; align-items: end; gap: 2px; height: 18px; }
+.year i { width: 4px; border-radius: 1px; background: var(--fruit); opacity: 0.6; }
+.year .now { background: white; opacity: 1; }

@@ -1,11 +1,13 @@
 // The page: it steps the world 60 times a second, and draws it on each frame.
-import browser
 import gpu
 import graphics
+import widgets/toasts
+import widgets/tooltips
+import ./panels/basket { Basket }
+import ./panels/stage
 import ./picture/scene
 import ./visit
 
-var screen: HTMLCanvasElement? = none
 var has_gpu: Bool? = none
 
 // A browser may take its GPU away, as after a long sleep. The world isn't kept there, so it lasts.
@@ -22,7 +24,7 @@ task find_gpu {
 }
 
 task play {
-  run while @has_gpu == true and @screen is some(canvas)
+  run while @has_gpu == true and stage.screen is some(canvas)
 
   var last_frame = await Window.next_frame()
   loop {
@@ -38,11 +40,10 @@ task play {
 
 view Page() {
   <main class="dark">
-    <canvas
-      role="img"
-      aria-label="A pasture between two scraps of forest, seen from above, with fruit bats flying over it."
-      on.mount={@screen = element}
-    ></canvas>
+    <stage.Stage/>
+    <Basket/>
+    <toasts.ToastList/>
+    <tooltips.Tooltips/>
     if @has_gpu == false {
       <p class="alert">"This page needs a browser with WebGPU."</p>
     }

@@ -84,3 +84,44 @@ test "each bat is drawn where it is, with its seeds behind it" {
     expect brightness(tab, flier.flight.at - direction(flier.flight.heading) * 15) > 200
   }
 }
+
+fn point_over(tab: BrowserTab, spot: Spot) {
+  tab.point_at(css("canvas"), F64(spot.x) / 2.0, F64(spot.y) / 2.0)
+}
+
+fn tap_over(tab: BrowserTab, spot: Spot) {
+  point_over(tab, spot)
+  tab.pointer_down()
+  tab.pointer_up()
+}
+
+test "a tap plants the chosen kind under the pointer, but not in the stream" {
+  set_time_limit(3m)
+  tab = open_world()
+  tap_over(tab, midstream)
+  expect tab.is_visible("She can only plant in the open pasture.")
+  expect tab.texts(css(".advice strong")) == ["4 saplings left."]
+  expect not is_mostly(tab, open_field, is_gold)
+
+  tab.click("Mango")
+  point_over(tab, open_field)
+  wait(250ms)
+  expect is_gold(color_over(tab, Spot { x: open_field.x + 26, y: open_field.y }))
+
+  tap_over(tab, open_field)
+  wait(250ms)
+  expect is_mostly(tab, open_field, is_gold)
+  expect tab.texts(css(".advice strong")) == ["3 saplings left."]
+}
+
+test "a gold line marks how far bats can smell, until the basket is empty" {
+  set_time_limit(3m)
+  tab = open_world()
+  on_the_line = Spot { x: her_mango.x + 180, y: her_mango.y - 240 }
+  with_line = color_over(tab, on_the_line).r
+  for k in 0..4 { tap_over(tab, Spot { x: 1000, y: i16(250 + k * 100) }) }
+
+  wait(250ms)
+  expect tab.texts(css(".advice")) == ["The nursery sends another sapling in spring."]
+  expect color_over(tab, on_the_line).r < with_line - 20
+}

@@ -1,11 +1,17 @@
 // The state of one visit to the page: the world, and how it's being watched.
+import extra/gestures { Motion }
+import widgets/toasts
 import ./lens { Lens }
 import ./picture/scene { Outlook }
 import ./rules/calendar
+import ./rules/fruit { Fruit }
+import ./rules/land { Spot }
+import ./rules/woods { Refusal }
 import ./rules/world { World }
 
 pub var pasture = World.opening(1)
 pub var outlook = Outlook {}
+pub live saplings_left = @pasture.woods.saplings_left(@pasture.night())
 
 // It starts at a half, so that a frame that's slightly early or late still gets one tick.
 var ticks_owed = 0.5
@@ -20,4 +26,30 @@ pub fn pass_time(seconds: F64) {
     @outlook.trails.extend(@pasture)
     @ticks_owed -= 1.0
   }
+}
+
+// ## The pointer
+
+pub fn move_view(motion: Motion) { @outlook.lens.follow(motion) }
+
+fn spot_at(x: F64, y: F64) -> Spot { Spot.under(@outlook.lens.point_at(x, y)) }
+
+pub fn hover(x: F64, y: F64) { @outlook.pointer = spot_at(x, y) }
+
+pub fn end_hover() { @outlook.pointer = none }
+
+pub fn tap(x: F64, y: F64) { plant(spot_at(x, y)) }
+
+// ## Planting
+
+pub fn choose(kind: Fruit) { @outlook.sapling = kind }
+
+fn plant(at: Spot) {
+  @pasture.plant(at, @outlook.sapling) catch refusal { toasts.show(excuse_for(refusal)) }
+}
+
+table excuse_for(refusal: Refusal) -> Str {
+  :no_saplings => "Her basket is empty."
+  :not_pasture => "She can only plant in the open pasture."
+  :crowded     => "That's too close to another tree."
 }

@@ -4,21 +4,27 @@ import gpu
 import graphics { Frame, RenderPass, Texture }
 import shading { Camera2d, Rgb, Vec2, black, transparent, vec2 }
 import ../lens { Lens }
+import ../rules/fruit { Fruit }
+import ../rules/land { Spot }
 import ../rules/world { World }
 import ./crowns { Crown }
 import ./glows { Glows }
 import ./ground
+import ./planting
 import ./seeds
 import ./sky { Sky }
 import ./trails { Trails }
 import ./wings
 
 // How the world is being looked at. `seconds` is real time, which moves the wind and the water.
+// `sapling` is the kind that a tap would plant.
 pub data Outlook {
   lens: Lens = Lens {},
   seconds: F64 = 0.0,
   daylight: F32 = 1,
   trails: Trails = Trails(),
+  sapling: Fruit = :fig,
+  pointer: Spot? = none,
 }
 
 pub fn draw(canvas: HTMLCanvasElement, shown: World, outlook: Outlook) {
@@ -28,10 +34,13 @@ pub fn draw(canvas: HTMLCanvasElement, shown: World, outlook: Outlook) {
   light = Sky(shown.tick, F32(outlook.seconds), outlook.daylight, camera.size.x / F32(width))
   trees = gpu.Buffer.of(crowns.of_trees(shown.woods.trees, shown.tick))
   shelter = draw_shelter(edit frame, camera, trees)
+  has_sapling = shown.woods.saplings_left(shown.night()) > 0
+  range =
+    planting.draw_range(edit frame, camera, if has_sapling { shown.stops() } else { List<Spot>() })
 
   scene = frame.render_to_texture(width, height, transparent, (edit pass) => {
     pass.camera = camera
-    pass.fill(pixel => ground.color_at(pixel.position_2d(), pixel.sample(shelter, pixel.uv), light))
+    draw_ground(edit pass, shelter, range, light)
     glows_in_the_grass(shown).draw(edit pass, light.pixel)
     draw_trees(edit pass, trees, light)
     glows_in_the_air(shown, outlook).draw(edit pass, light.pixel)
@@ -54,6 +63,14 @@ fn draw_shelter(edit frame: Frame, camera: Camera2d, trees: gpu.Buffer<Crown>) -
       tree => tree.undergrowth_quad(),
       (pixel, tree) => tree.undergrowth_at(pixel.uv),
     )
+  })
+}
+
+fn draw_ground(edit pass: RenderPass, shelter: Texture, range: Texture, light: Sky) {
+  pass.fill(pixel => {
+    at = pixel.position_2d()
+    ground.color_at(at, pixel.sample(shelter, pixel.uv), light)
+      + planting.range_glow(pixel.sample(range, pixel.uv).r, at, light)
   })
 }
 
@@ -100,6 +117,10 @@ fn glows_in_the_air(shown: World, outlook: Outlook) -> Glows {
   seeds.add_falling(edit lights, shown)
   seeds.add_carried(edit lights, shown)
   outlook.trails.add_to(edit lights, shown.tick)
+  if outlook.pointer is some(at) {
+    planting.add_preview(edit lights, shown, at, outlook.sapling)
+  }
+
   lights
 }
 

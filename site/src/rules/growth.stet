@@ -5,12 +5,12 @@ import ./fruit
 import ./land { Spot }
 import ./woods { Tree }
 
-// A tree's age in nights. Old growth was there long before the first night, and a sapling has had
-// all but one night of its growing in the nursery.
+// A tree's age in nights. Old growth was there long before the first night, and a sapling comes
+// from the nursery old enough to bear.
 pub fn age_of(tree: Tree, night: Size) -> Int {
   head_start: Int = match tree.origin {
     :old_growth => 100
-    :planted => tree.fruit.nights_to_bear - 1
+    :planted => tree.fruit.nights_to_bear
     :wild(_, _) => 0
   }
 

@@ -7,9 +7,9 @@ fn mango(x: i16, origin: woods.Origin) -> Tree {
 // The first tree's crop.
 fn crop_among(trees: [Tree], night: Size) -> Size { crop_of(trees[0], night, Shade(trees, night)) }
 
-test "a sapling bears from the night after it's planted, while it's in season" {
+test "a sapling bears as soon as it's planted, while it's in season" {
   expect [2, 3, 4, 5, 6].map(night => crop_among([mango(500, :planted)], night))
-    == [0, 200, 150, 50, 0]
+    == [150, 200, 150, 50, 0]
 }
 
 test "neighbors cut a wild tree's crop, but not that of one which the restorer tends" {

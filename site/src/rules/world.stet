@@ -41,7 +41,7 @@ pub fn World.new(seed: Int) -> World {
 }
 
 // The world as a visitor finds it, soon after dark. The restorer has planted her first two
-// saplings, and the bats are just discovering them.
+// saplings, and the bats have just discovered them.
 pub fn World.opening(seed: Int) -> World {
   var opened = World(seed)
   for (at, kind) in [
@@ -51,13 +51,28 @@ pub fn World.opening(seed: Int) -> World {
     opened.plant(at, kind) catch _ { panic("these spots are open pasture") }
   }
 
-  for _ in 0..2 * calendar.ticks_per_night + 170 { opened.step() }
+  for _ in 0..3 * calendar.ticks_per_night + 170 { opened.step() }
   opened
 }
 
 pub fn World.night(self) -> Size { calendar.night_at(@tick) }
 
-pub fn World.plant(edit self, at: Spot, kind: Fruit) { @woods.plant(at, kind, @night()) }
+// Where the trees are that some bat keeps on its round.
+pub fn World.stops(self) -> List<Spot> {
+  var visited = Set<Spot>()
+  for flier in @bats {
+    for tree in flier.memory.kept { _ = visited.add(@woods.trees[tree].at) }
+  }
+
+  visited.keys()
+}
+
+// A sapling that's in season comes with its fruit on, so that bats can smell it at the next dusk.
+pub fn World.plant(edit self, at: Spot, kind: Fruit) {
+  id = @woods.trees.size
+  @woods.plant(at, kind, @night())
+  @woods.set_ripe(id, growth.crop_of(@woods.trees[id], @night(), @shade))
+}
 
 pub fn World.step(edit self) {
   since_dusk = calendar.since_dusk(@tick)

@@ -104,7 +104,9 @@ test "a changed round is kept just when it's measured to beat the night before" 
 test "a tree ripens exactly its crop in a night, and holds no more" {
   var world = with_figs(1, [830])
   fig = world.woods.trees.size - 1
-  run_nights(edit world, 2)
+  expect world.woods.ripe[fig] == 72
+  world.woods.set_ripe(fig, 0)
+  run_nights(edit world, 1)
   expect world.woods.ripe[fig] == 72
   run_nights(edit world, 1)
   expect world.woods.ripe[fig] == 72

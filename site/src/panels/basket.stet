@@ -1,0 +1,56 @@
+// The restorer's basket of saplings, and the choice of which kind to plant next.
+import ../rules/calendar { Season }
+import ../rules/fruit { Fruit }
+import ../rules/woods
+import ../visit
+
+pub view Basket() {
+  live season = calendar.season_of(visit.pasture.night())
+  live has_more_coming = visit.pasture.woods.trees.count(woods.is_planted) < woods.most_saplings
+
+  <section class="panel basket" aria-label="Saplings">
+    <p class="advice">
+      if visit.saplings_left > 0 {
+        <strong>"{visit.saplings_left.with_noun("sapling", "saplings")} left. "</strong>
+        "Tap the pasture to plant. Bats smell fruit as far as the gold line."
+      } else if @has_more_coming {
+        "The nursery sends another sapling in spring."
+      } else {
+        "That was her last sapling. The rest is up to the bats."
+      }
+    </p>
+    <div class="kinds">
+      for kind in Fruit.all { <Kind kind={kind} now={@season}/> }
+    </div>
+  </section>
+}
+
+// A button with a bar for each night of the year, as tall as the crop on that night.
+view Kind(kind: Fruit, now: Season) {
+  <button
+    class="plain kind fruit-{kind.name}"
+    aria-pressed={visit.outlook.sapling == kind}
+    data-tip={habits_of(kind)}
+    on.click={visit.choose(kind)}
+  >
+    {kind.title}
+    <span class="year" aria-hidden="true">
+      for season in 0..calendar.nights_per_year {
+        <i
+          class.now={season == now}
+          style.height="{2 + kind.ripeness(season) * kind.crop / 50}px"
+        ></i>
+      }
+    </span>
+  </button>
+}
+
+fn habits_of(kind: Fruit) -> Text {
+  bearing = if kind == :fig {
+    "A small crop all year"
+  } else {
+    "Ripest in {calendar.season_name(kind.peak)}"
+  }
+
+  "{bearing}. Its seedlings bear in {kind.nights_to_bear} nights."
+}

@@ -1,0 +1,26 @@
+// The canvas, which turns taps, drags, pinches and the wheel into planting, panning and zooming.
+import browser
+import extra/gestures
+import ../visit
+
+pub var screen: HTMLCanvasElement? = none
+var pointers = gestures.Pointers()
+
+fn move(event: PointerEvent) {
+  if @pointers.move(event) is some(motion) { visit.move_view(motion) }
+  visit.hover(event.x, event.y)
+}
+
+pub view Stage() {
+  <canvas
+    role="img"
+    aria-label="A pasture between two scraps of forest, seen from above, with fruit bats flying over it."
+    on.mount={@screen = element}
+    on.pointerdown={@pointers.press(event)}
+    on.pointermove={move(event)}
+    on.pointerup={if @pointers.lift(event) { visit.tap(event.x, event.y) }}
+    on.pointercancel={@pointers.cancel(event)}
+    on.pointerleave={visit.end_hover()}
+    on.wheel.prevent={visit.move_view(gestures.wheel(event, always_zooms: true))}
+  ></canvas>
+}
