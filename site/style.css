@@ -47,3 +47,8 @@ main { color: #e9edf5; }
 .year { display: flex; align-items: end; gap: 2px; height: 18px; }
 .year i { width: 4px; border-radius: 1px; background: var(--fruit); opacity: 0.6; }
 .year .now { background: white; opacity: 1; }
+
+.controls { inset: 0.75rem 0.75rem auto auto; display: flex; gap: 2px; padding: 0.3rem; }
+.controls [aria-pressed="true"] { color: #ffe2a6; background: #ffffff1c; }
+.help[open] { display: grid; gap: 0.75rem; }
+.help > * { margin: 0; }

@@ -4,6 +4,7 @@ import graphics
 import widgets/toasts
 import widgets/tooltips
 import ./panels/basket { Basket }
+import ./panels/controls
 import ./panels/stage
 import ./picture/scene
 import ./visit
@@ -39,8 +40,9 @@ task play {
 }
 
 view Page() {
-  <main class="dark">
+  <main class="dark" on.keydown={controls.press(event)}>
     <stage.Stage/>
+    <controls.Controls/>
     <Basket/>
     <toasts.ToastList/>
     <tooltips.Tooltips/>

@@ -125,3 +125,79 @@ test "a gold line marks how far bats can smell, until the basket is empty" {
   expect tab.texts(css(".advice")) == ["The nursery sends another sapling in spring."]
   expect color_over(tab, on_the_line).r < with_line - 20
 }
+
+// Lets time pass without drawing, which is far quicker, and then draws one frame.
+fn skip(tab: BrowserTab, time: Duration) {
+  tab.set_gpu_drawing(false)
+  wait(time - 250ms)
+  tab.set_gpu_drawing(true)
+  wait(250ms)
+}
+
+test "morning comes, unless the world is paused" {
+  set_time_limit(3m)
+  tab = open_world()
+  by_night = color_over(tab, open_field)
+  tab.click("Pause")
+  skip(tab, 10s)
+  expect color_over(tab, open_field) == by_night
+
+  tab.press("p")
+  skip(tab, 10s)
+  expect color_over(tab, open_field).r > by_night.r + 60
+}
+
+test "the view zooms, pans without planting, and turns to fit a phone" {
+  set_time_limit(3m)
+  tab = open_world()
+  tab.press("p")
+  tab.press("+")
+  tab.press("+")
+  wait(250ms)
+  expect not is_mostly(tab, her_mango, is_gold)
+
+  before_drag = color_over(tab, midstream)
+  point_over(tab, open_field)
+  tab.pointer_down()
+  point_over(tab, her_fig)
+  tab.pointer_up()
+  wait(250ms)
+  expect color_over(tab, midstream) != before_drag
+  expect tab.texts(css(".advice strong")) == ["4 saplings left."]
+
+  tab.press("0")
+  tab.resize(500, 800)
+  wait(250ms)
+  expect is_mostly(tab, Spot { x: her_fig.y, y: her_fig.x }, is_violet)
+}
+
+test "the world outlasts a lost GPU, and starting over clears it" {
+  set_time_limit(3m)
+  tab = open_world()
+  tap_over(tab, open_field)
+  tab.click("Pause")
+  tab.lose_gpu(missing_for: 1s)
+  wait(3s)
+  expect is_mostly(tab, open_field, is_violet)
+
+  tab.click("Start over")
+  tab.click("New pasture")
+  wait(250ms)
+  expect not is_mostly(tab, open_field, is_violet)
+  expect tab.texts(css(".advice strong")) == ["6 saplings left."]
+}
+
+test "the help opens by its key, and closes" {
+  tab = open_tab("/")
+  tab.press("?")
+  expect tab.has_text(css("dialog"), "nine saplings")
+  tab.click("Back to the bats")
+  expect tab.count(css("dialog")) == 0
+}
+
+test "someone who has asked for less motion finds the world paused" {
+  tab = open_blank_tab()
+  tab.set_reduced_motion(true)
+  tab.visit("/")
+  expect tab.is_visible("Play")
+}

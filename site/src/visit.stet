@@ -1,4 +1,5 @@
 // The state of one visit to the page: the world, and how it's being watched.
+import shading
 import extra/gestures { Motion }
 import widgets/toasts
 import ./lens { Lens }
@@ -9,6 +10,15 @@ import ./rules/land { Spot }
 import ./rules/woods { Refusal }
 import ./rules/world { World }
 
+// Days are drawn more faintly at a faster pace, or the screen would flash.
+pub table Pace | speed: Int | daylight: F32 {
+  nights       | 1          | 1
+  seasons      | 4          | 0.2
+  years        | 16         | 0
+}
+
+pub var pace = Pace.nights
+pub var is_paused = Window.matches_media("(prefers-reduced-motion: reduce)")
 pub var pasture = World.opening(1)
 pub var outlook = Outlook {}
 pub live saplings_left = @pasture.woods.saplings_left(@pasture.night())
@@ -19,13 +29,27 @@ var ticks_owed = 0.5
 pub fn pass_time(seconds: F64) {
   (width, height) = Window.size()
   @outlook.lens = Lens { ..@outlook.lens, width: F64(width), height: F64(height) }
+  if @is_paused { return }
+
+  @outlook.daylight = shading.mix(@outlook.daylight, @pace.daylight, F32(seconds) * 4)
   @outlook.seconds += seconds
-  @ticks_owed += seconds * calendar.ticks_per_second
+  @ticks_owed += seconds * F64(calendar.ticks_per_second * @pace.speed)
   while @ticks_owed >= 1.0 {
     @pasture.step()
     @outlook.trails.extend(@pasture)
     @ticks_owed -= 1.0
   }
+}
+
+pub fn toggle_pause() { @is_paused = not @is_paused }
+
+pub fn set_pace(chosen: Pace) { (@pace, @is_paused) = (chosen, false) }
+
+// This time nothing has been planted, so every sapling is the visitor's to place.
+pub fn start_over() {
+  @pasture = World(Random.below(1_000_000))
+  @outlook = Outlook {}
+  @pace = :nights
 }
 
 // ## The pointer

@@ -1,0 +1,88 @@
+// The buttons and keys that set the pace, start over and open the help.
+import icons { Icon }
+import extra/gestures
+import widgets/dialog
+import widgets/shortcuts { Command }
+import ../visit { Pace }
+
+type Order = pause | slower | faster | help
+
+const commands: List<Command<Order>> = [
+  Command { id: :pause, label: "Pause or play", keys: "p" },
+  Command { id: :slower, label: "Slower", keys: "s" },
+  Command { id: :faster, label: "Faster", keys: "f" },
+  Command { id: :help, label: "How it works", keys: "?" },
+]
+
+var listener = shortcuts.Listener()
+var shows_help = false
+
+pub fn press(event: KeyEvent) {
+  lens = visit.outlook.lens
+  if gestures.key(event, lens.width, lens.height) is some(motion) { visit.move_view(motion) }
+  order = @listener.press(event, commands) else return
+  match order {
+    :pause => visit.toggle_pause()
+    :slower => visit.set_pace(if visit.pace == :years { :seasons } else { :nights })
+    :faster => visit.set_pace(if visit.pace == :nights { :seasons } else { :years })
+    :help => @shows_help = true
+  }
+}
+
+fn ask_to_start_over() {
+  if await dialog.confirm(
+    "Start over on a new pasture?",
+    "These trees will be lost.",
+    accept: "New pasture",
+  ) {
+    visit.start_over()
+  }
+}
+
+pub view Controls() {
+  <section class="panel controls" aria-label="Controls">
+    <Tool
+      label={if visit.is_paused { "Play" } else { "Pause" }}
+      icon={if visit.is_paused { icons.play } else { icons.pause }}
+      on.use={visit.toggle_pause()}
+    />
+    for pace in Pace.all {
+      <button class="ghost small" aria-pressed={visit.pace == pace} on.click={visit.set_pace(pace)}>
+        "{pace.speed}×"
+      </button>
+    }
+    <Tool label="Start over" icon={icons.rotate_ccw} on.use={await ask_to_start_over()}/>
+    <Tool label="How it works" icon={icons.info} on.use={@shows_help = true}/>
+  </section>
+  if @shows_help { <Help/> }
+  <dialog.ConfirmDialog/>
+}
+
+view Tool(label: Str, icon: icons.Drawing, on.use) {
+  <button class="ghost small icon" aria-label={label} data-tip={label} on.click={on.use()}>
+    <Icon name={icon}/>
+  </button>
+}
+
+view Help() {
+  <dialog.Dialog class="help" aria-label="About this world" on.close={@shows_help = false}>
+    <h2>"How it works"</h2>
+    <p>
+      "The restorer wants to fill this pasture with trees, but she'll only ever have nine saplings. "
+      "The bats have to plant the rest."
+    </p>
+    <p>
+      "Each bat flies a round of fruit trees all night. On some nights it tries a small change, and "
+      "keeps that only if it got more fruit for the distance. It finds a new tree by smelling it from "
+      "a stop that it already makes, so plant stepping stones."
+    </p>
+    <p>
+      "The beads behind a bat are the seeds inside it. They fall in the order that they were "
+      "swallowed, and take root best where many fall together. Crowded trees bear little, so the "
+      "bats keep moving outward."
+    </p>
+    <p>"Scroll or pinch to zoom, and drag to look around."</p>
+    <shortcuts.Sheet commands={commands}/>
+    <button on.click={@shows_help = false}>"Back to the bats"</button>
+  </dialog.Dialog>
+}
