@@ -52,3 +52,12 @@ main { color: #e9edf5; }
 .controls [aria-pressed="true"] { color: #ffe2a6; background: #ffffff1c; }
 .help[open] { display: grid; gap: 0.75rem; }
 .help > * { margin: 0; }
+
+.progress { inset: 0.75rem auto auto 0.75rem; }
+.progress h1 { margin: 0; font-size: 1.35rem; font-weight: 500; color: #fff3da; }
+.progress dl { display: flex; gap: 1.1rem; margin: 0.4rem 0 0; }
+.progress dl div { display: flex; flex-direction: column-reverse; }
+.progress dt { font-size: 12px; font-weight: 400; color: #a9b5ca; }
+.progress dd { margin: 0; font-weight: 600; font-variant-numeric: tabular-nums; }
+.date { color: #b9c3d6; }
+.date::first-letter { text-transform: uppercase; }

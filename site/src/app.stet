@@ -5,6 +5,7 @@ import widgets/toasts
 import widgets/tooltips
 import ./panels/basket { Basket }
 import ./panels/controls
+import ./panels/progress { Progress }
 import ./panels/stage
 import ./picture/scene
 import ./visit
@@ -42,6 +43,7 @@ task play {
 view Page() {
   <main class="dark" on.keydown={controls.press(event)}>
     <stage.Stage/>
+    <Progress/>
     <controls.Controls/>
     <Basket/>
     <toasts.ToastList/>

@@ -1,6 +1,7 @@
 import shading { Vec2, direction }
 import test_tabs { BrowserTab, TestColor, css, open_blank_tab, open_tab, wait }
 import ./rules/land { Spot }
+import ./rules/survey { Survey }
 import ./rules/world { World }
 
 with test_tabs
@@ -56,10 +57,11 @@ test "her trees have the colors of their fruit, and the old forest is green" {
   expect is_mostly(tab, Spot { x: 100, y: 780 }, color => color.g > max(color.r, color.b) + 8)
 }
 
-// The same world as the page's, to say where things should be. Each frame is 15 ticks.
+// The same world as the page's, to say where things should be. Each frame is 15 ticks, and
+// open_world lets two go by.
 fn twin_after(frames: Int) -> World {
   var twin = World.opening(1)
-  for _ in 0..frames * 15 { twin.step() }
+  for _ in 0..(2 + frames) * 15 { twin.step() }
   twin
 }
 
@@ -70,7 +72,7 @@ fn brightness(tab: BrowserTab, point: Vec2) -> Int {
 
 test "each bat is drawn where it is, with its seeds behind it" {
   set_time_limit(3m)
-  (tab, twin) = (open_world(), twin_after(2))
+  (tab, twin) = (open_world(), twin_after(0))
   fliers = twin.bats.filter(flier => flier.is_airborne())
   expect fliers.size > 20
   for flier in fliers {
@@ -200,4 +202,22 @@ test "someone who has asked for less motion finds the world paused" {
   tab.set_reduced_motion(true)
   tab.visit("/")
   expect tab.is_visible("Play")
+}
+
+test "a year passes in seven seconds at the fastest pace, and the figures follow" {
+  set_time_limit(3m)
+  tab = open_world()
+  expect tab.texts(css(".date")) == ["Late summer of year 1"]
+  tab.click("16×")
+  skip(tab, 7s)
+  expect tab.texts(css(".date")) == ["Late summer of year 2"]
+
+  twin = twin_after(28 * 16)
+  (wild, found) = (twin.woods.trees.count(tree => tree.origin is :wild(_, _)), Survey(twin))
+  expect tab.texts(css(".progress dd")) == [
+    "{wild}",
+    "{found.shaded_percent}%",
+    "{found.gap} m",
+    "{found.crossing} of {twin.bats.size}",
+  ]
 }

@@ -7,6 +7,7 @@ import ./picture/scene { Outlook }
 import ./rules/calendar
 import ./rules/fruit { Fruit }
 import ./rules/land { Spot }
+import ./rules/survey { Milestone, Survey }
 import ./rules/woods { Refusal }
 import ./rules/world { World }
 
@@ -21,6 +22,8 @@ pub var pace = Pace.nights
 pub var is_paused = Window.matches_media("(prefers-reduced-motion: reduce)")
 pub var pasture = World.opening(1)
 pub var outlook = Outlook {}
+pub var progress = Survey(@pasture)
+var announced = List<Milestone>()
 pub live saplings_left = @pasture.woods.saplings_left(@pasture.night())
 
 // It starts at a half, so that a frame that's slightly early or late still gets one tick.
@@ -35,9 +38,23 @@ pub fn pass_time(seconds: F64) {
   @outlook.seconds += seconds
   @ticks_owed += seconds * F64(calendar.ticks_per_second * @pace.speed)
   while @ticks_owed >= 1.0 {
-    @pasture.step()
-    @outlook.trails.extend(@pasture)
+    step()
     @ticks_owed -= 1.0
+  }
+}
+
+fn step() {
+  @pasture.step()
+  @outlook.trails.extend(@pasture)
+  if calendar.since_dusk(@pasture.tick) == 0 { take_survey() }
+}
+
+fn take_survey() {
+  @progress = Survey(@pasture)
+  for milestone in Milestone.all {
+    if not @progress.has_reached(milestone) or @announced.has(milestone) { continue }
+    @announced.push(milestone)
+    toasts.show(milestone.news, kind: :success, duration: 9s)
   }
 }
 
@@ -50,6 +67,7 @@ pub fn start_over() {
   @pasture = World(Random.below(1_000_000))
   @outlook = Outlook {}
   @pace = :nights
+  (@progress, @announced) = (Survey(@pasture), [])
 }
 
 // ## The pointer

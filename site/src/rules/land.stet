@@ -71,6 +71,16 @@ pub fn is_pasture(spot: Spot) -> Bool {
   has_soil(spot) and Side.all.all(side => outside_forest(spot.point(), side) > 30)
 }
 
+// Spots that cover the pasture evenly, 40 meters apart.
+pub fn pasture_grid() -> List<Spot> {
+  var spots = List<Spot>()
+  for y in 20..height by 40 {
+    for x in 20..width by 40 { spots.push(Spot { x: i16(x), y: i16(y) }) }
+  }
+
+  spots.filter(is_pasture)
+}
+
 expect is_pasture(Spot { x: 500, y: 500 }) and not is_pasture(roost(:east))
 expect not has_soil(Spot.under(vec2(stream_x(300), 300)))
 expect not has_soil(hut) and not has_soil(Spot { x: -1, y: 500 })
