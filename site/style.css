@@ -61,3 +61,16 @@ main { color: #e9edf5; }
 .progress dd { margin: 0; font-weight: 600; font-variant-numeric: tabular-nums; }
 .date { color: #b9c3d6; }
 .date::first-letter { text-transform: uppercase; }
+
+.handover {
+  display: flex;
+  flex-direction: column;
+  align-items: center;
+  justify-content: center;
+  gap: 0.2rem;
+  padding-left: 0.6rem;
+  border-left: 1px solid #ffffff1a;
+  font-size: 12px;
+  text-align: center;
+  color: #b9c3d6;
+}

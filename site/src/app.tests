@@ -1,5 +1,5 @@
 import shading { Vec2, direction }
-import test_tabs { BrowserTab, TestColor, css, open_blank_tab, open_tab, wait }
+import test_tabs { BrowserTab, TestColor, becomes_true, css, open_blank_tab, open_tab, wait }
 import ./rules/land { Spot }
 import ./rules/survey { Survey }
 import ./rules/world { World }
@@ -114,6 +114,7 @@ test "a tap plants the chosen kind under the pointer, but not in the stream" {
   wait(250ms)
   expect is_mostly(tab, open_field, is_gold)
   expect tab.texts(css(".advice strong")) == ["3 saplings left."]
+  expect not tab.is_checked("Leave it to her")
 }
 
 test "a gold line marks how far bats can smell, until the basket is empty" {
@@ -208,6 +209,7 @@ test "a year passes in seven seconds at the fastest pace, and the figures follow
   set_time_limit(3m)
   tab = open_world()
   expect tab.texts(css(".date")) == ["Late summer of year 1"]
+  tab.click("Leave it to her")
   tab.click("16×")
   skip(tab, 7s)
   expect tab.texts(css(".date")) == ["Late summer of year 2"]
@@ -220,4 +222,14 @@ test "a year passes in seven seconds at the fastest pace, and the figures follow
     "{found.gap} m",
     "{found.crossing} of {twin.bats.size}",
   ]
+}
+
+test "someone who only watches sees her plant, and is told when the forests meet" {
+  set_time_limit(3m)
+  tab = open_world()
+  tab.set_gpu_drawing(false)
+  tab.click("16×")
+  expect becomes_true(3s, () => tab.is_visible("The restorer has planted a palm."))
+  expect becomes_true(35s, () => tab.texts(css(".progress dd"))[2] == "none")
+  expect tab.has_text(css(".toasts"), "The two forests have met.")
 }

@@ -7,6 +7,7 @@ import ./picture/scene { Outlook }
 import ./rules/calendar
 import ./rules/fruit { Fruit }
 import ./rules/land { Spot }
+import ./rules/plans
 import ./rules/survey { Milestone, Survey }
 import ./rules/woods { Refusal }
 import ./rules/world { World }
@@ -25,6 +26,9 @@ pub var outlook = Outlook {}
 pub var progress = Survey(@pasture)
 var announced = List<Milestone>()
 pub live saplings_left = @pasture.woods.saplings_left(@pasture.night())
+
+// She plants by herself until the visitor does, so that someone who only watches sees it all.
+pub var is_left_to_her = true
 
 // It starts at a half, so that a frame that's slightly early or late still gets one tick.
 var ticks_owed = 0.5
@@ -47,6 +51,7 @@ fn step() {
   @pasture.step()
   @outlook.trails.extend(@pasture)
   if calendar.since_dusk(@pasture.tick) == 0 { take_survey() }
+  if @is_left_to_her and plans.is_planting_time(@pasture.tick) { let_her_plant() }
 }
 
 fn take_survey() {
@@ -66,7 +71,7 @@ pub fn set_pace(chosen: Pace) { (@pace, @is_paused) = (chosen, false) }
 pub fn start_over() {
   @pasture = World(Random.below(1_000_000))
   @outlook = Outlook {}
-  @pace = :nights
+  (@pace, @is_left_to_her) = (:nights, false)
   (@progress, @announced) = (Survey(@pasture), [])
 }
 
@@ -80,14 +85,29 @@ pub fn hover(x: F64, y: F64) { @outlook.pointer = spot_at(x, y) }
 
 pub fn end_hover() { @outlook.pointer = none }
 
-pub fn tap(x: F64, y: F64) { plant(spot_at(x, y)) }
+pub fn tap(x: F64, y: F64) {
+  if plant(spot_at(x, y), @outlook.sapling) { @is_left_to_her = false }
+}
 
 // ## Planting
 
 pub fn choose(kind: Fruit) { @outlook.sapling = kind }
 
-fn plant(at: Spot) {
-  @pasture.plant(at, @outlook.sapling) catch refusal { toasts.show(excuse_for(refusal)) }
+pub fn leave_to_her(is_left: Bool) { @is_left_to_her = is_left }
+
+fn let_her_plant() {
+  (at, kind) = plans.next_sapling(@pasture) else return
+  if plant(at, kind) { toasts.show("The restorer has planted a {kind.name}.") }
+}
+
+// If the sapling can't go there, this says why and returns false.
+fn plant(at: Spot, kind: Fruit) -> Bool {
+  @pasture.plant(at, kind) catch refusal {
+    toasts.show(excuse_for(refusal))
+    return false
+  }
+
+  true
 }
 
 table excuse_for(refusal: Refusal) -> Str {

@@ -21,6 +21,15 @@ pub view Basket() {
     </p>
     <div class="kinds">
       for kind in Fruit.all { <Kind kind={kind} now={@season}/> }
+      <label class="handover">
+        <input
+          type="checkbox"
+          role="switch"
+          checked={visit.is_left_to_her}
+          on.change={visit.leave_to_her(checked)}
+        />
+        "Leave it to her"
+      </label>
     </div>
   </section>
 }

@@ -1,0 +1,39 @@
+// What the restorer plants, and where, when the choice is left to her.
+import ./calendar
+import ./changes { scent_range }
+import ./fruit { Fruit }
+import ./land { Spot }
+import ./woods { Tree }
+import ./world { World }
+
+const middle: Spot = Spot { x: land.width / 2, y: land.height / 2 }
+
+// She plants every other afternoon, which gives the bats time to learn of the last tree.
+pub fn is_planting_time(tick: Size) -> Bool {
+  calendar.night_at(tick) % 2 == 0 and calendar.since_dusk(tick) == calendar.ticks_per_night - 40
+}
+
+// It's none if her basket is empty, or if the bats could smell no open pasture.
+pub fn next_sapling(current: World) -> (Spot, Fruit)? {
+  (trees, night, stops) = (current.woods.trees, current.night(), current.stops())
+  hers = trees.filter(woods.is_planted)
+  choices = land.pasture_grid().filter(
+    at => current.woods.refusal(at, night) is none
+      and stops.any(stop => stop.is_within(scent_range, at))
+  )
+  (try choices.max_by(at => promise_of(at, trees, hers)), try kind_for(night, hers))
+}
+
+// The best spot is far out in the open, toward the middle, and within scent of her other trees.
+fn promise_of(at: Spot, trees: [Tree], hers: [Tree]) -> F64 {
+  openness = trees.map(tree => tree.at.distance(at)).min() else 0.0
+  links = min(hers.count(tree => tree.at.is_within(scent_range, at)), 2)
+  openness + F64(links) * 70.0 - at.distance(middle) * 0.15
+}
+
+// Of the kinds that will bear for the next three nights, the one that she has planted least.
+fn kind_for(night: Size, hers: [Tree]) -> Fruit? {
+  Fruit.all
+    .filter(kind => [1, 2, 3].all(ahead => kind.ripeness(calendar.season_of(night + ahead)) > 0))
+    .min_by(kind => hers.count(tree => tree.fruit == kind))
+}
