@@ -1,5 +1,6 @@
 import shading { Vec2, direction }
 import test_tabs { BrowserTab, TestColor, becomes_true, css, open_blank_tab, open_tab, wait }
+import ./picture/restorer { Restorer }
 import ./rules/land { Spot }
 import ./rules/survey { Survey }
 import ./rules/world { World }
@@ -232,4 +233,20 @@ test "someone who only watches sees her plant, and is told when the forests meet
   expect becomes_true(3s, () => tab.is_visible("The restorer has planted a palm."))
   expect becomes_true(35s, () => tab.texts(css(".progress dd"))[2] == "none")
   expect tab.has_text(css(".toasts"), "The two forests have met.")
+}
+
+test "the caves, the hut, the restorer and her lamps are drawn" {
+  set_time_limit(3m)
+  tab = open_world()
+  expect brightness(tab, land.roost(:east).point()) < 30
+  roof = color_over(tab, Spot { x: land.hut.x, y: land.hut.y - 8 })
+  expect roof.r > roof.b + 20
+  expect is_gold(color_over(tab, Spot { x: her_fig.x, y: her_fig.y + 41 }))
+
+  var walker = Restorer {}
+  walker.walk(twin_after(0).woods.trees, 3.5)
+  expect not is_gold(color_over(tab, Spot.under(walker.at)))
+  skip(tab, 3s)
+  hat = color_over(tab, Spot.under(walker.at))
+  expect is_gold(hat) and hat.r > 190
 }

@@ -40,6 +40,7 @@ pub fn pass_time(seconds: F64) {
 
   @outlook.daylight = shading.mix(@outlook.daylight, @pace.daylight, F32(seconds) * 4)
   @outlook.seconds += seconds
+  @outlook.walker.walk(@pasture.woods.trees, F32(seconds) * F32(@pace.speed))
   @ticks_owed += seconds * F64(calendar.ticks_per_second * @pace.speed)
   while @ticks_owed >= 1.0 {
     step()

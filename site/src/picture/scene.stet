@@ -10,7 +10,9 @@ import ../rules/world { World }
 import ./crowns { Crown }
 import ./glows { Glows }
 import ./ground
+import ./landmarks
 import ./planting
+import ./restorer { Restorer }
 import ./seeds
 import ./sky { Sky }
 import ./trails { Trails }
@@ -23,6 +25,7 @@ pub data Outlook {
   seconds: F64 = 0.0,
   daylight: F32 = 1,
   trails: Trails = Trails(),
+  walker: Restorer = Restorer {},
   sapling: Fruit = :fig,
   pointer: Spot? = none,
 }
@@ -42,6 +45,7 @@ pub fn draw(canvas: HTMLCanvasElement, shown: World, outlook: Outlook) {
     pass.camera = camera
     draw_ground(edit pass, shelter, range, light)
     glows_in_the_grass(shown).draw(edit pass, light.pixel)
+    draw_landmarks(edit pass, outlook.walker, light)
     draw_trees(edit pass, trees, light)
     glows_in_the_air(shown, outlook).draw(edit pass, light.pixel)
     draw_bats(edit pass, shown, light)
@@ -72,6 +76,27 @@ fn draw_ground(edit pass: RenderPass, shelter: Texture, range: Texture, light: S
     ground.color_at(at, pixel.sample(shelter, pixel.uv), light)
       + planting.range_glow(pixel.sample(range, pixel.uv).r, at, light)
   })
+}
+
+fn draw_landmarks(edit pass: RenderPass, walker: Restorer, light: Sky) {
+  pass.draw_quads(
+    gpu.Buffer.of(walker.pools()),
+    :add,
+    at => shading.Quad.square(at, 75),
+    (pixel, _) => restorer.pool_at(pixel.uv, light),
+  )
+  pass.draw_quads(
+    gpu.Buffer.of([walker.quad()]),
+    :alpha,
+    quad => quad,
+    (pixel, _) => restorer.color_at(pixel.uv, light),
+  )
+  pass.draw_quads(
+    gpu.Buffer.of(landmarks.all()),
+    :alpha,
+    landmark => landmark.quad(),
+    (pixel, landmark) => landmark.color_at(pixel.position_2d(), light),
+  )
 }
 
 fn draw_trees(edit pass: RenderPass, trees: gpu.Buffer<Crown>, light: Sky) {
@@ -117,6 +142,7 @@ fn glows_in_the_air(shown: World, outlook: Outlook) -> Glows {
   seeds.add_falling(edit lights, shown)
   seeds.add_carried(edit lights, shown)
   outlook.trails.add_to(edit lights, shown.tick)
+  outlook.walker.add_lamps(edit lights)
   if outlook.pointer is some(at) {
     planting.add_preview(edit lights, shown, at, outlook.sapling)
   }
