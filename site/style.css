@@ -74,3 +74,7 @@ main { color: #e9edf5; }
   text-align: center;
   color: #b9c3d6;
 }
+
+.story { inset: 4rem 0.75rem auto auto; width: 19rem; display: grid; gap: 0.4rem; color: #c9d2e3; }
+.story h2 { margin: 0; font-size: 1.2rem; font-weight: 500; color: var(--fruit, #fff3da); }
+.story .close { position: absolute; inset: 0.35rem 0.35rem auto auto; }

@@ -4,6 +4,7 @@ import graphics
 import widgets/toasts
 import widgets/tooltips
 import ./panels/basket { Basket }
+import ./panels/card { Card }
 import ./panels/controls
 import ./panels/progress { Progress }
 import ./panels/stage
@@ -46,6 +47,7 @@ view Page() {
     <Progress/>
     <controls.Controls/>
     <Basket/>
+    if visit.outlook.subject is some(subject) { <Card subject={subject}/> }
     <toasts.ToastList/>
     <tooltips.Tooltips/>
     if @has_gpu == false {

@@ -250,3 +250,26 @@ test "the caves, the hut, the restorer and her lamps are drawn" {
   hat = color_over(tab, Spot.under(walker.at))
   expect is_gold(hat) and hat.r > 190
 }
+
+test "a tapped tree tells where it came from, and stays bright with its family" {
+  set_time_limit(3m)
+  (tab, twin) = (open_world(), twin_after(0))
+  tab.click("Pause")
+  mango = twin.woods.tree_at(her_mango) else panic("she planted it")
+  children = twin.woods.trees.filter(tree => tree.origin is :wild(_, seed) and seed.parent == mango)
+  tap_over(tab, children[0].at)
+  expect tab.texts(css(".story h2")) == ["A wild mango"]
+
+  tab.click("its parent")
+  wait(250ms)
+  expect tab.texts(css(".story p")) == [
+    "She planted it in early spring of year 1.",
+    "It has {twin.woods.ripe[mango]} ripe fruits, and {children.size} descendants.",
+  ]
+  expect is_mostly(tab, her_mango, color => color.r > 110)
+  expect is_mostly(tab, her_fig, color => color.r < 110)
+
+  tap_over(tab, open_field)
+  expect tab.count(css(".story")) == 0
+  expect tab.texts(css(".advice strong")) == ["4 saplings left."]
+}

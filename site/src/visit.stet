@@ -4,6 +4,7 @@ import extra/gestures { Motion }
 import widgets/toasts
 import ./lens { Lens }
 import ./picture/scene { Outlook }
+import ./picture/spotlight { Subject }
 import ./rules/calendar
 import ./rules/fruit { Fruit }
 import ./rules/land { Spot }
@@ -86,13 +87,24 @@ pub fn hover(x: F64, y: F64) { @outlook.pointer = spot_at(x, y) }
 
 pub fn end_hover() { @outlook.pointer = none }
 
+// A tap on open ground plants only if no card is open, so that closing one can't waste a sapling.
 pub fn tap(x: F64, y: F64) {
-  if plant(spot_at(x, y), @outlook.sapling) { @is_left_to_her = false }
+  at = spot_at(x, y)
+  found = subject_at(at)
+  if found is not none or @outlook.subject is not none {
+    pick(found)
+  } else if plant(at, @outlook.sapling) {
+    @is_left_to_her = false
+  }
 }
+
+fn subject_at(at: Spot) -> Subject? { :tree(try @pasture.woods.tree_at(at)) }
+
+pub fn pick(subject: Subject?) { @outlook.subject = subject }
 
 // ## Planting
 
-pub fn choose(kind: Fruit) { @outlook.sapling = kind }
+pub fn choose(kind: Fruit) { (@outlook.sapling, @outlook.subject) = (kind, none) }
 
 pub fn leave_to_her(is_left: Bool) { @is_left_to_her = is_left }
 

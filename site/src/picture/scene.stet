@@ -15,6 +15,7 @@ import ./planting
 import ./restorer { Restorer }
 import ./seeds
 import ./sky { Sky }
+import ./spotlight { Subject }
 import ./trails { Trails }
 import ./wings
 
@@ -28,6 +29,7 @@ pub data Outlook {
   walker: Restorer = Restorer {},
   sapling: Fruit = :fig,
   pointer: Spot? = none,
+  subject: Subject? = none,
 }
 
 pub fn draw(canvas: HTMLCanvasElement, shown: World, outlook: Outlook) {
@@ -49,6 +51,7 @@ pub fn draw(canvas: HTMLCanvasElement, shown: World, outlook: Outlook) {
     draw_trees(edit pass, trees, light)
     glows_in_the_air(shown, outlook).draw(edit pass, light.pixel)
     draw_bats(edit pass, shown, light)
+    if outlook.subject is some(subject) { draw_spotlight(edit pass, shown, subject, light) }
   })
 
   frame.render_to_screen(black, (edit pass) => pass.fill(pixel => {
@@ -128,6 +131,17 @@ fn draw_bats(edit pass: RenderPass, shown: World, light: Sky) {
     pose => pose.quad(),
     (pixel, pose) => pose.color_at(pixel.uv, light),
   )
+}
+
+// Dims everything, and then draws what belongs to the subject over again.
+fn draw_spotlight(edit pass: RenderPass, shown: World, subject: Subject, light: Sky) {
+  pass.fill_with_alpha(:multiply, _ => shading.rgba(0.2, 0.24, 0.33, 1))
+  trees = subject.trees(shown).map(id => Crown(id, shown.woods.trees[id], shown.tick))
+  draw_trees(edit pass, gpu.Buffer.of(trees), light)
+
+  var lights = Glows()
+  subject.add_to(edit lights, shown, light.seconds)
+  lights.draw(edit pass, light.pixel)
 }
 
 fn glows_in_the_grass(shown: World) -> Glows {

@@ -82,6 +82,13 @@ pub fn Woods.has_room(self, at: Spot) -> Bool {
   @trees.all(tree => not tree.at.is_within(spacing, at))
 }
 
+// The nearest of the trees that leave no room at this spot.
+pub fn Woods.tree_at(self, at: Spot) -> Size? {
+  if @has_room(at) { return none }
+  distances = @trees.map(tree => tree.at.squared_distance(at))
+  distances.find(try distances.min())
+}
+
 // ## The restorer
 
 pub type Refusal = no_saplings | not_pasture | crowded

@@ -1,0 +1,18 @@
+import ./gut { Seed }
+import ./land { Spot }
+
+fn child_of(parent: Size?) -> Tree {
+  origin: woods.Origin = if parent is some(id) {
+    :wild(0, Seed { fruit: :fig, parent: id, number: 0, due: 0 })
+  } else {
+    :planted
+  }
+
+  Tree { at: Spot { x: 0, y: 0 }, fruit: :fig, origin, born: 0 }
+}
+
+test "a line runs over several generations, and leaves out cousins" {
+  trees = [child_of(none), child_of(none), child_of(0), child_of(1), child_of(2), child_of(0)]
+  expect ancestors(trees, 4) == [2, 0] and ancestors(trees, 1).is_empty()
+  expect descendants(trees, 0) == [2, 4, 5] and descendants(trees, 2) == [4]
+}
