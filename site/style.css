@@ -78,3 +78,21 @@ main { color: #e9edf5; }
 .story { inset: 4rem 0.75rem auto auto; width: 19rem; display: grid; gap: 0.4rem; color: #c9d2e3; }
 .story h2 { margin: 0; font-size: 1.2rem; font-weight: 500; color: var(--fruit, #fff3da); }
 .story .close { position: absolute; inset: 0.35rem 0.35rem auto auto; }
+.story small { color: #a9b5ca; }
+.trial { color: #ffcf70; }
+.fruits { display: flex; flex-wrap: wrap; gap: 0 0.3rem; margin: 0; padding: 0; list-style: none; }
+.fruits:empty::before { content: "none"; }
+.fruits li { margin: 0; color: var(--fruit); }
+.fruits li + li::before { content: "› "; color: #a9b5ca; }
+
+@media (max-width: 760px) {
+  .progress { inset: 0.5rem 0.5rem auto; display: flex; flex-wrap: wrap; align-items: baseline; justify-content: space-between; padding-block: 0.4rem; }
+  .progress h1 { font-size: 1.05rem; }
+  .progress dl { width: 100%; justify-content: space-between; margin-top: 0.1rem; }
+  .date, .kind { font-size: 12px; }
+  .controls { inset: auto 0.5rem 0.5rem; justify-content: space-between; gap: 0; }
+  .controls button { min-width: 0; padding-inline: 0.4rem; }
+  .basket { bottom: 3.7rem; padding: 0.4rem; }
+  .story { inset: 6rem 0.5rem auto; width: auto; }
+  .toasts { --toasts-inset: auto 0.5rem 11.5rem auto; }
+}

@@ -273,3 +273,41 @@ test "a tapped tree tells where it came from, and stays bright with its family" 
   expect tab.count(css(".story")) == 0
   expect tab.texts(css(".advice strong")) == ["4 saplings left."]
 }
+
+fn middle_of_first_leg(twin: World, round: [Size]) -> Vec2 {
+  twin.woods.trees[round[0]].at.point().mix(twin.woods.trees[round[1]].at.point(), 0.5)
+}
+
+test "a followed bat shows its round, on its card and on the land" {
+  set_time_limit(3m)
+  (tab, twin) = (open_world(), twin_after(0))
+  flier = twin.bats.first_where(other => other.memory.trial is not none)
+    else panic("some bat is trying a change")
+  tab.click("Pause")
+  tab.click("Follow a bat")
+  wait(250ms)
+  expect tab.texts(css(".story h2")) == ["Bat {flier.id + 1}, of the west cave"]
+  expect tab.texts(css("[aria-label='Its round'] li"))
+    == flier.memory.kept.map(stop => "{twin.woods.trees[stop].fruit.name}")
+  expect tab.has_text(css(".tonight"), "Tonight it tries")
+  expect brightness(tab, middle_of_first_leg(twin, flier.memory.tonight())) > 130
+  expect brightness(tab, open_field.point()) < 60
+
+  tab.press("escape")
+  expect tab.count(css(".story")) == 0
+}
+
+test "every round can be shown at once, and a paused bat can be tapped" {
+  set_time_limit(3m)
+  (tab, twin) = (open_world(), twin_after(0))
+  tab.click("Pause")
+  on_a_round = Spot.under(middle_of_first_leg(twin, twin.bats[0].memory.kept))
+  unmarked = color_over(tab, on_a_round)
+  tab.click("Rounds")
+  wait(250ms)
+  expect color_over(tab, on_a_round).r > unmarked.r + 20
+
+  flier = twin.bats.first_where(other => other.is_airborne()) else panic("it's night")
+  tap_over(tab, Spot.under(flier.flight.at))
+  expect tab.texts(css(".story h2")) == ["Bat {flier.id + 1}, of the west cave"]
+}

@@ -98,9 +98,25 @@ pub fn tap(x: F64, y: F64) {
   }
 }
 
-fn subject_at(at: Spot) -> Subject? { :tree(try @pasture.woods.tree_at(at)) }
+// Bats are too quick to aim at, so a tap finds one only while the world is paused.
+fn subject_at(at: Spot) -> Subject? {
+  caught = @pasture.bats.find_where(
+    flier => flier.is_airborne() and at.is_within(12, Spot.under(flier.flight.at))
+  )
+  if @is_paused and caught is some(id) { return :bat(id) }
+  :tree(try @pasture.woods.tree_at(at))
+}
 
 pub fn pick(subject: Subject?) { @outlook.subject = subject }
+
+// Picks the next bat that's trying a change, or just the next one if none is.
+pub fn follow_a_bat() {
+  first: Int = if @outlook.subject is some(:bat(id)) { id + 1 } else { 0 }
+  in_turn = List.filled_by(@pasture.bats.size - 1, k => Size((first + k) % @pasture.bats.size))
+  pick(:bat(in_turn.first_where(id => @pasture.bats[id].memory.trial is not none) else in_turn[0]))
+}
+
+pub fn toggle_rounds() { @outlook.shows_rounds = not @outlook.shows_rounds }
 
 // ## Planting
 

@@ -5,6 +5,7 @@ import ../rules/calendar
 import ../rules/family
 import ../rules/growth
 import ../visit
+import ./bat_story { BatStory }
 
 pub view Card(subject: Subject) {
   <aside class="panel story">
@@ -12,6 +13,7 @@ pub view Card(subject: Subject) {
       <Icon name={icons.x}/>
     </button>
     match subject {
+      :bat(id) => <BatStory id={id}/>
       :tree(id) => <TreeStory id={id}/>
     }
   </aside>

@@ -1,16 +1,19 @@
-// The buttons and keys that set the pace, start over and open the help.
+// The buttons and keys that set the pace, choose what to watch, start over and open the help.
 import icons { Icon }
 import extra/gestures
 import widgets/dialog
 import widgets/shortcuts { Command }
 import ../visit { Pace }
 
-type Order = pause | slower | faster | help
+type Order = pause | slower | faster | follow | rounds | close | help
 
 const commands: List<Command<Order>> = [
   Command { id: :pause, label: "Pause or play", keys: "p" },
   Command { id: :slower, label: "Slower", keys: "s" },
   Command { id: :faster, label: "Faster", keys: "f" },
+  Command { id: :follow, label: "Follow a bat", keys: "b" },
+  Command { id: :rounds, label: "Show every round", keys: "r" },
+  Command { id: :close, label: "Close the card", keys: "escape" },
   Command { id: :help, label: "How it works", keys: "?" },
 ]
 
@@ -25,6 +28,9 @@ pub fn press(event: KeyEvent) {
     :pause => visit.toggle_pause()
     :slower => visit.set_pace(if visit.pace == :years { :seasons } else { :nights })
     :faster => visit.set_pace(if visit.pace == :nights { :seasons } else { :years })
+    :follow => visit.follow_a_bat()
+    :rounds => visit.toggle_rounds()
+    :close => visit.pick(none)
     :help => @shows_help = true
   }
 }
@@ -41,6 +47,15 @@ fn ask_to_start_over() {
 
 pub view Controls() {
   <section class="panel controls" aria-label="Controls">
+    <button class="ghost small" on.click={visit.follow_a_bat()}>"Follow a bat"</button>
+    <button
+      class="ghost small"
+      aria-pressed={visit.outlook.shows_rounds}
+      data-tip="Every round: amber for the west cave, and blue for the east"
+      on.click={visit.toggle_rounds()}
+    >
+      "Rounds"
+    </button>
     <Tool
       label={if visit.is_paused { "Play" } else { "Pause" }}
       icon={if visit.is_paused { icons.play } else { icons.pause }}
@@ -81,7 +96,9 @@ view Help() {
       "swallowed, and take root best where many fall together. Crowded trees bear little, so the "
       "bats keep moving outward."
     </p>
-    <p>"Scroll or pinch to zoom, and drag to look around."</p>
+    <p>
+      "Tap a tree to see its family, or pause and tap a bat. Scroll or pinch to zoom, and drag to look around."
+    </p>
     <shortcuts.Sheet commands={commands}/>
     <button on.click={@shows_help = false}>"Back to the bats"</button>
   </dialog.Dialog>

@@ -4,6 +4,7 @@ import gpu
 import graphics { Frame, RenderPass, Texture }
 import shading { Camera2d, Rgb, Vec2, black, transparent, vec2 }
 import ../lens { Lens }
+import ../rules/bat { Bat }
 import ../rules/fruit { Fruit }
 import ../rules/land { Spot }
 import ../rules/world { World }
@@ -30,6 +31,7 @@ pub data Outlook {
   sapling: Fruit = :fig,
   pointer: Spot? = none,
   subject: Subject? = none,
+  shows_rounds: Bool = false,
 }
 
 pub fn draw(canvas: HTMLCanvasElement, shown: World, outlook: Outlook) {
@@ -50,7 +52,7 @@ pub fn draw(canvas: HTMLCanvasElement, shown: World, outlook: Outlook) {
     draw_landmarks(edit pass, outlook.walker, light)
     draw_trees(edit pass, trees, light)
     glows_in_the_air(shown, outlook).draw(edit pass, light.pixel)
-    draw_bats(edit pass, shown, light)
+    draw_bats(edit pass, shown.bats, shown.tick, light)
     if outlook.subject is some(subject) { draw_spotlight(edit pass, shown, subject, light) }
   })
 
@@ -117,8 +119,8 @@ fn draw_trees(edit pass: RenderPass, trees: gpu.Buffer<Crown>, light: Sky) {
   )
 }
 
-fn draw_bats(edit pass: RenderPass, shown: World, light: Sky) {
-  poses = gpu.Buffer.of(wings.of_bats(shown.bats, shown.tick))
+fn draw_bats(edit pass: RenderPass, bats: [Bat], tick: Size, light: Sky) {
+  poses = gpu.Buffer.of(wings.of_bats(bats, tick))
   pass.draw_quads(
     poses,
     :multiply,
@@ -142,6 +144,7 @@ fn draw_spotlight(edit pass: RenderPass, shown: World, subject: Subject, light: 
   var lights = Glows()
   subject.add_to(edit lights, shown, light.seconds)
   lights.draw(edit pass, light.pixel)
+  if subject is :bat(id) { draw_bats(edit pass, shown.bats[id..=id], shown.tick, light) }
 }
 
 fn glows_in_the_grass(shown: World) -> Glows {
@@ -154,7 +157,8 @@ fn glows_in_the_air(shown: World, outlook: Outlook) -> Glows {
   var lights = Glows()
   seeds.add_fruit(edit lights, shown)
   seeds.add_falling(edit lights, shown)
-  seeds.add_carried(edit lights, shown)
+  for flier in shown.bats { seeds.add_carried(edit lights, shown, flier) }
+  if outlook.shows_rounds { spotlight.add_all_rounds(edit lights, shown) }
   outlook.trails.add_to(edit lights, shown.tick)
   outlook.walker.add_lamps(edit lights)
   if outlook.pointer is some(at) {

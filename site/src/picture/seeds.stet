@@ -1,5 +1,6 @@
 // The fruit on the trees, and its seeds as they're carried and as they fall.
 import shading { direction, fract, saturate, sqrt }
+import ../rules/bat { Bat }
 import ../rules/world { World }
 import ./colors
 import ./crowns { Crown }
@@ -20,14 +21,12 @@ pub fn add_fruit(edit lights: Glows, shown: World) {
 }
 
 // A bat's seeds follow it like beads. The last in line is the oldest, and will be the next to fall.
-pub fn add_carried(edit lights: Glows, shown: World) {
-  for flier in shown.bats {
-    if not flier.is_airborne() { continue }
-    carried = shown.woods.guts[flier.id].seeds
-    for place, seed in carried {
-      behind = direction(flier.flight.heading) * (4 + F32(carried.size - place) * 5.5)
-      lights.spark(flier.flight.at - behind, 1.6, colors.of_fruit(seed.fruit) * 2.2)
-    }
+pub fn add_carried(edit lights: Glows, shown: World, flier: Bat) {
+  if not flier.is_airborne() { return }
+  carried = shown.woods.guts[flier.id].seeds
+  for place, seed in carried {
+    behind = direction(flier.flight.heading) * (4 + F32(carried.size - place) * 5.5)
+    lights.spark(flier.flight.at - behind, 1.6, colors.of_fruit(seed.fruit) * 2.2)
   }
 }
 

@@ -1,16 +1,22 @@
-// Picks out the tree that the visitor is asking about, with its family.
-import shading { Rgb, Vec2, fract, white }
+// Picks out what the visitor is asking about: a tree with its family, or a bat with its round.
+import shading { Rgb, Vec2, fract, rgb, white }
+import ../rules/bat { Bat }
 import ../rules/family
+import ../rules/memory { Round }
 import ../rules/world { World }
 import ./colors
 import ./crowns { Crown }
 import ./glows { Glows }
+import ./seeds
 
-pub type Subject = tree(Size)
+pub type Subject = tree(Size) | bat(Size)
+
+const trial_color: Rgb = rgb(1, 0.62, 0.15)
 
 // The trees that stay bright while the rest of the land is dimmed.
 pub fn Subject.trees(self, shown: World) -> List<Size> {
   match self {
+    :bat(id) => shown.bats[id].memory.tonight()
     :tree(id) =>
       family.ancestors(shown.woods.trees, id) + family.descendants(shown.woods.trees, id) + [id]
   }
@@ -18,12 +24,44 @@ pub fn Subject.trees(self, shown: World) -> List<Size> {
 
 pub fn Subject.add_to(self, edit lights: Glows, shown: World, seconds: F32) {
   match self {
+    :bat(id) => add_bat(edit lights, shown, shown.bats[id], seconds)
     :tree(id) => {
       add_family(edit lights, shown, @trees(shown), seconds)
       crown = Crown(id, shown.woods.trees[id], shown.tick)
       lights.ring(crown.at, crown.radius + 8, white)
     }
   }
+}
+
+// The legs that the bat is trying out are gold, and those that it's leaving out tonight are faint.
+fn add_bat(edit lights: Glows, shown: World, flier: Bat, seconds: F32) {
+  usual = legs_of(flier.memory.kept, shown)
+  for (from, to) in usual { lights.line(from, to, 0.2, white * 0.06) }
+  for leg in legs_of(flier.memory.tonight(), shown) {
+    add_thread(
+      edit lights,
+      leg.0,
+      leg.1,
+      if usual.has(leg) { white * 0.4 } else { trial_color },
+      seconds,
+    )
+  }
+
+  lights.ring(flier.flight.at, 23, white * 0.6)
+  seeds.add_carried(edit lights, shown, flier)
+}
+
+// Every bat's round, so faintly that only the flyways which many share stand out.
+pub fn add_all_rounds(edit lights: Glows, shown: World) {
+  for flier in shown.bats {
+    color = if flier.home == :west { rgb(0.3, 0.17, 0.05) } else { rgb(0.07, 0.18, 0.34) }
+    for (from, to) in legs_of(flier.memory.kept, shown) { lights.line(from, to, 0.3, color) }
+  }
+}
+
+fn legs_of(round: Round, shown: World) -> List<(Vec2, Vec2)> {
+  points = round.map(stop => shown.woods.trees[stop].at.point())
+  List.filled_by(points.size, place => (points[place], points[(place + 1) % points.size]))
 }
 
 fn add_family(edit lights: Glows, shown: World, members: [Size], seconds: F32) {

@@ -1,0 +1,66 @@
+// What a bat's card says: its round, the change that it's trying, what it has learned, and its
+// seeds.
+import ../rules/changes { Change }
+import ../rules/fruit { Fruit }
+import ../rules/memory { Lesson, Yield }
+import ../rules/woods { Tree }
+import ../visit
+
+pub view BatStory(id: Size) {
+  live flier = visit.pasture.bats[id]
+  live stops = @flier.memory.kept.map(stop => visit.pasture.woods.trees[stop].fruit)
+  live seeds = visit.pasture.woods.guts[id].seeds.map(seed => seed.fruit)
+
+  <h2>"Bat {id + 1}, of the {@flier.home.name} cave"</h2>
+  <Fruits label="Its round" kinds={@stops}/>
+  <p class="tonight" class.trial={@flier.memory.trial is not none}>
+    if @flier.activity is :asleep {
+      "It's asleep."
+    } else if @flier.memory.trial is not none and @flier.change is some(change) {
+      "Tonight it tries {describe_change(change, visit.pasture.woods.trees)}."
+    } else {
+      "Tonight it keeps to that round."
+    }
+  </p>
+  if @flier.lesson is some(lesson) { <p class="lesson">{describe_lesson(lesson)}</p> }
+  <Fruits label="Seeds inside, oldest first" kinds={@seeds}/>
+}
+
+view Fruits(label: Str, kinds: [Fruit]) {
+  <div>
+    <small>{label}</small>
+    <ol class="fruits" aria-label={label}>
+      for place, kind in kinds key place { <li class="fruit-{kind.name}">{kind.name}</li> }
+    </ol>
+  </div>
+}
+
+fn describe_change(change: Change, trees: [Tree]) -> Text {
+  match change {
+    :add(tree) => "an extra stop, at a {trees[tree].fruit.name}"
+    :trade(place, tree) => "a {trees[tree].fruit.name} instead of stop {place + 1}"
+    :skip(place) => "skipping stop {place + 1}"
+    :reorder(place) => "swapping stops {place + 1} and {place + 2}"
+  }
+}
+
+fn describe_lesson(lesson: Lesson) -> Text {
+  match lesson {
+    :usual(usual) => "Its last flight gave {per_kilometer(usual)} fruits a km."
+    :kept(tried, usual) => "It kept its last change, which gave {per_kilometer(tried)} fruits a km against {per_kilometer(usual)}."
+    :given_up(tried, usual) => "It dropped its last change, which gave {per_kilometer(tried)} fruits a km against {per_kilometer(usual)}."
+  }
+}
+
+fn per_kilometer(night: Yield) -> Text {
+  (F64(night.fruits) * 1000.0 / F64(night.meters)).to_fixed(1)
+}
+
+expect describe_change(:reorder(0), []) == "swapping stops 1 and 2"
+
+expect describe_lesson(:kept(Yield { fruits: 9, meters: 2000 }, Yield { fruits: 3, meters: 3000 }))
+  == "It kept its last change, which gave 4.5 fruits a km against 1.0."
+
+expect describe_lesson(
+  :given_up(Yield { fruits: 0, meters: 2000 }, Yield { fruits: 3, meters: 1500 })
+) == "It dropped its last change, which gave 0.0 fruits a km against 2.0."
