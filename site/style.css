@@ -16,6 +16,8 @@ canvas { position: fixed; inset: 0; width: 100%; height: 100%; touch-action: non
 main { color: #e9edf5; }
 .toasts { --toasts-inset: auto 1rem 8.5rem auto; }
 
+.toast { background: #0b1322; }
+
 .panel {
   position: fixed;
   box-sizing: border-box;
@@ -26,7 +28,7 @@ main { color: #e9edf5; }
 }
 .panel p { margin: 0; }
 
-.basket { inset: auto 0.5rem 0.75rem; max-width: 37rem; margin-inline: auto; display: grid; gap: 0.5rem; }
+.basket { inset: auto 0.5rem 0.75rem; max-width: 38rem; margin-inline: auto; display: grid; gap: 0.5rem; }
 .advice { color: #b9c3d6; text-align: center; font-size: 13px; }
 .advice strong { color: #ffe2a6; }
 .kinds { display: flex; gap: 0.25rem; }
@@ -76,7 +78,7 @@ main { color: #e9edf5; }
 }
 
 .story { inset: 4rem 0.75rem auto auto; width: 19rem; display: grid; gap: 0.4rem; color: #c9d2e3; }
-.story h2 { margin: 0; font-size: 1.2rem; font-weight: 500; color: var(--fruit, #fff3da); }
+.story h2 { margin: 0; font-family: var(--font-heading); font-size: 1.2rem; font-weight: 500; color: var(--fruit, #fff3da); }
 .story .close { position: absolute; inset: 0.35rem 0.35rem auto auto; }
 .story small { color: #a9b5ca; }
 .trial { color: #ffcf70; }

@@ -12,7 +12,7 @@ pub view Basket() {
     <p class="advice">
       if visit.saplings_left > 0 {
         <strong>"{visit.saplings_left.with_noun("sapling", "saplings")} left. "</strong>
-        "Tap the pasture to plant. Bats smell fruit as far as the gold line."
+        "Tap to plant, and draw the bats across. They smell fruit up to the gold line."
       } else if @has_more_coming {
         "The nursery sends another sapling in spring."
       } else {

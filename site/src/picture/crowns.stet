@@ -9,6 +9,7 @@ import ../rules/fruit { Fruit }
 import ../rules/growth
 import ../rules/woods { Tree }
 import ./colors
+import ./scatter { Strewn }
 import ./sky { Sky }
 
 // `turn` is an angle that's different for each tree, so that no two look alike.
@@ -75,12 +76,14 @@ fn boughs(offset: Vec2, turn: F32, toward_light: Vec2) -> Foliage {
     from_bough = offset - direction(F32(k) * golden_angle + turn) * reach
     outside = from_bough.length() - 0.3 - fract(F32(k) * 0.37 + turn) * 0.1 + leaves * 0.11
     exposure =
-      0.78 - reach * 0.42 + (from_bough * 1.15 + offset * 0.25).dot(toward_light) + leaves * 0.5
+      0.78 - reach * 0.42 + (from_bough * 1.15 + offset * 0.25).dot(toward_light) + leaves * 0.35
     seen.exposure = shading.mix(seen.exposure, max(exposure, 0), smoothstep(0.04, -0.03, outside))
     seen.outside = min(seen.outside, outside)
   }
 
-  seen
+  bright_leaves = Strewn(offset.rotate(vec2(5, 2)) + turn).leaf()
+    + Strewn(offset.rotate(vec2(3, -6)) + turn).leaf()
+  Foliage { ..seen, exposure: seen.exposure * (0.92 + bright_leaves * 0.24) }
 }
 
 // Two rings of feathery fronds, of which the upper is the shorter.

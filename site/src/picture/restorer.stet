@@ -1,6 +1,7 @@
 // The restorer, who walks among her saplings with a lantern. She's only for show.
 import math
 import shading { Quad, Rgb, Rgba, Vec2, direction, rgb, saturate, sin, smoothstep, vec2 }
+import ../rules/changes
 import ../rules/land
 import ../rules/woods { Tree }
 import ./glows { Glows }
@@ -11,17 +12,19 @@ const lamplight: Rgb = rgb(1, 0.55, 0.16)
 
 // `goal` is a place in `saplings`, or one past their end for her hut.
 pub data Restorer {
-  at: Vec2 = land.hut.point() + vec2(-30, 30),
+  at: Vec2 = land.hut.point() + vec2(30, -40),
   forward: Vec2 = vec2(0, -1),
   saplings: List<Vec2> = [],
   goal: Int = 0,
+  seconds_since_planting: F32 = 0,
 }
 
 // She goes to the newest sapling first, and then back through the others and home.
 pub fn Restorer.walk(edit self, trees: [Tree], seconds: F32) {
   known = @saplings.size
   @saplings = trees.filter(woods.is_planted).map(tree => tree.at.point())
-  if @saplings.size > known { @goal = @saplings.size - 1 }
+  @seconds_since_planting += seconds
+  if @saplings.size > known { (@goal, @seconds_since_planting) = (@saplings.size - 1, 0) }
 
   way = (@saplings.get(@goal) else land.hut.point()) - @at
   if way.length() < 50 {
@@ -41,6 +44,17 @@ pub fn Restorer.add_lamps(self, edit lights: Glows) {
   for sapling in @saplings {
     for k in 0..12 {
       lights.spark(sapling + direction(F32(k) * math.tau / 12) * 41, 1.2, lamplight * 2.2)
+    }
+  }
+}
+
+// A new sapling sends out rings of scent, as far as a bat could smell it from.
+pub fn Restorer.add_scent(self, edit lights: Glows) {
+  newest = @saplings.last() else return
+  for k in 0..3 {
+    spread = @seconds_since_planting * 0.5 - F32(k) * 0.16
+    if 0 < spread < 1 {
+      lights.ring(newest, spread.sqrt() * changes.scent_range, lamplight * (1 - spread).powi(2))
     }
   }
 }

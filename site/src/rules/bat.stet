@@ -44,7 +44,7 @@ pub fn Bat.is_out(self) -> Bool { @activity is not :asleep | :waking(_) }
 pub fn Bat.is_airborne(self) -> Bool { @activity is :flying(_) | :homing }
 
 // Dusk. After a change that failed, a bat flies its old round once more before it tries another, so
-// the yield that a trial has to beat is always last night's.
+// the yield that a trial has to beat is always that of its last flight.
 pub fn Bat.wake(edit self, forest: Woods, now: Size, edit rng: Rng) {
   if @activity is not :asleep { return }
   roost = land.roost(@home)
