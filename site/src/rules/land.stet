@@ -24,6 +24,9 @@ pub fn Spot.squared_distance(self, other: Spot) -> Int {
 pub fn Spot.distance(self, other: Spot) -> F64 { F64(@squared_distance(other)).sqrt() }
 
 pub fn Spot.is_within(self, meters: u16, other: Spot) -> Bool {
+  claim result
+    == ((@x - other.x) * (@x - other.x) + (@y - other.y) * (@y - other.y) < meters * meters)
+
   @squared_distance(other) < Int(meters) * meters
 }
 

@@ -42,6 +42,7 @@ pub type Woods {
         and 0 <= seed.number < @guts[bat].dropped
     }
   }
+  // No seed grows two trees.
   claim every later in 0..@trees.size {
     every earlier in 0..later { not share_a_seed(@trees[earlier], @trees[later]) }
   }
@@ -119,10 +120,17 @@ pub fn Woods.plant(edit self, at: Spot, kind: Fruit, night: Size) {
 
 // ## Fruit and seeds
 
-pub fn Woods.set_ripe(edit self, tree: Size, fruits: Size) { @ripe[tree] = fruits }
+pub fn Woods.set_ripe(edit self, tree: Size, fruits: Size) {
+  claim @trees == old @trees and @guts == old @guts
+
+  @ripe[tree] = fruits
+}
 
 // Makes room for one more bat's seeds, and returns the number that the bat is known by.
 pub fn Woods.add_bat(edit self) -> Size {
+  claim result == old @guts.size and @guts[..result] == old @guts and @guts[result].seeds.is_empty()
+  claim @trees == old @trees
+
   @guts.push(Gut())
   @guts.size - 1
 }
@@ -133,6 +141,8 @@ pub fn Woods.feed(edit self, bat: Size, tree: Size, now: Size) -> Size {
   require bat < @guts.size and tree < @trees.size
   claim result == min(old @ripe[tree], largest_meal) and @ripe[tree] == old @ripe[tree] - result
   claim @guts[bat].seeds.size == old @guts[bat].seeds.size + min(result, 1)
+  claim @guts[bat].seeds[..old @guts[bat].seeds.size] == old @guts[bat].seeds
+  claim every other in 0..@guts.size { other == bat or @guts[other] == (old @guts)[other] }
   claim if result > 0 {
     @guts[bat].seeds.last() is some(seed) and seed.parent == tree and seed.due > now
   }
@@ -152,6 +162,8 @@ pub fn Woods.drop_seed(edit self, bat: Size, at: Spot, now: Size, is_lucky: Bool
   require bat < @guts.size
   claim (result is not none) == (old @guts[bat].seeds.first() is some(oldest) and oldest.due <= now)
   claim if result is some(seed) { [seed] + @guts[bat].seeds == old @guts[bat].seeds }
+  claim if result is none { identical(self, old self) }
+  claim every other in 0..@guts.size { other == bat or @guts[other] == (old @guts)[other] }
   claim if result is some(seed) and is_lucky and old @has_room(at) {
     @trees
       == old @trees

@@ -111,3 +111,18 @@ test "a tree ripens exactly its crop in a night, and holds no more" {
   run_nights(edit world, 1)
   expect world.woods.ripe[fig] == 72
 }
+
+test "wherever saplings are offered, trees stand on soil and no round has a stop twice" (
+  seed: u8,
+  offers: List<(u8, u8, Fruit)>,
+) {
+  set_time_limit(2m)
+  var world = World(seed)
+  for (x, y, kind) in offers {
+    world.plant(Spot { x: i16(x) * 7 - 50, y: i16(y) * 5 - 50 }, kind) catch _ { continue }
+  }
+
+  run_nights(edit world, 3)
+  expect world.woods.trees.all(tree => land.has_soil(tree.at))
+  expect world.bats.all(flier => Set.of(flier.memory.kept).size == flier.memory.kept.size)
+}
