@@ -1,29 +1,16 @@
-import shading { Vec2, direction }
-import test_tabs { BrowserTab, TestColor, becomes_true, css, open_blank_tab, open_tab, wait }
+import shading { direction }
+import test_tabs { becomes_true, css, open_blank_tab, open_tab, wait }
+import ./looking {
+  brightness, color_over, her_fig, her_mango, is_gold, is_mostly, is_violet, middle_of_first_leg,
+  midstream, moonlit_side, open_field, open_world, point_over, skip, tap_over, twin_after,
+}
+import ./picture/crowns { Crown }
 import ./picture/restorer { Restorer }
 import ./rules/land { Spot }
 import ./rules/survey { Survey }
-import ./rules/world { World }
+import ./rules/woods { Tree }
 
 with test_tabs
-
-// The window is 800 by 500, so a pixel is two meters.
-fn open_world() -> BrowserTab {
-  tab = open_blank_tab()
-  tab.add_gpu()
-  tab.resize(800, 500)
-  tab.visit("/")
-  tab.set_frame_rate(4)
-  wait(500ms)
-  tab
-}
-
-fn color_over(tab: BrowserTab, spot: Spot) -> TestColor {
-  tab.color_at(css("canvas"), F64(spot.x) / 2.0, F64(spot.y) / 2.0)
-}
-
-const midstream: Spot = Spot { x: 750, y: 500 }
-const open_field: Spot = Spot { x: 620, y: 400 }
 
 test "a blue stream runs through the pasture" {
   set_time_limit(3m)
@@ -36,39 +23,12 @@ test "a browser without WebGPU is told so" {
   expect open_tab("/").is_visible("This page needs a browser with WebGPU.")
 }
 
-const her_mango: Spot = Spot { x: 450, y: 470 }
-const her_fig: Spot = Spot { x: 1160, y: 560 }
-
-// Whether most of five places on the moonlit side of a crown have such a color, since a bat may be
-// over any one.
-fn is_mostly(tab: BrowserTab, spot: Spot, is_right: fn(TestColor) -> Bool) -> Bool {
-  offsets: [(i16, i16); 5] = [(-4, -4), (-16, 0), (0, -16), (-12, -12), (-8, -2)]
-  offsets.count(((x, y)) => is_right(color_over(tab, Spot { x: spot.x + x, y: spot.y + y }))) >= 3
-}
-
-fn is_gold(color: TestColor) -> Bool { color.r > color.g > color.b + 25 }
-
-fn is_violet(color: TestColor) -> Bool { color.b > color.r > color.g + 5 }
-
 test "her trees have the colors of their fruit, and the old forest is green" {
   set_time_limit(3m)
   tab = open_world()
   expect is_mostly(tab, her_mango, is_gold)
   expect is_mostly(tab, her_fig, is_violet)
   expect is_mostly(tab, Spot { x: 100, y: 780 }, color => color.g > max(color.r, color.b) + 8)
-}
-
-// The same world as the page's, to say where things should be. Each frame is 15 ticks, and
-// open_world lets two go by.
-fn twin_after(frames: Int) -> World {
-  var twin = World.opening(1)
-  for _ in 0..(2 + frames) * 15 { twin.step() }
-  twin
-}
-
-fn brightness(tab: BrowserTab, point: Vec2) -> Int {
-  color = color_over(tab, Spot.under(point))
-  max(color.r, max(color.g, color.b))
 }
 
 test "each bat is drawn where it is, with its seeds behind it" {
@@ -86,16 +46,6 @@ test "each bat is drawn where it is, with its seeds behind it" {
   for flier in carriers {
     expect brightness(tab, flier.flight.at - direction(flier.flight.heading) * 15) > 200
   }
-}
-
-fn point_over(tab: BrowserTab, spot: Spot) {
-  tab.point_at(css("canvas"), F64(spot.x) / 2.0, F64(spot.y) / 2.0)
-}
-
-fn tap_over(tab: BrowserTab, spot: Spot) {
-  point_over(tab, spot)
-  tab.pointer_down()
-  tab.pointer_up()
 }
 
 test "a tap plants the chosen kind under the pointer, but not in the stream" {
@@ -128,14 +78,6 @@ test "a gold line marks how far bats can smell, until the basket is empty" {
   wait(250ms)
   expect tab.texts(css(".advice")) == ["The nursery sends another sapling in spring."]
   expect color_over(tab, on_the_line).r < with_line - 20
-}
-
-// Lets time pass without drawing, which is far quicker, and then draws one frame.
-fn skip(tab: BrowserTab, time: Duration) {
-  tab.set_gpu_drawing(false)
-  wait(time - 250ms)
-  tab.set_gpu_drawing(true)
-  wait(250ms)
 }
 
 test "morning comes, unless the world is paused" {
@@ -274,10 +216,6 @@ test "a tapped tree tells where it came from, and stays bright with its family" 
   expect tab.texts(css(".advice strong")) == ["4 saplings left."]
 }
 
-fn middle_of_first_leg(twin: World, round: [Size]) -> Vec2 {
-  twin.woods.trees[round[0]].at.point().mix(twin.woods.trees[round[1]].at.point(), 0.5)
-}
-
 test "a followed bat shows its round, on its card and on the land" {
   set_time_limit(3m)
   (tab, twin) = (open_world(), twin_after(0))
@@ -310,4 +248,57 @@ test "every round can be shown at once, and a paused bat can be tapped" {
   flier = twin.bats.first_where(other => other.is_airborne()) else panic("it's night")
   tap_over(tab, Spot.under(flier.flight.at))
   expect tab.texts(css(".story h2")) == ["Bat {flier.id + 1}, of the west cave"]
+}
+
+test "ripe fruit, falling seeds and the bats' trails all shine" {
+  set_time_limit(3m)
+  (tab, twin) = (open_world(), twin_after(0))
+  tab.click("Pause")
+  falling = twin.droppings.filter(seed => twin.tick - seed.tick < 30 and land.has_soil(seed.at))
+  expect falling.size > 0
+  expect falling.all(seed => brightness(tab, seed.at.point()) > 150)
+
+  // The last frame was drawn 15 ticks on from the twin, so the twin's bats are on their own trails.
+  tab.click("Play")
+  wait(250ms)
+  tab.click("Pause")
+  on_trails = twin.bats.filter(
+    flier => flier.is_airborne()
+      and land.is_pasture(Spot.under(flier.flight.at))
+      and twin.woods.guts[flier.id].seeds.size >= 2
+  )
+  expect on_trails.size > 0
+  expect on_trails.all(flier => brightness(tab, flier.flight.at) > 105)
+
+  tap_over(tab, open_field)
+  wait(250ms)
+  later = twin_after(1)
+  crown = Crown(
+    later.woods.trees.size,
+    Tree { at: open_field, fruit: :fig, origin: :planted, born: 3 },
+    later.tick,
+  )
+  for number in 0..8 { expect brightness(tab, crown.place_of_fruit(number)) > 180 }
+}
+
+test "years later, wild trees of each fruit's color stand on what was grass" {
+  set_time_limit(3m)
+  tab = open_world()
+  tab.click("Leave it to her")
+  tab.click("16×")
+  skip(tab, 14s)
+  twin = twin_after(56 * 16)
+  grown = twin.woods.trees.filter(
+    tree => woods.is_wild(tree) and land.is_pasture(tree.at) and tree.born < 12
+  )
+  (mangoes, figs) =
+    (grown.filter(tree => tree.fruit == :mango), grown.filter(tree => tree.fruit == :fig))
+
+  // A few are hidden under a taller neighbor, or a bat.
+  expect mangoes.count(tree => is_gold(color_over(tab, moonlit_side(tree.at)))) * 4
+    >= mangoes.size * 3
+    > 9
+  expect figs.count(tree => is_violet(color_over(tab, moonlit_side(tree.at)))) * 4
+    >= figs.size * 3
+    > 9
 }

@@ -43,6 +43,12 @@ pub fn Crown.new(id: Int, tree: Tree, tick: Size) -> Crown {
 
 pub fn Crown.quad(self) -> Quad { Quad.square(@at, @radius * 1.15) }
 
+// Each fruit has its own twig, so the others stay put when one is eaten.
+pub fn Crown.place_of_fruit(self, number: Int) -> Vec2 {
+  reach = @radius * 0.8 * sqrt(fract(F32(number) * 0.29 + @turn))
+  @at + direction(F32(number) * golden_angle + @turn) * reach
+}
+
 // What's seen at a point of a crown. `outside` is how far that is beyond the leaves, in radii.
 data Foliage { outside: F32, exposure: F32 }
 
@@ -65,7 +71,7 @@ pub fn Crown.color_at(self, at: Vec2, light: Sky) -> Rgba? {
 }
 
 // Turning by this angle each time spreads things evenly over a disc.
-pub const golden_angle: F32 = 2.4
+const golden_angle: F32 = 2.4
 
 // Round, leafy boughs, each lying over those that are farther out.
 fn boughs(offset: Vec2, turn: F32, toward_light: Vec2) -> Foliage {

@@ -13,9 +13,7 @@ pub fn add_fruit(edit lights: Glows, shown: World) {
     if ripe == 0 { continue }
     crown = Crown(id, tree, shown.tick)
     for k in 0..(sqrt(F32(ripe)) * 1.3).to_int_clamped(1, 18) {
-      reach = crown.radius * 0.8 * sqrt(fract(F32(k) * 0.29 + crown.turn))
-      at = crown.at + direction(F32(k) * crowns.golden_angle + crown.turn) * reach
-      lights.spark(at, 1.15, colors.of_fruit(tree.fruit) * 1.1 + 0.06)
+      lights.spark(crown.place_of_fruit(k), 1.15, colors.of_fruit(tree.fruit) * 1.1 + 0.06)
     }
   }
 }

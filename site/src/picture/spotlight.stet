@@ -54,7 +54,7 @@ fn add_bat(edit lights: Glows, shown: World, flier: Bat, seconds: F32) {
 // Every bat's round, so faintly that only the flyways which many share stand out.
 pub fn add_all_rounds(edit lights: Glows, shown: World) {
   for flier in shown.bats {
-    color = if flier.home == :west { rgb(0.3, 0.17, 0.05) } else { rgb(0.07, 0.18, 0.34) }
+    color = if flier.home == :west { rgb(0.16, 0.09, 0.025) } else { rgb(0.035, 0.1, 0.19) }
     for (from, to) in legs_of(flier.memory.kept, shown) { lights.line(from, to, 0.3, color) }
   }
 }

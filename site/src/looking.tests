@@ -1,0 +1,75 @@
+// Helpers for the tests that open the page and look at its picture.
+import shading { Vec2 }
+import test_tabs { BrowserTab, TestColor, css, open_blank_tab, wait }
+import ./rules/land { Spot }
+import ./rules/world { World }
+
+pub const midstream: Spot = Spot { x: 750, y: 500 }
+pub const open_field: Spot = Spot { x: 620, y: 400 }
+
+pub const her_mango: Spot = Spot { x: 450, y: 470 }
+pub const her_fig: Spot = Spot { x: 1160, y: 560 }
+
+// The window is 800 by 500, so a pixel is two meters.
+pub fn open_world() -> BrowserTab {
+  tab = open_blank_tab()
+  tab.add_gpu()
+  tab.resize(800, 500)
+  tab.visit("/")
+  tab.set_frame_rate(4)
+  wait(500ms)
+  tab
+}
+
+pub fn color_over(tab: BrowserTab, spot: Spot) -> TestColor {
+  tab.color_at(css("canvas"), F64(spot.x) / 2.0, F64(spot.y) / 2.0)
+}
+
+// Whether most of five places on the moonlit side of a crown have such a color, since a bat may be
+// over any one.
+pub fn is_mostly(tab: BrowserTab, spot: Spot, is_right: fn(TestColor) -> Bool) -> Bool {
+  offsets: [(i16, i16); 5] = [(-4, -4), (-16, 0), (0, -16), (-12, -12), (-8, -2)]
+  offsets.count(((x, y)) => is_right(color_over(tab, Spot { x: spot.x + x, y: spot.y + y }))) >= 3
+}
+
+pub fn is_gold(color: TestColor) -> Bool { color.r > color.g > color.b + 25 }
+
+pub fn is_violet(color: TestColor) -> Bool { color.b > color.r > color.g + 5 }
+
+// The same world as the page's, to say where things should be. Each frame is 15 ticks, and
+// open_world lets two go by.
+pub fn twin_after(frames: Int) -> World {
+  var twin = World.opening(1)
+  for _ in 0..(2 + frames) * 15 { twin.step() }
+  twin
+}
+
+pub fn brightness(tab: BrowserTab, point: Vec2) -> Int {
+  color = color_over(tab, Spot.under(point))
+  max(color.r, max(color.g, color.b))
+}
+
+pub fn point_over(tab: BrowserTab, spot: Spot) {
+  tab.point_at(css("canvas"), F64(spot.x) / 2.0, F64(spot.y) / 2.0)
+}
+
+pub fn tap_over(tab: BrowserTab, spot: Spot) {
+  point_over(tab, spot)
+  tab.pointer_down()
+  tab.pointer_up()
+}
+
+// Lets time pass without drawing, which is far quicker, and then draws one frame.
+pub fn skip(tab: BrowserTab, time: Duration) {
+  tab.set_gpu_drawing(false)
+  wait(time - 250ms)
+  tab.set_gpu_drawing(true)
+  wait(250ms)
+}
+
+pub fn middle_of_first_leg(twin: World, round: [Size]) -> Vec2 {
+  twin.woods.trees[round[0]].at.point().mix(twin.woods.trees[round[1]].at.point(), 0.5)
+}
+
+// A crown has its color where the light falls, and its middle may be in its own shade.
+pub fn moonlit_side(trunk: Spot) -> Spot { Spot { x: trunk.x - 5, y: trunk.y - 5 } }
