@@ -120,17 +120,22 @@ test "the view zooms, pans without planting, and turns to fit a phone" {
 test "the world outlasts a lost GPU, and starting over clears it" {
   set_time_limit(3m)
   tab = open_world()
-  tap_over(tab, open_field)
   tab.click("Pause")
+  tap_over(tab, open_field)
   tab.lose_gpu(missing_for: 1s)
   wait(3s)
   expect is_mostly(tab, open_field, is_violet)
+  expect is_gold(color_over(tab, Spot { x: open_field.x, y: open_field.y + 41 }))
 
+  // The open card is of a tree that the new world won't have.
+  tap_over(tab, open_field)
+  expect tab.texts(css(".story h2")) == ["Her fig"]
   tab.click("Start over")
   tab.click("New pasture")
   wait(250ms)
   expect not is_mostly(tab, open_field, is_violet)
   expect tab.texts(css(".advice strong")) == ["6 saplings left."]
+  expect tab.count(css(".story")) == 0
 }
 
 test "the help opens by its key, and closes" {

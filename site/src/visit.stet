@@ -34,11 +34,12 @@ pub var is_left_to_her = true
 // It starts at a half, so that a frame that's slightly early or late still gets one tick.
 var ticks_owed = 0.5
 
-pub fn pass_time(seconds: F64) {
+pub fn pass_time(frame_seconds: F64) {
   (width, height) = Window.size()
   @outlook.lens = Lens { ..@outlook.lens, width: F64(width), height: F64(height) }
-  if @is_paused { return }
 
+  // No time passes in a pause, but a sapling that's planted then still has to get its lamps.
+  seconds = if @is_paused { 0.0 } else { frame_seconds }
   @outlook.daylight = shading.mix(@outlook.daylight, @pace.daylight, F32(seconds) * 4)
   @outlook.seconds += seconds
   @outlook.walker.walk(@pasture.woods.trees, F32(seconds) * F32(@pace.speed))

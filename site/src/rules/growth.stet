@@ -63,7 +63,7 @@ pub fn crop_of(tree: Tree, night: Size, shade: Shade) -> Size {
   if not is_grown(tree, night) { return 0 }
   crowding = match tree.origin {
     :planted => 0
-    :wild(_, _) => shade.at(tree.at)
+    :wild(_, _) => shade.at(tree.at)       // This counts its own unpruned boughs.
     :old_growth => shade.at(tree.at) + 11  // It's hung with vines, too.
   }
 
