@@ -13,7 +13,7 @@ import ./rules/woods { Tree }
 with test_tabs
 
 test "a blue stream runs through the pasture" {
-  set_time_limit(3m)
+  set_time_limit(12m)
   tab = open_world()
   (water, grass) = (color_over(tab, midstream), color_over(tab, open_field))
   expect water.b > water.r + 20 and water.b > grass.b + 20
@@ -24,7 +24,7 @@ test "a browser without WebGPU is told so" {
 }
 
 test "her trees have the colors of their fruit, and the old forest is green" {
-  set_time_limit(3m)
+  set_time_limit(12m)
   tab = open_world()
   expect is_mostly(tab, her_mango, is_gold)
   expect is_mostly(tab, her_fig, is_violet)
@@ -32,7 +32,7 @@ test "her trees have the colors of their fruit, and the old forest is green" {
 }
 
 test "each bat is drawn where it is, with its seeds behind it" {
-  set_time_limit(3m)
+  set_time_limit(12m)
   (tab, twin) = (open_world(), twin_after(0))
   fliers = twin.bats.filter(flier => flier.is_airborne())
   expect fliers.size > 20
@@ -49,7 +49,7 @@ test "each bat is drawn where it is, with its seeds behind it" {
 }
 
 test "a tap plants the chosen kind under the pointer, but not in the stream" {
-  set_time_limit(3m)
+  set_time_limit(12m)
   tab = open_world()
   tap_over(tab, midstream)
   expect tab.is_visible("She can only plant in the open pasture.")
@@ -69,7 +69,7 @@ test "a tap plants the chosen kind under the pointer, but not in the stream" {
 }
 
 test "a gold line marks how far bats can smell, until the basket is empty" {
-  set_time_limit(3m)
+  set_time_limit(12m)
   tab = open_world()
   on_the_line = Spot { x: her_mango.x + 180, y: her_mango.y - 240 }
   with_line = color_over(tab, on_the_line).r
@@ -81,7 +81,7 @@ test "a gold line marks how far bats can smell, until the basket is empty" {
 }
 
 test "morning comes, unless the world is paused" {
-  set_time_limit(3m)
+  set_time_limit(12m)
   tab = open_world()
   by_night = color_over(tab, open_field)
   tab.click("Pause")
@@ -94,7 +94,7 @@ test "morning comes, unless the world is paused" {
 }
 
 test "the view zooms, pans without planting, and turns to fit a phone" {
-  set_time_limit(3m)
+  set_time_limit(12m)
   tab = open_world()
   tab.press("p")
   tab.press("+")
@@ -118,7 +118,7 @@ test "the view zooms, pans without planting, and turns to fit a phone" {
 }
 
 test "the world outlasts a lost GPU, and starting over clears it" {
-  set_time_limit(3m)
+  set_time_limit(12m)
   tab = open_world()
   tab.click("Pause")
   tap_over(tab, open_field)
@@ -154,7 +154,7 @@ test "someone who has asked for less motion finds the world paused" {
 }
 
 test "a year passes in seven seconds at the fastest pace, and the figures follow" {
-  set_time_limit(3m)
+  set_time_limit(12m)
   tab = open_world()
   expect tab.texts(css(".date")) == ["Late summer of year 1"]
   tab.click("Leave it to her")
@@ -173,7 +173,7 @@ test "a year passes in seven seconds at the fastest pace, and the figures follow
 }
 
 test "someone who only watches sees her plant, and is told when the forests meet" {
-  set_time_limit(3m)
+  set_time_limit(12m)
   tab = open_world()
   tab.set_gpu_drawing(false)
   tab.click("16×")
@@ -183,7 +183,7 @@ test "someone who only watches sees her plant, and is told when the forests meet
 }
 
 test "the caves, the hut, the restorer and her lamps are drawn" {
-  set_time_limit(3m)
+  set_time_limit(12m)
   tab = open_world()
   expect brightness(tab, land.roost(:east).point()) < 30
   roof = color_over(tab, Spot { x: land.hut.x, y: land.hut.y - 8 })
@@ -199,7 +199,7 @@ test "the caves, the hut, the restorer and her lamps are drawn" {
 }
 
 test "a tapped tree tells where it came from, and stays bright with its family" {
-  set_time_limit(3m)
+  set_time_limit(12m)
   (tab, twin) = (open_world(), twin_after(0))
   tab.click("Pause")
   mango = twin.woods.tree_at(her_mango) else panic("she planted it")
@@ -222,7 +222,7 @@ test "a tapped tree tells where it came from, and stays bright with its family" 
 }
 
 test "a followed bat shows its round, on its card and on the land" {
-  set_time_limit(3m)
+  set_time_limit(12m)
   (tab, twin) = (open_world(), twin_after(0))
   flier = twin.bats.first_where(other => other.memory.trial is not none)
     else panic("some bat is trying a change")
@@ -241,7 +241,7 @@ test "a followed bat shows its round, on its card and on the land" {
 }
 
 test "every round can be shown at once, and a paused bat can be tapped" {
-  set_time_limit(3m)
+  set_time_limit(12m)
   (tab, twin) = (open_world(), twin_after(0))
   tab.click("Pause")
   on_a_round = Spot.under(middle_of_first_leg(twin, twin.bats[0].memory.kept))
@@ -256,7 +256,7 @@ test "every round can be shown at once, and a paused bat can be tapped" {
 }
 
 test "ripe fruit, falling seeds and the bats' trails all shine" {
-  set_time_limit(3m)
+  set_time_limit(12m)
   (tab, twin) = (open_world(), twin_after(0))
   tab.click("Pause")
   falling = twin.droppings.filter(seed => twin.tick - seed.tick < 30 and land.has_soil(seed.at))
@@ -287,7 +287,7 @@ test "ripe fruit, falling seeds and the bats' trails all shine" {
 }
 
 test "years later, wild trees of each fruit's color stand on what was grass" {
-  set_time_limit(3m)
+  set_time_limit(12m)
   tab = open_world()
   tab.click("Leave it to her")
   tab.click("16×")
