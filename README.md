@@ -21,7 +21,7 @@ It's written in Stet, and needs a browser that has WebGPU.
 
 **A bat keeps a changed round only if it yielded more food for the distance flown.** It's proved that a change is kept just when its fruits for each meter beat what the old round gave when it was last flown. A tie keeps the old round, and so does a night with no food. Counting the fruits and the meters is only tested. A pup starts out with its mother's round.
 
-**She plants only a few.** It's proved that there are never more than nine planted trees, and that no two trunks are less than 24 meters apart. It's only tested that she starts with six, gets one more each spring, and can plant only in the pasture.
+**She plants only a few.** It's proved that there are never more than nine planted trees, and that no two trunks are less than 24 meters apart. It's only tested that she starts with six, gets one more in each of the next three springs, and can plant only in the pasture.
 
 These are only tested, on a few worlds:
 - Bats visit their stops in order, and learn to visit a laden tree.

@@ -109,6 +109,7 @@ pub fn Woods.refusal(self, at: Spot, night: Size) -> Refusal? {
 pub fn Woods.plant(edit self, at: Spot, kind: Fruit, night: Size) {
   claim fails == (old @refusal(at, night) is not none)
   claim if fails { identical(self, old self) }
+  claim @guts == old @guts
   claim if succeeds {
     @trees == old @trees + [Tree { at, fruit: kind, origin: :planted, born: night }]
   }
