@@ -34,8 +34,35 @@ pub type Bat {
   visits: Int = 0,
   dawn: Int = 0,
 }
+  claim every method { learns_fairly(old self, self) }
+  // No trial goes unjudged, and the yield that one has to beat is that of the bat's last flight.
+  claim if @memory.trial is not none {
+    @activity is not :asleep and @lesson is some(:usual(_) | :kept(_, _))
+  }
+  claim if @lesson is some(:usual(latest) | :kept(latest, _)) { @memory.record == latest }
+
+// A bat's round, and the yield that it remembers, change only as it gets home. It then keeps the
+// round that it flew, unless that was a trial which gave no more fruit for each meter.
+pub spec fn learns_fairly(was: Bat, now: Bat) -> Bool {
+  (fruits, meters) = (now.eaten.sum(), now.flight.meters)
+  has_come_home = was.activity is :homing and now.activity is :asleep
+  has_lost = was.memory.trial is not none
+    and was.memory.record is some(usual)
+    and fruits * usual.meters <= usual.fruits * meters
+  if has_come_home and not has_lost {
+    now.memory.kept == was.memory.tonight()
+      and now.memory.record is some(noted)
+      and noted.fruits == fruits
+      and noted.meters == meters
+  } else {
+    now.memory.kept == was.memory.kept and now.memory.record == was.memory.record
+  }
+}
 
 pub fn Bat.new(id: Size, home: Side, round: Round) -> Bat {
+  claim result.id == id and result.home == home and result.activity is :asleep
+  claim result.memory.kept == round and result.memory.record is none
+
   Bat { id, home, memory: Memory(round), flight: Flight(land.roost(home).point(), 0) }
 }
 
@@ -46,6 +73,10 @@ pub fn Bat.is_airborne(self) -> Bool { @activity is :flying(_) | :homing }
 // Dusk. After a change that failed, a bat flies its old round once more before it tries another, so
 // the yield that a trial has to beat is always that of its last flight.
 pub fn Bat.wake(edit self, forest: Woods, now: Size, edit rng: Rng) {
+  // A bat that's still out finishes its flight, and then sleeps until the next dusk.
+  claim if old @activity is :asleep { @activity is :waking(_) } else { identical(self, old self) }
+  claim @lesson == old @lesson
+
   if @activity is not :asleep { return }
   roost = land.roost(@home)
   if @lesson is some(:usual(_) | :kept(_, _))
@@ -62,6 +93,17 @@ pub fn Bat.wake(edit self, forest: Woods, now: Size, edit rng: Rng) {
 }
 
 pub fn Bat.step(edit self, edit forest: Woods, now: Size) {
+  // It flies one round for the whole night, and falls asleep only by getting home.
+  claim if @activity is not :asleep { @memory == old @memory }
+  claim if @activity is :asleep { old @activity is :asleep | :homing }
+  claim if old @activity is :homing and @activity is :asleep {
+    @lesson is some(:usual(latest) | :kept(latest, _) | :given_up(latest, _))
+      and latest.fruits == @eaten.sum()
+      and latest.meters == @flight.meters
+  } else {
+    @lesson == old @lesson
+  }
+
   match @activity {
     :asleep => {}
     :waking(until) => if now >= until { @activity = :flying(0) }
@@ -101,6 +143,8 @@ fn Bat.move_on(edit self, place: Size, forest: Woods, now: Size) {
 }
 
 fn Bat.settle(edit self) {
+  proved require @activity is :homing
+
   lesson = @memory.learn(Yield { fruits: u32(@eaten.sum()), meters: @flight.meters })
   if lesson is not :given_up(_, _) { @usually_eaten = @eaten }
   (@lesson, @activity) = (lesson, :asleep)

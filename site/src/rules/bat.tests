@@ -1,4 +1,5 @@
 import random
+import ./fruit { Fruit }
 
 // Four figs east of the west cave, and a bat whose round is the first three, from the last.
 fn bat_among_figs() -> (Bat, Woods) {
@@ -39,4 +40,18 @@ test "a bat learns to visit a laden tree" {
   var (bat, forest) = bat_among_figs()
   for night in 0..6 { _ = fly_night(edit bat, edit forest, night, [1, 2, 3, 50]) }
   expect bat.memory.kept.has(3)
+}
+
+test "a bat that's still out at dusk finishes its flight, learns from it, and wakes a night later" {
+  // The far tree is more than a night's flight there and back.
+  var forest = Woods([(Spot { x: 200, y: 500 }, Fruit.fig), (Spot { x: 2600, y: 500 }, Fruit.fig)])
+  var bat = Bat(forest.add_bat(), :west, [0, 1])
+  expect fly_night(edit bat, edit forest, 0, [2, 3]) == [0, 1]
+  expect bat.activity is :homing and bat.lesson is none
+
+  expect fly_night(edit bat, edit forest, 1, [2, 3]).is_empty()
+  expect bat.activity is :asleep and bat.flight.meters > 4900
+  expect bat.lesson == :usual(Yield { fruits: 5, meters: bat.flight.meters })
+
+  expect fly_night(edit bat, edit forest, 2, [2, 3]) == [0, 1]
 }

@@ -54,7 +54,10 @@ pub fn Memory.learn(edit self, tonight: Yield) -> Lesson {
     }
   }
 
-  claim if old @trial is none { @kept == old @kept and @record == tonight }
+  claim if old @trial is none {
+    @kept == old @kept and @record == tonight and result == :usual(tonight)
+  }
+
   claim @trial is none
 
   // A bat never trades its round for one where it went hungry, or flew farther for no more food.
