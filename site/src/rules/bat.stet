@@ -1,6 +1,6 @@
 // One bat's night: it leaves its cave at dusk, goes over its round until dawn, and flies home.
 import random { Rng }
-import shading { direction, noise, vec2 }
+import shading { Vec2, direction, noise, vec2 }
 import ./calendar
 import ./changes { Change }
 import ./flight { Flight, meters_per_tick }
@@ -40,6 +40,14 @@ pub type Bat {
     @activity is not :asleep and @lesson is some(:usual(_) | :kept(_, _))
   }
   claim if @lesson is some(:usual(latest) | :kept(latest, _)) { @memory.record == latest }
+  // It has landed at every stop before it heads home, so no round is judged on just a part.
+  claim match @activity {
+    :asleep => true
+    :waking(_) => @visits == 0
+    :flying(place) => @visits == place or @visits >= @memory.tonight().size
+    :feeding(place, _) => @visits == place + 1 or @visits > @memory.tonight().size
+    :homing => @visits >= @memory.tonight().size
+  }
 
 // A bat's round, and the yield that it remembers, change only as it gets home. It then keeps the
 // round that it flew, unless that was a trial which gave no more fruit for each meter.
@@ -77,6 +85,9 @@ pub fn Bat.wake(edit self, forest: Woods, now: Size, edit rng: Rng) {
   claim if old @activity is :asleep { @activity is :waking(_) } else { identical(self, old self) }
   claim @lesson == old @lesson
 
+  // Each flight's fruits and meters are counted from nothing.
+  claim if old @activity is :asleep { @eaten.sum() == 0 and @flight.meters == 0 }
+
   if @activity is not :asleep { return }
   roost = land.roost(@home)
   if @lesson is some(:usual(_) | :kept(_, _))
@@ -93,15 +104,43 @@ pub fn Bat.wake(edit self, forest: Woods, now: Size, edit rng: Rng) {
 }
 
 pub fn Bat.step(edit self, edit forest: Woods, now: Size) {
-  // It flies one round for the whole night, and falls asleep only by getting home.
+  // It takes its stops in order, feeds only where it has landed, and sleeps only at its cave.
+  spec round = old @memory.tonight()
+  claim @activity == old @activity or match old @activity {
+    :asleep => false
+    :waking(_) => @activity == :flying(0)
+    :flying(place) =>
+      @activity == :feeding(place, now) and @flight.is_at(@perch(forest.trees[round[place]].at))
+    :feeding(place, _) =>
+      @activity is :homing or (@activity is :flying(next) and next == (place + 1) % round.size)
+    :homing => @activity is :asleep and @flight.is_at(@perch(land.roost(@home)))
+  }
+
+  // Any seed that it gets is its own, and is from the tree that it's in.
+  claim forest.trees == old forest.trees and forest.guts.size == old forest.guts.size
+  claim every carrier, gut in forest.guts {
+    gut == (old forest.guts)[carrier]
+      or (carrier == @id
+        and old @activity is :feeding(place, _)
+        and gut.seeds.last()?.parent == round[place])
+  }
+
+  // It flies one round for the whole night, and its lesson is what that yielded.
   claim if @activity is not :asleep { @memory == old @memory }
-  claim if @activity is :asleep { old @activity is :asleep | :homing }
   claim if old @activity is :homing and @activity is :asleep {
     @lesson is some(:usual(latest) | :kept(latest, _) | :given_up(latest, _))
       and latest.fruits == @eaten.sum()
       and latest.meters == @flight.meters
   } else {
     @lesson == old @lesson
+  }
+
+  // It counts just the fruits that have left the trees, and the meters of each tick in the air.
+  claim @eaten.sum() - old @eaten.sum() == old forest.ripe.sum() - forest.ripe.sum()
+  claim if old @activity is :flying(_) | :homing {
+    @flight.meters == old @flight.meters + meters_per_tick
+  } else {
+    identical(@flight, old @flight)
   }
 
   match @activity {
@@ -116,14 +155,19 @@ pub fn Bat.step(edit self, edit forest: Woods, now: Size) {
   }
 }
 
-// Each bat has its own way of weaving, and its own side of a tree to land on.
+// Each bat has its own side of a tree to land on.
+fn Bat.perch(self, spot: Spot) -> Vec2 { spot.point() + direction(F32(@id) * 2.4) * 8 }
+
+// Each bat has its own way of weaving.
 fn Bat.head_for(edit self, spot: Spot) -> Bool {
   swerve = noise(vec2(F32(@flight.meters) * 0.012, F32((@id * 7 + @dawn) % 997))) - 0.5
-  @flight.head_for(spot.point() + direction(F32(@id) * 2.4) * 8, swerve * 0.6)
+  @flight.head_for(@perch(spot), swerve * 0.6)
 }
 
 // It takes one meal after another, until it has had its fill or the tree is bare.
 fn Bat.feed(edit self, place: Size, ticks_here: Int, edit forest: Woods, now: Size) {
+  proved require @activity is :feeding(here, _) and here == place
+
   if ticks_here % ticks_per_meal != 0 { return }
   meal = forest.feed(@id, @memory.tonight()[place], now)
   @eaten[place] += meal
@@ -134,6 +178,8 @@ fn Bat.feed(edit self, place: Size, ticks_here: Int, edit forest: Woods, now: Si
 
 // A bat always goes round once. After that it goes on for as long as it can be home by dawn.
 fn Bat.move_on(edit self, place: Size, forest: Woods, now: Size) {
+  proved require @activity is :feeding(here, _) and here == place
+
   round = @memory.tonight()
   next = (place + 1) % round.size
   stop = forest.trees[round[next]].at

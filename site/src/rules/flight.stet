@@ -10,6 +10,8 @@ pub type Flight { pub readonly at: Vec2, pub readonly heading: F32, pub readonly
 
 pub fn Flight.new(at: Vec2, heading: F32) -> Flight { Flight { at, heading } }
 
+pub fn Flight.is_at(self, goal: Vec2) -> Bool { (goal - @at).length() <= landing_meters }
+
 // Flies on for one tick, and returns whether the bat has arrived. It aims to one side by the angle
 // `swerve` while it's far away, and turns more tightly as it closes in, so that it can't orbit.
 pub fn Flight.head_for(edit self, goal: Vec2, swerve: F32) -> Bool {
@@ -19,5 +21,5 @@ pub fn Flight.head_for(edit self, goal: Vec2, swerve: F32) -> Bool {
   @heading += clamp(off_course + swerve * saturate(distance / 200), -tightest, tightest)
   @at += direction(@heading) * meters_per_tick
   @meters += meters_per_tick
-  (goal - @at).length() <= landing_meters
+  @is_at(goal)
 }

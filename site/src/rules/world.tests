@@ -61,44 +61,58 @@ test "each wild tree sprouts under a flying bat, from the oldest meal that it ha
 
 data Outing { round: Round, fruits: Int, meters: F64 }
 
-// Runs a night with one bat in it, and measures the fruit that goes and the path that's flown.
-fn watch_one_bat(edit world: World) -> Outing {
-  world.begin_night()
+// Lets one bat fly until it's home, and measures the fruit that goes and the path that's flown.
+fn watch_one_bat(edit world: World, id: Size) -> Outing {
   for turn in 0..ripenings_per_night { world.ripen(turn) }
 
   var outing = Outing {
-    round: world.bats[0].memory.tonight(),
+    round: world.bats[id].memory.tonight(),
     fruits: world.woods.ripe.sum(),
     meters: 0.0,
   }
 
-  for _ in 0..calendar.ticks_per_night {
-    from = world.bats[0].flight.at
-    world.bats[0].step(edit world.woods, world.tick)
-    outing.meters += F64((world.bats[0].flight.at - from).length())
-    world.tick += 1
+  for tick in 0..calendar.ticks_per_night * 2 {
+    if world.bats[id].activity is :asleep { break }
+    from = world.bats[id].flight.at
+    world.bats[id].step(edit world.woods, Size(world.tick + tick))
+    outing.meters += F64((world.bats[id].flight.at - from).length())
   }
 
+  expect world.bats[id].activity is :asleep
   Outing { ..outing, fruits: outing.fruits - world.woods.ripe.sum(), meters: outing.meters.round() }
 }
 
-test "a changed round is kept just when it's measured to beat the night before" {
-  var world = with_figs(each(1..5), stepping_stones), kept = 0, given_up = 0
-  var last_night = watch_one_bat(edit world)
+// The bats take turns, so that it's clear who ate what.
+fn watch_a_night(edit world: World) -> List<Outing> {
+  world.begin_night()
+  outings = List.filled_by(world.bats.size, id => watch_one_bat(edit world, id))
+  world.tick += calendar.ticks_per_night
+  outings
+}
+
+test "every bat keeps a changed round just when it's measured to beat the night before" {
+  set_time_limit(2m)
+  var world = with_figs(each(1..5), stepping_stones), outcomes = Set<(Side, Bool, Bool)>()
+  founders = world.bats.size
+  var last_night = watch_a_night(edit world)
   for _ in 0..40 {
-    usual = world.bats[0].memory.kept
-    tonight = watch_one_bat(edit world)
-    is_better = F64(tonight.fruits) / tonight.meters > F64(last_night.fruits) / last_night.meters
-    expect world.bats[0].memory.kept == (if is_better { tonight.round } else { usual })
-    if tonight.round != usual {
-      expect last_night.round == usual
-      if is_better { kept += 1 } else { given_up += 1 }
+    usual = world.bats.map(flier => flier.memory.kept)
+    tonight = watch_a_night(edit world)
+    for id, earlier in last_night {
+      later = tonight[id]
+      is_better = F64(later.fruits) / later.meters > F64(earlier.fruits) / earlier.meters
+      expect world.bats[id].memory.kept == (if is_better { later.round } else { usual[id] })
+      if later.round != usual[id] {
+        expect earlier.round == usual[id]
+        _ = outcomes.add((world.bats[id].home, id < founders, is_better))
+      }
     }
 
     last_night = tonight
   }
 
-  expect kept > 0 and given_up > 0
+  // In each cave, both founders and pups were seen to keep a change and to give one up.
+  expect outcomes.size == 8
 }
 
 test "a tree ripens exactly its crop in a night, and holds no more" {
