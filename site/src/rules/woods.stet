@@ -50,6 +50,17 @@ pub type Woods {
     every earlier in 0..later { not @trees[earlier].at.is_within(spacing, @trees[later].at) }
   }
   claim @trees.count(is_planted) <= most_saplings
+  claim every tree in @trees {
+    if tree.origin is :planted { land.is_pasture(tree.at) }
+  }
+  claim every method { only_grows(old @trees, @trees) }
+
+// No tree dies, moves or changes its story, and no new one is passed off as old growth.
+pub spec fn only_grows(was: [Tree], now: [Tree]) -> Bool {
+  was.size <= now.size and every id, tree in now {
+    if id < was.size { tree == was[id] } else { tree.origin is not :old_growth }
+  }
+}
 
 spec fn is_from(seed: Seed, trees: [Tree]) -> Bool {
   seed.parent < trees.size and trees[seed.parent].fruit == seed.fruit
@@ -68,6 +79,8 @@ pub fn is_wild(tree: Tree) -> Bool { tree.origin is :wild(_, _) }
 
 // The old forest, with a tree at each of these spots that has room. Nothing else makes old growth.
 pub fn Woods.new(old_growth: [(Spot, Fruit)]) -> Woods {
+  claim result.guts.is_empty() and every tree in result.trees { tree.origin is :old_growth }
+
   var woods = Woods {}
   for (at, kind) in old_growth {
     if woods.has_room(at) {
@@ -95,11 +108,19 @@ pub fn Woods.tree_at(self, at: Spot) -> Size? {
 pub type Refusal = no_saplings | not_pasture | crowded
 
 pub fn Woods.saplings_left(self, night: Size) -> Int {
+  // She starts with six, and gets one more in each of the next three springs.
+  claim result + @trees.count(is_planted) == 6 + min(night / calendar.nights_per_year, 3)
+
   min(first_saplings + calendar.year_of(night) - 1, most_saplings) - @trees.count(is_planted)
 }
 
 // Why she can't plant here, or none if she can.
 pub fn Woods.refusal(self, at: Spot, night: Size) -> Refusal? {
+  claim (result is none)
+    == (@saplings_left(night) > 0
+      and land.is_pasture(at)
+      and every tree in @trees { tree.at.squared_distance(at) >= 24 * 24 })
+
   if @saplings_left(night) <= 0 { return :no_saplings }
   if not land.is_pasture(at) { return :not_pasture }
   if not @has_room(at) { return :crowded }

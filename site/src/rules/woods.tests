@@ -1,3 +1,6 @@
+import random
+import ./founding
+
 const home: Spot = Spot { x: 100, y: 500 }
 const field: Spot = Spot { x: 500, y: 500 }
 
@@ -46,4 +49,33 @@ test "she has six saplings, and one more in each of the next three years" {
   for k in 0..6 { woods.plant(Spot { x: 500, y: i16(k * 50) }, :fig, 0) }
   expect woods.plant(field, :fig, 7) fails Refusal.no_saplings
   expect [7, 8, 16, 24, 800].map(night => woods.saplings_left(night)) == [0, 1, 2, 3, 3]
+}
+
+test "she can't plant in a clearing of either forest, the stream, her yard or off the land" {
+  (x, y) = each(
+    (200, 500),
+    (110, 780),
+    (1400, 500),
+    (1490, 230),
+    (750, 500),
+    (1010, 750),
+    (500, -1),
+    (500, 1001),
+    (-1, 50),
+    (1601, 950),
+  )
+  var woods = Woods([])
+  expect woods.plant(Spot { x: i16(x), y: i16(y) }, :fig, 0) fails Refusal.not_pasture
+}
+
+// The claims take land.is_pasture on trust, so this holds it against the forests that really grow.
+test "the pasture stays clear of the old trees, and reaches nearly to them" (seed: u8) {
+  var rng = random.new(seed)
+  (forest, pasture) = (founding.old_forest(edit rng), land.pasture_grid())
+  for side in land.Side.all {
+    trunks = forest.trees.map(tree => tree.at).filter(at => (at.x < 800) == (side == :west))
+    expect trunks.size > 40
+    expect not pasture.any(at => trunks.any(trunk => trunk.is_within(20, at)))
+    expect pasture.any(at => trunks.any(trunk => trunk.is_within(60, at)))
+  }
 }
