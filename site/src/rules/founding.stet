@@ -24,6 +24,9 @@ pub fn old_forest(edit rng: Rng) -> Woods {
 
 // Each starts with a round of three trees, picked blindly from its own forest.
 pub fn first_bats(edit forest: Woods, edit rng: Rng) -> List<Bat> {
+  proved require forest.guts.is_empty()
+  claim result.size == forest.guts.size and every id, founder in result { founder.id == id }
+
   var bats = List<Bat>()
   for side in Side.all {
     nearby = List

@@ -9,6 +9,14 @@ pub type Gut { pub readonly seeds: List<Seed> = [], pub readonly dropped: Int = 
   // What's inside is just the seeds that were swallowed last, oldest first.
   claim @dropped >= 0
   claim every place in 0..@seeds.size { @seeds[place].number == @dropped + place }
+  claim every method { keeps_its_queue(old self, self) }
+
+// Each seed that was inside has either come out in its turn, or still has its place in the line.
+pub spec fn keeps_its_queue(was: Gut, now: Gut) -> Bool {
+  was.dropped <= now.dropped and every seed in was.seeds {
+    seed.number < now.dropped or now.seeds.get(seed.number - now.dropped) == seed
+  }
+}
 
 pub fn Gut.new() -> Gut { Gut {} }
 

@@ -54,6 +54,11 @@ pub type Woods {
     if tree.origin is :planted { land.is_pasture(tree.at) }
   }
   claim every method { only_grows(old @trees, @trees) }
+  claim every method {
+    every bat, was in old @guts {
+      @guts.get(bat) is some(now) and gut.keeps_its_queue(was, now)
+    }
+  }
 
 // No tree dies, moves or changes its story, and no new one is passed off as old growth.
 pub spec fn only_grows(was: [Tree], now: [Tree]) -> Bool {

@@ -32,6 +32,14 @@ pub type World {
   shade: Shade,
   rng: Rng,
 }
+  // Each bat has a gut of its own, so the one that drops a seed is the one that swallowed it.
+  claim @bats.size == @woods.guts.size
+  claim every id, flier in @bats { flier.id == id }
+  claim every method { woods.only_grows(old @woods.trees, @woods.trees) }
+  // No bat is lost, or gets a new round in any way but by its own trials.
+  claim every method {
+    every id, was in old @bats { @bats.get(id) is some(now) and bat.learns_fairly(was, now) }
+  }
 
 pub fn World.new(seed: Int) -> World {
   var rng = random.new(seed)
@@ -78,7 +86,12 @@ pub fn World.step(edit self) {
   since_dusk = calendar.since_dusk(@tick)
   if since_dusk == 0 { @begin_night() }
   if since_dusk % ticks_per_ripening == 0 { @ripen(since_dusk / ticks_per_ripening) }
+  spec unmoved = @bats
   for id in 0..@bats.size {
+    invariant @bats.size == unmoved.size
+    invariant every later in id..@bats.size { identical(@bats[later], unmoved[later]) }
+    invariant every earlier in 0..id { bat.learns_fairly(unmoved[earlier], @bats[earlier]) }
+
     @bats[id].step(edit @woods, @tick)
     if @bats[id].is_airborne() { @scatter(id) }
   }
@@ -87,6 +100,16 @@ pub fn World.step(edit self) {
 }
 
 fn World.begin_night(edit self) {
+  // Dusk wakes every bat that's at home, and leaves alone one that's still out.
+  claim every flier in @bats { flier.activity is not :asleep }
+  claim every id, was in old @bats {
+    if was.activity is :asleep {
+      @bats[id].activity is :waking(_)
+    } else {
+      identical(@bats[id], was)
+    }
+  }
+
   night = @night()
   @shade = Shade(@woods.trees, night)
   @crops = @woods.trees.map(tree => growth.crop_of(tree, night, @shade))
@@ -105,8 +128,24 @@ fn World.ripen(edit self, turn: Int) {
   }
 }
 
+spec fn can_raise_a_pup(mother: Bat, side: Side) -> Bool {
+  mother.home == side and mother.memory.record is some(usual) and usual.fruits >= fruits_for_a_pup
+}
+
 // A cave has one pup a night at most, which starts out with its mother's round.
 fn World.raise_pup(edit self, side: Side) {
+  spec has_room = (old @bats).count(flier => flier.home == side) < bats_per_cave
+  claim if has_room and any mother in old @bats { can_raise_a_pup(mother, side) } {
+    @bats.last() is some(pup)
+      and identical(@bats, old @bats + [pup])
+      and pup.home == side
+      and any mother in old @bats {
+        can_raise_a_pup(mother, side) and pup.memory.kept == mother.memory.kept
+      }
+  } else {
+    identical(@bats, old @bats)
+  }
+
   if @bats.count(flier => flier.home == side) >= bats_per_cave { return }
   rounds = @bats
     .filter(

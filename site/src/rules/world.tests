@@ -140,3 +140,28 @@ test "wherever saplings are offered, trees stand on soil and no round has a stop
   expect world.woods.trees.all(tree => land.has_soil(tree.at))
   expect world.bats.all(flier => Set.of(flier.memory.kept).size == flier.memory.kept.size)
 }
+
+test "a cave has one pup a night at most, with the whole round of a well-fed bat of its own" {
+  set_time_limit(2m)
+  var world = with_figs(each(1, 2), stepping_stones), longest = 0
+  expect world.bats.size == 48
+  for _ in 0..40 {
+    elders = world.bats
+    world.step()
+    pups = world.bats[elders.size..]
+    for pup in pups {
+      expect pups.count(other => other.home == pup.home) == 1
+      expect elders.any(
+        mother => mother.home == pup.home
+          and mother.memory.kept == pup.memory.kept
+          and (mother.memory.record?.fruits else 0) >= 16
+      )
+      longest = max(longest, pup.memory.kept.size)
+    }
+
+    for _ in 1..calendar.ticks_per_night { world.step() }
+  }
+
+  expect longest > 3
+  expect Side.all.all(side => world.bats.count(flier => flier.home == side) == 50)
+}
