@@ -6,7 +6,7 @@ import ./founding
 import ./fruit { Fruit }
 import ./growth { Shade }
 import ./land { Side, Spot }
-import ./woods { Woods }
+import ./woods { Tree, Woods }
 
 const bats_per_cave = 50
 
@@ -77,12 +77,21 @@ pub fn World.stops(self) -> List<Spot> {
 
 // A sapling that's in season comes with its fruit on, so that bats can smell it at the next dusk.
 pub fn World.plant(edit self, at: Spot, kind: Fruit) {
+  claim fails == (old @woods.refusal(at, @night()) is not none)
+  claim if fails { identical(self, old self) }
+  claim if succeeds {
+    @woods.trees == old @woods.trees + [Tree { at, fruit: kind, origin: :planted, born: @night() }]
+  }
+
   id = @woods.trees.size
   @woods.plant(at, kind, @night())
   @woods.set_ripe(id, growth.crop_of(@woods.trees[id], @night(), @shade))
 }
 
 pub fn World.step(edit self) {
+  claim @tick == old @tick + 1
+  claim every tree in @woods.trees[old @woods.trees.size..] { is_under_its_bat(tree, @bats) }
+
   since_dusk = calendar.since_dusk(@tick)
   if since_dusk == 0 { @begin_night() }
   if since_dusk % ticks_per_ripening == 0 { @ripen(since_dusk / ticks_per_ripening) }
@@ -91,12 +100,23 @@ pub fn World.step(edit self) {
     invariant @bats.size == unmoved.size
     invariant every later in id..@bats.size { identical(@bats[later], unmoved[later]) }
     invariant every earlier in 0..id { bat.learns_fairly(unmoved[earlier], @bats[earlier]) }
+    invariant every tree in @woods.trees[old @woods.trees.size..] {
+      is_under_its_bat(tree, @bats[..id])
+    }
 
     @bats[id].step(edit @woods, @tick)
     if @bats[id].is_airborne() { @scatter(id) }
   }
 
   @tick += 1
+}
+
+// The tree is wild, and the bat that carried its seed is in the air right above it.
+spec fn is_under_its_bat(tree: Tree, bats: [Bat]) -> Bool {
+  tree.origin is :wild(id, _)
+    and bats.get(id) is some(carrier)
+    and carrier.activity is :flying(_) | :homing
+    and tree.at == Spot.under(carrier.flight.at)
 }
 
 fn World.begin_night(edit self) {
