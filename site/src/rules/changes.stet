@@ -28,6 +28,15 @@ pub fn propose(
   forest: Woods,
   edit rng: Rng,
 ) -> (Change, Round)? {
+  claim if result is some((named, tried)) { differs_only_by(named, round, tried) }
+
+  // A new stop has fruit on it, and is within scent of an old one.
+  claim if result is some((:add(tree) | :trade(_, tree), _)) {
+    forest.ripe[tree] > 0 and not round.has(tree) and any stop in round {
+      forest.trees.get(stop) is some(from) and from.at.is_within(scent_range, forest.trees[tree].at)
+    }
+  }
+
   poorest = try eaten.find(try eaten.min())
   roll = rng.below(10)
   change: Change = if roll == 0 {
@@ -43,6 +52,21 @@ pub fn propose(
   changed = try Round.of(apply(change, round, roost, forest))
   if length_of(changed, roost, forest) > longest_meters { return none }
   (change, changed)
+}
+
+// The new round is the old one with just this change, which is the one that a bat's card tells of.
+spec fn differs_only_by(change: Change, was: [Size], now: [Size]) -> Bool {
+  match change {
+    :add(tree) => has_one_more(tree, was, now)
+    :trade(place, tree) => place < was.size and has_one_more(tree, was.without(place), now)
+    :skip(place) => place < was.size and now == was.without(place)
+    :reorder(place) =>
+      place + 1 < was.size and now == was[..place] + [was[place + 1], was[place]] + was[place + 2..]
+  }
+}
+
+spec fn has_one_more(tree: Size, was: [Size], now: [Size]) -> Bool {
+  any place in 0..=was.size { now == was[..place] + [tree] + was[place..] }
 }
 
 // Picks a tree that isn't on the round. A laden one is far likelier than one with a fruit or two.

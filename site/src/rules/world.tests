@@ -25,10 +25,28 @@ test "stepping stones draw bats across, and their seeds fill the middle of the p
   expect world.bats.size > 60
 }
 
+test "bats of both caves come to keep stops that grew from their own seeds, which then have young" {
+  set_time_limit(2m)
+  var world = with_figs(each(1, 2, 3), stepping_stones)
+  run_nights(edit world, 40)
+  trees = world.woods.trees
+  sowers = world.bats.filter(
+    flier => flier.memory.kept.any(stop => trees[stop].origin is :wild(id, _) and id == flier.id)
+  )
+  expect Side.all.all(side => sowers.any(flier => flier.home == side))
+  expect world.bats.count(flier => flier.memory.kept.any(stop => woods.is_wild(trees[stop]))) > 50
+  expect trees.any(tree => tree.origin is :wild(_, seed) and woods.is_wild(trees[seed.parent]))
+}
+
 test "a tree that's too far out to smell is never visited" {
   set_time_limit(2m)
   var world = with_figs(each(1, 2, 3), [830])
-  run_nights(edit world, 24)
+  fig = Size(world.woods.trees.size - 1)
+  for _ in 0..24 * calendar.ticks_per_night {
+    world.step()
+    expect not world.bats.any(flier => flier.memory.tonight().has(fig))
+  }
+
   expect wild_in_the_middle(world) == 0
 }
 
