@@ -1,4 +1,5 @@
 // How far the restoration has come.
+import ./bat { Bat }
 import ./growth { Shade }
 import ./land { Side, Spot }
 import ./woods { Tree }
@@ -12,6 +13,8 @@ const touching_meters = 60
 pub data Survey { shaded_percent: Int, gap: Int, crossing: Int }
 
 pub fn Survey.new(surveyed: World) -> Survey {
+  claim result.crossing == surveyed.bats.count(flier => crosses(flier, surveyed.woods.trees))
+
   (trees, night) = (surveyed.woods.trees, surveyed.night())
   Survey {
     shaded_percent: shaded_percent(Shade(trees, night)),
@@ -19,6 +22,12 @@ pub fn Survey.new(surveyed: World) -> Survey {
     crossing: surveyed.bats.count(
       flier => flier.memory.kept.any(stop => land.bank_of(trees[stop].at) != flier.home)
     ),
+  }
+}
+
+spec fn crosses(flier: Bat, trees: [Tree]) -> Bool {
+  any stop in flier.memory.kept {
+    trees.get(stop) is some(tree) and land.bank_of(tree.at) != flier.home
   }
 }
 

@@ -1,3 +1,5 @@
+import ./calendar
+
 fn fig(x: i16, y: i16, origin: woods.Origin = :planted) -> Tree {
   Tree { at: Spot { x, y }, fruit: :fig, origin, born: 0 }
 }
@@ -20,4 +22,58 @@ test "shade is measured over the pasture alone" {
 
 test "a new world has reached no milestone" (milestone: Milestone) {
   expect not Survey(World(1)).has_reached(milestone)
+}
+
+test "each milestone is reached at its mark, and not before" {
+  expect Milestone.all.all(
+    mark => Survey { shaded_percent: 50, gap: 0, crossing: 1 }.has_reached(mark)
+  )
+  expect not Milestone.all.any(
+    mark => Survey { shaded_percent: 49, gap: 1, crossing: 0 }.has_reached(mark)
+  )
+}
+
+// Whether hops of up to this many meters lead from the west forest to the east one.
+fn can_hop_across(trees: [Tree], meters: Int) -> Bool {
+  var reached = trees.filter(tree => tree.origin is :old_growth and tree.at.x < 800), next = 0
+  while next < reached.size {
+    from = reached[next].at
+    for tree in trees {
+      if tree.at.squared_distance(from) <= meters * meters and not reached.has(tree) {
+        reached.push(tree)
+      }
+    }
+
+    next += 1
+  }
+
+  reached.any(tree => tree.origin is :old_growth and tree.at.x > 800)
+}
+
+test "year by year, the figures agree with a plain count of bats and a plain search for a way" {
+  set_time_limit(2m)
+  var grown = World(each(1, 2)), from_west = 0, from_east = 0
+  for x in [430, 670, 930, 1180] { grown.plant(Spot { x: i16(x), y: 500 }, :fig) }
+  for _ in 0..4 {
+    for _ in 0..calendar.nights_per_year * calendar.ticks_per_night { grown.step() }
+
+    (found, trees) = (Survey(grown), grown.woods.trees)
+    is_east = trees.map(tree => F32(tree.at.x) > land.stream_x(F32(tree.at.y)))
+    from_west = grown.bats.count(
+      flier => flier.home == :west and flier.memory.kept.any(stop => is_east[stop])
+    )
+    from_east = grown.bats.count(
+      flier => flier.home == :east and flier.memory.kept.any(stop => not is_east[stop])
+    )
+    expect found.crossing == from_west + from_east
+
+    // A seedling is no bridge.
+    tall = trees.filter(
+      tree => not woods.is_wild(tree) or tree.born + tree.fruit.nights_to_bear <= grown.night()
+    )
+    expect can_hop_across(tall, found.gap + 61)
+    expect found.gap == 0 or not can_hop_across(tall, found.gap + 59)
+  }
+
+  expect from_west > 0 and from_east > 0
 }
