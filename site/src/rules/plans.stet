@@ -15,6 +15,12 @@ pub fn is_planting_time(tick: Size) -> Bool {
 
 // It's none if her basket is empty, or if the bats could smell no open pasture.
 pub fn next_sapling(current: World) -> (Spot, Fruit)? {
+  // She never picks a spot that would be refused, or one that no bat could smell.
+  claim if result is some((at, _)) {
+    current.woods.refusal(at, current.night()) is none
+      and any stop in current.stops() { stop.is_within(scent_range, at) }
+  }
+
   (trees, night, stops) = (current.woods.trees, current.night(), current.stops())
   hers = trees.filter(woods.is_planted)
   choices = land.pasture_grid().filter(

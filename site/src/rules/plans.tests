@@ -1,19 +1,50 @@
 import ./survey { Survey }
 
-fn left_to_her(seed: Int, years: Int) -> World {
-  var tended = World.opening(seed)
-  for _ in 0..years * calendar.nights_per_year * calendar.ticks_per_night {
+fn leave_to_her(edit tended: World, nights: Int) {
+  for _ in 0..nights * calendar.ticks_per_night {
     tended.step()
     if is_planting_time(tended.tick) and next_sapling(tended) is some((at, kind)) {
       tended.plant(at, kind)
     }
   }
-
-  tended
 }
 
-test "left to herself, she joins the forests within five years" {
+test "from the opening's two saplings, she joins the forests within five years" {
   set_time_limit(2m)
-  found = Survey(left_to_her(each(1..=4), 5))
+  var tended = World.opening(each(1..=4))
+  leave_to_her(edit tended, 5 * calendar.nights_per_year)
+  found = Survey(tended)
   expect found.has_reached(:joined) and found.has_reached(:crossed)
+}
+
+// Of the seeds below 400, 374 take at most five years. These include the two slowest.
+test "she joins the forests from an unplanted pasture too, though it can take far longer" {
+  set_time_limit(4m)
+  (seed, years) = each((0, 5), (1, 5), (2, 5), (16, 10), (346, 18))
+  var tended = World(seed)
+  leave_to_her(edit tended, years * calendar.nights_per_year)
+  expect Survey(tended).has_reached(:joined)
+}
+
+test "she plants every other day while she has a sapling, and picks kinds that are about to bear" {
+  set_time_limit(2m)
+  var tended = World(1)
+  leave_to_her(edit tended, 34)
+  hers = tended.woods.trees.filter(woods.is_planted)
+  expect hers.map(tree => tree.born) == [0, 2, 4, 6, 8, 10, 12, 16, 24]
+  expect hers.all(tree => tree.fruit.ripeness(calendar.season_of(tree.born + 1)) > 0)
+  expect Fruit.all.all(kind => hers.any(tree => tree.fruit == kind))
+}
+
+test "a bat that's late home in a real pasture is judged on its whole flight" {
+  set_time_limit(2m)
+  var tended = World(31)
+  leave_to_her(edit tended, 19)
+  late = copy tended.bats[54]
+  expect late.activity is :homing
+
+  leave_to_her(edit tended, 1)
+  expect tended.bats[54].activity is :asleep
+  expect tended.bats[54].lesson is some(:usual(flown) | :kept(flown, _) | :given_up(flown, _))
+    and late.flight.meters < flown.meters < late.flight.meters + 200
 }

@@ -67,12 +67,32 @@ pub fn World.night(self) -> Size { calendar.night_at(@tick) }
 
 // Where the trees are that some bat keeps on its round.
 pub fn World.stops(self) -> List<Spot> {
+  claim every at: Spot {
+    result.has(at) == any flier in @bats { stops_at(at, flier.memory.kept, @woods.trees) }
+  }
+
   var visited = Set<Spot>()
-  for flier in @bats {
-    for tree in flier.memory.kept { _ = visited.add(@woods.trees[tree].at) }
+  for id, flier in @bats {
+    invariant every at: Spot {
+      visited.has(at) == any other in @bats[..id] { stops_at(at, other.memory.kept, @woods.trees) }
+    }
+
+    spec earlier = visited
+    for place, tree in flier.memory.kept {
+      invariant every at: Spot {
+        visited.has(at)
+          == (earlier.has(at) or stops_at(at, flier.memory.kept[..place], @woods.trees))
+      }
+
+      _ = visited.add(@woods.trees[tree].at)
+    }
   }
 
   visited.keys()
+}
+
+spec fn stops_at(at: Spot, round: [Size], trees: [Tree]) -> Bool {
+  any stop in round { trees.get(stop)?.at == at }
 }
 
 // A sapling that's in season comes with its fruit on, so that bats can smell it at the next dusk.
