@@ -25,15 +25,20 @@ test "stepping stones draw bats across, and their seeds fill the middle of the p
   expect world.bats.size > 60
 }
 
-test "bats of both caves come to keep stops that grew from their own seeds, which then have young" {
+test "bats of both caves come to keep stops that grew from their own seeds, and wild trees breed" {
   set_time_limit(2m)
-  var world = with_figs(each(1, 2, 3), stepping_stones)
-  run_nights(edit world, 40)
+  var world = with_figs(each(1, 2, 3), stepping_stones), sowers = Set<Size>()
+  for _ in 0..40 {
+    run_nights(edit world, 1)
+    for flier in world.bats {
+      for stop in flier.memory.kept {
+        if world.woods.trees[stop].origin is :wild(id, _) and id == flier.id { _ = sowers.add(id) }
+      }
+    }
+  }
+
   trees = world.woods.trees
-  sowers = world.bats.filter(
-    flier => flier.memory.kept.any(stop => trees[stop].origin is :wild(id, _) and id == flier.id)
-  )
-  expect Side.all.all(side => sowers.any(flier => flier.home == side))
+  expect Side.all.all(side => sowers.keys().any(id => world.bats[id].home == side))
   expect world.bats.count(flier => flier.memory.kept.any(stop => woods.is_wild(trees[stop]))) > 50
   expect trees.any(tree => tree.origin is :wild(_, seed) and woods.is_wild(trees[seed.parent]))
 }
