@@ -87,4 +87,5 @@ pub fn pasture_grid() -> List<Spot> {
 expect is_pasture(Spot { x: 500, y: 500 }) and not is_pasture(roost(:east))
 expect not has_soil(Spot.under(vec2(stream_x(300), 300)))
 expect not has_soil(hut) and not has_soil(Spot { x: -1, y: 500 })
+expect Side.all.all(side => not has_soil(roost(side)))
 expect bank_of(roost(:west)) == :west and bank_of(roost(:east)) == :east

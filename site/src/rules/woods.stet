@@ -171,7 +171,10 @@ pub fn Woods.feed(edit self, bat: Size, tree: Size, now: Size) -> Size {
   claim @guts[bat].seeds[..old @guts[bat].seeds.size] == old @guts[bat].seeds
   claim every other in 0..@guts.size { other == bat or @guts[other] == (old @guts)[other] }
   claim if result > 0 {
-    @guts[bat].seeds.last() is some(seed) and seed.parent == tree and seed.due > now
+    @guts[bat].seeds.last() is some(seed)
+      and seed.parent == tree
+      and seed.due > now
+      and seed.due == now + seed.fruit.gut_ticks
   }
 
   claim @trees == old @trees

@@ -35,6 +35,9 @@ pub type World {
   // Each bat has a gut of its own, so the one that drops a seed is the one that swallowed it.
   claim @bats.size == @woods.guts.size
   claim every id, flier in @bats { flier.id == id }
+  claim every tree in @woods.trees {
+    if tree.origin is :wild(_, _) { land.has_soil(tree.at) }
+  }
   claim every method { woods.only_grows(old @woods.trees, @woods.trees) }
   // No bat is lost, or gets a new round in any way but by its own trials.
   claim every method {
@@ -198,6 +201,22 @@ fn World.raise_pup(edit self, side: Side) {
 
 // A seed that's due comes out at some moment in the next second or so, wherever the bat is by then.
 fn World.scatter(edit self, id: Size) {
+  // What's shown falling is the seed that left the bat, and it took root just if there's a new
+  // tree.
+  claim if @woods.guts[id].dropped == old @woods.guts[id].dropped {
+    @droppings == old @droppings
+  } else {
+    @droppings
+      == old @droppings + [
+        Dropping {
+          at: Spot.under(@bats[id].flight.at),
+          fruit: old @woods.guts[id].seeds[0].fruit,
+          tick: @tick,
+          took_root: @woods.trees != old @woods.trees,
+        },
+      ]
+  }
+
   if @woods.guts[id].seeds.is_empty() or not @rng.chance(0.05) { return }
   at = Spot.under(@bats[id].flight.at)
   tree_count = @woods.trees.size

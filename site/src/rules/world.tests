@@ -188,3 +188,14 @@ test "a cave has one pup a night at most, with the whole round of a well-fed bat
   expect longest > 3
   expect Side.all.all(side => world.bats.count(flier => flier.home == side) == 50)
 }
+
+test "each dusk the shade catches up with the trees, and old droppings are forgotten" {
+  set_time_limit(2m)
+  var world = with_figs(1, stepping_stones)
+  for night in 0..32 {
+    world.step()
+    expect world.shade == Shade(world.woods.trees, night)
+    expect world.droppings.all(dropping => calendar.night_at(dropping.tick) >= night - 2)
+    for _ in 1..calendar.ticks_per_night { world.step() }
+  }
+}
