@@ -40,6 +40,10 @@ pub type Bat {
     @activity is not :asleep and @lesson is some(:usual(_) | :kept(_, _))
   }
   claim if @lesson is some(:usual(latest) | :kept(latest, _)) { @memory.record == latest }
+  // The change that its card tells of is the one that it's trying.
+  claim if @memory.trial is some(tried) {
+    @change is some(named) and changes.differs_only_by(named, @memory.kept, tried)
+  }
   // It has landed at every stop before it heads home, so no round is judged on just a part.
   claim match @activity {
     :asleep => true
@@ -85,8 +89,10 @@ pub fn Bat.wake(edit self, forest: Woods, now: Size, edit rng: Rng) {
   claim if old @activity is :asleep { @activity is :waking(_) } else { identical(self, old self) }
   claim @lesson == old @lesson
 
-  // Each flight's fruits and meters are counted from nothing.
-  claim if old @activity is :asleep { @eaten.sum() == 0 and @flight.meters == 0 }
+  // Each flight starts at the bat's own cave, with its fruits and meters counted from nothing.
+  claim if old @activity is :asleep {
+    identical(@flight.at, land.roost(@home).point()) and @eaten.sum() == 0 and @flight.meters == 0
+  }
 
   if @activity is not :asleep { return }
   roost = land.roost(@home)

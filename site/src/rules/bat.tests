@@ -36,6 +36,21 @@ test "a bat visits its stops in order, over and over, and is home by morning" {
   expect bat.lesson == :usual(Yield { fruits: 6, meters: bat.flight.meters })
 }
 
+test "a bat takes at most twelve fruits a visit" {
+  var (bat, forest) = bat_among_figs()
+  landings = fly_night(edit bat, edit forest, 0, [500, 500, 500, 0])
+  expect forest.ripe.sum() == 1500 - 12 * landings.size
+}
+
+test "a bat remembers what each stop of its kept round gave, whatever it has tried since" {
+  var (bat, forest) = bat_among_figs()
+  fruits: List<Size> = [1, 2, 3, 4]
+  for night in 0..20 {
+    _ = fly_night(edit bat, edit forest, night, fruits)
+    expect bat.usually_eaten == bat.memory.kept.map(tree => fruits[tree])
+  }
+}
+
 test "a bat learns to visit a laden tree" {
   var (bat, forest) = bat_among_figs()
   for night in 0..6 { _ = fly_night(edit bat, edit forest, night, [1, 2, 3, 50]) }

@@ -54,8 +54,8 @@ pub fn propose(
   (change, changed)
 }
 
-// The new round is the old one with just this change, which is the one that a bat's card tells of.
-spec fn differs_only_by(change: Change, was: [Size], now: [Size]) -> Bool {
+// The new round is the old one with just this change.
+pub spec fn differs_only_by(change: Change, was: [Size], now: [Size]) -> Bool {
   match change {
     :add(tree) => has_one_more(tree, was, now)
     :trade(place, tree) => place < was.size and has_one_more(tree, was.without(place), now)

@@ -60,7 +60,8 @@ test "a tree that's too far out to smell is never visited" {
 test "each wild tree sprouts under a flying bat, from the oldest meal that it hadn't yet dropped" {
   set_time_limit(2m)
   var world = with_figs(each(1, 2), stepping_stones), meals = List.filled(100, List<Size>())
-  for _ in 0..6 * calendar.ticks_per_night {
+  var sown_homeward = 0
+  for _ in 0..32 * calendar.ticks_per_night {
     tree_count = world.woods.trees.size
     world.step()
     for id, flier in world.bats {
@@ -76,10 +77,11 @@ test "each wild tree sprouts under a flying bat, from the oldest meal that it ha
       expect world.bats[carrier].is_airborne()
       expect tree.at == Spot.under(world.bats[carrier].flight.at) and land.has_soil(tree.at)
       expect seed.parent == meals[carrier][world.woods.guts[carrier].dropped - 1]
+      if world.bats[carrier].activity is :homing { sown_homeward += 1 }
     }
   }
 
-  expect world.woods.trees.count(woods.is_wild) > 10
+  expect world.woods.trees.count(woods.is_wild) > 10 and sown_homeward > 0
 }
 
 data Outing { round: Round, fruits: Int, meters: F64 }
@@ -198,4 +200,30 @@ test "each dusk the shade catches up with the trees, and old droppings are forgo
     expect world.droppings.all(dropping => calendar.night_at(dropping.tick) >= night - 2)
     for _ in 1..calendar.ticks_per_night { world.step() }
   }
+}
+
+// Most of the claims would hold for a bat that did nothing.
+test "in a full colony, every bat tries changes, drops its seeds and is home by dusk as a rule" {
+  set_time_limit(2m)
+  var world = with_figs(each(1, 2), stepping_stones), triers = Set<Size>(), late = 0
+  run_nights(edit world, 32)
+  for _ in 0..16 {
+    swallowed = world.woods.guts.map(gut => gut.dropped + gut.seeds.size)
+    for _ in 0..200 { world.step() }
+    for flier in world.bats {
+      if flier.is_out() and flier.memory.trial is not none { _ = triers.add(flier.id) }
+    }
+
+    for _ in 200..calendar.dark_ticks - 50 { world.step() }
+    expect world.bats.count(flier => flier.is_out()) > 50
+
+    for _ in calendar.dark_ticks - 50..calendar.ticks_per_night { world.step() }
+    late += world.bats.count(flier => flier.is_out())
+    for id, gut in world.woods.guts { expect gut.dropped >= swallowed[id] }
+  }
+
+  expect triers.size == 100
+
+  // A bat that's still out at dusk is rare.
+  expect late <= 1
 }
