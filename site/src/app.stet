@@ -1,6 +1,7 @@
 // The page: it steps the world 60 times a second, and draws it on each frame.
 import gpu
 import graphics
+import widgets/dialog
 import widgets/toasts
 import widgets/tooltips
 import ./panels/basket { Basket }
@@ -10,6 +11,9 @@ import ./panels/progress { Progress }
 import ./panels/stage
 import ./picture/scene
 import ./visit
+
+// A pasture can't be brought back, so the visitor has to agree to lose it.
+claim before visit.start_over() { dialog.confirm returned true }
 
 var has_gpu: Bool? = none
 

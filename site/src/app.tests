@@ -9,6 +9,7 @@ import ./picture/restorer { Restorer }
 import ./rules/land { Spot }
 import ./rules/survey { Survey }
 import ./rules/woods { Tree }
+import ./rules/world { World }
 
 with test_tabs
 
@@ -135,6 +136,7 @@ test "the world outlasts a lost GPU, and starting over clears it" {
   wait(250ms)
   expect not is_mostly(tab, open_field, is_violet)
   expect tab.texts(css(".advice strong")) == ["6 saplings left."]
+  expect not tab.is_checked("Leave it to her")
   expect tab.count(css(".story")) == 0
 }
 
@@ -238,6 +240,22 @@ test "a followed bat shows its round, on its card and on the land" {
 
   tab.press("escape")
   expect tab.count(css(".story")) == 0
+}
+
+// With no GPU no time passes, so the page's world stays as it opened.
+test "a bat's card lists the seeds inside it, oldest first" {
+  set_time_limit(2m)
+  (tab, twin) = (open_tab("/"), World.opening(1))
+  var has_seen_an_order = false
+  for flier in twin.bats.filter(other => other.memory.trial is not none) {
+    tab.click("Follow a bat")
+    kinds = twin.woods.guts[flier.id].seeds.map(seed => "{seed.fruit.name}")
+    expect tab.texts(css(".story h2")) == ["Bat {flier.id + 1}, of the {flier.home.name} cave"]
+    expect tab.texts(css("[aria-label='Seeds inside, oldest first'] li")) == kinds
+    if kinds != kinds.reversed() { has_seen_an_order = true }
+  }
+
+  expect has_seen_an_order
 }
 
 test "every round can be shown at once, and a paused bat can be tapped" {

@@ -16,3 +16,17 @@ test "a line runs over several generations, and leaves out cousins" {
   expect ancestors(trees, 4) == [2, 0] and ancestors(trees, 1).is_empty()
   expect descendants(trees, 0) == [2, 4, 5] and descendants(trees, 2) == [4]
 }
+
+test "a tree's descendants are just those that have it as an ancestor" (picks: List<u8>) {
+  // It starts with one line of four generations, and each pick adds a child or a stranger.
+  var trees: List<Tree> = [child_of(none), child_of(0), child_of(1), child_of(2)]
+  for pick in picks {
+    trees.push(child_of(if pick > 200 { none } else { some(Size(pick % trees.size)) }))
+  }
+
+  expect ancestors(trees, 3) == [2, 1, 0]
+  ids = List.filled_by(trees.size, id => Size(id))
+  for id in ids {
+    expect descendants(trees, id) == ids.filter(other => ancestors(trees, other).has(id))
+  }
+}

@@ -67,12 +67,13 @@ test "year by year, the figures agree with a plain count of bats and a plain sea
     )
     expect found.crossing == from_west + from_east
 
-    // A seedling is no bridge.
+    // A seedling is no bridge, and gives no shade.
     tall = trees.filter(
       tree => not woods.is_wild(tree) or tree.born + tree.fruit.nights_to_bear <= grown.night()
     )
     expect can_hop_across(tall, found.gap + 61)
     expect found.gap == 0 or not can_hop_across(tall, found.gap + 59)
+    expect found.shaded_percent == shaded_percent(Shade(tall, 1000))
   }
 
   expect from_west > 0 and from_east > 0

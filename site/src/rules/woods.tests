@@ -79,3 +79,9 @@ test "the pasture stays clear of the old trees, and reaches nearly to them" (see
     expect pasture.any(at => trunks.any(trunk => trunk.is_within(60, at)))
   }
 }
+
+test "a tap finds the nearest trunk, if one is near enough" {
+  woods = Woods([(field, Fruit.fig), (Spot { x: 530, y: 500 }, Fruit.fig)])
+  found = [476, 477, 514, 516].map(x => woods.tree_at(Spot { x: i16(x), y: 500 }))
+  expect found == [none, 0, 0, 1]
+}
