@@ -115,6 +115,10 @@ pub fn World.step(edit self) {
   claim @tick == old @tick + 1
   claim every tree in @woods.trees[old @woods.trees.size..] { is_under_its_bat(tree, @bats) }
 
+  // A seed has only one way into a bat, and one way out.
+  claim never uses Woods.feed except [Bat.step]
+  claim never uses Woods.drop_seed except [World.scatter]
+
   since_dusk = calendar.since_dusk(@tick)
   if since_dusk == 0 { @begin_night() }
   if since_dusk % ticks_per_ripening == 0 { @ripen(since_dusk / ticks_per_ripening) }
