@@ -36,6 +36,7 @@ test "she plants every other day while she has a sapling, and picks kinds that a
   expect Fruit.all.all(kind => hers.any(tree => tree.fruit == kind))
 }
 
+// Late bats are rare, so tuning the world may call for another seed, night and bat here.
 test "a bat that's late home in a real pasture is judged on its whole flight" {
   set_time_limit(2m)
   var tended = World(31)

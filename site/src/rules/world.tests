@@ -28,7 +28,7 @@ test "stepping stones draw bats across, and their seeds fill the middle of the p
 test "bats of both caves come to keep stops that grew from their own seeds, and wild trees breed" {
   set_time_limit(2m)
   var world = with_figs(each(1, 2, 3), stepping_stones), sowers = Set<Size>()
-  for _ in 0..40 {
+  for _ in 0..80 {
     run_nights(edit world, 1)
     for flier in world.bats {
       for stop in flier.memory.kept {
@@ -214,10 +214,10 @@ test "in a full colony, every bat tries changes, drops its seeds and is home by 
       if flier.is_out() and flier.memory.trial is not none { _ = triers.add(flier.id) }
     }
 
-    for _ in 200..calendar.dark_ticks - 50 { world.step() }
-    expect world.bats.count(flier => flier.is_out()) > 50
+    for _ in 200..550 { world.step() }
+    expect world.bats.count(flier => flier.is_out()) > 70
 
-    for _ in calendar.dark_ticks - 50..calendar.ticks_per_night { world.step() }
+    for _ in 550..calendar.ticks_per_night { world.step() }
     late += world.bats.count(flier => flier.is_out())
     for id, gut in world.woods.guts { expect gut.dropped >= swallowed[id] }
   }
