@@ -84,6 +84,7 @@ pub fn pasture_grid() -> List<Spot> {
   spots.filter(is_pasture)
 }
 
+expect Spot.under(vec2(10.4, -20.6)) == Spot { x: 10, y: -21 }
 expect is_pasture(Spot { x: 500, y: 500 }) and not is_pasture(roost(:east))
 expect not has_soil(Spot.under(vec2(stream_x(300), 300)))
 expect not has_soil(hut) and not has_soil(Spot { x: -1, y: 500 })

@@ -148,6 +148,10 @@ pub fn Woods.plant(edit self, at: Spot, kind: Fruit, night: Size) {
 // ## Fruit and seeds
 
 pub fn Woods.set_ripe(edit self, tree: Size, fruits: Size) {
+  claim every id, hanging in @ripe {
+    hanging == if id == tree { fruits } else { (old @ripe)[id] }
+  }
+
   claim @trees == old @trees and @guts == old @guts
 
   @ripe[tree] = fruits

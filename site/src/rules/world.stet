@@ -205,8 +205,7 @@ fn World.raise_pup(edit self, side: Side) {
 
 // A seed that's due comes out at some moment in the next second or so, wherever the bat is by then.
 fn World.scatter(edit self, id: Size) {
-  // What's shown falling is the seed that left the bat, and it took root just if there's a new
-  // tree.
+  // A dropping is the seed that left the bat, and it took root just if there's a new tree.
   claim if @woods.guts[id].dropped == old @woods.guts[id].dropped {
     @droppings == old @droppings
   } else {
