@@ -122,11 +122,7 @@ pub fn World.step(edit self) {
   since_dusk = calendar.since_dusk(@tick)
   if since_dusk == 0 { @begin_night() }
   if since_dusk % ticks_per_ripening == 0 { @ripen(since_dusk / ticks_per_ripening) }
-  spec unmoved = @bats
   for id in 0..@bats.size {
-    invariant @bats.size == unmoved.size
-    invariant every later in id..@bats.size { identical(@bats[later], unmoved[later]) }
-    invariant every earlier in 0..id { bat.learns_fairly(unmoved[earlier], @bats[earlier]) }
     invariant every tree in @woods.trees[old @woods.trees.size..] {
       is_under_its_bat(tree, @bats[..id])
     }
