@@ -5,7 +5,7 @@ A bare pasture lies between two scraps of forest, and a restorer has nine saplin
 - **Plant.** Choose a fruit and tap the pasture. Bats only smell a tree that's inside the gold line, so lay stepping stones, and mind each fruit's season. Until you plant one, the restorer chooses for herself.
 - **Follow a bat,** to see its round, the change that it's trying, what came of its last flight, and the seeds inside it. **Rounds** shows every bat's at once.
 - **Tap a tree,** to see which bat brought it, and all of its ancestors and descendants.
-- Zoom, drag, pause, hurry the years, or start over on an unplanted pasture. `?` lists the keys.
+- Zoom, drag, pause, hurry the years, or start over on an unplanted pasture, where she waits unless you turn on **Leave it to her**. `?` lists the keys.
 
 It's written in Stet, and needs a browser that has WebGPU.
 
@@ -15,18 +15,32 @@ It's written in Stet, and needs a browser that has WebGPU.
 
 ## The rules that it keeps
 
-**Every wild tree comes from one seed that a bat ate and carried.** It's proved that a bat gains a seed only by taking ripe fruit from a tree, and can't drop it in the same tick. Each wild tree has a seed that its bat has dropped, from an older tree of the same kind, and no two trees have the same seed. It's only tested that the bat is really at the tree when it eats, and over the spot where the seed falls.
+**Every wild tree comes from one seed that a bat ate and carried.**
+- Proved: a bat gains a seed only by taking ripe fruit at the stop where it has landed, and holds it for at least that fruit's time in the gut. Each wild tree has a seed from an older tree of its kind, and sprouts on soil, right under the flying bat that carried it. No two trees have the same seed, and no tree dies or moves.
+- Only tested: that the place where a bat lands is within 17 meters of the trunk, the rounding of its position to a meter, and which ground counts as soil.
 
-**Seeds leave a bat in the order that they were swallowed.** This is proved. So is that the oldest seed comes out when it's asked for, if it's due. A flying bat asks at random moments.
+**Seeds leave a bat in the order that they were swallowed.**
+- Proved: that order, and that the oldest seed comes out when it's asked for, if it's due.
+- Only tested: that every bat does ask, which it does at random moments in flight.
 
-**A bat keeps a changed round only if it yielded more food for the distance flown.** It's proved that a change is kept just when its fruits for each meter beat what the old round gave when it was last flown. A tie keeps the old round, and so does a night with no food. Counting the fruits and the meters is only tested. A pup starts out with its mother's round.
+**A bat keeps a changed round only if it yielded more food for the distance flown.**
+- Proved: a bat's round changes only as it gets home from a trial in which it landed at every stop. The change is kept just when its fruits for each meter beat those of the flight before, on the old round. A tie keeps the old round, and so does a night with no food.
+- Proved: each flight is counted from nothing, with just the fruits that the bat took off the trees, and five meters for each tick in the air. A bat that's still out at dusk flies on, and isn't woken for that night.
+- Proved: a trial adds, trades or skips one stop, or swaps two neighbors. A bat only thinks of a new stop that has fruit and is within scent of its round. A pup is raised with the whole round of a well-fed bat of its own cave.
+- Only tested: that a tick really moves a bat five meters, and that it always gets where it's going.
 
-**She plants only a few.** It's proved that there are never more than nine planted trees, and that no two trunks are less than 24 meters apart. It's only tested that she starts with six, gets one more in each of the next three springs, and can plant only in the pasture.
+**She plants only a few.**
+- Proved: she starts with six saplings and gets one more in each of the next three springs, so there are never more than nine planted trees. A sapling is accepted just when she has one, the spot is pasture, and it has room. No two trunks are less than 24 meters apart. When she chooses for herself, she picks a spot that will be accepted, within scent of some bat's stop.
+- Only tested: that "pasture" leaves out both forests, the stream and her yard.
+
+It's also proved that "bats cross" counts the bats of both caves that keep a stop on the far bank, though telling the banks apart is only tested. And the page starts over only after the visitor says yes, which is proved on Stet's experimental model of pages.
 
 These are only tested, on a few worlds:
-- Bats visit their stops in order, and learn to visit a laden tree.
+- Bats learn to visit a laden tree, whether it's old, planted or wild. Most come to keep a wild stop, and some keep one that grew from their own seed.
+- Every bat tries changes, and is nearly always home by dusk.
 - Stepping stones fill the middle of the pasture, and one tree that's out of scent doesn't.
-- Left to herself, the restorer joins the forests within five years.
+- Left to herself, the restorer joins the forests within five years on the pasture that the page opens with. There's no such limit after Start over. Of 400 unplanted pastures, measured once, she joined 374 within five years, and the slowest in 18.
+- The widest gap is that of the best way across, and seedlings count for neither it nor the shade.
 - The picture has the stream, trees, fruit, bats, seeds, trails, rounds and landmarks where the world says they are, and the panels show its figures.
 
 Nothing is proved about the drawing, or about the page never panicking. It has only been run on Chromium's software GPU.
@@ -34,7 +48,7 @@ Nothing is proved about the drawing, or about the page never panicking. It has o
 ## The code
 
 It's all in site/src.
-- rules/ is the world, with no page or GPU in it. Start with world.stet. The rules above are claimed in woods.stet, gut.stet and memory.stet.
+- rules/ is the world, with no page or GPU in it. Start with world.stet. Most of the rules above are claimed there, and in bat.stet, memory.stet, woods.stet and gut.stet.
 - picture/ draws it, from scene.stet. There are no images, since shaders cut out every shape.
 - panels/ has the views, visit.stet has their state, and app.stet runs the frames.
 
