@@ -17,12 +17,11 @@ test "from the opening's two saplings, she joins the forests within five years" 
   expect found.has_reached(:joined) and found.has_reached(:crossed)
 }
 
-// Of the seeds below 400, 374 take at most five years. These include the two slowest.
-test "she joins the forests from an unplanted pasture too, though it can take far longer" {
+// In the last two, all of the most open spots are out of one cave's scent.
+test "she joins the forests within five years from an unplanted pasture too" {
   set_time_limit(4m)
-  (seed, years) = each((0, 5), (1, 5), (2, 5), (16, 10), (346, 18))
-  var tended = World(seed)
-  leave_to_her(edit tended, years * calendar.nights_per_year)
+  var tended = World(each(0, 1, 2, 16, 346))
+  leave_to_her(edit tended, 5 * calendar.nights_per_year)
   expect Survey(tended).has_reached(:joined)
 }
 
