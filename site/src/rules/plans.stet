@@ -2,7 +2,7 @@
 import ./calendar
 import ./changes { scent_range }
 import ./fruit { Fruit }
-import ./land { Spot }
+import ./land { Side, Spot }
 import ./woods { Tree }
 import ./world { World }
 
@@ -21,6 +21,13 @@ pub fn next_sapling(current: World) -> (Spot, Fruit)? {
       and any stop in current.stops() { stop.is_within(scent_range, at) }
   }
 
+  // No cave is left with nothing of hers to smell while she plants on for the other.
+  claim if result is some((at, _)) and any side: Side { is_left_out(side, current) } {
+    any side: Side {
+      is_left_out(side, current) and is_smelled_by(side, at, current)
+    }
+  }
+
   (trees, night, stops) = (current.woods.trees, current.night(), current.stops())
   hers = trees.filter(woods.is_planted)
   choices = land.pasture_grid().filter(
@@ -28,6 +35,19 @@ pub fn next_sapling(current: World) -> (Spot, Fruit)? {
       and stops.any(stop => stop.is_within(scent_range, at))
   )
   (try choices.max_by(at => promise_of(at, trees, hers)), try kind_for(night, hers))
+}
+
+// Whether the bats of this cave can smell none of her trees.
+fn is_left_out(side: Side, current: World) -> Bool {
+  not current.woods.trees.any(
+    tree => woods.is_planted(tree) and is_smelled_by(side, tree.at, current)
+  )
+}
+
+fn is_smelled_by(side: Side, at: Spot, current: World) -> Bool {
+  current.bats.any(
+    flier => flier.home == side and changes.can_smell(flier.memory.kept, at, current.woods)
+  )
 }
 
 // The best spot is far out in the open, toward the middle, and within scent of her other trees.
