@@ -30,7 +30,7 @@ It's written in Stet, and needs a browser that has WebGPU.
 - Only tested: that a tick really moves a bat five meters, and that it always gets where it's going.
 
 **She plants only a few.**
-- Proved: she starts with six saplings and gets one more in each of the next three springs, so there are never more than nine planted trees. A sapling is accepted just when she has one, the spot is pasture, and it has room. No two trunks are less than 24 meters apart. When she chooses for herself, she picks a spot that will be accepted, within scent of some bat's stop.
+- Proved: she starts with six saplings and gets one more in each of the next three springs, so there are never more than nine planted trees. A sapling is accepted just when she has one, the spot is pasture, and it has room. No two trunks are less than 24 meters apart. When she chooses for herself, she picks a spot that will be accepted, within scent of some bat's stop. If one cave's bats can smell none of her trees, it's a spot that they can smell.
 - Only tested: that "pasture" leaves out both forests, the stream and her yard.
 
 It's also proved that "bats cross" counts the bats of both caves that keep a stop on the far bank, though telling the banks apart is only tested. And the page starts over only after the visitor says yes, which is proved on Stet's experimental model of pages.
@@ -39,7 +39,7 @@ These are only tested, on a few worlds:
 - Bats learn to visit a laden tree, whether it's old, planted or wild. Most come to keep a wild stop, and some keep one that grew from their own seed.
 - Every bat tries changes, and is nearly always home by dusk.
 - Stepping stones fill the middle of the pasture, and one tree that's out of scent doesn't.
-- Left to herself, the restorer joins the forests within five years on the pasture that the page opens with. There's no such limit after Start over. Of 400 unplanted pastures, measured once, she joined 374 within five years, and the slowest in 18.
+- Left to herself, the restorer joins the forests within five years. She also did so on each of 400 unplanted pastures, measured once.
 - The widest gap is that of the best way across, and seedlings count for neither it nor the shade.
 - The picture has the stream, trees, fruit, bats, seeds, trails, rounds and landmarks where the world says they are, and the panels show its figures.
 

@@ -30,9 +30,11 @@ pub fn next_sapling(current: World) -> (Spot, Fruit)? {
 
   (trees, night, stops) = (current.woods.trees, current.night(), current.stops())
   hers = trees.filter(woods.is_planted)
+  left_out = Side.all.filter(side => is_left_out(side, current))
   choices = land.pasture_grid().filter(
     at => current.woods.refusal(at, night) is none
       and stops.any(stop => stop.is_within(scent_range, at))
+      and (left_out.is_empty() or left_out.any(side => is_smelled_by(side, at, current)))
   )
   (try choices.max_by(at => promise_of(at, trees, hers)), try kind_for(night, hers))
 }

@@ -35,11 +35,28 @@ test "she plants every other day while she has a sapling, and picks kinds that a
   expect Fruit.all.all(kind => hers.any(tree => tree.fruit == kind))
 }
 
+// Each is a night, a spot and a kind. They draw the east cave's bats far from home.
+const far_flung: List<(Int, Spot, Fruit)> = [
+  (0, Spot { x: 1020, y: 500 }, :guava),
+  (2, Spot { x: 740, y: 460 }, :mango),
+  (4, Spot { x: 860, y: 700 }, :palm),
+  (6, Spot { x: 580, y: 700 }, :cecropia),
+  (8, Spot { x: 1140, y: 740 }, :fig),
+  (10, Spot { x: 740, y: 940 }, :mango),
+  (12, Spot { x: 1020, y: 980 }, :palm),
+  (16, Spot { x: 500, y: 420 }, :guava),
+]
+
 // Late bats are rare, so tuning the world may call for another seed, night and bat here.
 test "a bat that's late home in a real pasture is judged on its whole flight" {
   set_time_limit(2m)
   var tended = World(31)
-  leave_to_her(edit tended, 19)
+  for (night, at, kind) in far_flung {
+    while tended.night() < night or not is_planting_time(tended.tick) { tended.step() }
+    tended.plant(at, kind)
+  }
+
+  while tended.night() < 19 { tended.step() }
   late = copy tended.bats[54]
   expect late.activity is :homing
 
