@@ -227,3 +227,27 @@ test "in a full colony, every bat tries changes, drops its seeds and is home by 
   // A bat that's still out at dusk is rare.
   expect late <= 1
 }
+
+// Plants the first year's saplings in rows of three, and returns the most seeds that any bat takes
+// to bed in the next two years.
+fn fullest_sleeper(seed: Int, corner: Spot, apart: Int, kinds: [Fruit]) -> Int {
+  var world = World(seed), most = 0
+  for k, kind in kinds {
+    at = Spot { x: i16(corner.x + k % 3 * apart), y: i16(corner.y + k / 3 * apart) }
+    world.plant(at, kind) catch _ { continue }
+  }
+
+  for _ in 0..2 * calendar.nights_per_year {
+    run_nights(edit world, 1)
+    for flier in world.bats {
+      if not flier.is_out() { most = max(most, world.woods.guts[flier.id].seeds.size) }
+    }
+  }
+
+  most
+}
+
+test "seeds don't pile up in a bat that only hops about a tight grove" {
+  set_time_limit(2m)
+  expect fullest_sleeper(3, Spot { x: 340, y: 540 }, 25, Fruit.all + [Fruit.guava]) <= 8
+}
