@@ -251,3 +251,15 @@ test "seeds don't pile up in a bat that only hops about a tight grove" {
   set_time_limit(2m)
   expect fullest_sleeper(3, Spot { x: 340, y: 540 }, 25, Fruit.all + [Fruit.guava]) <= 8
 }
+
+type GroveSpacing = Int where 24 <= it <= 60
+
+test "no bat goes to bed with more than eight seeds, in any grove near a cave" (
+  seed: u8,
+  north: u8,
+  apart: GroveSpacing,
+  kinds: [Fruit; 6],
+) {
+  set_time_limit(4m)
+  expect fullest_sleeper(seed, Spot { x: 340, y: 690 - i16(north) }, apart, kinds) <= 8
+}
