@@ -21,7 +21,7 @@ It's written in Stet, and needs a browser that has WebGPU.
 
 **Seeds leave a bat in the order that they were swallowed.**
 - Proved: that order, and that the oldest seed comes out when it's asked for, if it's due.
-- Only tested: that every bat does ask, which it does at random moments in flight.
+- Only tested: that every bat does ask, which it does at random moments in flight. One that holds more than eight asks at once, so none goes to bed with more.
 
 **A bat keeps a changed round only if it yielded more food for the distance flown.**
 - Proved: a bat's round changes only as it gets home from a trial in which it landed at every stop. The change is kept just when its fruits for each meter beat those of the flight before, on the old round. A tie keeps the old round, and so does a night with no food.

@@ -17,6 +17,10 @@ const fruits_for_a_pup = 16
 const ripenings_per_night = 24
 const ticks_per_ripening = calendar.ticks_per_night / ripenings_per_night
 
+// A bat with more seeds than this drops each as soon as it can. Otherwise they'd pile up in one
+// that only hops about a tight grove.
+const seeds_in_comfort = 8
+
 // How long a dropped seed is remembered, for the picture's sake.
 pub const dropping_ticks = calendar.ticks_per_night * 2
 
@@ -199,7 +203,7 @@ fn World.raise_pup(edit self, side: Side) {
   @bats.push(Bat(@woods.add_bat(), side, round))
 }
 
-// A seed that's due comes out at some moment in the next second or so, wherever the bat is by then.
+// A seed that's due comes out in the next second or so of flight, wherever the bat is by then.
 fn World.scatter(edit self, id: Size) {
   // A dropping is the seed that left the bat, and it took root just if there's a new tree.
   claim if @woods.guts[id].dropped == old @woods.guts[id].dropped {
@@ -216,7 +220,8 @@ fn World.scatter(edit self, id: Size) {
       ]
   }
 
-  if @woods.guts[id].seeds.is_empty() or not @rng.chance(0.05) { return }
+  carried = @woods.guts[id].seeds.size
+  if carried == 0 or (carried <= seeds_in_comfort and not @rng.chance(0.05)) { return }
   at = Spot.under(@bats[id].flight.at)
   tree_count = @woods.trees.size
   nearby = @droppings.count(dropping => dropping.at.is_within(16, at))
