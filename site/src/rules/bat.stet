@@ -94,6 +94,13 @@ pub fn Bat.wake(edit self, forest: Woods, now: Size, edit rng: Rng) {
     identical(@flight.at, land.roost(@home).point()) and @eaten.sum() == 0 and @flight.meters == 0
   }
 
+  // It has really smelled any new stop that it's trying.
+  claim if old @activity is :asleep
+      and @memory.trial is not none
+      and @change is some(:add(tree) | :trade(_, tree)) {
+    changes.is_tempting(tree, @memory.kept, forest)
+  }
+
   if @activity is not :asleep { return }
   roost = land.roost(@home)
   if @lesson is some(:usual(_) | :kept(_, _))
@@ -122,13 +129,18 @@ pub fn Bat.step(edit self, edit forest: Woods, now: Size) {
     :homing => @activity is :asleep and @flight.is_at(@perch(land.roost(@home)))
   }
 
-  // Any seed that it gets is its own, and is from the tree that it's in.
+  // It gets one seed at most, with fruit from the tree that it's in, and the wait starts now.
   claim forest.trees == old forest.trees and forest.guts.size == old forest.guts.size
   claim every carrier, gut in forest.guts {
     gut == (old forest.guts)[carrier]
       or (carrier == @id
         and old @activity is :feeding(place, _)
-        and gut.seeds.last()?.parent == round[place])
+        and forest.ripe[round[place]] < (old forest.ripe)[round[place]]
+        and gut.dropped == (old forest.guts)[carrier].dropped
+        and gut.seeds.last() is some(seed)
+        and gut.seeds == (old forest.guts)[carrier].seeds + [seed]
+        and seed.parent == round[place]
+        and seed.due == now + seed.fruit.gut_ticks)
   }
 
   // It flies one round for the whole night, and its lesson is what that yielded.

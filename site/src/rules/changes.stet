@@ -29,13 +29,7 @@ pub fn propose(
   edit rng: Rng,
 ) -> (Change, Round)? {
   claim if result is some((named, tried)) { differs_only_by(named, round, tried) }
-
-  // A new stop has fruit on it, and is within scent of an old one.
-  claim if result is some((:add(tree) | :trade(_, tree), _)) {
-    forest.ripe[tree] > 0 and not round.has(tree) and any stop in round {
-      forest.trees.get(stop) is some(from) and from.at.is_within(scent_range, forest.trees[tree].at)
-    }
-  }
+  claim if result is some((:add(tree) | :trade(_, tree), _)) { is_tempting(tree, round, forest) }
 
   poorest = try eaten.find(try eaten.min())
   roll = rng.below(10)
@@ -52,6 +46,13 @@ pub fn propose(
   changed = try Round.of(apply(change, round, roost, forest))
   if length_of(changed, roost, forest) > longest_meters { return none }
   (change, changed)
+}
+
+// A new stop has fruit on it, and is within scent of an old one.
+pub spec fn is_tempting(tree: Size, round: [Size], forest: Woods) -> Bool {
+  tree < forest.trees.size and forest.ripe[tree] > 0 and not round.has(tree) and any stop in round {
+    forest.trees.get(stop) is some(from) and from.at.is_within(scent_range, forest.trees[tree].at)
+  }
 }
 
 // The new round is the old one with just this change.

@@ -5,6 +5,7 @@ import ./calendar
 import ./founding
 import ./fruit { Fruit }
 import ./growth { Shade }
+import ./gut { Gut }
 import ./land { Side, Spot }
 import ./woods { Tree, Woods }
 
@@ -106,6 +107,7 @@ spec fn stops_at(at: Spot, round: [Size], trees: [Tree]) -> Bool {
 pub fn World.plant(edit self, at: Spot, kind: Fruit) {
   claim fails == (old @woods.refusal(at, @night()) is not none)
   claim if fails { identical(self, old self) }
+  claim @woods.guts == old @woods.guts
   claim if succeeds {
     @woods.trees == old @woods.trees + [Tree { at, fruit: kind, origin: :planted, born: @night() }]
   }
@@ -119,6 +121,13 @@ pub fn World.step(edit self) {
   claim @tick == old @tick + 1
   claim every tree in @woods.trees[old @woods.trees.size..] { is_under_its_bat(tree, @bats) }
 
+  // Seeds go in and come out by the world's own clock, and a pup starts with none.
+  claim every id, flier in old @bats {
+    digests_on_time(flier, (old @woods.guts)[id], @woods.guts[id], old @tick)
+  }
+
+  claim every gut in @woods.guts[old @bats.size..] { gut.seeds.is_empty() and gut.dropped == 0 }
+
   // A seed has only one way into a bat, and one way out.
   claim never uses Woods.feed except [Bat.step]
   claim never uses Woods.drop_seed except [World.scatter]
@@ -126,16 +135,46 @@ pub fn World.step(edit self) {
   since_dusk = calendar.since_dusk(@tick)
   if since_dusk == 0 { @begin_night() }
   if since_dusk % ticks_per_ripening == 0 { @ripen(since_dusk / ticks_per_ripening) }
+  spec (bats_before, guts_before) = (@bats, @woods.guts)
   for id in 0..@bats.size {
+    invariant @bats.size == bats_before.size
+    invariant every other in id..@bats.size {
+      identical(@bats[other], bats_before[other]) and @woods.guts[other] == guts_before[other]
+    }
+
+    invariant every other in 0..id {
+      digests_on_time(bats_before[other], guts_before[other], @woods.guts[other], @tick)
+    }
+
     invariant every tree in @woods.trees[old @woods.trees.size..] {
       is_under_its_bat(tree, @bats[..id])
     }
 
-    @bats[id].step(edit @woods, @tick)
-    if @bats[id].is_airborne() { @scatter(id) }
+    @step_bat(id)
   }
 
   @tick += 1
+}
+
+fn World.step_bat(edit self, id: Size) {
+  claim digests_on_time((old @bats)[id], (old @woods.guts)[id], @woods.guts[id], @tick)
+  claim every other, gut in @woods.guts { other == id or gut == (old @woods.guts)[other] }
+
+  @bats[id].step(edit @woods, @tick)
+  if @bats[id].is_airborne() { @scatter(id) }
+}
+
+// In one tick, the only seed that can leave a bat is its oldest, once that's due. One that enters
+// is from the stop where it's feeding, and has all of its fruit's time still to wait.
+spec fn digests_on_time(flier: Bat, was: Gut, now: Gut, tick: Size) -> Bool {
+  may_drop = was.seeds.first() is some(oldest) and oldest.due <= tick
+  (now.dropped == was.dropped or (may_drop and now.dropped == was.dropped + 1))
+    and every seed in now.seeds {
+      seed.number < was.dropped + was.seeds.size
+        or (flier.activity is :feeding(place, _)
+          and flier.memory.tonight().get(place) == seed.parent
+          and seed.due == tick + seed.fruit.gut_ticks)
+    }
 }
 
 // The tree is wild, and the bat that carried its seed is in the air right above it.
@@ -157,11 +196,28 @@ fn World.begin_night(edit self) {
     }
   }
 
+  // Dusk moves no seed.
+  claim every id, gut in @woods.guts {
+    if id < old @bats.size {
+      gut == (old @woods.guts)[id]
+    } else {
+      gut.seeds.is_empty() and gut.dropped == 0 and @bats[id].activity is :waking(_)
+    }
+  }
+
   night = @night()
   @shade = Shade(@woods.trees, night)
   @crops = @woods.trees.map(tree => growth.crop_of(tree, night, @shade))
   @droppings.retain(dropping => @tick - dropping.tick < dropping_ticks)
-  for side in Side.all { @raise_pup(side) }
+  for side in Side.all {
+    invariant every pup in @bats[old @bats.size..] { pup.activity is :asleep }
+    invariant every gut in @woods.guts[old @bats.size..] {
+      gut.seeds.is_empty() and gut.dropped == 0
+    }
+
+    @raise_pup(side)
+  }
+
   for edit flier in @bats { flier.wake(@woods, @tick, edit @rng) }
 }
 
