@@ -69,6 +69,17 @@ test "a tap plants the chosen kind under the pointer, but not in the stream" {
   expect not tab.is_checked("Leave it to her")
 }
 
+test "a right click plants nothing" {
+  set_time_limit(12m)
+  tab = open_world()
+  point_over(tab, open_field)
+  tab.right_click(css("canvas"))
+  expect tab.texts(css(".advice strong")) == ["4 saplings left."]
+
+  tap_over(tab, open_field)
+  expect tab.texts(css(".advice strong")) == ["3 saplings left."]
+}
+
 test "a gold line marks how far bats can smell, until the basket is empty" {
   set_time_limit(12m)
   tab = open_world()
