@@ -3,6 +3,8 @@ import browser
 import extra/gestures
 import ../visit
 
+const main_button = 0
+
 pub var screen: HTMLCanvasElement? = none
 var pointers = gestures.Pointers()
 
@@ -16,7 +18,7 @@ pub view Stage() {
     role="img"
     aria-label="A pasture between two scraps of forest, seen from above, with fruit bats flying over it."
     on.mount={@screen = element}
-    on.pointerdown={@pointers.press(event)}
+    on.pointerdown={if event.button == main_button { @pointers.press(event) }}
     on.pointermove={move(event)}
     on.pointerup={if @pointers.lift(event) { visit.tap(event.x, event.y) }}
     on.pointercancel={@pointers.cancel(event)}
