@@ -3,6 +3,7 @@ import shading
 import extra/gestures { Motion }
 import widgets/toasts
 import ./lens { Lens }
+import ./picking
 import ./picture/scene { Outlook }
 import ./picture/spotlight { Subject }
 import ./rules/calendar
@@ -91,7 +92,7 @@ pub fn end_hover() { @outlook.pointer = none }
 // A tap on open ground plants only if no card is open, so that closing one can't waste a sapling.
 pub fn tap(x: F64, y: F64) {
   at = spot_at(x, y)
-  found = subject_at(at)
+  found = picking.subject_at(@pasture, at, @is_paused)
   if found is not none or @outlook.subject is not none {
     pick(found)
   } else if plant(at, @outlook.sapling) {
@@ -99,23 +100,9 @@ pub fn tap(x: F64, y: F64) {
   }
 }
 
-// Bats are too quick to aim at, so a tap finds one only while the world is paused.
-fn subject_at(at: Spot) -> Subject? {
-  caught = @pasture.bats.find_where(
-    flier => flier.is_airborne() and at.is_within(12, Spot.under(flier.flight.at))
-  )
-  if @is_paused and caught is some(id) { return :bat(id) }
-  :tree(try @pasture.woods.tree_at(at))
-}
-
 pub fn pick(subject: Subject?) { @outlook.subject = subject }
 
-// Picks the next bat that's trying a change, or just the next one if none is.
-pub fn follow_a_bat() {
-  first: Int = if @outlook.subject is some(:bat(id)) { id + 1 } else { 0 }
-  in_turn = List.filled_by(@pasture.bats.size - 1, k => Size((first + k) % @pasture.bats.size))
-  pick(:bat(in_turn.first_where(id => @pasture.bats[id].memory.trial is not none) else in_turn[0]))
-}
+pub fn follow_a_bat() { pick(:bat(picking.next_bat(@pasture.bats, @outlook.subject))) }
 
 pub fn toggle_rounds() { @outlook.shows_rounds = not @outlook.shows_rounds }
 
