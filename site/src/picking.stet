@@ -1,16 +1,30 @@
 // Which bat or tree the visitor is asking for.
+import ./picture/crowns { Crown }
 import ./picture/spotlight { Subject }
+import ./picture/wings { Pose }
 import ./rules/bat { Bat }
 import ./rules/land { Spot }
 import ./rules/world { World }
 
 // Bats are too quick to aim at, so a tap finds one only while the world is paused.
 pub fn subject_at(shown: World, at: Spot, is_paused: Bool) -> Subject? {
-  caught = shown.bats.find_where(
-    flier => flier.is_airborne() and at.is_within(12, Spot.under(flier.flight.at))
-  )
-  if is_paused and caught is some(id) { return :bat(id) }
-  :tree(try shown.woods.tree_at(at))
+  if is_paused and bat_at(shown, at) is some(id) { return :bat(id) }
+  :tree(shown.woods.tree_at(at) else try crown_at(shown, at))
+}
+
+fn bat_at(shown: World, at: Spot) -> Size? {
+  shown.bats
+    .filter(flier => flier.is_airborne() and Pose(flier, shown.tick).covers(at.point()))
+    .min_by(flier => at.squared_distance(Spot.under(flier.flight.at)))?.id
+}
+
+// A large crown spreads well past the ground that its trunk takes up.
+fn crown_at(shown: World, at: Spot) -> Size? {
+  trees = shown.woods.trees
+  List
+    .filled_by(trees.size, id => Size(id))
+    .filter(id => Crown(id, trees[id], shown.tick).covers(at.point()))
+    .min_by(id => at.squared_distance(trees[id].at))
 }
 
 // The next bat that's trying a change, or just the next one if none is.

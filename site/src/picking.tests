@@ -1,7 +1,5 @@
 import shading { Vec2, vec2 }
-import ./picture/crowns { Crown }
 import ./picture/sky { Sky }
-import ./picture/wings
 import ./rules/calendar
 
 test "a tap on the outer leaves of her mango picks it" {
@@ -49,7 +47,7 @@ test "wherever a flying bat is drawn in a pause, a tap picks it or one that's ne
   shown = after_nights(each(0, 20))
   light = Sky(shown.tick, 0, 1, 0.2)
   for flier in shown.bats.filter(other => other.is_airborne()) {
-    pose = wings.of_bats([flier], shown.tick)[0]
+    pose = Pose(flier, shown.tick)
     quad = pose.quad()
     furry = spots_around(pose.at, 24).filter(at => {
       offset = at.point() - quad.center

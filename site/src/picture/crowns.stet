@@ -41,7 +41,12 @@ pub fn Crown.new(id: Int, tree: Tree, tick: Size) -> Crown {
   }
 }
 
-pub fn Crown.quad(self) -> Quad { Quad.square(@at, @radius * 1.15) }
+// How far from the trunk its leaves can sway.
+fn Crown.spread(self) -> F32 { @radius * 1.15 }
+
+pub fn Crown.quad(self) -> Quad { Quad.square(@at, @spread()) }
+
+pub fn Crown.covers(self, point: Vec2) -> Bool { (point - @at).length() <= @spread() }
 
 // Each fruit has its own twig, so the others stay put when one is eaten.
 pub fn Crown.place_of_fruit(self, number: Int) -> Vec2 {

@@ -13,7 +13,7 @@ pub fn of_bats(bats: [Bat], tick: Size) -> List<Pose> {
   bats.filter_map(flier => if flier.is_out() { Pose(flier, tick) } else { none })
 }
 
-fn Pose.new(flier: Bat, tick: Size) -> Pose {
+pub fn Pose.new(flier: Bat, tick: Size) -> Pose {
   beat = direction(F32(tick % 10_000) * 0.42 + F32(flier.id) * 1.7)
   (spread, sweep) = if flier.is_airborne() {
     (0.8 + beat.x * 0.2, beat.y * 0.2)
@@ -30,6 +30,11 @@ pub fn Pose.quad(self) -> Quad {
     across: @forward.perpendicular() * (half_span * 1.1),
     down: @forward * (half_span * 0.7),
   }
+}
+
+pub fn Pose.covers(self, point: Vec2) -> Bool {
+  quad = @quad()
+  [quad.across, quad.down].all(half => abs((point - @at).dot(half)) <= half.length_squared())
 }
 
 // A bat is the same on both sides, so x is the distance from its spine, and y runs toward its nose.
