@@ -68,3 +68,12 @@ test "wherever a flying bat is drawn in a pause, a tap picks it or one that's ne
 test "the grass just beyond a crown is still there to plant" {
   expect subject_at(World.opening(1), Spot { x: 450, y: 428 }, each(true, false)) is none
 }
+
+test "the youngest bat is followed if it's the only one that's trying a change" {
+  bats = World.opening(1).bats
+  (settled, trying) = (
+    bats.filter(flier => flier.memory.trial is none),
+    bats.filter(flier => flier.memory.trial is not none),
+  )
+  expect next_bat(settled + trying[..1], none) == settled.size
+}
