@@ -29,6 +29,12 @@ fn crown_at(shown: World, at: Spot) -> Size? {
 
 // The next bat that's trying a change, or just the next one if none is.
 pub fn next_bat(bats: [Bat], picked: Subject?) -> Size {
+  claim every id, flier in bats {
+    if flier.memory.trial is not none and picked != :bat(id) {
+      bats[result].memory.trial is not none
+    }
+  }
+
   first: Int = if picked is some(:bat(id)) { id + 1 } else { 0 }
   in_turn = List.filled_by(bats.size - 1, k => Size((first + k) % bats.size))
   in_turn.first_where(id => bats[id].memory.trial is not none) else in_turn[0]

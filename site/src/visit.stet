@@ -102,7 +102,9 @@ pub fn tap(x: F64, y: F64) {
 
 pub fn pick(subject: Subject?) { @outlook.subject = subject }
 
-pub fn follow_a_bat() { pick(:bat(picking.next_bat(@pasture.bats, @outlook.subject))) }
+pub fn follow_a_bat() {
+  pick(:bat(picking.next_bat(@pasture.bats, @outlook.subject)))
+}
 
 pub fn toggle_rounds() { @outlook.shows_rounds = not @outlook.shows_rounds }
 
