@@ -35,7 +35,7 @@ pub fn next_bat(bats: [Bat], picked: Subject?) -> Size {
     }
   }
 
-  first: Int = if picked is some(:bat(id)) { id + 1 } else { 0 }
-  in_turn = List.filled_by(bats.size - 1, k => Size((first + k) % bats.size))
+  ids = List.filled_by(bats.size, id => Size(id))
+  in_turn = if picked is some(:bat(id)) { ids[id + 1..] + ids[..id] } else { ids }
   in_turn.first_where(id => bats[id].memory.trial is not none) else in_turn[0]
 }
