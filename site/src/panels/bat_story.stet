@@ -64,3 +64,6 @@ expect describe_lesson(:kept(Yield { fruits: 9, meters: 2000 }, Yield { fruits: 
 expect describe_lesson(
   :given_up(Yield { fruits: 0, meters: 2000 }, Yield { fruits: 3, meters: 1500 })
 ) == "It dropped its last change, which gave 0.0 fruits a km against 2.0."
+
+expect describe_lesson(:kept(Yield { fruits: 9, meters: 2995 }, Yield { fruits: 9, meters: 3000 }))
+  == "It kept its last change, which gave 3.01 fruits a km against 3.00."
