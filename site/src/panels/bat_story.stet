@@ -67,3 +67,17 @@ expect describe_lesson(
 
 expect describe_lesson(:kept(Yield { fruits: 9, meters: 2995 }, Yield { fruits: 9, meters: 3000 }))
   == "It kept its last change, which gave 3.01 fruits a km against 3.00."
+
+test "the figures on a card are in the same order as the yields" (
+  fruits: u8,
+  ticks: u8,
+  farther: i8,
+) {
+  usual = Yield { fruits, meters: 2000 + u32(ticks) * 5 }
+  tried = Yield { fruits, meters: u32(Int(usual.meters) + farther) }
+  is_better = fruits > 0 and farther < 0
+  told = describe_lesson(if is_better { :kept(tried, usual) } else { :given_up(tried, usual) })
+  figures = told[..told.size - 1].split(' ').list().filter_map(word => word.to_float())
+  expect (figures[0] > figures[1]) == is_better
+  expect (figures[0] < figures[1]) == (fruits > 0 and farther > 0)
+}
