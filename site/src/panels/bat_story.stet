@@ -46,15 +46,24 @@ fn describe_change(change: Change, trees: [Tree]) -> Text {
 
 fn describe_lesson(lesson: Lesson) -> Text {
   match lesson {
-    :usual(usual) => "Its last flight gave {per_kilometer(usual)} fruits a km."
-    :kept(tried, usual) => "It kept its last change, which gave {per_kilometer(tried)} fruits a km against {per_kilometer(usual)}."
-    :given_up(tried, usual) => "It dropped its last change, which gave {per_kilometer(tried)} fruits a km against {per_kilometer(usual)}."
+    :usual(usual) => "Its last flight gave {per_kilometer(usual).to_fixed(1)} fruits a km."
+    :kept(tried, usual) => "It kept its last change, which gave {contrast(tried, usual)}."
+    :given_up(tried, usual) => "It dropped its last change, which gave {contrast(tried, usual)}."
   }
 }
 
-fn per_kilometer(night: Yield) -> Text {
-  (F64(night.fruits) * 1000.0 / F64(night.meters)).to_fixed(1)
+// It shows as many decimals as it takes to tell the two apart, so that a win never looks a tie.
+fn contrast(tried: Yield, usual: Yield) -> Text {
+  (latest, earlier) = (per_kilometer(tried), per_kilometer(usual))
+  var decimals = 1
+  while latest != earlier and latest.to_fixed(decimals) == earlier.to_fixed(decimals) {
+    decimals += 1
+  }
+
+  "{latest.to_fixed(decimals)} fruits a km against {earlier.to_fixed(decimals)}"
 }
+
+fn per_kilometer(night: Yield) -> F64 { F64(night.fruits) * 1000.0 / F64(night.meters) }
 
 expect describe_change(:reorder(0), []) == "swapping stops 1 and 2"
 
