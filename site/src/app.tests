@@ -80,6 +80,15 @@ test "a right click plants nothing" {
   expect tab.texts(css(".advice strong")) == ["3 saplings left."]
 }
 
+test "the mark for a sapling stays under the pointer when a key moves the view" {
+  set_time_limit(12m)
+  tab = open_world()
+  point_over(tab, open_field)
+  tab.press("+")
+  wait(250ms)
+  expect brightness(tab, open_field.point()) > 200
+}
+
 test "a gold line marks how far bats can smell, until the basket is empty" {
   set_time_limit(12m)
   tab = open_world()
