@@ -32,6 +32,9 @@ pub live saplings_left = @pasture.woods.saplings_left(@pasture.night())
 // She plants by herself until the visitor does, so that someone who only watches sees it all.
 pub var is_left_to_her = true
 
+// Where the pointer is in the window, since the land can move under it.
+var pointer: (F64, F64)? = none
+
 // It starts at a half, so that a frame that's slightly early or late still gets one tick.
 var ticks_owed = 0.5
 
@@ -49,6 +52,8 @@ pub fn pass_time(frame_seconds: F64) {
     step()
     @ticks_owed -= 1.0
   }
+
+  @outlook.planting_spot = if @pointer is some((x, y)) { planting_spot(x, y) } else { none }
 }
 
 fn step() {
@@ -85,18 +90,22 @@ pub fn move_view(motion: Motion) { @outlook.lens.follow(motion) }
 
 fn spot_at(x: F64, y: F64) -> Spot { Spot.under(@outlook.lens.point_at(x, y)) }
 
-pub fn hover(x: F64, y: F64) { @outlook.pointer = spot_at(x, y) }
-
-pub fn end_hover() { @outlook.pointer = none }
+fn subject_at(x: F64, y: F64) -> Subject? { picking.subject_at(@pasture, spot_at(x, y), @is_paused) }
 
 // A tap on open ground plants only if no card is open, so that closing one can't waste a sapling.
+fn planting_spot(x: F64, y: F64) -> Spot? {
+  if @outlook.subject is none and subject_at(x, y) is none { spot_at(x, y) } else { none }
+}
+
+pub fn hover(x: F64, y: F64) { @pointer = (x, y) }
+
+pub fn end_hover() { @pointer = none }
+
 pub fn tap(x: F64, y: F64) {
-  at = spot_at(x, y)
-  found = picking.subject_at(@pasture, at, @is_paused)
-  if found is not none or @outlook.subject is not none {
-    pick(found)
-  } else if plant(at, @outlook.sapling) {
-    @is_left_to_her = false
+  if planting_spot(x, y) is some(at) {
+    if plant(at, @outlook.sapling) { @is_left_to_her = false }
+  } else {
+    pick(subject_at(x, y))
   }
 }
 

@@ -21,7 +21,7 @@ import ./trails { Trails }
 import ./wings
 
 // How the world is being looked at. `seconds` is real time, which moves the wind and the water.
-// `sapling` is the kind that a tap would plant.
+// `sapling` is the kind that a tap would plant, and `planting_spot` is where it would try to.
 pub data Outlook {
   lens: Lens = Lens {},
   seconds: F64 = 0.0,
@@ -29,7 +29,7 @@ pub data Outlook {
   trails: Trails = Trails(),
   walker: Restorer = Restorer {},
   sapling: Fruit = :fig,
-  pointer: Spot? = none,
+  planting_spot: Spot? = none,
   subject: Subject? = none,
   shows_rounds: Bool = false,
 }
@@ -162,7 +162,7 @@ fn glows_in_the_air(shown: World, outlook: Outlook) -> Glows {
   outlook.trails.add_to(edit lights, shown.tick)
   outlook.walker.add_lamps(edit lights)
   outlook.walker.add_scent(edit lights)
-  if outlook.pointer is some(at) {
+  if outlook.planting_spot is some(at) {
     planting.add_preview(edit lights, shown, at, outlook.sapling)
   }
 
