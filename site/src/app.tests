@@ -1,5 +1,5 @@
 import shading { direction }
-import test_tabs { becomes_true, css, open_blank_tab, open_tab, wait }
+import test_tabs { BrowserTab, becomes_true, css, open_blank_tab, open_tab, wait }
 import ./looking {
   brightness, color_over, her_fig, her_mango, is_gold, is_mostly, is_violet, middle_of_first_leg,
   midstream, moonlit_side, open_field, open_world, point_over, skip, tap_over, twin_after,
@@ -179,6 +179,37 @@ test "the world outlasts a lost GPU, and starting over clears it" {
   expect tab.texts(css(".advice strong")) == ["6 saplings left."]
   expect not tab.is_checked("Leave it to her")
   expect tab.count(css(".story")) == 0
+}
+
+// The cross starts in the middle of the land, and each step is 32 meters across or 20 down.
+fn aim_at_her_mango(tab: BrowserTab) {
+  for _ in 0..11 { tab.press("shift+left") }
+  tab.press("shift+up")
+}
+
+test "someone with only a keyboard can read a tree's card, and plant" {
+  set_time_limit(2m)
+  tab = open_tab("/")
+  aim_at_her_mango(tab)
+  tab.press("t")
+  expect tab.texts(css(".story h2")) == ["Her mango"]
+
+  tab.press_in("Guava", "enter")
+  for _ in 0..5 { tab.press("shift+right") }
+  tab.press("shift+down")
+  tab.press("t")
+  expect tab.texts(css(".advice strong")) == ["3 saplings left."]
+  tab.press("t")
+  expect tab.texts(css(".story h2")) == ["Her guava"]
+}
+
+test "the zoom keys still work after a button has been used" {
+  set_time_limit(12m)
+  tab = open_world()
+  tab.click("Pause")
+  for _ in 0..2 { tab.press("+") }
+  wait(250ms)
+  expect not is_mostly(tab, her_mango, is_gold)
 }
 
 test "the help opens by its key, and closes" {
