@@ -212,6 +212,21 @@ test "the zoom keys still work after a button has been used" {
   expect not is_mostly(tab, her_mango, is_gold)
 }
 
+test "keys aim, tap and zoom, whichever control has the focus" {
+  set_time_limit(4m)
+  tab = open_tab("/")
+  aim_at_her_mango(tab)
+  for _ in 0..tab.count(css("button, input")) {
+    for key in ["tab", "shift+down", "t"] { tab.press(key) }
+    expect tab.texts(css(".story h2")) == ["Her mango"]
+
+    // The zoom takes the tree from under the cross, so this tap is on grass, and closes the card.
+    for key in ["+", "t"] { tab.press(key) }
+    expect tab.count(css(".story")) == 0
+    for key in ["0", "shift+up"] { tab.press(key) }
+  }
+}
+
 test "the help opens by its key, and closes" {
   tab = open_tab("/")
   tab.press("?")
