@@ -5,7 +5,8 @@ A bare pasture lies between two scraps of forest, and a restorer has nine saplin
 - **Plant.** Choose a fruit and tap the pasture. Bats only smell a tree that's inside the gold line, so lay stepping stones, and mind each fruit's season. Until you plant one, the restorer chooses for herself.
 - **Follow a bat,** to see its round, the change that it's trying, what came of its last flight, and the seeds inside it. **Rounds** shows every bat's at once.
 - **Tap a tree,** to see which bat brought it, and all of its ancestors and descendants.
-- Zoom, drag, pause, hurry the years, or start over on an unplanted pasture, where she waits unless you turn on **Leave it to her**. `?` lists the keys.
+- Zoom, drag, pause, hurry the years, or start over on an unplanted pasture, where she waits unless you turn on **Leave it to her**.
+- With a keyboard, Shift and the arrows move a cross, and `T` taps there. `?` lists the other keys.
 
 It's written in Stet, and needs a browser that has WebGPU.
 

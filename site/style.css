@@ -3,6 +3,7 @@
 
 html, body { margin: 0; height: 100%; overflow: hidden; background: #0b1220; }
 canvas { position: fixed; inset: 0; width: 100%; height: 100%; touch-action: none; }
+.cross { position: fixed; z-index: 1; display: flex; translate: -50% -50%; font-size: 1.75rem; filter: drop-shadow(0 0 2px black); pointer-events: none; }
 .alert { position: fixed; inset: 50% auto auto 50%; translate: -50% -50%; }
 
 /* picture/colors.stet has the same five, for the canvas. */

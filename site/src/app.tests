@@ -227,6 +227,21 @@ test "keys aim, tap and zoom, whichever control has the focus" {
   }
 }
 
+test "the key that taps plants nothing until the cross shows, and then plants under it" {
+  set_time_limit(12m)
+  tab = open_world()
+  for key in ["p", "t"] { tab.press(key) }
+  expect tab.texts(css(".advice strong")) == ["4 saplings left."]
+
+  for key in ["shift+right", "shift+right", "shift+up", "t"] { tab.press(key) }
+  cross = tab.bounding_box(css(".cross"))
+  tab.point_at(css("canvas"), cross.x + cross.width / 2.0, cross.y + cross.height / 2.0)
+  expect tab.count(css(".cross")) == 0
+  tab.pointer_down()
+  tab.pointer_up()
+  expect tab.texts(css(".story h2")) == ["Her fig"]
+}
+
 test "the help opens by its key, and closes" {
   tab = open_tab("/")
   tab.press("?")

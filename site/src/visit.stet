@@ -35,6 +35,11 @@ pub var is_left_to_her = true
 // Where the pointer is in the window, since the land can move under it.
 var pointer: (F64, F64)? = none
 
+// The keyboard's pointer, in percent of the window. It shows until the mouse moves.
+pub data Cross { across: Int = 50, down: Int = 50 }
+
+pub var cross: Cross? = none
+
 // It starts at a half, so that a frame that's slightly early or late still gets one tick.
 var ticks_owed = 0.5
 
@@ -53,7 +58,8 @@ pub fn pass_time(frame_seconds: F64) {
     @ticks_owed -= 1.0
   }
 
-  @outlook.planting_spot = if @pointer is some((x, y)) { planting_spot(x, y) } else { none }
+  aimed_at = if @cross is some(shown) { some(pixel_of(shown)) } else { @pointer }
+  @outlook.planting_spot = if aimed_at is some((x, y)) { planting_spot(x, y) } else { none }
 }
 
 fn step() {
@@ -97,7 +103,7 @@ fn planting_spot(x: F64, y: F64) -> Spot? {
   if @outlook.subject is none and subject_at(x, y) is none { spot_at(x, y) } else { none }
 }
 
-pub fn hover(x: F64, y: F64) { @pointer = (x, y) }
+pub fn hover(x: F64, y: F64) { (@pointer, @cross) = ((x, y), none) }
 
 pub fn end_hover() { @pointer = none }
 
@@ -106,6 +112,25 @@ pub fn tap(x: F64, y: F64) {
     if plant(at, @outlook.sapling) { @is_left_to_her = false }
   } else {
     pick(subject_at(x, y))
+  }
+}
+
+fn pixel_of(shown: Cross) -> (F64, F64) {
+  (@outlook.lens.width * F64(shown.across) / 100.0, @outlook.lens.height * F64(shown.down) / 100.0)
+}
+
+pub fn move_cross(across: Int, down: Int) {
+  from = @cross else Cross {}
+  @cross = Cross { across: (from.across + across).clamp(0, 100), down: (from.down + down).clamp(0, 100) }
+}
+
+// If the cross is hidden this only shows it, so that nobody plants without seeing where.
+pub fn tap_at_cross() {
+  if @cross is some(shown) {
+    (x, y) = pixel_of(shown)
+    tap(x, y)
+  } else {
+    @cross = Cross {}
   }
 }
 

@@ -5,7 +5,7 @@ import widgets/dialog
 import widgets/shortcuts { Command }
 import ../visit { Pace }
 
-type Order = pause | slower | faster | follow | rounds | close | help
+type Order = pause | slower | faster | follow | rounds | aim(across: Int, down: Int) | tap | close | help
 
 const commands: List<Command<Order>> = [
   Command { id: :pause, label: "Pause or play", keys: "p" },
@@ -13,6 +13,11 @@ const commands: List<Command<Order>> = [
   Command { id: :faster, label: "Faster", keys: "f" },
   Command { id: :follow, label: "Follow a bat", keys: "b" },
   Command { id: :rounds, label: "Show every round", keys: "r" },
+  Command { id: :aim(-2, 0), label: "Move the cross left", keys: "shift+left" },
+  Command { id: :aim(2, 0), label: "Move the cross right", keys: "shift+right" },
+  Command { id: :aim(0, -2), label: "Move the cross up", keys: "shift+up" },
+  Command { id: :aim(0, 2), label: "Move the cross down", keys: "shift+down" },
+  Command { id: :tap, label: "Tap at the cross", keys: "t" },
   Command { id: :close, label: "Close the card", keys: "escape" },
   Command { id: :help, label: "How it works", keys: "?" },
 ]
@@ -21,18 +26,24 @@ var listener = shortcuts.Listener()
 var shows_help = false
 
 pub fn press(event: KeyEvent) {
-  lens = visit.outlook.lens
-  if gestures.key(event, lens.width, lens.height) is some(motion) { visit.move_view(motion) }
-  order = @listener.press(event, commands) else return
+  order = @listener.press(event, commands) else return move_view(event)
   match order {
     :pause => visit.toggle_pause()
     :slower => visit.set_pace(if visit.pace == :years { :seasons } else { :nights })
     :faster => visit.set_pace(if visit.pace == :nights { :seasons } else { :years })
     :follow => visit.follow_a_bat()
     :rounds => visit.toggle_rounds()
+    :aim(across, down) => visit.move_cross(across, down)
+    :tap => visit.tap_at_cross()
     :close => visit.pick(none)
     :help => @shows_help = true
   }
+}
+
+// No control has a use for the keys that pan and zoom, so they work wherever the focus is.
+fn move_view(event: KeyEvent) {
+  (key, lens) = (KeyEvent { ..event, target_is_self: true }, visit.outlook.lens)
+  if gestures.key(key, lens.width, lens.height) is some(motion) { visit.move_view(motion) }
 }
 
 fn ask_to_start_over() {
@@ -97,7 +108,8 @@ view Help() {
       "bats keep moving outward."
     </p>
     <p>
-      "Tap a tree to see its family, or pause and tap a bat. Scroll or pinch to zoom, and drag to look around."
+      "Tap a tree to see its family, or pause and tap a bat. Scroll or pinch to zoom, and drag to look around. "
+      "On a keyboard, + and − zoom, the arrows look around, and 0 shows it all."
     </p>
     <shortcuts.Sheet commands={commands}/>
     <button on.click={@shows_help = false}>"Back to the bats"</button>

@@ -1,5 +1,6 @@
 // The canvas, which turns taps, drags, pinches and the wheel into planting, panning and zooming.
 import browser
+import icons { Icon }
 import extra/gestures
 import ../visit
 
@@ -25,4 +26,7 @@ pub view Stage() {
     on.pointerleave={visit.end_hover()}
     on.wheel.prevent={visit.move_view(gestures.wheel(event, always_zooms: true))}
   ></canvas>
+  if visit.cross is some(cross) {
+    <div class="cross" style.left="{cross.across}%" style.top="{cross.down}%"><Icon name={icons.crosshair}/></div>
+  }
 }
