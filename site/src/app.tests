@@ -242,6 +242,24 @@ test "the key that taps plants nothing until the cross shows, and then plants un
   expect tab.texts(css(".story h2")) == ["Her fig"]
 }
 
+test "the browser asks before leaving, just while there's a tree that the visitor planted" {
+  set_time_limit(2m)
+  tab = open_tab("/")
+  tab.click("Mango")
+  tab.reload()
+  expect tab.browser_messages().is_empty()
+
+  for key in ["shift+right", "t"] { tab.press(key) }
+  tab.reload()
+  expect tab.browser_messages() == ["Leave site?"]
+
+  for key in ["shift+right", "t"] { tab.press(key) }
+  tab.click("Start over")
+  tab.click("New pasture")
+  tab.reload()
+  expect tab.browser_messages() == ["Leave site?"]
+}
+
 test "the help opens by its key, and closes" {
   tab = open_tab("/")
   tab.press("?")
