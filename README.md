@@ -8,6 +8,8 @@ A bare pasture lies between two scraps of forest, and a restorer has nine saplin
 - Zoom, drag, pause, hurry the years, or start over on an unplanted pasture, where she waits unless you turn on **Leave it to her**.
 - With a keyboard, Shift and the arrows move a cross, and `T` taps there. `?` lists the other keys.
 
+The pasture isn't saved, so once you've planted, the browser asks before you leave.
+
 It's written in Stet, and needs a browser that has WebGPU.
 
     stet run      # serves it at http://127.0.0.1:8080

@@ -1,4 +1,5 @@
 // The state of one visit to the page: the world, and how it's being watched.
+import router
 import shading
 import extra/gestures { Motion }
 import widgets/toasts
@@ -31,6 +32,7 @@ pub live saplings_left = @pasture.woods.saplings_left(@pasture.night())
 
 // She plants by herself until the visitor does, so that someone who only watches sees it all.
 pub var is_left_to_her = true
+var has_visitor_planted = false
 
 // Where the pointer is in the window, since the land can move under it.
 var pointer: (F64, F64)? = none
@@ -86,8 +88,15 @@ pub fn set_pace(chosen: Pace) { (@pace, @is_paused) = (chosen, false) }
 pub fn start_over() {
   @pasture = World(Random.below(1_000_000))
   @outlook = Outlook {}
-  (@pace, @is_left_to_her) = (:nights, false)
+  (@pace, @is_left_to_her, @has_visitor_planted) = (:nights, false, false)
   (@progress, @announced) = (Survey(@pasture), [])
+}
+
+// The pasture isn't saved, so it goes with the page.
+task guard_pasture {
+  run while @has_visitor_planted
+
+  await router.ask_before_leaving("Leave this pasture? These trees will be lost.")
 }
 
 // ## The pointer
@@ -109,7 +118,7 @@ pub fn end_hover() { @pointer = none }
 
 pub fn tap(x: F64, y: F64) {
   if planting_spot(x, y) is some(at) {
-    if plant(at, @outlook.sapling) { @is_left_to_her = false }
+    if plant(at, @outlook.sapling) { (@is_left_to_her, @has_visitor_planted) = (false, true) }
   } else {
     pick(subject_at(x, y))
   }
