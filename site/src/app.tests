@@ -260,6 +260,14 @@ test "the browser asks before leaving, just while there's a tree that the visito
   expect tab.browser_messages() == ["Leave site?"]
 }
 
+test "on a phone that's held sideways, a bat's card leaves most of the land in sight" {
+  set_time_limit(2m)
+  tab = open_tab("/")
+  tab.resize(667, 375)
+  tab.press("b")
+  expect tab.bounding_box(css(".story")).width < 667.0 / 2.0
+}
+
 test "the help opens by its key, and closes" {
   tab = open_tab("/")
   tab.press("?")
