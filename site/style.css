@@ -99,3 +99,21 @@ main { color: #e9edf5; }
   .story { inset: 6rem 0.5rem auto; width: auto; }
   .toasts { --toasts-inset: auto 0.5rem 11.5rem auto; }
 }
+
+@media (max-width: 380px) {
+  .controls button { padding-inline: 0.2rem; }
+  .kind { padding-inline: 0; font-size: 11px; }
+  .handover { flex: 1; }
+  .year { gap: 1px; }
+  .year i { width: 3px; }
+}
+
+/* A phone that's held sideways. The basket can make way for a card, since a tap won't plant then. */
+@media (max-height: 480px) {
+  main:has(.story) .basket { display: none; }
+}
+
+@media (max-height: 480px) and (min-width: 540px) and (max-width: 760px) {
+  .progress { right: auto; width: 45%; }
+  .story { inset: 0.5rem 0.5rem auto auto; width: 48%; }
+}
