@@ -288,6 +288,17 @@ test "the panels fit the window and keep clear of each other, with a card or wit
   }
 }
 
+test "the help starts at its top, however short the window" {
+  set_time_limit(2m)
+  tab = open_tab("/")
+  for height in [320, 640, 1000] {
+    tab.resize(600, height)
+    tab.press("?")
+    expect tab.bounding_box(css(".help h2")).y > tab.bounding_box(css(".help")).y
+    tab.press("escape")
+  }
+}
+
 test "the help opens by its key, and closes" {
   tab = open_tab("/")
   tab.press("?")
