@@ -55,6 +55,7 @@ main { color: #e9edf5; }
 .controls [aria-pressed="true"] { color: #ffe2a6; background: #ffffff1c; }
 .help[open] { display: grid; gap: 0.75rem; }
 .help > * { margin: 0; }
+.help h2 { outline: none; }
 
 .progress { inset: 0.75rem auto auto 0.75rem; }
 .progress h1 { margin: 0; font-size: 1.35rem; font-weight: 500; color: #fff3da; }

@@ -92,7 +92,8 @@ view Tool(label: Str, icon: icons.Drawing, on.use) {
 
 view Help() {
   <dialog.Dialog class="help" aria-label="About this world" on.close={@shows_help = false}>
-    <h2>"How it works"</h2>
+    // Otherwise the last button would get the focus, and a short window would scroll down to it.
+    <h2 tabindex="-1" autofocus>"How it works"</h2>
     <p>
       "The restorer wants to fill this pasture with trees, but she'll only ever have nine saplings. "
       "The bats have to plant the rest."
