@@ -242,6 +242,16 @@ test "the key that taps plants nothing until the cross shows, and then plants un
   expect tab.texts(css(".story h2")) == ["Her fig"]
 }
 
+test "holding the key that taps is only one tap" {
+  set_time_limit(2m)
+  tab = open_tab("/")
+  for key in ["shift+right", "b"] { tab.press(key) }
+  tab.key_down("t")
+  tab.key_repeat("t")
+  expect tab.count(css(".story")) == 0
+  expect tab.texts(css(".advice strong")) == ["4 saplings left."]
+}
+
 test "the browser asks before leaving, just while there's a tree that the visitor planted" {
   set_time_limit(2m)
   tab = open_tab("/")
