@@ -34,7 +34,7 @@ pub fn press(event: KeyEvent) {
     :follow => visit.follow_a_bat()
     :rounds => visit.toggle_rounds()
     :aim(across, down) => visit.move_cross(across, down)
-    :tap => visit.tap_at_cross()
+    :tap => if not event.repeat { visit.tap_at_cross() }
     :close => visit.pick(none)
     :help => @shows_help = true
   }
