@@ -91,23 +91,24 @@ test "the mark for a sapling stays under the pointer when a key moves the view" 
 
 test "the mark for a sapling shows just where a tap would plant one" {
   set_time_limit(12m)
-  (at, has_card, plants) = each(
-    (open_field, false, true),
-    (open_field, true, false),
-    (Spot { x: her_mango.x, y: her_mango.y - 26 }, false, false),
-    (midstream, false, false),
-  )
   tab = open_world()
   tab.press("p")
-  if has_card { tab.press("b") }
-  wait(250ms)
-  unmarked = color_over(tab, at)
-  point_over(tab, at)
-  wait(250ms)
-  expect (color_over(tab, at) != unmarked) == plants
+  for (at, has_card, plants) in [
+    (midstream, false, false),
+    (open_field, true, false),
+    (Spot { x: her_mango.x, y: her_mango.y - 26 }, false, false),
+    (open_field, false, true),
+  ] {
+    tab.press(if has_card { "b" } else { "escape" })
+    wait(250ms)
+    unmarked = color_over(tab, at)
+    point_over(tab, at)
+    wait(250ms)
+    expect (color_over(tab, at) != unmarked) == plants
 
-  tap_over(tab, at)
-  expect tab.texts(css(".advice strong")) == ["{if plants { 3 } else { 4 }} saplings left."]
+    tap_over(tab, at)
+    expect tab.texts(css(".advice strong")) == ["{if plants { 3 } else { 4 }} saplings left."]
+  }
 }
 
 test "a gold line marks how far bats can smell, until the basket is empty" {
