@@ -8,13 +8,17 @@ A bare pasture lies between two scraps of forest, and a restorer has nine saplin
 - Zoom, drag, pause, hurry the years, or start over on an unplanted pasture, where she waits unless you turn on **Leave it to her**.
 - With a keyboard, Shift and the arrows move a cross, and `T` taps there. `?` lists the other keys.
 
-The pasture isn't saved, so once you've planted, the browser asks before you leave.
-
 It's written in Stet, and needs a browser that has WebGPU.
 
     stet run      # serves it at http://127.0.0.1:8080
     stet prove
     stet test     # takes some minutes, since the GPU is drawn in software
+
+## Questions for the owner
+
+- **Should a bat tell a good change from a good night?** A trial is compared with the bat's last flight, which was half a season earlier. So about one added stop in six that's kept gave no fruit at all: the other stops just did better that night. The bat could instead be made to refuse a new stop that gave it nothing.
+- **Should a late bat fly again that night?** One that's still out at dusk finishes its flight, and then sleeps until the next. That's about one flight in 50,000. It could instead set out again as soon as it's home.
+- **Should a pasture outlast the page?** It isn't saved. Once the visitor has planted, the browser asks before they leave, though a phone may not. It could instead be kept in the browser.
 
 ## The rules that it keeps
 
@@ -34,7 +38,7 @@ It's written in Stet, and needs a browser that has WebGPU.
 
 **She plants only a few.**
 - Proved: she starts with six saplings and gets one more in each of the next three springs, so there are never more than nine planted trees. A sapling is accepted just when she has one, the spot is pasture, and it has room. No two trunks are less than 24 meters apart. When she chooses for herself, she picks a spot that will be accepted, within scent of some bat's stop. If one cave's bats can smell none of her trees, it's a spot that they can smell.
-- Only tested: that "pasture" leaves out both forests, the stream and her yard.
+- Only tested: that "pasture" leaves out both forests, the stream and her yard, and that she finds a spot at all.
 
 It's also proved that "bats cross" counts the bats of both caves that keep a stop on the far bank, though telling the banks apart is only tested. And the page starts over only after the visitor says yes, which is proved on Stet's experimental model of pages.
 
@@ -43,7 +47,9 @@ These are only tested, on a few worlds:
 - Every bat tries changes, and is nearly always home by dusk.
 - Stepping stones fill the middle of the pasture, and one tree that's out of scent doesn't.
 - Left to herself, the restorer joins the forests within five years. She also did so on each of 400 unplanted pastures, measured once.
-- The widest gap is that of the best way across, and seedlings count for neither it nor the shade.
+- The widest gap is that of the best way across, and seedlings count for neither it nor the shade. Those two figures and "bats cross" are taken each dusk.
+- A tap finds a tree wherever its leaves are drawn, and in a pause a flying bat, so it plants only on open ground.
+- The keyboard can plant, pick and zoom, and the panels fit windows from 320 pixels wide.
 - The picture has the stream, trees, fruit, bats, seeds, trails, rounds and landmarks where the world says they are, and the panels show its figures.
 
 Nothing is proved about the drawing, or about the page never panicking. It has only been run on Chromium's software GPU.

@@ -105,7 +105,9 @@ pub fn move_view(motion: Motion) { @outlook.lens.follow(motion) }
 
 fn spot_at(x: F64, y: F64) -> Spot { Spot.under(@outlook.lens.point_at(x, y)) }
 
-fn subject_at(x: F64, y: F64) -> Subject? { picking.subject_at(@pasture, spot_at(x, y), @is_paused) }
+fn subject_at(x: F64, y: F64) -> Subject? {
+  picking.subject_at(@pasture, spot_at(x, y), @is_paused)
+}
 
 // A tap on open ground plants only if no card is open, so that closing one can't waste a sapling.
 fn planting_spot(x: F64, y: F64) -> Spot? {
@@ -130,7 +132,10 @@ fn pixel_of(shown: Cross) -> (F64, F64) {
 
 pub fn move_cross(across: Int, down: Int) {
   from = @cross else Cross {}
-  @cross = Cross { across: (from.across + across).clamp(0, 100), down: (from.down + down).clamp(0, 100) }
+  @cross = Cross {
+    across: (from.across + across).clamp(0, 100),
+    down: (from.down + down).clamp(0, 100),
+  }
 }
 
 // If the cross is hidden this only shows it, so that nobody plants without seeing where.

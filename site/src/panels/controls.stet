@@ -5,7 +5,16 @@ import widgets/dialog
 import widgets/shortcuts { Command }
 import ../visit { Pace }
 
-type Order = pause | slower | faster | follow | rounds | aim(across: Int, down: Int) | tap | close | help
+type Order =
+  | pause
+  | slower
+  | faster
+  | follow
+  | rounds
+  | aim(across: Int, down: Int)
+  | tap
+  | close
+  | help
 
 const commands: List<Command<Order>> = [
   Command { id: :pause, label: "Pause or play", keys: "p" },

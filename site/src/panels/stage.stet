@@ -27,6 +27,8 @@ pub view Stage() {
     on.wheel.prevent={visit.move_view(gestures.wheel(event, always_zooms: true))}
   ></canvas>
   if visit.cross is some(cross) {
-    <div class="cross" style.left="{cross.across}%" style.top="{cross.down}%"><Icon name={icons.crosshair}/></div>
+    <div class="cross" style.left="{cross.across}%" style.top="{cross.down}%">
+      <Icon name={icons.crosshair}/>
+    </div>
   }
 }

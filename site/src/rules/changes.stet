@@ -9,7 +9,8 @@ import ./woods { Woods }
 // to be planted as stepping stones.
 pub const scent_range = 300
 
-// A bat won't try a round that it couldn't fly in one night.
+// A bat won't try a longer round than this, which is about a night's flying. With a full meal at
+// every stop, it can still be late home.
 const longest_meters = 3000.0
 
 // Each `tree` is an id in the woods, and the other numbers are places in the round.
