@@ -1,3 +1,4 @@
+import ./memory { Yield }
 import ./survey { Survey }
 
 fn leave_to_her(edit tended: World, nights: Int) {
@@ -64,4 +65,16 @@ test "a bat that's late home in a real pasture is judged on its whole flight" {
   expect tended.bats[54].activity is :asleep
   expect tended.bats[54].lesson is some(:usual(flown) | :kept(flown, _) | :given_up(flown, _))
     and late.flight.meters < flown.meters < late.flight.meters + 200
+}
+
+test "a bat drops an extra stop that was bare, on a night when its old stops did better" {
+  set_time_limit(2m)
+  var tended = World(0)
+  leave_to_her(edit tended, 1)
+  earlier = copy tended.bats[4].memory
+  expect earlier.record == Yield { fruits: 1, meters: 2325 }
+
+  leave_to_her(edit tended, 1)
+  expect tended.bats[4].change is some(:add(_)) and tended.bats[4].flight.meters == 2315
+  expect tended.bats[4].memory == earlier
 }
