@@ -35,6 +35,12 @@ pub type Bat {
   dawn: Int = 0,
 }
   claim every method { learns_fairly(old self, self) }
+  // A bat never takes up a tree where it went hungry.
+  claim every method {
+    every place, stop in @memory.kept {
+      (old @memory.kept).has(stop) or (@eaten.get(place) is some(fruits) and fruits > 0)
+    }
+  }
   // No trial goes unjudged, and the yield that one has to beat is that of the bat's last flight.
   claim if @memory.trial is not none {
     @activity is not :asleep and @lesson is some(:usual(_) | :kept(_, _))
@@ -153,8 +159,14 @@ pub fn Bat.step(edit self, edit forest: Woods, now: Size) {
     @lesson == old @lesson
   }
 
-  // It counts just the fruits that have left the trees, and the meters of each tick in the air.
+  // It counts just the fruits that have left the trees, each for the stop that gave it, and the
+  // meters of each tick in the air.
   claim @eaten.sum() - old @eaten.sum() == old forest.ripe.sum() - forest.ripe.sum()
+  claim @eaten.size == old @eaten.size and every place, fruits in @eaten {
+    fruits == (old @eaten)[place]
+      or fruits - (old @eaten)[place] == (old forest.ripe)[round[place]] - forest.ripe[round[place]]
+  }
+
   claim if old @activity is :flying(_) | :homing {
     @flight.meters == old @flight.meters + meters_per_tick
   } else {

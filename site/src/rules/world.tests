@@ -84,27 +84,29 @@ test "each wild tree sprouts under a flying bat, from the oldest meal that it ha
   expect world.woods.trees.count(woods.is_wild) > 10 and sown_homeward > 0
 }
 
-data Outing { round: Round, fruits: Int, meters: F64 }
+// `fed_at` is the trees that lost fruit.
+data Outing { round: Round, fruits: Int, fed_at: List<Size>, meters: F64 }
 
 // Lets one bat fly until it's home, and measures the fruit that goes and the path that's flown.
 fn watch_one_bat(edit world: World, id: Size) -> Outing {
   for turn in 0..ripenings_per_night { world.ripen(turn) }
 
-  var outing = Outing {
-    round: world.bats[id].memory.tonight(),
-    fruits: world.woods.ripe.sum(),
-    meters: 0.0,
-  }
-
+  (round, ripe) = (world.bats[id].memory.tonight(), copy world.woods.ripe)
+  var meters = 0.0
   for tick in 0..calendar.ticks_per_night * 2 {
     if world.bats[id].activity is :asleep { break }
     from = world.bats[id].flight.at
     world.bats[id].step(edit world.woods, Size(world.tick + tick))
-    outing.meters += F64((world.bats[id].flight.at - from).length())
+    meters += F64((world.bats[id].flight.at - from).length())
   }
 
   expect world.bats[id].activity is :asleep
-  Outing { ..outing, fruits: outing.fruits - world.woods.ripe.sum(), meters: outing.meters.round() }
+  Outing {
+    round,
+    fruits: ripe.sum() - world.woods.ripe.sum(),
+    fed_at: round.filter(tree => world.woods.ripe[tree] < ripe[tree]),
+    meters: meters.round(),
+  }
 }
 
 // The bats take turns, so that it's clear who ate what.
@@ -115,9 +117,9 @@ fn watch_a_night(edit world: World) -> List<Outing> {
   outings
 }
 
-test "every bat keeps a changed round just when it's measured to beat the night before" {
+test "every bat keeps a changed round just when it beats the night before, and any new stop fed it" {
   set_time_limit(2m)
-  var world = with_figs(each(1..5), stepping_stones), outcomes = Set<(Side, Bool, Bool)>()
+  var world = with_figs(each(1..5), stepping_stones), outcomes = Set<(Side, Bool, Bool, Bool)>()
   founders = world.bats.size
   var last_night = watch_a_night(edit world)
   for _ in 0..40 {
@@ -126,18 +128,21 @@ test "every bat keeps a changed round just when it's measured to beat the night 
     for id, earlier in last_night {
       later = tonight[id]
       is_better = F64(later.fruits) / later.meters > F64(earlier.fruits) / earlier.meters
-      expect world.bats[id].memory.kept == (if is_better { later.round } else { usual[id] })
+      was_fed = later.round.all(tree => usual[id].has(tree) or later.fed_at.has(tree))
+      expect world.bats[id].memory.kept
+        == (if is_better and was_fed { later.round } else { usual[id] })
       if later.round != usual[id] {
         expect earlier.round == usual[id]
-        _ = outcomes.add((world.bats[id].home, id < founders, is_better))
+        _ = outcomes.add((world.bats[id].home, id < founders, is_better, was_fed))
       }
     }
 
     last_night = tonight
   }
 
-  // In each cave, both founders and pups were seen to keep a change and to give one up.
-  expect outcomes.size == 8
+  // In each cave, both founders and pups were seen to do better and worse, with a bare new stop and
+  // without one.
+  expect outcomes.size == 16
 }
 
 test "a tree ripens exactly its crop in a night, and holds no more" {
