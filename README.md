@@ -16,7 +16,6 @@ It's written in Stet, and needs a browser that has WebGPU.
 
 ## Questions for the owner
 
-- **Should a bat tell a good change from a good night?** A trial is compared with the bat's last flight, which was half a season earlier. So about one added stop in six that's kept gave no fruit at all: the other stops just did better that night. The bat could instead be made to refuse a new stop that gave it nothing.
 - **Should a late bat fly again that night?** One that's still out at dusk finishes its flight, and then sleeps until the next. That's about one flight in 50,000. It could instead set out again as soon as it's home.
 - **Should a pasture outlast the page?** It isn't saved. Once the visitor has planted, the browser asks before they leave, though a phone may not. It could instead be kept in the browser.
 
@@ -30,9 +29,10 @@ It's written in Stet, and needs a browser that has WebGPU.
 - Proved: that order, and that the oldest seed comes out when it's asked for, if it's due.
 - Only tested: that every bat does ask, which it does at random moments in flight. One that holds more than eight asks at once, so none goes to bed with more.
 
-**A bat keeps a changed round only if it yielded more food for the distance flown.**
-- Proved: a bat's round changes only as it gets home from a trial in which it landed at every stop. The change is kept just when its fruits for each meter beat those of the flight before, on the old round. A tie keeps the old round, and so does a night with no food.
-- Proved: each flight is counted from nothing, with just the fruits that the bat took off the trees, and five meters for each tick in the air. A bat that's still out at dusk flies on, and isn't woken for that night.
+**A bat keeps a changed round only if it yielded more food for the distance flown, and never one whose new stop gave it nothing.**
+- Proved: a bat's round changes only as it gets home from a trial in which it landed at every stop. The change is kept just when its fruits for each meter beat those of the flight before, on the old round, and any tree that it added or traded in gave the bat a fruit, on any of that flight's visits. A tie keeps the old round, and so does a night with no food. An old stop that was bare counts against no trial.
+- Proved: a bat that drops a change still remembers its old yield, and flies its old round once before it tries another.
+- Proved: each flight is counted from nothing, with just the fruits that the bat took off the trees, each for the stop that gave it, and five meters for each tick in the air. A bat that's still out at dusk flies on, and isn't woken for that night.
 - Proved: a trial adds, trades or skips one stop, or swaps two neighbors. A bat only thinks of a new stop that has fruit and is within scent of its round. A pup is raised with the whole round of a well-fed bat of its own cave.
 - Only tested: that a tick really moves a bat five meters, and that it always gets where it's going.
 
@@ -46,7 +46,7 @@ These are only tested, on a few worlds:
 - Bats learn to visit a laden tree, whether it's old, planted or wild. Most come to keep a wild stop, and some keep one that grew from their own seed.
 - Every bat tries changes, and is nearly always home by dusk.
 - Stepping stones fill the middle of the pasture, and one tree that's out of scent doesn't.
-- Left to herself, the restorer joins the forests within five years. She also did so on each of 400 unplanted pastures, measured once.
+- Left to herself, the restorer joins the forests within five years. She also did so on each of 400 unplanted pastures (seeds 0 to 399), measured once: 64 in the third year, 319 in the fourth and 17 in the fifth.
 - The widest gap is that of the best way across, and seedlings count for neither it nor the shade. Those two figures and "bats cross" are taken each dusk.
 - A tap finds a tree wherever its leaves are drawn, and in a pause a flying bat, so it plants only on open ground.
 - The keyboard can plant, pick and zoom, and the panels fit windows from 320 pixels wide.

@@ -49,6 +49,7 @@ fn describe_lesson(lesson: Lesson) -> Text {
     :usual(usual) => "Its last flight gave {per_kilometer(usual).to_fixed(1)} fruits a km."
     :kept(tried, usual) => "It kept its last change, which gave {contrast(tried, usual)}."
     :given_up(tried, usual) => "It dropped its last change, which gave {contrast(tried, usual)}."
+    :bare_stop(_) => "It dropped its last change, since the new stop had no fruit for it."
   }
 }
 

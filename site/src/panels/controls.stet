@@ -109,8 +109,9 @@ view Help() {
     </p>
     <p>
       "Each bat flies a round of fruit trees all night. On some nights it tries a small change, and "
-      "keeps that only if it got more fruit for the distance. It finds a new tree by smelling it from "
-      "a stop that it already makes, so plant stepping stones."
+      "keeps that only if it got more fruit for the distance. It always drops a new stop that gave it "
+      "nothing. It finds a new tree by smelling it from a stop that it already makes, so plant "
+      "stepping stones."
     </p>
     <p>
       "The beads behind a bat are the seeds inside it. They fall in the order that they were "

@@ -50,6 +50,7 @@ pub type Bat {
   claim if @memory.trial is some(tried) {
     @change is some(named) and changes.differs_only_by(named, @memory.kept, tried)
   }
+  claim @activity is :asleep or @eaten.size == @memory.tonight().size
   // It has landed at every stop before it heads home, so no round is judged on just a part.
   claim match @activity {
     :asleep => true
@@ -60,13 +61,14 @@ pub type Bat {
   }
 
 // A bat's round, and the yield that it remembers, change only as it gets home. It then keeps the
-// round that it flew, unless that was a trial which gave no more fruit for each meter.
+// round that it flew, unless that was a trial which gave no more fruit for each meter, or whose new
+// stop gave nothing.
 pub spec fn learns_fairly(was: Bat, now: Bat) -> Bool {
   (fruits, meters) = (now.eaten.sum(), now.flight.meters)
   has_come_home = was.activity is :homing and now.activity is :asleep
   has_lost = was.memory.trial is not none
     and was.memory.record is some(usual)
-    and fruits * usual.meters <= usual.fruits * meters
+    and (fruits * usual.meters <= usual.fruits * meters or has_bare_new_stop(was))
   if has_come_home and not has_lost {
     now.memory.kept == was.memory.tonight()
       and now.memory.record is some(noted)
@@ -74,6 +76,13 @@ pub spec fn learns_fairly(was: Bat, now: Bat) -> Bool {
       and noted.meters == meters
   } else {
     now.memory.kept == was.memory.kept and now.memory.record == was.memory.record
+  }
+}
+
+// A stop of tonight's round that isn't on the kept one has given no fruit, on any visit.
+spec fn has_bare_new_stop(flier: Bat) -> Bool {
+  any place, stop in flier.memory.tonight() {
+    not flier.memory.kept.has(stop) and flier.eaten.get(place) == 0
   }
 }
 
@@ -152,9 +161,10 @@ pub fn Bat.step(edit self, edit forest: Woods, now: Size) {
   // It flies one round for the whole night, and its lesson is what that yielded.
   claim if @activity is not :asleep { @memory == old @memory }
   claim if old @activity is :homing and @activity is :asleep {
-    @lesson is some(:usual(latest) | :kept(latest, _) | :given_up(latest, _))
+    @lesson is some(:usual(latest) | :kept(latest, _) | :given_up(latest, _) | :bare_stop(latest))
       and latest.fruits == @eaten.sum()
       and latest.meters == @flight.meters
+      and (@lesson is some(:bare_stop(_))) == has_bare_new_stop(old self)
   } else {
     @lesson == old @lesson
   }
@@ -221,7 +231,7 @@ fn Bat.move_on(edit self, place: Size, forest: Woods, now: Size) {
 fn Bat.settle(edit self) {
   proved require @activity is :homing
 
-  lesson = @memory.learn(Yield { fruits: u32(@eaten.sum()), meters: @flight.meters })
-  if lesson is not :given_up(_, _) { @usually_eaten = @eaten }
+  lesson = @memory.learn(Yield { fruits: u32(@eaten.sum()), meters: @flight.meters }, @eaten)
+  if lesson is :usual(_) | :kept(_, _) { @usually_eaten = @eaten }
   (@lesson, @activity) = (lesson, :asleep)
 }

@@ -70,3 +70,49 @@ test "a bat that's still out at dusk finishes its flight, learns from it, and wa
 
   expect fly_night(edit bat, edit forest, 2, [2, 3]) == [0, 1]
 }
+
+// Dusk, for a bat that has flown its round once and is about to try the fourth fig, as an extra
+// stop or in a trade.
+fn trying_the_fourth_fig(is_trade: Bool) -> (Bat, Woods) {
+  var (flown, forest) = bat_among_figs()
+  _ = fly_night(edit flown, edit forest, 0, [1, 2, 3, 0])
+  forest.set_ripe(3, 1)
+  for seed in 0..100 {
+    var bat = copy flown, rng = random.new(seed)
+    bat.wake(forest, calendar.ticks_per_night, edit rng)
+    if bat.memory.tonight().has(3) and (bat.change is some(:trade(_, _))) == is_trade {
+      return (bat, forest)
+    }
+  }
+
+  panic("it never thought of that change")
+}
+
+test "a bat whose new stop was bare at every visit flies its old round the next night" {
+  var (bat, forest) = trying_the_fourth_fig(each(true, false))
+  earlier = copy bat.memory.record
+  landings = fly_night(edit bat, edit forest, 1, [50, 50, 50, 0])
+  expect landings.count(tree => tree == 3) >= 2
+  expect bat.lesson is some(:bare_stop(flown)) and flown.fruits > 50
+  expect bat.memory.record == earlier and bat.usually_eaten == [3, 2, 1]
+
+  expect fly_night(edit bat, edit forest, 2, [1, 2, 3, 50])[..6] == [2, 1, 0, 2, 1, 0]
+  expect bat.lesson is some(:usual(_))
+}
+
+test "one fruit from the new stop is enough, at its first visit or its second" {
+  var (bat, forest) = trying_the_fourth_fig(each(true, false))
+  (fruitful_visit, tried) = (each(0, 1), copy bat.memory.tonight())
+  for tree, count in [0, 0, 50, 0] { forest.set_ripe(tree, Size(count)) }
+
+  var visits = 0
+  for tick in calendar.ticks_per_night..2 * calendar.ticks_per_night {
+    bat.step(edit forest, Size(tick))
+    if bat.activity is :feeding(place, since) and since == tick and tried[place] == 3 {
+      forest.set_ripe(3, if visits == fruitful_visit { 1 } else { 0 })
+      visits += 1
+    }
+  }
+
+  expect visits >= 2 and bat.lesson is some(:kept(_, _)) and bat.memory.kept == tried
+}

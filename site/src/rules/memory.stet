@@ -14,10 +14,12 @@ fn Yield.beats(self, other: Yield) -> Bool {
   u64(@fruits) * other.meters > u64(other.fruits) * @meters
 }
 
+// A change is `given_up` for its yield, unless it had a `bare_stop`: a new one that gave no fruit.
 pub type Lesson =
   | usual(Yield)
   | kept(tried: Yield, usual: Yield)
   | given_up(tried: Yield, usual: Yield)
+  | bare_stop(tried: Yield)
 
 // `trial` is a changed round that the bat is flying tonight.
 pub type Memory {
@@ -43,11 +45,16 @@ pub fn Memory.try_out(edit self, changed: Round) {
   @trial = changed
 }
 
-// The bat is home, and this is what tonight's round yielded. Nothing else changes the kept round.
-pub fn Memory.learn(edit self, tonight: Yield) -> Lesson {
-  // A change is kept if, and only if, it gave more fruit for each meter.
+// The bat is home. This is what tonight's round yielded, and `eaten` is what each of its stops
+// gave. Nothing else changes the kept round.
+pub fn Memory.learn(edit self, tonight: Yield, eaten: [Size]) -> Lesson {
+  require eaten.size == @tonight().size
+
+  // A change is kept if, and only if, any new stop fed it and it gave more fruit for each meter.
   claim if old @trial is some(changed) and old @record is some(usual) {
-    if tonight.fruits * usual.meters > usual.fruits * tonight.meters {
+    if any place, stop in changed { not (old @kept).has(stop) and eaten[place] == 0 } {
+      @kept == old @kept and @record == usual and result == :bare_stop(tonight)
+    } else if tonight.fruits * usual.meters > usual.fruits * tonight.meters {
       @kept == changed and @record == tonight and result == :kept(tonight, usual)
     } else {
       @kept == old @kept and @record == usual and result == :given_up(tonight, usual)
@@ -71,6 +78,10 @@ pub fn Memory.learn(edit self, tonight: Yield) -> Lesson {
   (some(changed), some(usual)) = (@trial.take(), @record) else {
     @record = tonight
     return :usual(tonight)
+  }
+
+  for place, stop in changed {
+    if eaten[place] == 0 and not @kept.has(stop) { return :bare_stop(tonight) }
   }
 
   if not tonight.beats(usual) { return :given_up(tonight, usual) }

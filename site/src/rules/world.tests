@@ -119,7 +119,8 @@ fn watch_a_night(edit world: World) -> List<Outing> {
 
 test "every bat keeps a changed round just when it beats the night before, and any new stop fed it" {
   set_time_limit(2m)
-  var world = with_figs(each(1..5), stepping_stones), outcomes = Set<(Side, Bool, Bool, Bool)>()
+  var world = with_figs(each(1..5), stepping_stones), outcomes = Set<(Side, Bool, Bool)>()
+  var hollow_wins = Set<Side>()
   founders = world.bats.size
   var last_night = watch_a_night(edit world)
   for _ in 0..40 {
@@ -133,16 +134,22 @@ test "every bat keeps a changed round just when it beats the night before, and a
         == (if is_better and was_fed { later.round } else { usual[id] })
       if later.round != usual[id] {
         expect earlier.round == usual[id]
-        _ = outcomes.add((world.bats[id].home, id < founders, is_better, was_fed))
+        if was_fed {
+          _ = outcomes.add((world.bats[id].home, id < founders, is_better))
+        }
+
+        if is_better and not was_fed { _ = hollow_wins.add(world.bats[id].home) }
       }
     }
 
     last_night = tonight
   }
 
-  // In each cave, both founders and pups were seen to do better and worse, with a bare new stop and
-  // without one.
-  expect outcomes.size == 16
+  // In each cave, both founders and pups were seen to keep a change and to give one up.
+  expect outcomes.size == 8
+
+  // And each cave had a trial that did better, though its new stop was bare.
+  expect hollow_wins.size == 2
 }
 
 test "a tree ripens exactly its crop in a night, and holds no more" {
