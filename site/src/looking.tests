@@ -12,11 +12,24 @@ pub const her_fig: Spot = Spot { x: 1160, y: 560 }
 
 // The window is 800 by 500, so a pixel is two meters.
 pub fn open_world() -> BrowserTab {
+  tab = open_window(800, 500)
+  wait(500ms)
+  tab
+}
+
+fn open_window(width: Int, height: Int) -> BrowserTab {
   tab = open_blank_tab()
   tab.add_gpu()
-  tab.resize(800, 500)
+  tab.resize(width, height)
   tab.visit("/")
   tab.set_frame_rate(4)
+  tab
+}
+
+// The same in any window, where nothing is drawn until a test calls `skip`.
+pub fn open_undrawn(width: Int, height: Int) -> BrowserTab {
+  tab = open_window(width, height)
+  tab.set_gpu_drawing(false)
   wait(500ms)
   tab
 }
@@ -73,3 +86,11 @@ pub fn middle_of_first_leg(twin: World, round: [Size]) -> Vec2 {
 
 // A crown has its color where the light falls, and its middle may be in its own shade.
 pub fn moonlit_side(trunk: Spot) -> Spot { Spot { x: trunk.x - 5, y: trunk.y - 5 } }
+
+// Whether the ring that marks a card's bat or tree is drawn about this pixel.
+pub fn is_ringed(tab: BrowserTab, x: F64, y: F64, radius: F64) -> Bool {
+  [0.0, 1.0, 2.0, 3.0, 4.0, 5.0].all(angle => {
+    color = tab.color_at(css("canvas"), x + angle.cos() * radius, y + angle.sin() * radius)
+    min(color.r, min(color.g, color.b)) > 100
+  })
+}
