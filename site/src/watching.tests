@@ -1,6 +1,17 @@
 // Tests that the bat or tree that a card tells of can be seen.
-import test_tabs { css }
-import ./looking { is_ringed, open_undrawn, skip, twin_after }
+import shading { Vec2 }
+import test_tabs { BoundingBox, BrowserTab, css, open_tab, wait }
+import ./lens { Lens }
+import ./looking {
+  her_mango, is_ringed, is_violet, moonlit_side, open_field, open_undrawn, skip, twin_after,
+}
+import ./picking
+import ./picture/crowns { Crown }
+import ./picture/spotlight { Subject }
+import ./rules/calendar
+import ./rules/land { Side, Spot }
+import ./rules/plans
+import ./rules/world { World }
 
 with test_tabs
 
@@ -18,4 +29,177 @@ test "on a phone, a bat of the west cave shows between its card and the basket" 
     .filled_by(780, y => F64(y))
     .filter(y => card.y + card.height + radius < y < basket.y - radius)
     .any(y => is_ringed(tab, x, y, radius))
+}
+
+// A page, with twins of its world and its lens to say where things should be. Drawing is slow, so
+// `expect_drawn` checks them against the picture on only a few frames.
+data Watch { tab: BrowserTab, twin: World, lens: Lens, subject: Subject? = none }
+
+fn Watch.new(width: Int, height: Int) -> Watch {
+  lens = Lens { width: F64(width), height: F64(height) }
+  Watch { tab: open_undrawn(width, height), twin: twin_after(0), lens }
+}
+
+fn covers_of(tab: BrowserTab) -> List<BoundingBox> { tab.bounding_boxes(css(".panel, .toast")) }
+
+fn is_in_sight(square: BoundingBox, width: F64, height: F64, covers: [BoundingBox]) -> Bool {
+  0.0 <= square.x <= width - square.width
+    and 0.0 <= square.y <= height - square.height
+    and not covers.any(cover => cover.overlaps(square))
+}
+
+// The pixel where the camera puts a point of the land, and how many pixels there are to a meter.
+fn Watch.place_of(self, point: Vec2) -> (F64, F64, F64) {
+  camera = @lens.camera()
+  scale = max(@lens.width, @lens.height) / F64(camera.size.x)
+  (east, south) = (F64(point.x - camera.top_left.x), F64(point.y - camera.top_left.y))
+  if @lens.is_tall() {
+    (south * scale, east * scale, scale)
+  } else {
+    (east * scale, south * scale, scale)
+  }
+}
+
+// The middle and the radius of the subject's ring, in pixels.
+fn Watch.ring(self) -> (F64, F64, F64) {
+  (at, meters) = match @subject else panic("no card is open") {
+    :bat(id) => (@twin.bats[id].flight.at, F32(23))
+    :tree(id) => {
+      crown = Crown(id, @twin.woods.trees[id], @twin.tick)
+      (crown.at, crown.radius + 8)
+    }
+  }
+
+  (x, y, scale) = @place_of(at)
+  (x, y, F64(meters) * scale)
+}
+
+// Lets one frame go by, in which all of the subject's ring has to be in sight.
+fn Watch.pass_frame(edit self) {
+  wait(250ms)
+  for _ in 0..(if @tab.is_visible("Pause") { 15 } else { 0 }) {
+    @twin.step()
+    if plans.is_planting_time(@twin.tick) and plans.next_sapling(@twin) is some((at, kind)) {
+      @twin.plant(at, kind)
+    }
+  }
+
+  if @subject is none { return }
+  (x, y, radius) = @ring()
+  square = BoundingBox { x: x - radius, y: y - radius, width: radius * 2.0, height: radius * 2.0 }
+  expect is_in_sight(square, @lens.width, @lens.height, covers_of(@tab))
+}
+
+fn Watch.expect_drawn(edit self) {
+  @tab.set_gpu_drawing(true)
+  @pass_frame()
+  @tab.set_gpu_drawing(false)
+  (x, y, radius) = @ring()
+  expect is_ringed(@tab, x, y, radius)
+}
+
+fn Watch.follow_a_bat(edit self) -> Size {
+  id = picking.next_bat(@twin.bats, @subject)
+  @tab.press("b")
+  expect @tab.has_text(css(".story h2"), "Bat {id + 1},")
+  @subject = :bat(id)
+  id
+}
+
+fn Watch.tap(self, at: Spot) {
+  (x, y, _) = @place_of(at.point())
+  @tab.point_at(css("canvas"), x, y)
+  @tab.pointer_down()
+  @tab.pointer_up()
+}
+
+fn Watch.turn(edit self) {
+  @lens = Lens { ..@lens, width: @lens.height, height: @lens.width }
+  @tab.resize(@lens.width.to_int() else 0, @lens.height.to_int() else 0)
+}
+
+test "a followed bat of either cave is in sight from dusk until it's home" {
+  set_time_limit(30m)
+  (width, height) = each((390, 780), (320, 568), (667, 375), (1280, 800))
+  var watch = Watch(width, height)
+  for side in Side.all {
+    while calendar.since_dusk(watch.twin.tick) >= 15 { watch.pass_frame() }
+
+    var id = watch.follow_a_bat(), frames = 0
+    while watch.twin.bats[id].home != side { id = watch.follow_a_bat() }
+    while watch.twin.bats[id].activity is not :asleep {
+      if frames % 30 == 10 { watch.expect_drawn() } else { watch.pass_frame() }
+      frames += 1
+    }
+
+    expect frames > 40
+  }
+}
+
+test "a tree beside the west cave stays in sight as the phone is turned, and then a tap plants true" {
+  set_time_limit(12m)
+  var watch = Watch(390, 780)
+  trees = watch.twin.woods.trees
+  beside =
+    trees.min_by(tree => tree.at.squared_distance(land.roost(:west))) else panic("it's a forest")
+  watch.tap(beside.at)
+  expect watch.tab.texts(css(".story h2")) == ["An old {beside.fruit.name}"]
+  watch.subject = picking.subject_at(watch.twin, beside.at, false)
+  watch.expect_drawn()
+  watch.turn()
+  watch.expect_drawn()
+
+  watch.tab.click("Close")
+  (watch.subject, watch.lens) = (none, Lens { width: 780.0, height: 390.0 })
+  watch.tap(open_field)
+  skip(watch.tab, 250ms)
+  (x, y, _) = watch.place_of(moonlit_side(open_field).point())
+  expect is_violet(watch.tab.color_at(css("canvas"), x, y))
+}
+
+test "a tree's parent is brought into sight" {
+  set_time_limit(12m)
+  var watch = Watch(320, 568)
+  trees = watch.twin.woods.trees
+  mango = watch.twin.woods.tree_at(her_mango) else panic("she planted it")
+  child = trees
+      .filter(tree => tree.origin is :wild(_, seed) and seed.parent == mango)
+      .max_by(tree => tree.at.x)
+    else panic("it has borne seeds")
+  watch.tap(child.at)
+  watch.subject = picking.subject_at(watch.twin, child.at, false)
+  watch.pass_frame()
+  watch.tab.click("its parent")
+  expect watch.tab.texts(css(".story h2")) == ["Her mango"]
+  watch.subject = :tree(mango)
+  watch.expect_drawn()
+}
+
+test "in any window, a card and three toasts leave room to see a bat" {
+  set_time_limit(8m)
+  tab = open_tab("/")
+
+  // These taps are in the stream, and each gets a toast.
+  for key in ["shift+left", "shift+left", "t", "t", "t", "b"] { tab.press(key) }
+  expect tab.count(css(".toast")) == 3
+  for width in [320, 390, 480, 539, 540, 667, 760, 761, 1024] {
+    for height in [240, 320, 400, 480, 481, 568, 667, 740, 741, 844] {
+      tab.resize(width, height)
+      card = tab.bounding_box(css(".story"))
+      expect card.y + card.height <= F64(height)
+      expect tab.bounding_boxes(css(".panel")).count(panel => panel.overlaps(card)) == 1
+      expect has_room(width, height, covers_of(tab))
+    }
+  }
+}
+
+fn has_room(width: Int, height: Int, covers: [BoundingBox]) -> Bool {
+  for y in 0..height by 4 {
+    for x in 0..width by 4 {
+      square = BoundingBox { x: F64(x), y: F64(y), width: 56.0, height: 56.0 }
+      if is_in_sight(square, F64(width), F64(height), covers) { return true }
+    }
+  }
+
+  false
 }
