@@ -79,7 +79,8 @@ main { color: #e9edf5; }
   color: #b9c3d6;
 }
 
-.story { inset: 4rem 0.75rem auto auto; width: 19rem; display: grid; gap: 0.4rem; color: #c9d2e3; }
+/* A card scrolls if it has to, so that there's always room to see what it tells of. */
+.story { inset: 4rem 0.75rem auto auto; width: 19rem; max-height: calc(100% - 13rem); overflow-y: auto; display: grid; gap: 0.4rem; color: #c9d2e3; }
 .story h2 { margin: 0; font-family: var(--font-heading); font-size: 1.2rem; font-weight: 500; color: var(--fruit, #fff3da); }
 .story .close { position: absolute; inset: 0.35rem 0.35rem auto auto; }
 .story small { color: #a9b5ca; }
@@ -97,7 +98,7 @@ main { color: #e9edf5; }
   .controls { inset: auto 0.5rem 0.5rem; justify-content: space-between; gap: 0; }
   .controls button { min-width: 0; padding-inline: 0.4rem; }
   .basket { bottom: 3.7rem; padding: 0.4rem; }
-  .story { inset: 6rem 0.5rem auto; width: auto; }
+  .story { inset: 6rem 0.5rem auto; width: auto; max-height: calc(100% - 14rem); }
   .toasts { --toasts-inset: auto 0.5rem 11.5rem auto; }
 }
 
@@ -109,9 +110,25 @@ main { color: #e9edf5; }
   .year i { width: 3px; }
 }
 
-/* A phone that's held sideways. The basket can make way for a card, since a tap won't plant then. */
-@media (max-height: 480px) {
+/* On a phone the basket makes way for a card, since a tap won't plant then. */
+@media (max-height: 480px), (max-width: 760px) and (max-height: 860px) {
   main:has(.story) .basket { display: none; }
+}
+
+/* In the smallest windows, so do the figures. */
+@media (max-height: 480px) and (max-width: 539px) {
+  main:has(.story) .progress { display: none; }
+  .story { top: 0.5rem; max-height: calc(100% - 8.5rem); }
+  .story h2 { padding-right: 1.5rem; }
+}
+
+/* A phone that's held sideways has the card beside the land. */
+@media (max-height: 480px) and (orientation: landscape) {
+  .story { max-height: calc(100% - 4.5rem); }
+}
+
+@media (max-height: 480px) and (orientation: landscape) and (max-width: 539px) {
+  .story { left: auto; width: 60%; }
 }
 
 @media (max-height: 480px) and (min-width: 540px) and (max-width: 760px) {

@@ -15,7 +15,7 @@ import ./rules/world { World }
 
 with test_tabs
 
-test "on a phone, a bat of the west cave shows between its card and the basket" {
+test "on a phone, a bat of the west cave shows between its card and the controls" {
   set_time_limit(12m)
   (tab, flier) = (open_undrawn(390, 780), twin_after(0).bats[0])
   for key in ["p", "b"] { tab.press(key) }
@@ -23,11 +23,11 @@ test "on a phone, a bat of the west cave shows between its card and the basket" 
   expect tab.texts(css(".story h2")) == ["Bat 1, of the west cave"]
 
   // A meter is 0.39 pixels, and the bat is looked for all the way down.
-  (card, basket) = (tab.bounding_box(css(".story")), tab.bounding_box(css(".basket")))
+  (card, controls) = (tab.bounding_box(css(".story")), tab.bounding_box(css(".controls")))
   (x, radius) = (F64(flier.flight.at.y) * 0.39, 23.0 * 0.39)
   expect List
     .filled_by(780, y => F64(y))
-    .filter(y => card.y + card.height + radius < y < basket.y - radius)
+    .filter(y => card.y + card.height + radius < y < controls.y - radius)
     .any(y => is_ringed(tab, x, y, radius))
 }
 
@@ -183,7 +183,7 @@ test "in any window, a card and three toasts leave room to see a bat" {
   for key in ["shift+left", "shift+left", "t", "t", "t", "b"] { tab.press(key) }
   expect tab.count(css(".toast")) == 3
   for width in [320, 390, 480, 539, 540, 667, 760, 761, 1024] {
-    for height in [240, 320, 400, 480, 481, 568, 667, 740, 741, 844] {
+    for height in [240, 320, 400, 480, 481, 568, 667, 780, 860, 861] {
       tab.resize(width, height)
       card = tab.bounding_box(css(".story"))
       expect card.y + card.height <= F64(height)
