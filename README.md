@@ -5,6 +5,7 @@ A bare pasture lies between two scraps of forest, and a restorer has nine saplin
 - **Plant.** Choose a fruit and tap the pasture. Bats only smell a tree that's inside the gold line, so lay stepping stones, and mind each fruit's season. Until you plant one, the restorer chooses for herself.
 - **Follow a bat,** to see its round, the change that it's trying, what came of its last flight, and the seeds inside it. **Rounds** shows every bat's at once.
 - **Tap a tree,** to see which bat brought it, and all of its ancestors and descendants.
+- While a card is open, the land slides as far as it takes to keep that bat or tree in sight, though the rest of its round or family may be under a panel. A drag or a zoom takes the view over until the next pick. On a phone the basket makes way for the card. In the smallest windows the figures do too, and the card may scroll.
 - Zoom, drag, pause, hurry the years, or start over on an unplanted pasture, where she waits unless you turn on **Leave it to her**.
 - With a keyboard, Shift and the arrows move a cross, and `T` taps there. `?` lists the other keys.
 
@@ -14,10 +15,9 @@ It's written in Stet, and needs a browser that has WebGPU.
     stet prove
     stet test     # takes some minutes, since the GPU is drawn in software
 
-## Questions for the owner
+## Limits
 
-- **Should a late bat fly again that night?** One that's still out at dusk finishes its flight, and then sleeps until the next. That's about one flight in 50,000. It could instead set out again as soon as it's home.
-- **Should a pasture outlast the page?** It isn't saved. Once the visitor has planted, the browser asks before they leave, though a phone may not. It could instead be kept in the browser.
+The pasture isn't saved. Once the visitor has planted, the browser asks before they leave, though a phone may not.
 
 ## The rules that it keeps
 
@@ -32,13 +32,17 @@ It's written in Stet, and needs a browser that has WebGPU.
 **A bat keeps a changed round only if it yielded more food for the distance flown, and never one whose new stop gave it nothing.**
 - Proved: a bat's round changes only as it gets home from a trial in which it landed at every stop. The change is kept just when its fruits for each meter beat those of the flight before, on the old round, and any tree that it added or traded in gave the bat a fruit, on any of that flight's visits. A tie keeps the old round, and so does a night with no food. An old stop that was bare counts against no trial.
 - Proved: a bat that drops a change still remembers its old yield, and flies its old round once before it tries another.
-- Proved: each flight is counted from nothing, with just the fruits that the bat took off the trees, each for the stop that gave it, and five meters for each tick in the air. A bat that's still out at dusk flies on, and isn't woken for that night.
+- Proved: each flight is counted from nothing, with just the fruits that the bat took off the trees, each for the stop that gave it, and five meters for each tick in the air. A bat that's still out at dusk flies on, and then sleeps until the next dusk.
 - Proved: a trial adds, trades or skips one stop, or swaps two neighbors. A bat only thinks of a new stop that has fruit and is within scent of its round. A pup is raised with the whole round of a well-fed bat of its own cave.
 - Only tested: that a tick really moves a bat five meters, and that it always gets where it's going.
 
 **She plants only a few.**
 - Proved: she starts with six saplings and gets one more in each of the next three springs, so there are never more than nine planted trees. A sapling is accepted just when she has one, the spot is pasture, and it has room. No two trunks are less than 24 meters apart. When she chooses for herself, she picks a spot that will be accepted, within scent of some bat's stop. If one cave's bats can smell none of her trees, it's a spot that they can smell.
 - Only tested: that "pasture" leaves out both forests, the stream and her yard, and that she finds a spot at all.
+
+**Until the visitor moves the view, they can see the bat or tree that the card tells of.**
+- Proved: any place that's found for it is in the window and clear of the boxes that were measured, and one that's clear already is kept.
+- Only tested: that there is such a place, in windows from 320 by 240, and that the nearest is found. So are measuring the panels and toasts, sliding the land there, and leaving alone a view that the visitor has moved.
 
 It's also proved that "bats cross" counts the bats of both caves that keep a stop on the far bank, though telling the banks apart is only tested. And the page starts over only after the visitor says yes, which is proved on Stet's experimental model of pages.
 
@@ -60,5 +64,6 @@ It's all in site/src.
 - rules/ is the world, with no page or GPU in it. Start with world.stet. Most of the rules above are claimed there, and in bat.stet, memory.stet, woods.stet and gut.stet.
 - picture/ draws it, from scene.stet. There are no images, since shaders cut out every shape.
 - panels/ has the views, visit.stet has their state, and app.stet runs the frames.
+- lens.stet says which part of the land shows, and clearing.stet finds room between the panels.
 
 The page uses Stet's look, icons, dialog, toasts, tooltips, shortcuts and gestures. From extra/zoomable it takes the zoom's rules and leaves the view, which enlarges markup, because this canvas has to be drawn afresh to stay sharp. It has no table, list or menu that the other parts would fit.

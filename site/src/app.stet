@@ -40,6 +40,10 @@ task play {
     // A hidden tab gets no frames, so the gap is limited.
     visit.pass_time(min((now - last_frame) / 1000.0, 0.25))
     last_frame = now
+
+    // The card may have grown with what has just happened, so it's measured once it shows that.
+    if visit.watched is not none { await next_draw() }
+    if visit.watched is some(subject) { visit.keep_in_sight(subject, stage.covers()) }
     graphics.resize_to_display(canvas)
     scene.draw(canvas, visit.pasture, visit.outlook)
   }

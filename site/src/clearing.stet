@@ -5,6 +5,19 @@ pub data Pixel { x: Int, y: Int }
 // What a panel or a toast hides.
 pub data Cover { left: Int, top: Int, right: Int, bottom: Int }
 
+pub fn Cover.around(left: F64, top: F64, right: F64, bottom: F64) -> Cover {
+  Cover {
+    left: whole(left.floor()),
+    top: whole(top.floor()),
+    right: whole(right.ceil()),
+    bottom: whole(bottom.ceil()),
+  }
+}
+
+pub fn whole(pixels: F64) -> Int {
+  pixels.round().to_int() else panic("it's a place in a window")
+}
+
 pub data Layout { width: Int, height: Int, covers: List<Cover> }
 
 // Whether all that's within `margin` of this pixel is in the window, and under nothing.

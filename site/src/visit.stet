@@ -3,7 +3,7 @@ import router
 import shading
 import extra/gestures { Motion }
 import widgets/toasts
-import ./lens { Lens }
+import ./clearing { Cover }
 import ./picking
 import ./picture/scene { Outlook }
 import ./picture/spotlight { Subject }
@@ -34,6 +34,10 @@ pub live saplings_left = @pasture.woods.saplings_left(@pasture.night())
 pub var is_left_to_her = true
 var has_visitor_planted = false
 
+// The view keeps a card's bat or tree in sight, until the visitor moves it.
+var has_moved_since_pick = false
+pub live watched = if @has_moved_since_pick { none } else { @outlook.subject }
+
 // Where the pointer is in the window, since the land can move under it.
 var pointer: (F64, F64)? = none
 
@@ -47,7 +51,7 @@ var ticks_owed = 0.5
 
 pub fn pass_time(frame_seconds: F64) {
   (width, height) = Window.size()
-  @outlook.lens = Lens { ..@outlook.lens, width: F64(width), height: F64(height) }
+  @outlook.lens.resize(F64(width), F64(height))
 
   // No time passes in a pause, but a sapling that's planted then still has to get its lamps.
   seconds = if @is_paused { 0.0 } else { frame_seconds }
@@ -101,7 +105,15 @@ task guard_pasture {
 
 // ## The pointer
 
-pub fn move_view(motion: Motion) { @outlook.lens.follow(motion) }
+pub fn move_view(motion: Motion) {
+  if @outlook.subject is none { @outlook.lens.follow(motion) } else { @outlook.lens.roam(motion) }
+  @has_moved_since_pick = true
+}
+
+pub fn keep_in_sight(subject: Subject, covers: [Cover]) {
+  (center, radius) = subject.ring(@pasture)
+  @outlook.lens.keep_in_sight(center, radius, covers)
+}
 
 fn spot_at(x: F64, y: F64) -> Spot { Spot.under(@outlook.lens.point_at(x, y)) }
 
@@ -148,7 +160,10 @@ pub fn tap_at_cross() {
   }
 }
 
-pub fn pick(subject: Subject?) { @outlook.subject = subject }
+pub fn pick(subject: Subject?) {
+  (@outlook.subject, @has_moved_since_pick) = (subject, false)
+  if subject is none { @outlook.lens.settle() }
+}
 
 pub fn follow_a_bat() {
   pick(:bat(picking.next_bat(@pasture.bats, @outlook.subject)))
@@ -158,7 +173,10 @@ pub fn toggle_rounds() { @outlook.shows_rounds = not @outlook.shows_rounds }
 
 // ## Planting
 
-pub fn choose(kind: Fruit) { (@outlook.sapling, @outlook.subject) = (kind, none) }
+pub fn choose(kind: Fruit) {
+  @outlook.sapling = kind
+  pick(none)
+}
 
 pub fn leave_to_her(is_left: Bool) { @is_left_to_her = is_left }
 

@@ -1,9 +1,12 @@
 // Tests that the bat or tree that a card tells of can be seen.
-import shading { Vec2 }
+import shading { Vec2, vec2 }
 import test_tabs { BoundingBox, BrowserTab, css, open_tab, wait }
+import extra/gestures { Motion }
+import ./clearing { Cover, whole }
 import ./lens { Lens }
 import ./looking {
-  her_mango, is_ringed, is_violet, moonlit_side, open_field, open_undrawn, skip, twin_after,
+  her_mango, is_gold, is_ringed, is_violet, moonlit_side, open_field, open_undrawn, skip,
+  twin_after,
 }
 import ./picking
 import ./picture/crowns { Crown }
@@ -77,23 +80,34 @@ fn Watch.ring(self) -> (F64, F64, F64) {
 // Lets one frame go by, in which all of the subject's ring has to be in sight.
 fn Watch.pass_frame(edit self) {
   wait(250ms)
-  for _ in 0..(if @tab.is_visible("Pause") { 15 } else { 0 }) {
+  for _ in 0..15 {
     @twin.step()
     if plans.is_planting_time(@twin.tick) and plans.next_sapling(@twin) is some((at, kind)) {
       @twin.plant(at, kind)
     }
   }
 
-  if @subject is none { return }
+  picked = @subject else return
+  (covers, (center, meters)) = (covers_of(@tab), picked.ring(@twin))
+  @lens.keep_in_sight(
+    center,
+    meters,
+    covers.map(box => Cover.around(box.x, box.y, box.x + box.width, box.y + box.height)),
+  )
+
   (x, y, radius) = @ring()
   square = BoundingBox { x: x - radius, y: y - radius, width: radius * 2.0, height: radius * 2.0 }
-  expect is_in_sight(square, @lens.width, @lens.height, covers_of(@tab))
+  expect is_in_sight(square, @lens.width, @lens.height, covers)
 }
 
-fn Watch.expect_drawn(edit self) {
+fn Watch.draw_frame(edit self) {
   @tab.set_gpu_drawing(true)
   @pass_frame()
   @tab.set_gpu_drawing(false)
+}
+
+fn Watch.expect_drawn(edit self) {
+  @draw_frame()
   (x, y, radius) = @ring()
   expect is_ringed(@tab, x, y, radius)
 }
@@ -114,8 +128,9 @@ fn Watch.tap(self, at: Spot) {
 }
 
 fn Watch.turn(edit self) {
-  @lens = Lens { ..@lens, width: @lens.height, height: @lens.width }
-  @tab.resize(@lens.width.to_int() else 0, @lens.height.to_int() else 0)
+  (width, height) = (@lens.height, @lens.width)
+  @lens.resize(width, height)
+  @tab.resize(whole(width), whole(height))
 }
 
 test "a followed bat of either cave is in sight from dusk until it's home" {
@@ -157,7 +172,7 @@ test "a tree beside the west cave stays in sight as the phone is turned, and the
   expect is_violet(watch.tab.color_at(css("canvas"), x, y))
 }
 
-test "a tree's parent is brought into sight" {
+test "a tree's parent is brought into sight, and the land goes back when the card closes" {
   set_time_limit(12m)
   var watch = Watch(320, 568)
   trees = watch.twin.woods.trees
@@ -172,6 +187,47 @@ test "a tree's parent is brought into sight" {
   watch.tab.click("its parent")
   expect watch.tab.texts(css(".story h2")) == ["Her mango"]
   watch.subject = :tree(mango)
+  watch.expect_drawn()
+
+  // With no card, the land is back in the middle of the window, at 0.32 pixels to a meter.
+  watch.tab.press("escape")
+  skip(watch.tab, 250ms)
+  leaves = moonlit_side(her_mango)
+  expect is_gold(
+    watch.tab.color_at(css("canvas"), F64(leaves.y) * 0.32, 28.0 + F64(leaves.x) * 0.32)
+  )
+}
+
+test "a view that's been moved stays put, until the next bat is followed" {
+  set_time_limit(12m)
+  var watch = Watch(390, 780)
+  id = watch.follow_a_bat()
+  watch.pass_frame()
+
+  watch.tab.press("+")
+  watch.lens.roam(
+    gestures.key(KeyEvent { key: "+", target_is_self: true }, 390.0, 780.0) else panic("+ zooms in")
+  )
+  watch.tab.point_at(css("canvas"), 200.0, 520.0)
+  watch.tab.pointer_down()
+  watch.tab.point_at(css("canvas"), 200.0, 20.0)
+  watch.tab.pointer_up()
+  watch.lens.roam(Motion { x: 200.0, y: 20.0, dy: -500.0 })
+
+  // The bat is off the top of the screen, and seconds later the stream is still where it was put.
+  watch.subject = none
+  for _ in 0..8 { watch.pass_frame() }
+  watch.draw_frame()
+  expect watch.place_of(watch.twin.bats[id].flight.at).1 < 0.0
+  for south in [300, 500] {
+    (x, y, _) = watch.place_of(vec2(land.stream_x(F32(south)), F32(south)))
+    (water, bank) =
+      (watch.tab.color_at(css("canvas"), x, y), watch.tab.color_at(css("canvas"), x, y + 30.0))
+    expect water.b > bank.b + 15
+  }
+
+  watch.subject = :bat(id)
+  _ = watch.follow_a_bat()
   watch.expect_drawn()
 }
 

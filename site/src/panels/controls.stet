@@ -119,7 +119,8 @@ view Help() {
       "bats keep moving outward."
     </p>
     <p>
-      "Tap a tree to see its family, or pause and tap a bat. Scroll or pinch to zoom, and drag to look around. "
+      "Tap a tree to see its family, or pause and tap a bat. The view keeps it in sight until you "
+      "move it yourself. Scroll or pinch to zoom, and drag to look around. "
       "On a keyboard, + and − zoom, the arrows look around, and 0 shows it all."
     </p>
     <shortcuts.Sheet commands={commands}/>

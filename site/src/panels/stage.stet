@@ -2,6 +2,7 @@
 import browser
 import icons { Icon }
 import extra/gestures
+import ../clearing { Cover }
 import ../visit
 
 const main_button = 0
@@ -12,6 +13,14 @@ var pointers = gestures.Pointers()
 fn move(event: PointerEvent) {
   if @pointers.move(event) is some(motion) { visit.move_view(motion) }
   visit.hover(event.x, event.y)
+}
+
+// Whatever lies over the canvas just now. A panel that's hidden has no width.
+pub fn covers() -> List<Cover> {
+  document.query_selector_all(".panel, .toast, [role=tooltip]")
+    .map(element => element.get_bounding_client_rect())
+    .filter(box => box.width > 0.0)
+    .map(box => Cover.around(box.left, box.top, box.right, box.bottom))
 }
 
 pub view Stage() {

@@ -22,15 +22,25 @@ pub fn Subject.trees(self, shown: World) -> List<Size> {
   }
 }
 
+// The middle and the radius of the ring that's drawn around it.
+pub fn Subject.ring(self, shown: World) -> (Vec2, F32) {
+  match self {
+    :bat(id) => (shown.bats[id].flight.at, 23)
+    :tree(id) => {
+      crown = Crown(id, shown.woods.trees[id], shown.tick)
+      (crown.at, crown.radius + 8)
+    }
+  }
+}
+
 pub fn Subject.add_to(self, edit lights: Glows, shown: World, seconds: F32) {
   match self {
     :bat(id) => add_bat(edit lights, shown, shown.bats[id], seconds)
-    :tree(id) => {
-      add_family(edit lights, shown, @trees(shown), seconds)
-      crown = Crown(id, shown.woods.trees[id], shown.tick)
-      lights.ring(crown.at, crown.radius + 8, white)
-    }
+    :tree(_) => add_family(edit lights, shown, @trees(shown), seconds)
   }
+
+  (center, radius) = @ring(shown)
+  lights.ring(center, radius, if self is :bat(_) { white * 0.6 } else { white })
 }
 
 // The legs that the bat is trying out are gold, and those that it's leaving out tonight are faint.
@@ -47,7 +57,6 @@ fn add_bat(edit lights: Glows, shown: World, flier: Bat, seconds: F32) {
     )
   }
 
-  lights.ring(flier.flight.at, 23, white * 0.6)
   seeds.add_carried(edit lights, shown, flier)
 }
 
