@@ -259,3 +259,21 @@ fn has_room(width: Int, height: Int, covers: [BoundingBox]) -> Bool {
 
   false
 }
+
+test "the finger that closes a card presses nothing in the basket that comes back under it" {
+  set_time_limit(12m)
+  tab = open_undrawn(390, 780)
+  tab.press("p")
+  for control in tab.bounding_boxes(css(".basket button, .basket input")) {
+    tab.press("b")
+    tab.finger_down(
+      css("canvas"),
+      control.x + control.width / 2.0,
+      control.y + control.height / 2.0,
+    )
+    tab.finger_up()
+    tab.press("escape")
+    expect tab.texts(css(".kind[aria-pressed=true]")) == ["Fig"]
+    expect tab.is_checked("Leave it to her")
+  }
+}
