@@ -32,6 +32,8 @@ pub view Stage() {
     on.pointermove={move(event)}
     on.pointerup={if @pointers.lift(event) { visit.tap(event.x, event.y) }}
     on.pointercancel={@pointers.cancel(event)}
+    // Otherwise a finger would also click whatever its tap has just brought up under it.
+    on.touchend={event.prevent_default()}
     on.pointerleave={visit.end_hover()}
     on.wheel.prevent={visit.move_view(gestures.wheel(event, always_zooms: true))}
   ></canvas>
