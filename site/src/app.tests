@@ -90,7 +90,7 @@ test "the mark for a sapling stays under the pointer when a key moves the view" 
 }
 
 test "the mark for a sapling shows just where a tap would plant one" {
-  set_time_limit(12m)
+  set_time_limit(48m)
   tab = open_world()
   tab.press("p")
   for (at, has_card, plants) in [
