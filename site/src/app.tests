@@ -2,14 +2,15 @@ import shading { direction }
 import test_tabs { BrowserTab, becomes_true, css, open_blank_tab, open_tab, wait }
 import ./looking {
   brightness, color_over, her_fig, her_mango, is_gold, is_mostly, is_violet, middle_of_first_leg,
-  midstream, moonlit_side, open_field, open_world, point_over, skip, tap_over, twin_after,
+  midstream, moonlit_side, open_field, open_undrawn, open_world, point_over, skip, tap_over,
+  twin_after,
 }
+import ./picking
 import ./picture/crowns { Crown }
 import ./picture/restorer { Restorer }
 import ./rules/land { Spot }
 import ./rules/survey { Survey }
 import ./rules/woods { Tree }
-import ./rules/world { World }
 
 with test_tabs
 
@@ -376,7 +377,9 @@ test "a tapped tree tells where it came from, and stays bright with its family" 
   tab.click("Pause")
   mango = twin.woods.tree_at(her_mango) else panic("she planted it")
   children = twin.woods.trees.filter(tree => tree.origin is :wild(_, seed) and seed.parent == mango)
-  tap_over(tab, children[0].at)
+  child = children.first_where(tree => picking.subject_at(twin, tree.at, true) is some(:tree(_)))
+    else panic("bats don't hide them all")
+  tap_over(tab, child.at)
   expect tab.texts(css(".story h2")) == ["A wild mango"]
 
   tab.click("its parent")
@@ -412,10 +415,12 @@ test "a followed bat shows its round, on its card and on the land" {
   expect tab.count(css(".story")) == 0
 }
 
-// With no GPU no time passes, so the page's world stays as it opened.
+// It waits a while, for some bat that's trying a change to have eaten two kinds of fruit.
 test "a bat's card lists the seeds inside it, oldest first" {
-  set_time_limit(2m)
-  (tab, twin) = (open_tab("/"), World.opening(1))
+  set_time_limit(12m)
+  (tab, twin) = (open_undrawn(800, 500), twin_after(4))
+  wait(1s)
+  tab.click("Pause")
   var has_seen_an_order = false
   for flier in twin.bats.filter(other => other.memory.trial is not none) {
     tab.click("Follow a bat")
