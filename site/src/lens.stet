@@ -59,10 +59,10 @@ pub fn Lens.keep_in_sight(edit self, center: Vec2, radius: F32, covers: [Cover])
   layout = Layout { width: whole(@width), height: whole(@height), covers }
   (x, y) = @pixel_of(center)
   from = Pixel { x: whole(x), y: whole(y) }
-  var margin = whole(@pixel_of(center + radius).0 - x) + elbow_room
+  var margin = whole(F64(radius) * @pixels_per_meter()) + elbow_room
   while margin > 0 {
     if layout.nearest_clear(from, Size(margin)) is some(to) {
-      if to != from { @put(center, x + F64(to.x - from.x), y + F64(to.y - from.y)) }
+      if to != from { @put(center, F64(to.x), F64(to.y)) }
       return
     }
 
@@ -76,6 +76,11 @@ fn Lens.put(edit self, point: Vec2, x: F64, y: F64) {
   (from_x, from_y) = @pixel_of(point)
   @follow(Motion { x, y, dx: x - from_x, dy: y - from_y })
   @overshoot = point - @point_at(x, y)
+}
+
+fn Lens.pixels_per_meter(self) -> F64 {
+  (across, down) = @extents()
+  max(across.picture, down.picture) * @zoom.scale / F64(land.width)
 }
 
 fn Lens.pixel_of(self, point: Vec2) -> (F64, F64) {

@@ -36,6 +36,15 @@ test "at any zoom, whatever is watched shows below a card, and then the view sta
   }
 }
 
+test "a middle or a radius that's halfway between two pixels moves the view only once" {
+  var (lens, from, to) = each((zoomed(1000, 625, 0), 4, 2), (zoomed(1250, 2000, 25), 3, 0))
+  for south in [from, to] { lens.keep_in_sight(place(0, south), 23, []) }
+
+  earlier = lens
+  lens.keep_in_sight(place(0, to), 23, [])
+  expect lens == earlier
+}
+
 // A phone whose view has gone past the west edge, to show the cave below a card.
 fn watching_the_cave() -> Lens {
   var lens = Lens { width: 390.0, height: 780.0 }
