@@ -15,9 +15,22 @@ It's written in Stet, and needs a browser that has WebGPU.
     stet prove
     stet test     # takes some minutes, since the GPU is drawn in software
 
-## Limits
+## The notebook
 
-The pasture isn't saved. Once the visitor has planted, the browser asks before they leave, though a phone may not.
+**Notebook**, or `N`, lists her saplings, charts the shade at every dusk, and says when the forests met. No time passes while it's open.
+
+- **Go back** returns to the moment just before a sapling was planted, and **Back to the start** to the first dusk, unplanted. The page is then paused, with Leave it to her off, and announces only the milestones that still lay ahead.
+- What was left becomes the **earlier try**. If there's one already, the visitor chooses which to keep, or cancels. Its shade is a second line on the chart, and its saplings are hollow marks on the land, which affect neither bats nor taps. A mark is left out where a sapling stands on its spot, which means within the 24 meters that a trunk takes up.
+- **Switch tries** swaps the two. Each resumes where it was left, paused, with Leave it to her as it was.
+- A dusk's figures are taken before anything that's planted at that dusk, so the chart starts with the unplanted pasture.
+
+## Keeping the pasture
+
+Once the visitor has planted, gone back or started over, the browser keeps both tries. They're saved then, and at each later planting, dusk, going back and switch. Reopening the page resumes at the last save, paused, with Leave it to her as it was at that save, and repeats no news. Start over forgets both tries.
+
+- If saving fails, the page says so once and plays on. It asks before leaving until a save works again, though a phone may not ask.
+- A save that can't be read, or that breaks a rule, gives the usual opening and a message. It stays in the browser until the next save replaces it.
+- Two tabs play on separately, and the last to save wins, whole.
 
 ## The rules that it keeps
 
