@@ -2,6 +2,7 @@
 import shading { Vec2 }
 import test_tabs { BrowserTab, TestColor, css, open_blank_tab, wait }
 import ./rules/land { Spot }
+import ./rules/tries { Try }
 import ./rules/world { World }
 
 pub const midstream: Spot = Spot { x: 750, y: 500 }
@@ -52,7 +53,7 @@ pub fn is_violet(color: TestColor) -> Bool { color.b > color.r > color.g + 5 }
 // The same world as the page's, to say where things should be. Each frame is 15 ticks, and
 // open_world lets two go by.
 pub fn twin_after(frames: Int) -> World {
-  var twin = World.opening(1)
+  var twin = Try.opening(1).now.pasture
   for _ in 0..(2 + frames) * 15 { twin.step() }
   twin
 }

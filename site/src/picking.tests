@@ -1,15 +1,16 @@
 import shading { Vec2, vec2 }
+import ./rules/tries { Try }
 import ./picture/sky { Sky }
 import ./rules/calendar
 
 test "a tap on the outer leaves of her mango picks it" {
-  opened = World.opening(1)
+  opened = Try.opening(1).now.pasture
   expect subject_at(opened, Spot { x: 450, y: 444 }, false) is some(:tree(id))
     and opened.woods.trees[id].at == Spot { x: 450, y: 470 }
 }
 
 fn after_nights(nights: Int) -> World {
-  var shown = World.opening(1)
+  var shown = Try.opening(1).now.pasture
   for _ in 0..nights * calendar.ticks_per_night { shown.step() }
   shown
 }
@@ -66,11 +67,11 @@ test "wherever a flying bat is drawn in a pause, a tap picks it or one that's ne
 }
 
 test "the grass just beyond a crown is still there to plant" {
-  expect subject_at(World.opening(1), Spot { x: 450, y: 428 }, each(true, false)) is none
+  expect subject_at(Try.opening(1).now.pasture, Spot { x: 450, y: 428 }, each(true, false)) is none
 }
 
 test "the youngest bat is followed if it's the only one that's trying a change" {
-  bats = World.opening(1).bats
+  bats = Try.opening(1).now.pasture.bats
   (settled, trying) = (
     bats.filter(flier => flier.memory.trial is none),
     bats.filter(flier => flier.memory.trial is not none),

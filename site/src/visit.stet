@@ -10,10 +10,8 @@ import ./picture/spotlight { Subject }
 import ./rules/calendar
 import ./rules/fruit { Fruit }
 import ./rules/land { Spot }
-import ./rules/plans
-import ./rules/survey { Milestone, Survey }
+import ./rules/tries { Try }
 import ./rules/woods { Refusal }
-import ./rules/world { World }
 
 // Days are drawn more faintly at a faster pace, or the screen would flash.
 pub table Pace | speed: Int | daylight: F32 {
@@ -24,14 +22,12 @@ pub table Pace | speed: Int | daylight: F32 {
 
 pub var pace = Pace.nights
 pub var is_paused = Window.matches_media("(prefers-reduced-motion: reduce)")
-pub var pasture = World.opening(1)
+pub var current = Try.opening(1)
 pub var outlook = Outlook {}
-pub var progress = Survey(@pasture)
-var announced = List<Milestone>()
+pub live pasture = @current.now.pasture
+pub live progress = @current.now.latest_survey()
 pub live saplings_left = @pasture.woods.saplings_left(@pasture.night())
-
-// She plants by herself until the visitor does, so that someone who only watches sees it all.
-pub var is_left_to_her = true
+pub live is_left_to_her = @current.is_left_to_her
 var has_visitor_planted = false
 
 // The view keeps a card's bat or tree in sight, until the visitor moves it.
@@ -69,19 +65,10 @@ pub fn pass_time(frame_seconds: F64) {
 }
 
 fn step() {
-  @pasture.step()
-  @outlook.trails.extend(@pasture)
-  if calendar.since_dusk(@pasture.tick) == 0 { take_survey() }
-  if @is_left_to_her and plans.is_planting_time(@pasture.tick) { let_her_plant() }
-}
-
-fn take_survey() {
-  @progress = Survey(@pasture)
-  for milestone in Milestone.all {
-    if not @progress.has_reached(milestone) or @announced.has(milestone) { continue }
-    @announced.push(milestone)
-    toasts.show(milestone.news, kind: :success, duration: 9s)
-  }
+  if @current.play() is some(kind) { toasts.show("The restorer has planted a {kind.name}.") }
+  @outlook.trails.extend(@current.now.pasture)
+  if not @current.now.is_dusk() { return }
+  for milestone in @current.now.news() { toasts.show(milestone.news, kind: :success, duration: 9s) }
 }
 
 pub fn toggle_pause() { @is_paused = not @is_paused }
@@ -90,10 +77,9 @@ pub fn set_pace(chosen: Pace) { (@pace, @is_paused) = (chosen, false) }
 
 // This time nothing has been planted, so every sapling is the visitor's to place.
 pub fn start_over() {
-  @pasture = World(Random.below(1_000_000))
+  @current = Try(Random.below(1_000_000))
   @outlook = Outlook {}
-  (@pace, @is_left_to_her, @has_visitor_planted) = (:nights, false, false)
-  (@progress, @announced) = (Survey(@pasture), [])
+  (@pace, @has_visitor_planted) = (:nights, false)
 }
 
 // The pasture isn't saved, so it goes with the page.
@@ -131,11 +117,7 @@ pub fn hover(x: F64, y: F64) { (@pointer, @cross) = ((x, y), none) }
 pub fn end_hover() { @pointer = none }
 
 pub fn tap(x: F64, y: F64) {
-  if planting_spot(x, y) is some(at) {
-    if plant(at, @outlook.sapling) { (@is_left_to_her, @has_visitor_planted) = (false, true) }
-  } else {
-    pick(subject_at(x, y))
-  }
+  if planting_spot(x, y) is some(at) { plant(at) } else { pick(subject_at(x, y)) }
 }
 
 fn pixel_of(shown: Cross) -> (F64, F64) {
@@ -178,21 +160,13 @@ pub fn choose(kind: Fruit) {
   pick(none)
 }
 
-pub fn leave_to_her(is_left: Bool) { @is_left_to_her = is_left }
+pub fn leave_to_her(is_left: Bool) { @current.leave_to_her(is_left) }
 
-fn let_her_plant() {
-  (at, kind) = plans.next_sapling(@pasture) else return
-  if plant(at, kind) { toasts.show("The restorer has planted a {kind.name}.") }
-}
-
-// If the sapling can't go there, this says why and returns false.
-fn plant(at: Spot, kind: Fruit) -> Bool {
-  @pasture.plant(at, kind) catch refusal {
-    toasts.show(excuse_for(refusal))
-    return false
-  }
-
-  true
+// The visitor's sapling takes the planting over from her. If it can't go there, this says why.
+fn plant(at: Spot) {
+  @current.plant(at, @outlook.sapling) catch refusal { return toasts.show(excuse_for(refusal)) }
+  leave_to_her(false)
+  @has_visitor_planted = true
 }
 
 table excuse_for(refusal: Refusal) -> Str {

@@ -1,5 +1,6 @@
 import ./memory { Yield }
 import ./survey { Survey }
+import ./tries { Try }
 
 fn leave_to_her(edit tended: World, nights: Int) {
   for _ in 0..nights * calendar.ticks_per_night {
@@ -12,7 +13,7 @@ fn leave_to_her(edit tended: World, nights: Int) {
 
 test "from the opening's two saplings, she joins the forests within five years" {
   set_time_limit(2m)
-  var tended = World.opening(each(1..=4))
+  var tended = Try.opening(each(1..=4)).now.pasture
   leave_to_her(edit tended, 5 * calendar.nights_per_year)
   found = Survey(tended)
   expect found.has_reached(:joined) and found.has_reached(:crossed)

@@ -56,21 +56,6 @@ pub fn World.new(seed: Int) -> World {
   World { woods: forest, bats, shade: Shade([], 0), rng }
 }
 
-// The world as a visitor finds it, soon after dark. The restorer has planted her first two
-// saplings, and the bats have just discovered them.
-pub fn World.opening(seed: Int) -> World {
-  var opened = World(seed)
-  for (at, kind) in [
-    (Spot { x: 450, y: 470 }, Fruit.mango),
-    (Spot { x: 1160, y: 560 }, Fruit.fig),
-  ] {
-    opened.plant(at, kind) catch _ { panic("these spots are open pasture") }
-  }
-
-  for _ in 0..3 * calendar.ticks_per_night + 170 { opened.step() }
-  opened
-}
-
 pub fn World.night(self) -> Size { calendar.night_at(@tick) }
 
 // Where the trees are that some bat keeps on its round.
