@@ -90,6 +90,27 @@ main { color: #e9edf5; }
 .fruits li { margin: 0; color: var(--fruit); }
 .fruits li + li::before { content: "› "; color: #a9b5ca; }
 
+.notebook { width: min(54rem, 100% - 1rem); max-width: none; max-height: calc(100% - 1rem); padding: 1rem; }
+.notebook[open] { display: grid; grid-template-columns: repeat(auto-fit, minmax(min(19rem, 100%), 1fr)); gap: 0.75rem 1.5rem; align-content: start; }
+.notebook > header { grid-column: 1 / -1; display: flex; align-items: center; justify-content: space-between; }
+.notebook > section { display: grid; gap: 0.6rem; align-content: start; }
+.notebook :is(h2, p, dl, ol, li, dd, header, section) { margin: 0; }
+.notebook h2 { font-family: var(--font-heading); font-weight: 500; color: #fff3da; outline: none; }
+.meetings div { display: flex; justify-content: space-between; gap: 0.5rem; }
+.meetings dt { font-weight: 400; color: #a9b5ca; }
+.saplings { padding: 0; list-style: none; }
+.saplings li { display: flex; align-items: center; gap: 0.5rem; border-bottom: 1px solid #ffffff14; }
+.sapling { flex: 1; display: grid; grid-template-columns: 1fr auto; gap: 0 0.5rem; align-items: baseline; padding: 0.25rem 0.3rem; border-radius: 9px; text-align: start; cursor: pointer; }
+.sapling:hover { background: #ffffff10; }
+.sapling strong { color: var(--fruit); }
+.sapling span { font-size: 12px; }
+.sapling small { grid-column: 1 / -1; color: #a9b5ca; }
+
+/* The controls only have room for the notebook's picture. */
+@media (max-width: 900px) {
+  .jotter span { display: none; }
+}
+
 @media (max-width: 760px) {
   .progress { inset: 0.5rem 0.5rem auto; display: flex; flex-wrap: wrap; align-items: baseline; justify-content: space-between; padding-block: 0.4rem; }
   .progress h1 { font-size: 1.05rem; }

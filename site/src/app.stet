@@ -7,6 +7,7 @@ import widgets/tooltips
 import ./panels/basket { Basket }
 import ./panels/card { Card }
 import ./panels/controls
+import ./panels/notebook { Notebook }
 import ./panels/progress { Progress }
 import ./panels/stage
 import ./picture/scene
@@ -56,6 +57,7 @@ view Page() {
     <controls.Controls/>
     <Basket/>
     if visit.outlook.subject is some(subject) { <Card subject={subject}/> }
+    if visit.shows_notebook { <Notebook/> }
     <toasts.ToastList/>
     <tooltips.Tooltips/>
     if @has_gpu == false {

@@ -1,6 +1,6 @@
 // Helpers for the tests that open the page and look at its picture.
 import shading { Vec2 }
-import test_tabs { BrowserTab, TestColor, css, open_blank_tab, wait }
+import test_tabs { BrowserTab, TestColor, becomes_true, css, open_blank_tab, wait }
 import ./rules/land { Spot }
 import ./rules/tries { Try }
 import ./rules/world { World }
@@ -94,4 +94,27 @@ pub fn is_ringed(tab: BrowserTab, x: F64, y: F64, radius: F64) -> Bool {
     color = tab.color_at(css("canvas"), x + angle.cos() * radius, y + angle.sin() * radius)
     min(color.r, min(color.g, color.b)) > 100
   })
+}
+
+// Plays at the fastest pace, and pauses on the first frame of this date, which has to come.
+pub fn hurry_to(tab: BrowserTab, date: Str) {
+  tab.click("16×")
+  expect becomes_true(60s, () => tab.texts(css(".date")) == [date])
+  tab.click("Pause")
+}
+
+// The opening pasture, which the restorer has planted by herself.
+pub fn left_until_year_five(width: Int, height: Int) -> BrowserTab {
+  tab = open_undrawn(width, height)
+  hurry_to(tab, "Early spring of year 5")
+  tab
+}
+
+// The date, the wild trees, the shade, the widest gap and the bats that cross.
+pub fn figures(tab: BrowserTab) -> List<Text> { tab.texts(css(".date, .progress dd")) }
+
+// The number, fruit and date of each sapling in the open notebook.
+pub fn saplings(tab: BrowserTab) -> List<Text> {
+  (names, dates) = (tab.texts(css(".sapling strong")), tab.texts(css(".sapling small")))
+  List.filled_by(names.size, place => "{names[place]}, {dates[place]}")
 }

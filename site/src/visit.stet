@@ -29,6 +29,7 @@ pub live progress = @current.now.latest_survey()
 pub live saplings_left = @pasture.woods.saplings_left(@pasture.night())
 pub live is_left_to_her = @current.is_left_to_her
 var has_visitor_planted = false
+pub var shows_notebook = false
 
 // The view keeps a card's bat or tree in sight, until the visitor moves it.
 var has_moved_since_pick = false
@@ -50,7 +51,7 @@ pub fn pass_time(frame_seconds: F64) {
   @outlook.lens.resize(F64(width), F64(height))
 
   // No time passes in a pause, but a sapling that's planted then still has to get its lamps.
-  seconds = if @is_paused { 0.0 } else { frame_seconds }
+  seconds = if @is_paused or @shows_notebook { 0.0 } else { frame_seconds }
   @outlook.daylight = shading.mix(@outlook.daylight, @pace.daylight, F32(seconds) * 4)
   @outlook.seconds += seconds
   @outlook.walker.walk(@pasture.woods.trees, F32(seconds) * F32(@pace.speed))
@@ -88,6 +89,12 @@ task guard_pasture {
 
   await router.ask_before_leaving("Leave this pasture? These trees will be lost.")
 }
+
+// ## The notebook
+
+pub fn open_notebook() { @shows_notebook = true }
+
+pub fn close_notebook() { @shows_notebook = false }
 
 // ## The pointer
 

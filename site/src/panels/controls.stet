@@ -1,4 +1,5 @@
-// The buttons and keys that set the pace, choose what to watch, start over and open the help.
+// The buttons and keys that set the pace, choose what to watch, start over, and open the notebook
+// and the help.
 import icons { Icon }
 import extra/gestures
 import widgets/dialog
@@ -11,6 +12,7 @@ type Order =
   | faster
   | follow
   | rounds
+  | notebook
   | aim(across: Int, down: Int)
   | tap
   | close
@@ -22,6 +24,7 @@ const commands: List<Command<Order>> = [
   Command { id: :faster, label: "Faster", keys: "f" },
   Command { id: :follow, label: "Follow a bat", keys: "b" },
   Command { id: :rounds, label: "Show every round", keys: "r" },
+  Command { id: :notebook, label: "Open the notebook", keys: "n" },
   Command { id: :aim(-2, 0), label: "Move the cross left", keys: "shift+left" },
   Command { id: :aim(2, 0), label: "Move the cross right", keys: "shift+right" },
   Command { id: :aim(0, -2), label: "Move the cross up", keys: "shift+up" },
@@ -42,6 +45,7 @@ pub fn press(event: KeyEvent) {
     :faster => visit.set_pace(if visit.pace == :nights { :seasons } else { :years })
     :follow => visit.follow_a_bat()
     :rounds => visit.toggle_rounds()
+    :notebook => visit.open_notebook()
     :aim(across, down) => visit.move_cross(across, down)
     :tap => if not event.repeat { visit.tap_at_cross() }
     :close => visit.pick(none)
@@ -75,6 +79,10 @@ pub view Controls() {
       on.click={visit.toggle_rounds()}
     >
       "Rounds"
+    </button>
+    <button class="ghost small jotter" aria-label="Notebook" on.click={visit.open_notebook()}>
+      <Icon name={icons.notebook_pen}/>
+      <span>"Notebook"</span>
     </button>
     <Tool
       label={if visit.is_paused { "Play" } else { "Pause" }}
