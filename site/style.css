@@ -96,6 +96,12 @@ main { color: #e9edf5; }
 .notebook > section { display: grid; gap: 0.6rem; align-content: start; }
 .notebook :is(h2, p, dl, ol, li, dd, header, section) { margin: 0; }
 .notebook h2 { font-family: var(--font-heading); font-weight: 500; color: #fff3da; outline: none; }
+.chart { width: 100%; max-width: 28rem; justify-self: center; font-size: 11px; fill: #a9b5ca; text-anchor: middle; }
+.chart line { stroke: #ffffff1f; }
+.chart .percent { text-anchor: end; }
+.chart polyline { fill: none; stroke: var(--line); stroke-width: 2; stroke-linejoin: round; }
+.chart circle { fill: var(--line); }
+.current { --line: #ffcf70; }
 .meetings div { display: flex; justify-content: space-between; gap: 0.5rem; }
 .meetings dt { font-weight: 400; color: #a9b5ca; }
 .saplings { padding: 0; list-style: none; }

@@ -118,3 +118,18 @@ pub fn saplings(tab: BrowserTab) -> List<Text> {
   (names, dates) = (tab.texts(css(".sapling strong")), tab.texts(css(".sapling small")))
   List.filled_by(names.size, place => "{names[place]}, {dates[place]}")
 }
+
+// The shade at each dusk, as it's read off a line of the chart against the axis of percents.
+pub fn charted(tab: BrowserTab, line: Str) -> List<Int> {
+  (at_0, at_100) = (height_of_rule(tab, 1), height_of_rule(tab, 5))
+  points = tab.attribute(css(".chart .{line} polyline"), "points") else panic("it's a line")
+  points.split(' ').list().map(point => {
+    y = point.cut(',').1?.to_float() else panic("it's a point")
+    ((y - at_0) / (at_100 - at_0) * 100.0).round().to_int() else panic("it's a percent")
+  })
+}
+
+fn height_of_rule(tab: BrowserTab, number: Int) -> F64 {
+  tab.attribute(css(".chart line:nth-of-type({number})"), "y1")?.to_float()
+    else panic("it's a rule")
+}

@@ -1,10 +1,10 @@
 // Tests of the notebook, and of going back, on the page.
 import test_tabs { BrowserTab, css, open_tab, wait }
-import ./looking { figures, left_until_year_five, open_undrawn, saplings }
+import ./looking { charted, figures, left_until_year_five, open_undrawn, saplings }
 
 with test_tabs
 
-test "the notebook lists her saplings as their cards tell of them, and when the forests met" {
+test "the notebook lists her saplings as their cards tell of them, the shade and the meeting" {
   set_time_limit(12m)
   tab = left_until_year_five(800, 500)
   tab.click("Notebook")
@@ -20,6 +20,10 @@ test "the notebook lists her saplings as their cards tell of them, and when the 
     "9. Guava, early spring of year 4",
   ]
   expect tab.texts(css(".meetings dd")) == ["early summer of year 4"]
+
+  shade = charted(tab, "current")
+  expect shade.size == 33 and [0, 8, 16, 24, 32].map(night => shade[night]) == [1, 7, 25, 41, 56]
+  expect tab.texts(css(".chart text")).join(" ") == "0% 25% 50% 75% 100% 1 2 3 4 5 Shaded Year"
 
   kinds = ["mango", "fig", "palm", "guava", "guava", "mango", "cecropia", "fig", "guava"]
   for place, descendants in tab.texts(css(".sapling span")) {
@@ -58,4 +62,5 @@ test "an unplanted pasture's notebook says so" {
   tab.click("New pasture")
   tab.click("Notebook")
   expect tab.is_visible("Nothing has been planted yet.") and saplings(tab).is_empty()
+  expect charted(tab, "current").size == 1
 }

@@ -5,6 +5,7 @@ import ../rules/calendar
 import ../rules/family
 import ../rules/tries { Try }
 import ../visit
+import ./chart { Chart }
 
 pub view Notebook() {
   live current = visit.current
@@ -21,6 +22,7 @@ pub view Notebook() {
       </button>
     </header>
     <section aria-label="Progress">
+      <Chart current={@current.now.surveys}/>
       <dl class="meetings">
         <div><dt>"The forests met"</dt><dd>{meeting_of(@current)}</dd></div>
       </dl>
