@@ -8,12 +8,18 @@ import ./woods
 
 pub data Planting { tick: Size, at: Spot, fruit: Fruit }
 
+// A moment to go back to: the first dusk, or just before the planting at this place in the order.
+pub type Bookmark = start | before(place: Size)
+
+// `pasts` has the chronicle as it was just before each planting.
 pub type Try {
   pub readonly seed: Int,
   pub readonly plantings: List<Planting> = [],
   pub readonly now: Chronicle,
   pub readonly is_left_to_her: Bool = false,
+  pasts: List<Frozen<Chronicle>> = [],
 }
+  claim @pasts.size == @plantings.size
 
 pub fn Try.new(seed: Int) -> Try { Try { seed, now: Chronicle(seed) } }
 
@@ -45,7 +51,9 @@ pub fn Try.saplings(self) -> List<Size> {
 pub fn Try.leave_to_her(edit self, is_left: Bool) { @is_left_to_her = is_left }
 
 pub fn Try.plant(edit self, at: Spot, kind: Fruit) {
+  past = Frozen.of(@now)
   @now.plant(at, kind)
+  @pasts.push(past)
   @plantings.push(Planting { tick: @tick(), at, fruit: kind })
 }
 
@@ -66,4 +74,21 @@ pub fn Try.play(edit self) -> Fruit? {
 
   @step()
   plan.map(((_, kind)) => kind)
+}
+
+pub fn Try.has(self, bookmark: Bookmark) -> Bool {
+  if bookmark is :before(place) { place < @plantings.size } else { true }
+}
+
+// This try as it was then, but with the planting left to the visitor.
+pub fn Try.back_at(self, bookmark: Bookmark) -> Try {
+  require @has(bookmark)
+
+  :before(place) = bookmark else return Try(@seed)
+  Try {
+    seed: @seed,
+    plantings: @plantings[..place],
+    now: @pasts[place].value,
+    pasts: @pasts[..place],
+  }
 }

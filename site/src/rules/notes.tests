@@ -1,0 +1,106 @@
+import ./calendar
+import ./survey { Milestone }
+import ./woods
+
+// Plays on to the dusk of this night, and returns the news that came on the way.
+pub fn play_to(edit played: Notes, night: Size) -> List<Milestone> {
+  var news = List<Milestone>()
+  while played.current.now.pasture.night() < night {
+    _ = played.play()
+    if played.current.now.is_dusk() { news.extend(played.current.now.news()) }
+  }
+
+  news
+}
+
+pub fn hers_until_year_five() -> Notes {
+  var hers = Notes(Try.opening(1))
+  _ = play_to(edit hers, 32)
+  hers
+}
+
+// A world's random numbers can't be compared, so the two also have to be alike a while later.
+pub fn is_same(found: Try?, wanted: Try) -> Bool {
+  var one = copy (found else return false), other = copy wanted
+  if not looks_same(one, other) { return false }
+  for _ in 0..300 {
+    one.step()
+    other.step()
+  }
+
+  looks_same(one, other)
+}
+
+fn looks_same(one: Try, other: Try) -> Bool {
+  (ours, theirs) = (one.now.pasture, other.now.pasture)
+  (one.seed, one.tick(), one.is_left_to_her) == (other.seed, other.tick(), other.is_left_to_her)
+    and one.plantings == other.plantings
+    and one.now.surveys == other.now.surveys
+    and ours.woods == theirs.woods
+    and ours.bats == theirs.bats
+    and ours.droppings == theirs.droppings
+}
+
+fn saplings_left(played: Notes) -> Int {
+  pasture = played.current.now.pasture
+  pasture.woods.saplings_left(pasture.night())
+}
+
+test "going back gives the very pasture that there was before each sapling" {
+  set_time_limit(2m)
+  var played = Notes(Try(3)), moments = List<Try>()
+  for (ticks, x) in [(0, 430), (0, 670), (840, 930), (1001, 1180)] {
+    for _ in 0..ticks { _ = played.play() }
+    moments.push(played.current)
+    played.plant(Spot { x: i16(x), y: 500 }, :fig)
+  }
+
+  _ = play_to(edit played, 6)
+  for place, moment in moments {
+    expect is_same(played.current.back_at(:before(Size(place))), moment)
+  }
+
+  expect is_same(played.current.back_at(:start), Try(3))
+}
+
+test "after going back and leaving it to her, she grows the same forest, with the same news" {
+  set_time_limit(2m)
+  var played = hers_until_year_five()
+  place = each(2, 8)
+  played.go_back(:before(place), :current)
+  expect not played.current.is_left_to_her
+  played.leave_to_her(true)
+
+  // Bats had crossed before the last sapling was planted.
+  expect play_to(edit played, 32)
+    == if place == 2 { [:crossed, :joined, :half_shaded] } else { [:joined, :half_shaded] }
+  expect is_same(played.earlier, played.current)
+}
+
+test "two saplings are compared with nine, whichever try is the longer or is kept" {
+  set_time_limit(2m)
+  var played = hers_until_year_five()
+  nine = copy played.current
+  expect played.comparison() is none
+
+  played.go_back(:before(2), :current)
+  found = played.current.now.latest_survey()
+  expect (found.shaded_percent, found.gap, saplings_left(played)) == (2, 655, 4)
+  _ = play_to(edit played, 48)
+  two = copy played.current
+  expect played.comparison() == Comparison { night: 32, current: 12, earlier: 56 }
+  expect two.now.night_of(:joined) is none
+
+  played.switch()
+  expect is_same(played.current, nine) and is_same(played.earlier, two)
+  played.go_back(:before(8), :earlier)
+  expect is_same(played.earlier, two) and saplings_left(played) == 1
+  expect played.comparison() == Comparison { night: 24, current: 41, earlier: 11 }
+}
+
+test "an unplanted pasture can go back to its start too, and the try that's left is kept" {
+  var played = Notes(Try(2))
+  _ = play_to(edit played, 1)
+  played.go_back(:start, each(Keep.all))
+  expect is_same(played.current, Try(2)) and played.earlier?.tick() == calendar.ticks_per_night
+}
