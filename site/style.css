@@ -91,7 +91,7 @@ main { color: #e9edf5; }
 .fruits li + li::before { content: "› "; color: #a9b5ca; }
 
 .notebook { width: min(54rem, 100% - 1rem); max-width: none; max-height: calc(100% - 1rem); padding: 1rem; }
-.notebook[open] { display: grid; grid-template-columns: repeat(auto-fit, minmax(min(19rem, 100%), 1fr)); gap: 0.75rem 1.5rem; align-content: start; }
+.notebook[open] { display: grid; grid-template-columns: repeat(auto-fit, minmax(min(18rem, 100%), 1fr)); gap: 0.75rem 1.5rem; align-content: start; }
 .notebook > header { grid-column: 1 / -1; display: flex; align-items: center; justify-content: space-between; }
 .notebook > section { display: grid; gap: 0.6rem; align-content: start; }
 .notebook :is(h2, p, dl, ol, li, dd, header, section) { margin: 0; }
@@ -102,6 +102,12 @@ main { color: #e9edf5; }
 .chart polyline { fill: none; stroke: var(--line); stroke-width: 2; stroke-linejoin: round; }
 .chart circle { fill: var(--line); }
 .current { --line: #ffcf70; }
+.earlier { --line: #7fb2f0; }
+/* It's the wider, so that it still shows where the two lines lie on each other. */
+.chart .earlier polyline { stroke-width: 5; stroke-dasharray: 5 3; }
+.lines { display: flex; justify-content: center; gap: 1rem; font-size: 12px; }
+.lines span::before { content: ""; display: inline-block; width: 1.3rem; margin-right: 0.4rem; vertical-align: middle; border-top: 2px solid var(--line); }
+.lines .earlier::before { border-top: 4px dashed var(--line); }
 .meetings div { display: flex; justify-content: space-between; gap: 0.5rem; }
 .meetings dt { font-weight: 400; color: #a9b5ca; }
 .saplings { padding: 0; list-style: none; }
@@ -111,6 +117,11 @@ main { color: #e9edf5; }
 .sapling strong { color: var(--fruit); }
 .sapling span { font-size: 12px; }
 .sapling small { grid-column: 1 / -1; color: #a9b5ca; }
+.notebook section > button { justify-self: start; }
+.keeping[open] { display: grid; gap: 0.6rem; }
+.keeping > * { margin: 0; }
+.offer { display: grid; justify-content: start; gap: 0; height: auto; padding-block: 0.5rem; text-align: start; white-space: normal; }
+.offer small { font-weight: 400; }
 
 /* The controls only have room for the notebook's picture. */
 @media (max-width: 900px) {
@@ -130,7 +141,8 @@ main { color: #e9edf5; }
 }
 
 @media (max-width: 380px) {
-  .controls button { padding-inline: 0.2rem; }
+  .controls button { padding-inline: 0.2rem; font-size: 12px; }
+  .controls :is(.icon, .jotter) { flex: none; width: 1.6rem; }
   .kind { padding-inline: 0; font-size: 11px; }
   .handover { flex: 1; }
   .year { gap: 1px; }

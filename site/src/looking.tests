@@ -111,7 +111,9 @@ pub fn left_until_year_five(width: Int, height: Int) -> BrowserTab {
 }
 
 // The date, the wild trees, the shade, the widest gap and the bats that cross.
-pub fn figures(tab: BrowserTab) -> List<Text> { tab.texts(css(".date, .progress dd")) }
+pub fn figures(tab: BrowserTab) -> List<Text> {
+  tab.texts(css(".date, .progress dd")).map(text => text.lower_ascii())
+}
 
 // The number, fruit and date of each sapling in the open notebook.
 pub fn saplings(tab: BrowserTab) -> List<Text> {
@@ -132,4 +134,36 @@ pub fn charted(tab: BrowserTab, line: Str) -> List<Int> {
 fn height_of_rule(tab: BrowserTab, number: Int) -> F64 {
   tab.attribute(css(".chart line:nth-of-type({number})"), "y1")?.to_float()
     else panic("it's a rule")
+}
+
+// Goes back to a sapling, or asks which try to keep.
+pub fn go_back_to(tab: BrowserTab, number: Int) {
+  tab.press("n")
+  tab.click("Go back to sapling {number}")
+}
+
+pub fn is_paused_with_nothing_open(tab: BrowserTab) -> Bool {
+  tab.is_visible("Play") and tab.count(css("dialog, .story")) == 0
+}
+
+// All that the page says, with the notebook open.
+pub fn readout(tab: BrowserTab) -> List<Text> {
+  tab.press("n")
+  told = tab.texts(css(".progress, .basket, .notebook"))
+  lines = ["current", "earlier"]
+    .filter(line => tab.count(css(".chart .{line}")) > 0)
+    .map(line => charted(tab, line).map(percent => "{percent}").join(" "))
+  tab.press("escape")
+  told + lines
+}
+
+// What the card says of each of the next few bats.
+pub fn bat_cards(tab: BrowserTab) -> List<Text> {
+  cards = List.filled_by(4, _ => {
+    tab.press("b")
+    tab.texts(css(".story")).join("")
+  })
+
+  tab.press("escape")
+  cards
 }

@@ -1,6 +1,9 @@
 // Tests of the notebook, and of going back, on the page.
-import test_tabs { BrowserTab, css, open_tab, wait }
-import ./looking { charted, figures, left_until_year_five, open_undrawn, saplings }
+import test_tabs { BoundingBox, becomes_true, css, open_tab, wait }
+import ./looking {
+  bat_cards, charted, figures, go_back_to, hurry_to, is_paused_with_nothing_open,
+  left_until_year_five, open_undrawn, readout, saplings,
+}
 
 with test_tabs
 
@@ -63,4 +66,118 @@ test "an unplanted pasture's notebook says so" {
   tab.click("Notebook")
   expect tab.is_visible("Nothing has been planted yet.") and saplings(tab).is_empty()
   expect charted(tab, "current").size == 1
+}
+
+test "going back, planting nothing, switching, and choosing which try to keep" {
+  set_time_limit(20m)
+  tab = left_until_year_five(800, 500)
+  (of_nine, bats) = (figures(tab), bat_cards(tab))
+  for key in ["b", "p"] { tab.press(key) }
+  go_back_to(tab, 3)
+  expect is_paused_with_nothing_open(tab) and not tab.is_checked("Leave it to her")
+  expect figures(tab)[0] == "early autumn of year 1" and figures(tab)[2..4] == ["2%", "655 m"]
+  expect tab.texts(css(".advice strong")) == ["4 saplings left."]
+
+  hurry_to(tab, "Early spring of year 7")
+  of_two = figures(tab)
+  tab.press("n")
+  expect saplings(tab).size == 2
+  expect tab.is_visible("By early spring of year 5: 12% shaded, against 56% on the earlier try.")
+  expect tab.texts(css(".meetings dd")) == ["not yet", "early summer of year 4"]
+  expect (charted(tab, "current").size, charted(tab, "earlier").size) == (49, 33)
+
+  tab.click("Switch tries")
+  expect is_paused_with_nothing_open(tab)
+  expect figures(tab) == of_nine and bat_cards(tab) == bats
+
+  before = readout(tab)
+  go_back_to(tab, 9)
+  expect tab.texts(css(".offer small")) == [
+    "9 saplings, and 56% shaded by early spring of year 5",
+    "2 saplings, and {of_two[2]} shaded by early spring of year 7",
+  ]
+  tab.click("Cancel")
+  tab.press("escape")
+  expect readout(tab) == before
+
+  go_back_to(tab, 9)
+  tab.click(css(".offer", showing: "2 saplings"))
+  expect is_paused_with_nothing_open(tab) and figures(tab)[0] == "early spring of year 4"
+  expect tab.texts(css(".advice strong")) == ["1 sapling left."]
+  tab.press("n")
+  expect tab.is_visible("By early spring of year 4: 41% shaded, against 11% on the earlier try.")
+}
+
+test "she grows the same forest again, whatever the pace and whatever is looked at" {
+  set_time_limit(20m)
+  tab = left_until_year_five(800, 500)
+  tab.press("n")
+  planted = saplings(tab)
+  tab.press("escape")
+  wait(10s)
+  go_back_to(tab, 3)
+  tab.click("Leave it to her")
+  tab.click("1×")
+  expect becomes_true(250ms, () => tab.is_visible("The restorer has planted a palm."))
+  for key in ["b", "f", "r", "n", "escape", "b", "+", "s", "escape"] {
+    tab.press(key)
+    wait(500ms)
+  }
+
+  expect not tab.has_text(css(".toasts"), "The two forests have met.")
+  hurry_to(tab, "Early spring of year 5")
+  expect tab.count(css(".toast"), showing: "The two forests have met.") == 1
+  tab.press("n")
+  expect saplings(tab) == planted and charted(tab, "current") == charted(tab, "earlier")
+}
+
+test "the keyboard can go back, cancel, choose a try to keep, and switch" {
+  tab = open_tab("/")
+  for key in ["n", "tab", "tab", "tab", "tab", "tab", "enter"] { tab.press(key) }
+  expect tab.texts(css(".advice strong")) == ["5 saplings left."]
+  expect not tab.is_checked("Leave it to her")
+
+  // Escape only puts the question away.
+  for key in ["n", "tab", "tab", "tab", "tab", "enter"] { tab.press(key) }
+  expect tab.is_focused("Cancel")
+  tab.press("escape")
+  expect tab.count(css("dialog")) == 1 and tab.is_focused("Go back to sapling 1")
+  for key in ["enter", "shift+tab", "enter"] { tab.press(key) }
+  expect tab.texts(css(".advice strong")) == ["6 saplings left."]
+
+  for key in ["n", "tab", "tab", "enter"] { tab.press(key) }
+  expect is_paused_with_nothing_open(tab) and figures(tab)[0] == "late summer of year 1"
+  expect tab.is_checked("Leave it to her")
+}
+
+test "with nine saplings and two tries, every button can be reached with no sideways scrolling" {
+  set_time_limit(12m)
+  tab = left_until_year_five(800, 500)
+  wait(10s)  // The toasts go, with their own buttons.
+  go_back_to(tab, 9)
+  tab.press("n")
+  tab.click("Switch tries")
+  tab.press("n")
+  for (width, height) in [(320, 568), (667, 375), (320, 240), (1280, 800)] {
+    tab.resize(width, height)
+    tab.focus("Close the notebook")
+    expect tab.count(css(".notebook button")) == 21
+    for _ in 0..20 {
+      tab.press("tab")
+      expect is_within(tab.bounding_box(css("button:focus")), width, height)
+    }
+
+    tab.press("enter")
+    expect not tab.overflows_horizontally(css("dialog"))
+    for _ in 0..2 {
+      tab.press("shift+tab")
+      expect is_within(tab.bounding_box(css(".offer:focus")), width, height)
+    }
+
+    tab.press("escape")
+  }
+}
+
+fn is_within(box: BoundingBox, width: Int, height: Int) -> Bool {
+  0.0 <= box.x <= F64(width) - box.width and 0.0 <= box.y <= F64(height) - box.height
 }

@@ -5,12 +5,15 @@ import extra/gestures { Motion }
 import widgets/toasts
 import ./clearing { Cover }
 import ./picking
+import ./picture/restorer { Restorer }
 import ./picture/scene { Outlook }
 import ./picture/spotlight { Subject }
+import ./picture/trails { Trails }
 import ./rules/calendar
 import ./rules/fruit { Fruit }
 import ./rules/land { Spot }
-import ./rules/tries { Try }
+import ./rules/notes { Keep, Notes }
+import ./rules/tries { Bookmark, Try }
 import ./rules/woods { Refusal }
 
 // Days are drawn more faintly at a faster pace, or the screen would flash.
@@ -22,12 +25,12 @@ pub table Pace | speed: Int | daylight: F32 {
 
 pub var pace = Pace.nights
 pub var is_paused = Window.matches_media("(prefers-reduced-motion: reduce)")
-pub var current = Try.opening(1)
+pub var tried = Notes(Try.opening(1))
 pub var outlook = Outlook {}
-pub live pasture = @current.now.pasture
-pub live progress = @current.now.latest_survey()
+pub live pasture = @tried.current.now.pasture
+pub live progress = @tried.current.now.latest_survey()
 pub live saplings_left = @pasture.woods.saplings_left(@pasture.night())
-pub live is_left_to_her = @current.is_left_to_her
+pub live is_left_to_her = @tried.current.is_left_to_her
 var has_visitor_planted = false
 pub var shows_notebook = false
 
@@ -66,10 +69,12 @@ pub fn pass_time(frame_seconds: F64) {
 }
 
 fn step() {
-  if @current.play() is some(kind) { toasts.show("The restorer has planted a {kind.name}.") }
-  @outlook.trails.extend(@current.now.pasture)
-  if not @current.now.is_dusk() { return }
-  for milestone in @current.now.news() { toasts.show(milestone.news, kind: :success, duration: 9s) }
+  if @tried.play() is some(kind) { toasts.show("The restorer has planted a {kind.name}.") }
+  @outlook.trails.extend(@tried.current.now.pasture)
+  if not @tried.current.now.is_dusk() { return }
+  for milestone in @tried.current.now.news() {
+    toasts.show(milestone.news, kind: :success, duration: 9s)
+  }
 }
 
 pub fn toggle_pause() { @is_paused = not @is_paused }
@@ -78,7 +83,7 @@ pub fn set_pace(chosen: Pace) { (@pace, @is_paused) = (chosen, false) }
 
 // This time nothing has been planted, so every sapling is the visitor's to place.
 pub fn start_over() {
-  @current = Try(Random.below(1_000_000))
+  @tried = Notes(Try(Random.below(1_000_000)))
   @outlook = Outlook {}
   (@pace, @has_visitor_planted) = (:nights, false)
 }
@@ -95,6 +100,23 @@ task guard_pasture {
 pub fn open_notebook() { @shows_notebook = true }
 
 pub fn close_notebook() { @shows_notebook = false }
+
+pub fn go_back(to: Bookmark, kept: Keep) {
+  @tried.go_back(to, kept)
+  arrive()
+}
+
+pub fn switch_tries() {
+  @tried.switch()
+  arrive()
+}
+
+// The pasture has been put at another moment, where the last one's card and trails don't belong.
+fn arrive() {
+  (@is_paused, @shows_notebook) = (true, false)
+  pick(none)
+  (@outlook.trails, @outlook.walker) = (Trails(), Restorer.among(@pasture.woods.trees))
+}
 
 // ## The pointer
 
@@ -167,11 +189,11 @@ pub fn choose(kind: Fruit) {
   pick(none)
 }
 
-pub fn leave_to_her(is_left: Bool) { @current.leave_to_her(is_left) }
+pub fn leave_to_her(is_left: Bool) { @tried.leave_to_her(is_left) }
 
 // The visitor's sapling takes the planting over from her. If it can't go there, this says why.
 fn plant(at: Spot) {
-  @current.plant(at, @outlook.sapling) catch refusal { return toasts.show(excuse_for(refusal)) }
+  @tried.plant(at, @outlook.sapling) catch refusal { return toasts.show(excuse_for(refusal)) }
   leave_to_her(false)
   @has_visitor_planted = true
 }

@@ -10,8 +10,9 @@ const bottom = 150.0
 
 const most_year_steps = 6
 
-pub view Chart(current: [Survey]) {
-  years = labeled_years(current.size)
+// `earlier` is empty if there's no earlier try.
+pub view Chart(current: [Survey], earlier: [Survey]) {
+  years = labeled_years(max(current.size, earlier.size))
   nights = first_night_of(years[years.size - 1])
 
   <svg
@@ -31,8 +32,16 @@ pub view Chart(current: [Survey]) {
     }
     <text class="axis" transform="translate(9 {(top + bottom) / 2.0}) rotate(-90)">"Shaded"</text>
     <text class="axis" x={(left + right) / 2.0} y="185">"Year"</text>
+    if not earlier.is_empty() {
+      <g class="earlier"><Line surveys={earlier} nights={nights}/></g>
+    }
     <g class="current"><Line surveys={current} nights={nights}/></g>
   </svg>
+  if not earlier.is_empty() {
+    <p class="lines">
+      <span class="current">"This try"</span><span class="earlier">"The earlier try"</span>
+    </p>
+  }
 }
 
 // It ends in a dot, which is all that there is to see on the first night.

@@ -1,14 +1,20 @@
-// The restorer's notebook: her saplings, and how the pasture has come on.
+// The restorer's notebook: her saplings, how the pasture has come on, and the ways back.
 import icons { Icon }
 import widgets/dialog
 import ../rules/calendar
 import ../rules/family
-import ../rules/tries { Try }
+import ../rules/notes { Comparison }
+import ../rules/tries { Bookmark, Try }
 import ../visit
 import ./chart { Chart }
 
 pub view Notebook() {
-  live current = visit.current
+  // Where the visitor is going back to, while they're being asked which try to keep.
+  var going_to: Bookmark? = none
+
+  fn ask_to_go_back(to: Bookmark) {
+    if visit.tried.earlier is none { visit.go_back(to, :current) } else { @going_to = to }
+  }
 
   <dialog.Dialog class="notebook" aria-label="Notebook" on.close={visit.close_notebook()}>
     <header>
@@ -21,22 +27,53 @@ pub view Notebook() {
         <Icon name={icons.x}/>
       </button>
     </header>
-    <section aria-label="Progress">
-      <Chart current={@current.now.surveys}/>
-      <dl class="meetings">
-        <div><dt>"The forests met"</dt><dd>{meeting_of(@current)}</dd></div>
-      </dl>
-    </section>
+    <Results/>
     <section aria-label="Her saplings">
-      if @current.plantings.is_empty() { <p class="muted">"Nothing has been planted yet."</p> }
+      if visit.tried.current.plantings.is_empty() {
+        <p class="muted">"Nothing has been planted yet."</p>
+      }
       <ol class="saplings">
-        for place, tree in @current.saplings() key place { <Sapling place={place} id={tree}/> }
+        for place, tree in visit.tried.current.saplings() key place {
+          <Sapling place={place} id={tree} on.go_back={ask_to_go_back(:before(place))}/>
+        }
       </ol>
+      <button class="small" on.click={ask_to_go_back(:start)}>"Back to the start"</button>
     </section>
   </dialog.Dialog>
+  if @going_to is some(to) and visit.tried.earlier is some(earlier) {
+    <dialog.AlertDialog class="keeping" aria-label="Which try to keep" on.close={@going_to = none}>
+      <h2>"Which try do you want to keep?"</h2>
+      <p>"The notebook has room for one earlier try. The other will be forgotten."</p>
+      <Offer
+        label="Keep this try"
+        offered={visit.tried.current}
+        on.keep={visit.go_back(to, :current)}
+      />
+      <Offer label="Keep the earlier try" offered={earlier} on.keep={visit.go_back(to, :earlier)}/>
+      <button autofocus on.click={@going_to = none}>"Cancel"</button>
+    </dialog.AlertDialog>
+  }
 }
 
-view Sapling(place: Size, id: Size) {
+view Results() {
+  live current = visit.tried.current
+
+  <section aria-label="Results">
+    <Chart current={@current.now.surveys} earlier={visit.tried.earlier?.now.surveys else []}/>
+    <dl class="meetings">
+      <div><dt>"The forests met"</dt><dd>{meeting_of(@current)}</dd></div>
+      if visit.tried.earlier is some(earlier) {
+        <div><dt>"On the earlier try"</dt><dd>{meeting_of(earlier)}</dd></div>
+      }
+    </dl>
+    if visit.tried.comparison() is some(compared) {
+      <p class="comparison">{describe(compared)}</p>
+      <button class="small" on.click={visit.switch_tries()}>"Switch tries"</button>
+    }
+  </section>
+}
+
+view Sapling(place: Size, id: Size, on.go_back) {
   live tree = visit.pasture.woods.trees[id]
   live descendants = family.descendants(visit.pasture.woods.trees, id).size
 
@@ -52,9 +89,28 @@ view Sapling(place: Size, id: Size) {
       <span>{@descendants.with_noun("descendant", "descendants")}</span>
       <small>{calendar.date_of(@tree.born)}</small>
     </button>
+    <button class="small" aria-label="Go back to sapling {place + 1}" on.click={on.go_back()}>
+      "Go back"
+    </button>
   </li>
+}
+
+view Offer(label: Str, offered: Try, on.keep) {
+  saplings = offered.plantings.size.with_noun("sapling", "saplings")
+  (shade, date) =
+    (offered.now.latest_survey().shaded_percent, calendar.date_of(offered.now.pasture.night()))
+
+  <button class="offer" on.click={on.keep()}>
+    <strong>{label}</strong>
+    <small>"{saplings}, and {shade}% shaded by {date}"</small>
+  </button>
 }
 
 fn meeting_of(told: Try) -> Text {
   told.now.night_of(:joined).map(calendar.date_of) else "not yet"
+}
+
+fn describe(compared: Comparison) -> Text {
+  date = calendar.date_of(compared.night)
+  "By {date}: {compared.current}% shaded, against {compared.earlier}% on the earlier try."
 }

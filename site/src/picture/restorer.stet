@@ -19,10 +19,19 @@ pub data Restorer {
   seconds_since_planting: F32 = 0,
 }
 
+// None of these trees is new to her, so none sends out its scent.
+pub fn Restorer.among(trees: [Tree]) -> Restorer {
+  Restorer { saplings: saplings_of(trees), seconds_since_planting: 60 }
+}
+
+fn saplings_of(trees: [Tree]) -> List<Vec2> {
+  trees.filter(woods.is_planted).map(tree => tree.at.point())
+}
+
 // She goes to the newest sapling first, and then back through the others and home.
 pub fn Restorer.walk(edit self, trees: [Tree], seconds: F32) {
   known = @saplings.size
-  @saplings = trees.filter(woods.is_planted).map(tree => tree.at.point())
+  @saplings = saplings_of(trees)
   @seconds_since_planting += seconds
   if @saplings.size > known { (@goal, @seconds_since_planting) = (@saplings.size - 1, 0) }
 

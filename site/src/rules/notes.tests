@@ -1,6 +1,5 @@
 import ./calendar
 import ./survey { Milestone }
-import ./woods
 
 // Plays on to the dusk of this night, and returns the news that came on the way.
 pub fn play_to(edit played: Notes, night: Size) -> List<Milestone> {
