@@ -46,7 +46,7 @@ task play {
     if visit.watched is not none { await next_draw() }
     if visit.watched is some(subject) { visit.keep_in_sight(subject, stage.covers()) }
     graphics.resize_to_display(canvas)
-    scene.draw(canvas, visit.pasture, visit.outlook)
+    scene.draw(canvas, visit.pasture, visit.tried.marks(), visit.outlook)
   }
 }
 

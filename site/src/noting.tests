@@ -1,8 +1,13 @@
 // Tests of the notebook, and of going back, on the page.
-import test_tabs { BoundingBox, becomes_true, css, open_tab, wait }
+import shading { vec2 }
+import test_tabs { BoundingBox, BrowserTab, TestColor, becomes_true, css, open_tab, wait }
+import ./picture/marks
+import ./rules/fruit { Fruit }
+import ./rules/land { Spot }
+import ./rules/notes { hers_until_year_five }
 import ./looking {
-  bat_cards, charted, figures, go_back_to, hurry_to, is_paused_with_nothing_open,
-  left_until_year_five, open_undrawn, readout, saplings,
+  color_over, skip, tap_over, bat_cards, charted, figures, go_back_to, hurry_to,
+  is_paused_with_nothing_open, left_until_year_five, open_undrawn, readout, saplings,
 }
 
 with test_tabs
@@ -129,6 +134,51 @@ test "she grows the same forest again, whatever the pace and whatever is looked 
   expect tab.count(css(".toast"), showing: "The two forests have met.") == 1
   tab.press("n")
   expect saplings(tab) == planted and charted(tab, "current") == charted(tab, "earlier")
+}
+
+fn has_color_of(kind: Fruit, color: TestColor) -> Bool {
+  match kind {
+    :guava => color.r > color.b > color.g and color.r > color.g + 50
+    :mango => color.r > color.g > color.b + 50
+    :palm => color.g > color.r > color.b + 50
+    :cecropia => color.g > color.b > color.r + 50
+    :fig => color.b > color.r > color.g + 20
+  }
+}
+
+// Whether there's a ring of the fruit's color about this spot, with none of it in the middle.
+fn is_marked(tab: BrowserTab, at: Spot, kind: Fruit) -> Bool {
+  reach = Spot.under(vec2(marks.radius, 0)).x
+  on_ring = [(reach, 0), (0, reach), (-reach, 0), (0, -reach)].map(
+    ((x, y)) => color_over(tab, Spot { x: i16(at.x + x), y: i16(at.y + y) })
+  )
+  on_ring.all(color => has_color_of(kind, color)) and not has_color_of(kind, color_over(tab, at))
+}
+
+test "back at the start, the nine saplings are hollow marks, and a tap on one plants there" {
+  set_time_limit(20m)
+  (tab, nine) = (left_until_year_five(800, 500), hers_until_year_five().current.plantings)
+  tab.press("n")
+  tab.click("Back to the start")
+  skip(tab, 10s)
+  expect figures(tab) == ["early spring of year 1", "0", "1%", "985 m", "0 of 48"]
+  expect tab.texts(css(".advice strong")) == ["6 saplings left."]
+  for planting in nine { expect is_marked(tab, planting.at, planting.fruit) }
+
+  palm = nine[2].at
+  tab.set_gpu_drawing(false)
+  tab.click("Guava")
+  tap_over(tab, palm)
+  skip(tab, 250ms)
+  expect not has_color_of(:palm, color_over(tab, Spot { x: palm.x + 20, y: palm.y }))
+  tab.set_gpu_drawing(false)
+  tap_over(tab, palm)
+  expect tab.texts(css(".story h2")) == ["Her guava"]
+
+  go_back_to(tab, 1)
+  tab.click(css(".offer", showing: "9 saplings"))
+  skip(tab, 250ms)
+  expect tab.texts(css(".advice strong")) == ["6 saplings left."] and is_marked(tab, palm, :palm)
 }
 
 test "the keyboard can go back, cancel, choose a try to keep, and switch" {

@@ -7,11 +7,13 @@ import ../lens { Lens }
 import ../rules/bat { Bat }
 import ../rules/fruit { Fruit }
 import ../rules/land { Spot }
+import ../rules/tries { Planting }
 import ../rules/world { World }
 import ./crowns { Crown }
 import ./glows { Glows }
 import ./ground
 import ./landmarks
+import ./marks { Mark }
 import ./planting
 import ./restorer { Restorer }
 import ./seeds
@@ -34,7 +36,7 @@ pub data Outlook {
   shows_rounds: Bool = false,
 }
 
-pub fn draw(canvas: HTMLCanvasElement, shown: World, outlook: Outlook) {
+pub fn draw(canvas: HTMLCanvasElement, shown: World, marked: [Planting], outlook: Outlook) {
   var frame = Frame(canvas)
   (camera, is_tall) = (outlook.lens.camera(), outlook.lens.is_tall())
   (width, height) = if is_tall { (frame.height, frame.width) } else { (frame.width, frame.height) }
@@ -51,6 +53,7 @@ pub fn draw(canvas: HTMLCanvasElement, shown: World, outlook: Outlook) {
     glows_in_the_grass(shown).draw(edit pass, light.pixel)
     draw_landmarks(edit pass, outlook.walker, light)
     draw_trees(edit pass, trees, light)
+    if not marked.is_empty() { draw_marks(edit pass, marked, light) }
     glows_in_the_air(shown, outlook).draw(edit pass, light.pixel)
     draw_bats(edit pass, shown.bats, shown.tick, light)
     if outlook.subject is some(subject) { draw_spotlight(edit pass, shown, subject, light) }
@@ -116,6 +119,15 @@ fn draw_trees(edit pass: RenderPass, trees: gpu.Buffer<Crown>, light: Sky) {
     :alpha,
     tree => tree.quad(),
     (pixel, tree) => tree.color_at(pixel.position_2d(), light),
+  )
+}
+
+fn draw_marks(edit pass: RenderPass, marked: [Planting], light: Sky) {
+  pass.draw_quads(
+    gpu.Buffer.of(marked.map(earlier => Mark(earlier))),
+    :alpha,
+    mark => mark.quad(light),
+    (pixel, mark) => mark.color_at(pixel.position_2d(), light),
   )
 }
 

@@ -1,7 +1,8 @@
 // The try that's being played, and an earlier one at the same pasture to compare it with.
 import ./fruit { Fruit }
 import ./land { Spot }
-import ./tries { Bookmark, Try }
+import ./tries { Bookmark, Planting, Try }
+import ./woods
 
 pub type Notes { pub readonly current: Try, pub readonly earlier: Try? = none }
   claim if @earlier is some(other) { other.seed == @current.seed }
@@ -38,6 +39,23 @@ pub fn Notes.switch(edit self) {
 
   other = @earlier.take() else panic("there's an earlier try")
   @earlier = replace(edit @current, other)
+}
+
+// The earlier try's plantings, apart from those whose ground is taken up by a sapling now.
+pub fn Notes.marks(self) -> List<Planting> {
+  claim every mark: Planting {
+    result.has(mark)
+      == (@earlier is some(other)
+        and other.plantings.has(mark)
+        and every standing in @current.plantings {
+          standing.at.squared_distance(mark.at) >= 24 * 24
+        })
+  }
+
+  other = @earlier else return []
+  other.plantings.filter(
+    mark => @current.plantings.all(standing => not standing.at.is_within(woods.spacing, mark.at))
+  )
 }
 
 // The percent that each try had shaded at the dusk of one night.

@@ -73,7 +73,7 @@ test "after going back and leaving it to her, she grows the same forest, with th
   // Bats had crossed before the last sapling was planted.
   expect play_to(edit played, 32)
     == if place == 2 { [:crossed, :joined, :half_shaded] } else { [:joined, :half_shaded] }
-  expect is_same(played.earlier, played.current)
+  expect is_same(played.earlier, played.current) and played.marks().is_empty()
 }
 
 test "two saplings are compared with nine, whichever try is the longer or is kept" {
@@ -85,6 +85,7 @@ test "two saplings are compared with nine, whichever try is the longer or is kep
   played.go_back(:before(2), :current)
   found = played.current.now.latest_survey()
   expect (found.shaded_percent, found.gap, saplings_left(played)) == (2, 655, 4)
+  expect played.marks() == nine.plantings[2..]
   _ = play_to(edit played, 48)
   two = copy played.current
   expect played.comparison() == Comparison { night: 32, current: 12, earlier: 56 }
@@ -102,4 +103,15 @@ test "an unplanted pasture can go back to its start too, and the try that's left
   _ = play_to(edit played, 1)
   played.go_back(:start, each(Keep.all))
   expect is_same(played.current, Try(2)) and played.earlier?.tick() == calendar.ticks_per_night
+}
+
+test "a sapling of any kind hides just the mark whose ground it takes up" {
+  var played = Notes(Try(1))
+  for x in [430, 670] { played.plant(Spot { x: i16(x), y: 500 }, :fig) }
+  expect played.marks().is_empty()
+
+  played.go_back(:start, :current)
+  (x, mark_count) = each((430, 1), (453, 1), (454, 2))
+  played.plant(Spot { x: i16(x), y: 500 }, :guava)
+  expect played.marks().size == mark_count and played.marks().last()?.at.x == 670
 }
