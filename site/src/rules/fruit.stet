@@ -1,4 +1,5 @@
 // The five kinds of tree, each of which is known by its fruit.
+import json { Json }
 import ./calendar { Season, nights_per_year }
 
 // `crop` is how many fruits a grown tree in full sun ripens in a night, in its `peak` season. A
@@ -11,6 +12,8 @@ pub table Fruit | title: Str | peak: Season | crop: Size | gut_ticks: Size | nig
   cecropia      | "Cecropia" | 7            | 140        | 18              | 3
   fig           | "Fig"      | 0            | 72         | 30              | 6
 }
+
+Fruit is Json
 
 pub const full_ripeness = 4
 

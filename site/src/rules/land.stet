@@ -1,12 +1,13 @@
 // The lie of the land: a scrap of forest at each end, and between them a pasture with a stream
 // through it. Places are in meters from the northwest corner.
+import json { Json }
 import shading { Vec2, abs, sin, vec2 }
 
 pub const width = 1600
 pub const height = 1000
 
 // Where a tree can stand. It's in whole meters, so that claims about it are exact.
-pub data Spot { x: i16, y: i16 }
+pub data Spot is Json { x: i16, y: i16 }
 
 pub fn Spot.under(point: Vec2) -> Spot {
   Spot { x: whole_meters(point.x), y: whole_meters(point.y) }

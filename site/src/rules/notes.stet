@@ -9,7 +9,11 @@ pub type Notes { pub readonly current: Try, pub readonly earlier: Try? = none }
   // Nothing that happens in one try reaches the other.
   claim every method except [go_back, switch] { identical(@earlier, old @earlier) }
 
-pub fn Notes.new(take current: Try) -> Notes { Notes { current } }
+pub fn Notes.new(take current: Try, take earlier: Try? = none) -> Notes {
+  require earlier is none or earlier?.seed == current.seed
+
+  Notes { current, earlier }
+}
 
 pub fn Notes.play(edit self) -> Fruit? { @current.play() }
 

@@ -1,4 +1,5 @@
 // One try at filling a pasture: what was planted and when, and what has come of it.
+import json { Json }
 import ./calendar
 import ./chronicle { Chronicle }
 import ./fruit { Fruit }
@@ -6,7 +7,7 @@ import ./land { Spot }
 import ./plans
 import ./woods
 
-pub data Planting { tick: Size, at: Spot, fruit: Fruit }
+pub data Planting is Json { tick: Size, at: Spot, fruit: Fruit }
 
 // A moment to go back to: the first dusk, or just before the planting at this place in the order.
 pub type Bookmark = start | before(place: Size)

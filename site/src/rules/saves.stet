@@ -1,0 +1,85 @@
+// What's saved of the two tries, and how they're grown again from it. A save has no tree or bat in
+// it, only what was planted and when, so it can't bring in anything that the rules wouldn't.
+import json { Json }
+import ./calendar
+import ./notes { Notes }
+import ./tries { Planting, Try }
+
+// `tick` is how far the try had come.
+pub data Recipe is Json { plantings: List<Planting>, tick: Size, is_left_to_her: Bool }
+
+pub data Save { seed: Int, current: Recipe, earlier: Recipe? }
+
+Save is Json { is_saved = true }
+
+fn Recipe.of(saved: Try) -> Recipe {
+  Recipe { plantings: saved.plantings, tick: saved.tick(), is_left_to_her: saved.is_left_to_her }
+}
+
+pub fn Save.of(tried: Notes) -> Save {
+  Save {
+    seed: tried.current.seed,
+    current: Recipe.of(tried.current),
+    earlier: tried.earlier.map(other => Recipe.of(other)),
+  }
+}
+
+pub fn write(tried: Notes) -> Text { json.encode(Save.of(tried)) }
+
+// The save can't be read, or has a sapling that couldn't have been planted there and then.
+pub data BadSave {}
+
+// One try, on its way to being what its recipe says.
+type Replay { recipe: Recipe, grown: Try }
+
+fn Replay.new(seed: Int, take recipe: Recipe) -> Replay {
+  var grown = Try(seed)
+  grown.leave_to_her(recipe.is_left_to_her)
+  Replay { recipe, grown }
+}
+
+fn Replay.is_done(self) -> Bool {
+  @grown.tick() == @recipe.tick and @grown.plantings.size == @recipe.plantings.size
+}
+
+// Makes the next planting if it's due, and otherwise lets a tick go by.
+fn Replay.step(edit self) {
+  now = @grown.tick()
+  if @recipe.plantings.get(@grown.plantings.size) is some(next) {
+    if not (now <= next.tick <= @recipe.tick) { fail BadSave {} }
+    if next.tick == now {
+      @grown.plant(next.at, next.fruit) catch _ { fail BadSave {} }
+      return
+    }
+  }
+
+  if now < @recipe.tick { @grown.step() }
+}
+
+// Both tries, which are grown a little at a time so that the page can show how far they've come.
+pub type Regrowth { current: Replay, earlier: Replay? }
+
+pub fn Regrowth.new(text: Str) -> Regrowth {
+  save = json.decode_saved<Save>(text) catch _ { fail BadSave {} }
+  Regrowth {
+    current: Replay(save.seed, save.current),
+    earlier: save.earlier.map(recipe => Replay(save.seed, recipe)),
+  }
+}
+
+// Grows each try by about a night, and returns them once they're both whole.
+pub fn Regrowth.advance(edit self) -> Notes? {
+  for _ in 0..calendar.ticks_per_night {
+    @current.step()
+    if edit @earlier is some(other) { other.step() }
+  }
+
+  if not @current.is_done() or (@earlier is some(other) and not other.is_done()) { return none }
+  Notes(@current.grown, earlier: @earlier.map(other => other.grown))
+}
+
+pub fn Regrowth.percent_done(self) -> Int {
+  done = Int(@current.grown.tick()) + (@earlier?.grown.tick() else 0)
+  wanted = Int(@current.recipe.tick) + (@earlier?.recipe.tick else 0)
+  done * 100 / max(wanted, 1)
+}

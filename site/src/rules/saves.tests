@@ -1,0 +1,130 @@
+import ./fruit { Fruit }
+import ./land { Spot }
+import ./notes { Keep, hers_until_year_five, is_same, play_to }
+import ./woods
+
+fn reopen(text: Str) -> Notes {
+  var regrowth = Regrowth(text), percent = 0
+  loop {
+    if regrowth.advance() is some(tried) { return tried }
+    expect percent <= regrowth.percent_done() <= 100
+    percent = regrowth.percent_done()
+  }
+}
+
+// Two of her saplings in year 7, with all nine in year 5 as the earlier try.
+pub const two_against_nine: Text = [
+  `{"seed":1,"current":{"plantings":[`,
+  `{"tick":0,"at":{"x":450,"y":470},"fruit":"mango"},`,
+  `{"tick":0,"at":{"x":1160,"y":560},"fruit":"fig"}`,
+  `],"tick":40320,"is_left_to_her":false},"earlier":{"plantings":[`,
+  `{"tick":0,"at":{"x":450,"y":470},"fruit":"mango"},`,
+  `{"tick":0,"at":{"x":1160,"y":560},"fruit":"fig"},`,
+  `{"tick":4160,"at":{"x":900,"y":420},"fruit":"palm"},`,
+  `{"tick":5840,"at":{"x":660,"y":260},"fruit":"guava"},`,
+  `{"tick":7520,"at":{"x":700,"y":620},"fruit":"guava"},`,
+  `{"tick":9200,"at":{"x":900,"y":140},"fruit":"mango"},`,
+  `{"tick":10880,"at":{"x":700,"y":20},"fruit":"cecropia"},`,
+  `{"tick":14240,"at":{"x":620,"y":900},"fruit":"fig"},`,
+  `{"tick":20960,"at":{"x":860,"y":860},"fruit":"guava"}`,
+  `],"tick":26880,"is_left_to_her":true}}`,
+].join("")
+
+test "a save as the first version wrote it gives both tries, which play on as if never closed" {
+  set_time_limit(2m)
+  var played = hers_until_year_five()
+  played.go_back(:before(2), :current)
+  _ = play_to(edit played, 48)
+  expect write(played) == two_against_nine
+
+  var reopened = reopen(two_against_nine)
+  for _ in 0..2 {
+    expect play_to(edit reopened, 50) == play_to(edit played, 50)
+    expect is_same(reopened.current, played.current)
+    expect is_same(reopened.current.back_at(:before(1)), played.current.back_at(:before(1)))
+    reopened.switch()
+    played.switch()
+  }
+}
+
+test "a save that's made as she plants doesn't give her that turn again" {
+  var played = Notes(Try.opening(1))
+  while played.play() is none {}
+  var reopened = reopen(write(played))
+  expect reopened.current.is_left_to_her and reopened.play() is none
+}
+
+type Deed =
+  | wait(ticks: u8)
+  | wait_for_dusk
+  | plant(east: u8, south: u8, kind: Fruit)
+  | leave_to_her(Bool)
+  | go_back(place: u8, kept: Keep)
+  | switch
+
+fn carry_out(edit played: Notes, deed: Deed) {
+  match deed {
+    :wait(ticks) => for _ in 0..ticks { _ = played.play() }
+    :wait_for_dusk => _ = play_to(edit played, played.current.now.pasture.night() + 1)
+    :plant(east, south, kind) => played.plant(
+      Spot { x: 300 + i16(east) * 4, y: i16(south) * 4 },
+      kind,
+    ) catch _ {}
+    :leave_to_her(is_left) => played.leave_to_her(is_left)
+    :go_back(number, kept) => {
+      place = Size(number) % (played.current.plantings.size + 1)
+      played.go_back(if place == 0 { :start } else { :before(place - 1) }, kept)
+    }
+    :switch => if played.earlier is not none { played.switch() }
+  }
+}
+
+test "whatever the visitor has done, reopening gives both tries as they were" (
+  seed: u16,
+  deeds: [Deed; 12],
+) {
+  set_time_limit(4m)
+  var played = Notes(Try(seed))
+  for deed in deeds { carry_out(edit played, deed) }
+  reopened = reopen(write(played))
+  expect is_same(reopened.current, played.current)
+  expect if played.earlier is some(other) {
+    is_same(reopened.earlier, other)
+  } else {
+    reopened.earlier is none
+  }
+}
+
+test "a save that's cut short anywhere is refused" {
+  for length in 0..two_against_nine.size {
+    expect Regrowth(two_against_nine[..length]) fails BadSave {}
+  }
+}
+
+fn fig(tick: Size, x: i16) -> Planting { Planting { tick, at: Spot { x, y: 500 }, fruit: :fig } }
+
+const six_figs: List<Planting> = [400, 450, 500, 550, 600, 650].map(x => fig(0, i16(x)))
+
+const unfair_plantings: List<List<Planting>> = [
+  [fig(10, 750)],              // In the stream.
+  [fig(10, 200)],              // In the old forest.
+  [fig(10, 32_767)],           // Off the land.
+  [fig(0, 500), fig(5, 523)],  // Too close together.
+  [fig(9, 500), fig(8, 600)],  // Out of order.
+  [fig(901, 500)],             // Later than the try has come.
+  six_figs + [fig(900, 950)],  // One too many for the first year.
+]
+
+test "a save is refused if either of its tries has a sapling that breaks a rule" {
+  fair = Recipe { plantings: six_figs, tick: 900, is_left_to_her: false }
+  expect reopen(json.encode(Save { seed: 1, current: fair, earlier: fair })).marks().is_empty()
+
+  unfair = Recipe { ..fair, plantings: each(unfair_plantings) }
+  expect reopen(json.encode(Save { seed: 1, current: unfair, earlier: fair })) fails BadSave {}
+  expect reopen(json.encode(Save { seed: 1, current: fair, earlier: unfair })) fails BadSave {}
+}
+
+test "a save with a fruit or a time that there's no such thing as is refused" {
+  (was, now) = each(("palm", "pear"), (":40320", ":-1"), (":40320", ":1e30"), ("seed", "sowing"))
+  expect Regrowth(two_against_nine.replace(was, now)) fails BadSave {}
+}
