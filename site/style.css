@@ -66,6 +66,10 @@ main { color: #e9edf5; }
 .date { color: #b9c3d6; }
 .date::first-letter { text-transform: uppercase; }
 
+.waiting { inset: 50% auto auto 50%; translate: -50% -50%; width: min(22rem, 100% - 1rem); display: grid; gap: 0.75rem; padding: 1rem; }
+.waiting h1 { margin: 0; font-size: 1.35rem; font-weight: 500; color: #fff3da; }
+.waiting progress { width: 100%; }
+
 .handover {
   display: flex;
   flex-direction: column;

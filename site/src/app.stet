@@ -4,17 +4,20 @@ import graphics
 import widgets/dialog
 import widgets/toasts
 import widgets/tooltips
+import ./keeping
 import ./panels/basket { Basket }
 import ./panels/card { Card }
 import ./panels/controls
 import ./panels/notebook { Notebook }
 import ./panels/progress { Progress }
 import ./panels/stage
+import ./panels/waiting { Waiting }
 import ./picture/scene
 import ./visit
 
 // A pasture can't be brought back, so the visitor has to agree to lose it.
 claim before visit.start_over() { dialog.confirm returned true }
+claim before keeping.forget() { dialog.confirm returned true }
 
 var has_gpu: Bool? = none
 
@@ -51,13 +54,18 @@ task play {
 }
 
 view Page() {
-  <main class="dark" on.keydown={controls.press(event)}>
-    <stage.Stage/>
-    <Progress/>
-    <controls.Controls/>
-    <Basket/>
-    if visit.outlook.subject is some(subject) { <Card subject={subject}/> }
-    if visit.shows_notebook { <Notebook/> }
+  <main class="dark" on.keydown={if not visit.is_reopening { controls.press(event) }}>
+    if visit.is_reopening {
+      <Waiting percent={visit.percent_regrown}/>
+    } else {
+      <stage.Stage/>
+      <Progress/>
+      <controls.Controls/>
+      <Basket/>
+      if visit.outlook.subject is some(subject) { <Card subject={subject}/> }
+      if visit.shows_notebook { <Notebook/> }
+    }
+    <dialog.ConfirmDialog/>
     <toasts.ToastList/>
     <tooltips.Tooltips/>
     if @has_gpu == false {

@@ -254,24 +254,6 @@ test "holding the key that taps is only one tap" {
   expect tab.texts(css(".advice strong")) == ["4 saplings left."]
 }
 
-test "the browser asks before leaving, just while there's a tree that the visitor planted" {
-  set_time_limit(2m)
-  tab = open_tab("/")
-  tab.click("Mango")
-  tab.reload()
-  expect tab.browser_messages().is_empty()
-
-  for key in ["shift+right", "t"] { tab.press(key) }
-  tab.reload()
-  expect tab.browser_messages() == ["Leave site?"]
-
-  for key in ["shift+right", "t"] { tab.press(key) }
-  tab.click("Start over")
-  tab.click("New pasture")
-  tab.reload()
-  expect tab.browser_messages() == ["Leave site?"]
-}
-
 test "on a phone that's held sideways, a bat's card leaves most of the land in sight" {
   set_time_limit(2m)
   tab = open_tab("/")

@@ -1,9 +1,9 @@
 // The state of one visit to the page: the world, and how it's being watched.
-import router
 import shading
 import extra/gestures { Motion }
 import widgets/toasts
 import ./clearing { Cover }
+import ./keeping
 import ./picking
 import ./picture/restorer { Restorer }
 import ./picture/scene { Outlook }
@@ -13,6 +13,7 @@ import ./rules/calendar
 import ./rules/fruit { Fruit }
 import ./rules/land { Spot }
 import ./rules/notes { Keep, Notes }
+import ./rules/saves { Regrowth }
 import ./rules/tries { Bookmark, Try }
 import ./rules/woods { Refusal }
 
@@ -31,8 +32,11 @@ pub live pasture = @tried.current.now.pasture
 pub live progress = @tried.current.now.latest_survey()
 pub live saplings_left = @pasture.woods.saplings_left(@pasture.night())
 pub live is_left_to_her = @tried.current.is_left_to_her
-var has_visitor_planted = false
 pub var shows_notebook = false
+
+// A saved pasture has to be grown again before it can be shown.
+pub var is_reopening = keeping.load() is not none
+pub var percent_regrown = 0
 
 // The view keeps a card's bat or tree in sight, until the visitor moves it.
 var has_moved_since_pick = false
@@ -69,12 +73,17 @@ pub fn pass_time(frame_seconds: F64) {
 }
 
 fn step() {
-  if @tried.play() is some(kind) { toasts.show("The restorer has planted a {kind.name}.") }
+  planted = @tried.play()
+  is_dusk = @tried.current.now.is_dusk()
   @outlook.trails.extend(@tried.current.now.pasture)
-  if not @tried.current.now.is_dusk() { return }
-  for milestone in @tried.current.now.news() {
-    toasts.show(milestone.news, kind: :success, duration: 9s)
+  if planted is some(kind) { toasts.show("The restorer has planted a {kind.name}.") }
+  if is_dusk {
+    for milestone in @tried.current.now.news() {
+      toasts.show(milestone.news, kind: :success, duration: 9s)
+    }
   }
+
+  if is_dusk or planted is not none { keeping.save(@tried) }
 }
 
 pub fn toggle_pause() { @is_paused = not @is_paused }
@@ -85,14 +94,42 @@ pub fn set_pace(chosen: Pace) { (@pace, @is_paused) = (chosen, false) }
 pub fn start_over() {
   @tried = Notes(Try(Random.below(1_000_000)))
   @outlook = Outlook {}
-  (@pace, @has_visitor_planted) = (:nights, false)
+  (@pace, @is_reopening) = (:nights, false)
+  keeping.forget()
+  keep()
 }
 
-// The pasture isn't saved, so it goes with the page.
-task guard_pasture {
-  run while @has_visitor_planted
+// ## Keeping the pasture
 
-  await router.ask_before_leaving("Leave this pasture? These trees will be lost.")
+// The visitor has had a hand in this pasture.
+fn keep() {
+  keeping.begin()
+  keeping.save(@tried)
+}
+
+task reopen {
+  run while @is_reopening
+
+  await regrow(keeping.load() else "") catch _ {
+    toasts.show("The saved pasture couldn't be opened.", kind: :warning, duration: 9s)
+  }
+
+  @is_reopening = false
+}
+
+// It rests after each night, so that the page can show its progress and hear Start over.
+fn regrow(saved: Str) {
+  var regrowth = Regrowth(saved)
+  loop {
+    if regrowth.advance() is some(whole) {
+      @tried = whole
+      keeping.begin()
+      return arrive()
+    }
+
+    @percent_regrown = regrowth.percent_done()
+    await sleep(1ms)
+  }
 }
 
 // ## The notebook
@@ -104,11 +141,13 @@ pub fn close_notebook() { @shows_notebook = false }
 pub fn go_back(to: Bookmark, kept: Keep) {
   @tried.go_back(to, kept)
   arrive()
+  keep()
 }
 
 pub fn switch_tries() {
   @tried.switch()
   arrive()
+  keep()
 }
 
 // The pasture has been put at another moment, where the last one's card and trails don't belong.
@@ -195,7 +234,7 @@ pub fn leave_to_her(is_left: Bool) { @tried.leave_to_her(is_left) }
 fn plant(at: Spot) {
   @tried.plant(at, @outlook.sapling) catch refusal { return toasts.show(excuse_for(refusal)) }
   leave_to_her(false)
-  @has_visitor_planted = true
+  keep()
 }
 
 table excuse_for(refusal: Refusal) -> Str {

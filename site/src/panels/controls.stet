@@ -59,10 +59,12 @@ fn move_view(event: KeyEvent) {
   if gestures.key(key, lens.width, lens.height) is some(motion) { visit.move_view(motion) }
 }
 
-fn ask_to_start_over() {
+pub action ask_to_start_over() {
+  skip if running
+
   if await dialog.confirm(
     "Start over on a new pasture?",
-    "These trees will be lost.",
+    "These trees will be lost, and so will any earlier try.",
     accept: "New pasture",
   ) {
     visit.start_over()
@@ -94,11 +96,10 @@ pub view Controls() {
         "{pace.speed}×"
       </button>
     }
-    <Tool label="Start over" icon={icons.rotate_ccw} on.use={await ask_to_start_over()}/>
+    <Tool label="Start over" icon={icons.rotate_ccw} on.use={ask_to_start_over()}/>
     <Tool label="How it works" icon={icons.info} on.use={@shows_help = true}/>
   </section>
   if @shows_help { <Help/> }
-  <dialog.ConfirmDialog/>
 }
 
 view Tool(label: Str, icon: icons.Drawing, on.use) {

@@ -1,7 +1,6 @@
 import ./fruit { Fruit }
 import ./land { Spot }
 import ./notes { Keep, hers_until_year_five, is_same, play_to }
-import ./woods
 
 fn reopen(text: Str) -> Notes {
   var regrowth = Regrowth(text), percent = 0
