@@ -93,6 +93,16 @@ main { color: #e9edf5; }
 .fruits:empty::before { content: "none"; }
 .fruits li { margin: 0; color: var(--fruit); }
 .fruits li + li::before { content: "› "; color: #a9b5ca; }
+.fruits b { display: inline-block; width: 16px; border-radius: 50%; background: #f4f6fb; color: #0b1220; font-size: 11px; line-height: 16px; text-align: center; }
+.legend { font-size: 12px; line-height: 1.3; }
+
+.stop-numbers { position: fixed; inset: 0; width: 100%; height: 100%; pointer-events: none; fill: #f4f6fb; }
+.stop-numbers line { stroke: #f4f6fb; }
+.stop-numbers circle { stroke: #0b1220; }
+.stop-numbers text { fill: #0b1220; font-size: 12px; font-weight: 700; text-anchor: middle; dominant-baseline: central; }
+/* The bat has to stay in sight as it passes under a number. */
+.stop-numbers .over-bat circle { fill: none; stroke: #f4f6fb; }
+.stop-numbers .over-bat text { fill: #f4f6fb; }
 
 .notebook { width: min(54rem, 100% - 1rem); max-width: none; max-height: calc(100% - 1rem); padding: 1rem; }
 .notebook[open] { display: grid; grid-template-columns: repeat(auto-fit, minmax(min(18rem, 100%), 1fr)); gap: 0.75rem 1.5rem; align-content: start; }

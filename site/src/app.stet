@@ -11,6 +11,7 @@ import ./panels/controls
 import ./panels/notebook { Notebook }
 import ./panels/progress { Progress }
 import ./panels/stage
+import ./panels/stop_numbers { StopNumbers }
 import ./panels/waiting { Waiting }
 import ./picture/scene
 import ./visit
@@ -59,6 +60,7 @@ view Page() {
       <Waiting percent={visit.percent_regrown}/>
     } else {
       <stage.Stage/>
+      if visit.outlook.subject is some(:bat(id)) { <StopNumbers id={id}/> }
       <Progress/>
       <controls.Controls/>
       <Basket/>

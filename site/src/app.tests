@@ -387,8 +387,12 @@ test "a followed bat shows its round, on its card and on the land" {
   tab.click("Follow a bat")
   wait(250ms)
   expect tab.texts(css(".story h2")) == ["Bat {flier.id + 1}, of the west cave"]
-  expect tab.texts(css("[aria-label='Its round'] li"))
-    == flier.memory.kept.map(stop => "{twin.woods.trees[stop].fruit.name}")
+  expect tab.texts(css("[aria-label='Its round'] li")) == List.filled_by(
+    flier.memory.kept.size,
+    place => "{place + 1} {twin.woods.trees[flier.memory.kept[place]].fruit.name}",
+  )
+  expect tab.texts(css(".legend"))
+    == ["White lines are its round. Gold ones are new tonight, and faint ones are left out."]
   expect tab.has_text(css(".tonight"), "Tonight it tries")
   expect brightness(tab, middle_of_first_leg(twin, flier.memory.tonight())) > 130
   expect brightness(tab, open_field.point()) < 60

@@ -83,7 +83,7 @@ fn Lens.pixels_per_meter(self) -> F64 {
   max(across.picture, down.picture) * @zoom.scale / F64(land.width)
 }
 
-fn Lens.pixel_of(self, point: Vec2) -> (F64, F64) {
+pub fn Lens.pixel_of(self, point: Vec2) -> (F64, F64) {
   (across, down) = @extents()
   share = (point - @overshoot) / vec2(land.width, land.height)
   (u, v) = if @is_tall() { (share.y, share.x) } else { (share.x, share.y) }

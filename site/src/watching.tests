@@ -11,6 +11,7 @@ import ./looking {
 import ./picking
 import ./picture/crowns { Crown }
 import ./picture/spotlight { Subject }
+import ./rules/bat { Bat }
 import ./rules/calendar
 import ./rules/land { Side, Spot }
 import ./rules/plans
@@ -229,6 +230,49 @@ test "a view that's been moved stays put, until the next bat is followed" {
   watch.subject = :bat(id)
   _ = watch.follow_a_bat()
   watch.expect_drawn()
+}
+
+// The pixel that this number's line leads to.
+fn tree_numbered(tab: BrowserTab, number: Int) -> (F64, F64) {
+  label = tab.bounding_box(css(".stop-numbers text", text: "{number}"))
+  [x1, y1, x2, y2] = ["x1", "y1", "x2", "y2"].map(
+    end => tab.attribute(css(".stop-numbers line:nth-of-type({number})"), end)?.to_float()
+      else panic("it's a line")
+  ) else panic("it has two ends")
+  expect label.overlaps(BoundingBox { x: x2 - 1.0, y: y2 - 1.0, width: 2.0, height: 2.0 })
+  (x1, y1)
+}
+
+fn skips_stop_two(flier: Bat) -> Bool {
+  flier.memory.trial is not none and flier.change == :skip(1)
+}
+
+test "when the card says that a bat is skipping stop 2, the tree that it leaves out is numbered 2" {
+  set_time_limit(20m)
+  (width, height) = each((320, 568), (667, 375))
+  var watch = Watch(width, height)
+  while not watch.twin.bats.any(skips_stop_two) { watch.pass_frame() }
+
+  var id = watch.follow_a_bat()
+  while not skips_stop_two(watch.twin.bats[id]) { id = watch.follow_a_bat() }
+  memory = copy watch.twin.bats[id].memory
+  left_out =
+    memory.kept.first_where(stop => not memory.tonight().has(stop)) else panic("it skips one")
+
+  // The numbers go with the land as it slides.
+  for _ in 0..8 {
+    watch.pass_frame()
+    expect watch.tab.texts(css(".tonight")) == ["Tonight it tries skipping stop 2."]
+    expect watch.tab.texts(css(".stop-numbers text")) == watch.tab.texts(css(".fruits b"))
+    for place, stop in memory.kept {
+      (x, y, _) = watch.place_of(watch.twin.woods.trees[stop].at.point())
+      numbered = tree_numbered(watch.tab, if stop == left_out { 2 } else { place + 1 })
+      expect (numbered.0 - x).abs() < 1.0 and (numbered.1 - y).abs() < 1.0
+    }
+  }
+
+  watch.tab.press("escape")
+  expect watch.tab.count(css(".stop-numbers")) == 0
 }
 
 test "in any window, a card and three toasts leave room to see a bat" {

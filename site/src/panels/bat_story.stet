@@ -12,7 +12,7 @@ pub view BatStory(id: Size) {
   live seeds = visit.pasture.woods.guts[id].seeds.map(seed => seed.fruit)
 
   <h2>"Bat {id + 1}, of the {@flier.home.name} cave"</h2>
-  <Fruits label="Its round" kinds={@stops}/>
+  <Fruits label="Its round" kinds={@stops} is_numbered={true}/>
   <p class="tonight" class.trial={@flier.memory.trial is not none}>
     if @flier.activity is :asleep {
       "It's asleep."
@@ -24,13 +24,22 @@ pub view BatStory(id: Size) {
   </p>
   if @flier.lesson is some(lesson) { <p class="lesson">{describe_lesson(lesson)}</p> }
   <Fruits label="Seeds inside, oldest first" kinds={@seeds}/>
+  <small class="legend">
+    "White lines are its round. " <span class="trial">"Gold"</span>
+    " ones are new tonight, and faint ones are left out."
+  </small>
 }
 
-view Fruits(label: Str, kinds: [Fruit]) {
+view Fruits(label: Str, kinds: [Fruit], is_numbered: Bool = false) {
   <div>
     <small>{label}</small>
     <ol class="fruits" aria-label={label}>
-      for place, kind in kinds key place { <li class="fruit-{kind.name}">{kind.name}</li> }
+      for place, kind in kinds key place {
+        <li class="fruit-{kind.name}">
+          if is_numbered { <b>{place + 1}</b> " " }
+          {kind.name}
+        </li>
+      }
     </ol>
   </div>
 }
