@@ -104,7 +104,7 @@ main { color: #e9edf5; }
 .stop-numbers .over-bat circle { fill: none; stroke: #f4f6fb; }
 .stop-numbers .over-bat text { fill: #f4f6fb; }
 
-.notebook { width: min(54rem, 100% - 1rem); max-width: none; max-height: calc(100% - 1rem); padding: 1rem; }
+.notebook { --top: max(0.5rem, 50vh - 21rem); margin-top: var(--top); width: min(54rem, 100% - 1rem); max-width: none; max-height: calc(100% - var(--top) - 0.5rem); padding: 1rem; }
 .notebook[open] { display: grid; grid-template-columns: repeat(auto-fit, minmax(min(18rem, 100%), 1fr)); gap: 0.75rem 1.5rem; align-content: start; }
 .notebook > header { grid-column: 1 / -1; display: flex; align-items: center; justify-content: space-between; }
 .notebook > section { display: grid; gap: 0.6rem; align-content: start; }
@@ -188,3 +188,37 @@ main { color: #e9edf5; }
   .progress { right: auto; width: 45%; }
   .story { inset: 0.5rem 0.5rem auto auto; width: 48%; }
 }
+
+/* Toasts keep off a card and the notebook. Small ones need this much room: there are up to three,
+   and two warnings besides. */
+main { --toasts-room: 7.75rem; }
+main:has(.toast:nth-of-type(4)) { --toasts-room: 12.75rem; }
+
+@media (max-width: 760px), (max-height: 480px) {
+  main:has(.story) .toast { margin-top: 0.25rem; padding-block: 0.2em; font-size: 12px; line-height: 1.25; }
+}
+
+/* Under a card that's as wide as the window, which gives up enough room for them and for a bat. */
+@media (max-width: 760px) and (min-height: 481px) and (max-height: 860px) {
+  main:has(.story) .toasts { --toasts-inset: auto 0.5rem 3.4rem auto; width: min(28rem, 100% - 1rem); }
+  main:has(.toast) .story { max-height: calc(100% - 12.75rem - var(--toasts-room)); }
+  .story { top: 5.5rem; gap: 0.2rem; padding-block: 0.4rem; font-size: 13px; }
+}
+
+/* Across the window from a card that's at one side. */
+@media (min-width: 761px) and (max-height: 860px) {
+  main:has(.story) .toasts { --toasts-inset: auto auto 8.5rem 0.75rem; }
+}
+
+@media (min-width: 761px) and (max-height: 480px) {
+  main:has(.story) .toasts { --toasts-inset: auto auto 0.75rem 0.75rem; }
+}
+
+@media (min-width: 540px) and (max-width: 760px) and (min-height: 340px) and (max-height: 480px) {
+  main:has(.story) .toasts { --toasts-inset: auto auto 3.4rem 0.5rem; width: 45%; }
+}
+
+/* The notebook makes room for them at its foot, so that its buttons stay put as they go. */
+.notebook:has(.toast) { max-height: calc(100% - var(--top) - 0.75rem - var(--toasts-room)); }
+main .notebook[open] .toasts { --toasts-inset: auto 0.5rem 0.5rem auto; width: min(28rem, 100% - 1rem); }
+.notebook .toast { margin-top: 0.25rem; padding-block: 0.2em; font-size: 12px; line-height: 1.25; }

@@ -5,8 +5,8 @@ import extra/gestures { Motion }
 import ./clearing { Cover, whole }
 import ./lens { Lens }
 import ./looking {
-  her_mango, is_gold, is_ringed, is_violet, moonlit_side, open_field, open_undrawn, skip,
-  twin_after,
+  go_back_to, hurry_to, midstream, tap_over, her_mango, is_gold, is_ringed, is_violet, moonlit_side,
+  open_field, open_undrawn, skip, twin_after,
 }
 import ./picking
 import ./picture/crowns { Crown }
@@ -37,7 +37,7 @@ test "on a phone, a bat of the west cave shows between its card and the controls
 
 // A page, with twins of its world and its lens to say where things should be. Drawing is slow, so
 // `expect_drawn` checks them against the picture on only a few frames.
-data Watch { tab: BrowserTab, twin: World, lens: Lens, subject: Subject? = none }
+data Watch { tab: BrowserTab, twin: World, lens: Lens, subject: Subject? = none, speed: Int = 1 }
 
 fn Watch.new(width: Int, height: Int) -> Watch {
   lens = Lens { width: F64(width), height: F64(height) }
@@ -81,7 +81,7 @@ fn Watch.ring(self) -> (F64, F64, F64) {
 // Lets one frame go by, in which all of the subject's ring has to be in sight.
 fn Watch.pass_frame(edit self) {
   wait(250ms)
-  for _ in 0..15 {
+  for _ in 0..15 * @speed {
     @twin.step()
     if plans.is_planting_time(@twin.tick) and plans.next_sapling(@twin) is some((at, kind)) {
       @twin.plant(at, kind)
@@ -273,6 +273,49 @@ test "when the card says that a bat is skipping stop 2, the tree that it leaves 
 
   watch.tab.press("escape")
   expect watch.tab.count(css(".stop-numbers")) == 0
+}
+
+fn is_card_clear_of_toasts(tab: BrowserTab) -> Bool {
+  card = tab.bounding_box(css(".story"))
+  tab.bounding_boxes(css(".story, .toast")).count(box => box.overlaps(card)) == 1
+}
+
+test "on a phone, no toast covers the card or its bat while she plants and the forests meet" {
+  set_time_limit(20m)
+  (width, height) = each((320, 568), (667, 375))
+  var watch = Watch(width, height), most_toasts = 0
+  _ = watch.follow_a_bat()
+  watch.tab.press("f")
+  watch.tab.press("f")
+  watch.speed = 16
+  while watch.twin.night() < 28 {
+    watch.pass_frame()
+    expect is_card_clear_of_toasts(watch.tab)
+    most_toasts = max(most_toasts, watch.tab.count(css(".toast")))
+  }
+
+  expect most_toasts == 3 and watch.tab.has_text(css(".toasts"), "The two forests have met.")
+  watch.expect_drawn()
+}
+
+test "four toasts keep off a long card, in any window from a small phone's up" {
+  set_time_limit(12m)
+  tab = open_undrawn(800, 500)
+  hurry_to(tab, "Early summer of year 4")
+
+  // Two taps in the stream each get a toast, and going back gets a warning that isn't replaced.
+  tab.set_storage_full(true)
+  go_back_to(tab, 9)
+  for _ in 0..2 { tap_over(tab, midstream) }
+  for key in ["b", "b", "b"] { tab.press(key) }
+  expect tab.count(css(".fruits b")) >= 5 and tab.count(css(".toast")) == 4
+  for width in [320, 390, 539, 540, 667, 760, 761, 900, 1280] {
+    for height in [375, 480, 481, 568, 667, 860, 861] {
+      if width < 667 and height < 568 { continue }
+      tab.resize(width, height)
+      expect is_card_clear_of_toasts(tab) and has_room(width, height, covers_of(tab))
+    }
+  }
 }
 
 test "in any window, a card and three toasts leave room to see a bat" {
