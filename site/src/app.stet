@@ -63,7 +63,7 @@ view Page() {
       if visit.outlook.subject is some(:bat(id)) { <StopNumbers id={id}/> }
       <Progress/>
       <controls.Controls/>
-      <Basket/>
+      if visit.has_more_to_plant { <Basket/> }
       if visit.outlook.subject is some(subject) { <Card subject={subject}/> }
       if visit.shows_notebook { <Notebook/> }
     }

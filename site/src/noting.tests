@@ -15,6 +15,7 @@ with test_tabs
 test "the notebook lists her saplings as their cards tell of them, the shade and the meeting" {
   set_time_limit(12m)
   tab = left_until_year_five(800, 500)
+  expect tab.count(css(".basket")) == 0
   tab.click("Notebook")
   expect saplings(tab) == [
     "1. Mango, early spring of year 1",

@@ -31,6 +31,7 @@ pub var outlook = Outlook {}
 pub live pasture = @tried.current.now.pasture
 pub live progress = @tried.current.now.latest_survey()
 pub live saplings_left = @pasture.woods.saplings_left(@pasture.night())
+pub live has_more_to_plant = @tried.current.plantings.size < woods.most_saplings
 pub live is_left_to_her = @tried.current.is_left_to_her
 pub var shows_notebook = false
 

@@ -1,22 +1,18 @@
 // The restorer's basket of saplings, and the choice of which kind to plant next.
 import ../rules/calendar { Season }
 import ../rules/fruit { Fruit }
-import ../rules/woods
 import ../visit
 
 pub view Basket() {
   live season = calendar.season_of(visit.pasture.night())
-  live has_more_coming = visit.pasture.woods.trees.count(woods.is_planted) < woods.most_saplings
 
   <section class="panel basket" aria-label="Saplings">
     <p class="advice">
       if visit.saplings_left > 0 {
         <strong>"{visit.saplings_left.with_noun("sapling", "saplings")} left. "</strong>
         "Tap to plant, and draw the bats across. They smell fruit up to the gold line."
-      } else if @has_more_coming {
-        "The nursery sends another sapling in spring."
       } else {
-        "That was her last sapling. The rest is up to the bats."
+        "The nursery sends another sapling in spring."
       }
     </p>
     <div class="kinds">
