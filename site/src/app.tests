@@ -297,6 +297,7 @@ test "the help opens by its key, and closes" {
   tab = open_tab("/")
   tab.press("?")
   expect tab.has_text(css("dialog"), "nine saplings")
+  expect tab.has_text(css("dialog"), "earlier try") and tab.is_visible("Open the notebook")
   tab.click("Back to the bats")
   expect tab.count(css("dialog")) == 0
 }

@@ -132,6 +132,19 @@ view Help() {
       "move it yourself. Scroll or pinch to zoom, and drag to look around. "
       "On a keyboard, + and − zoom, the arrows look around, and 0 shows it all."
     </p>
+    <p>
+      "A followed bat's stops are numbered, on its card and on the land. White lines are its round, "
+      "gold ones are new tonight, and faint ones are left out."
+    </p>
+    <p>
+      "Her notebook lists the saplings and charts the shade. From there you can go back to just "
+      "before any sapling, or to the start, and try another plan. What you leave becomes the earlier "
+      "try: a second line on the chart, and hollow marks on the land. You can switch between the two."
+    </p>
+    <p>
+      "Once you've planted, gone back or started over, this browser keeps both tries, and saves them "
+      "at each planting and each dusk. Start over forgets them."
+    </p>
     <shortcuts.Sheet commands={commands}/>
     <button on.click={@shows_help = false}>"Back to the bats"</button>
   </dialog.Dialog>
