@@ -24,13 +24,35 @@ pub fn Save.of(tried: Notes) -> Save {
   }
 }
 
-pub fn write(tried: Notes) -> Text { json.encode(Save.of(tried)) }
+// Two tries that are saved alike have every tree, bat, seed and figure alike, and all that's to
+// come.
+pub proof fn nothing_is_left_out(one: Notes, other: Notes) {
+  require Save.of(one) == Save.of(other)
+  claim is_alike(one.current, other.current)
+  claim (one.earlier is none) == (other.earlier is none)
+  claim if one.earlier is some(ours) and other.earlier is some(theirs) { is_alike(ours, theirs) }
+}
+
+spec fn is_alike(one: Try, other: Try) -> Bool {
+  identical(one.now, other.now)
+    and one.plantings == other.plantings
+    and one.is_left_to_her == other.is_left_to_her
+}
+
+pub fn write(tried: Notes) -> Text {
+  claim json.try_decode<Save>(result) == Save.of(tried)
+
+  json.encode(Save.of(tried))
+}
 
 // The save can't be read, or has a sapling that couldn't have been planted there and then.
 pub data BadSave {}
 
 // One try, on its way to being what its recipe says.
 type Replay { recipe: Recipe, grown: Try }
+  claim @grown.is_left_to_her == @recipe.is_left_to_her
+  claim @grown.plantings.size <= @recipe.plantings.size
+  claim @grown.plantings == @recipe.plantings[..@grown.plantings.size]
 
 fn Replay.new(seed: Int, take recipe: Recipe) -> Replay {
   var grown = Try(seed)
@@ -58,9 +80,16 @@ fn Replay.step(edit self) {
 
 // Both tries, which are grown a little at a time so that the page can show how far they've come.
 pub type Regrowth { current: Replay, earlier: Replay? }
+  claim if @earlier is some(other) { other.grown.seed == @current.grown.seed }
+
+spec fn Regrowth.save(self) -> Save {
+  Save { seed: @current.grown.seed, current: @current.recipe, earlier: @earlier?.recipe }
+}
 
 pub fn Regrowth.new(text: Str) -> Regrowth {
-  save = json.decode_saved<Save>(text) catch _ { fail BadSave {} }
+  claim if succeeds { json.try_decode<Save>(text) == result.save() }
+
+  save = json.try_decode<Save>(text) else fail BadSave {}
   Regrowth {
     current: Replay(save.seed, save.current),
     earlier: save.earlier.map(recipe => Replay(save.seed, recipe)),
@@ -69,6 +98,9 @@ pub fn Regrowth.new(text: Str) -> Regrowth {
 
 // Grows each try by about a night, and returns them once they're both whole.
 pub fn Regrowth.advance(edit self) -> Notes? {
+  claim @save() == old @save()
+  claim if succeeds and result is some(whole) { Save.of(whole) == @save() }
+
   for _ in 0..calendar.ticks_per_night {
     @current.step()
     if edit @earlier is some(other) { other.step() }

@@ -20,7 +20,46 @@ pub type Try {
   pub readonly is_left_to_her: Bool = false,
   pasts: List<Frozen<Chronicle>> = [],
 }
+  // Nothing but the seed, the plantings and the time decides what there is.
+  claim identical(some(@now), grown(@seed, @plantings, @now.pasture.tick))
+  claim every place, planting in @plantings {
+    planting.tick <= @now.pasture.tick
+      and every earlier in @plantings[..place] { earlier.tick <= planting.tick }
+  }
+  // Its plantings are only ever added to.
+  claim every method {
+    @seed == old @seed and @plantings[..old @plantings.size] == old @plantings
+  }
   claim @pasts.size == @plantings.size
+  claim every place, past in @pasts {
+    past.pasture.tick == @plantings[place].tick
+      and identical(some(past.value), grown(@seed, @plantings[..place], past.pasture.tick))
+  }
+
+// What has come of a seed by this tick, if each of these saplings was planted at its own.
+pub spec fn grown(seed: Int, plantings: [Planting], tick: Size) -> Chronicle? {
+  decreases plantings.size + tick
+
+  if plantings.last() is some(last) and last.tick == tick {
+    after_planting(try grown(seed, plantings[..plantings.size - 1], tick), last)
+  } else if tick > 0 {
+    after_a_tick(try grown(seed, plantings, tick - 1))
+  } else {
+    at_first(seed)
+  }
+}
+
+fn at_first(seed: Int) -> Chronicle? { Chronicle(seed) }
+
+fn after_a_tick(take then: Chronicle) -> Chronicle? {
+  then.step()
+  then
+}
+
+fn after_planting(take then: Chronicle, planting: Planting) -> Chronicle? {
+  then.plant(planting.at, planting.fruit) catch _ { return none }
+  then
+}
 
 pub fn Try.new(seed: Int) -> Try { Try { seed, now: Chronicle(seed) } }
 
@@ -52,10 +91,16 @@ pub fn Try.saplings(self) -> List<Size> {
 pub fn Try.leave_to_her(edit self, is_left: Bool) { @is_left_to_her = is_left }
 
 pub fn Try.plant(edit self, at: Spot, kind: Fruit) {
-  past = Frozen.of(@now)
+  claim fails == (old @now.pasture.woods.refusal(at, @now.pasture.night()) is not none)
+  claim if fails { identical(self, old self) }
+  claim if succeeds {
+    @plantings == old @plantings + [Planting { tick: @tick(), at, fruit: kind }]
+  }
+
+  (past, planting) = (Frozen.of(@now), Planting { tick: @tick(), at, fruit: kind })
   @now.plant(at, kind)
   @pasts.push(past)
-  @plantings.push(Planting { tick: @tick(), at, fruit: kind })
+  @plantings.push(planting)
 }
 
 pub fn Try.step(edit self) { @now.step() }
@@ -63,6 +108,9 @@ pub fn Try.step(edit self) { @now.step() }
 // Lets a tick go by, and returns the kind that the restorer planted in it, if any. Her turn opens
 // the tick, so between two ticks it's always either still to come or over.
 pub fn Try.play(edit self) -> Fruit? {
+  claim @tick() == old @tick() + 1
+  claim if result is none { @plantings == old @plantings } else { @is_left_to_her }
+
   plan = if @is_left_to_her and plans.is_planting_time(@tick()) {
     plans.next_sapling(@now.pasture)
   } else {
@@ -84,6 +132,12 @@ pub fn Try.has(self, bookmark: Bookmark) -> Bool {
 // This try as it was then, but with the planting left to the visitor.
 pub fn Try.back_at(self, bookmark: Bookmark) -> Try {
   require @has(bookmark)
+  claim result.seed == @seed and not result.is_left_to_her
+  claim match bookmark {
+    :start => result.tick() == 0 and result.plantings.is_empty()
+    :before(place) =>
+      result.tick() == @plantings[place].tick and result.plantings == @plantings[..place]
+  }
 
   :before(place) = bookmark else return Try(@seed)
   Try {
@@ -92,4 +146,11 @@ pub fn Try.back_at(self, bookmark: Bookmark) -> Try {
     now: @pasts[place].value,
     pasts: @pasts[..place],
   }
+}
+
+// Going back to a sapling undoes its planting, and all that has happened since.
+pub proof fn goes_back_exactly(then: Try, later: Try, place: Size) {
+  require later.seed == then.seed and place < later.plantings.size
+  require later.plantings[..place] == then.plantings and later.plantings[place].tick == then.tick()
+  claim identical(later.back_at(:before(place)).now, then.now)
 }
