@@ -70,7 +70,7 @@ view Page() {
     <dialog.ConfirmDialog/>
     <toasts.ToastList/>
     <tooltips.Tooltips/>
-    if @has_gpu == false {
+    if @has_gpu == false and not visit.is_reopening {
       <p class="alert">"This page needs a browser with WebGPU."</p>
     }
   </main>

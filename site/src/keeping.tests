@@ -187,7 +187,7 @@ test "a long wait shows its progress, takes no keys, and can be ended by startin
   tab = open_with(saved)
   expect becomes_true(5s, () => tab.is_visible("Growing your pasture again: 3%"))
   for pressed in ["n", "b", "t", "t"] { tab.press(pressed) }
-  expect tab.count(css("dialog")) == 0 and tab.stored(:local, key) == saved
+  expect tab.count(css("dialog, .alert")) == 0 and tab.stored(:local, key) == saved
 
   start_over(tab)
   wait(5s)
