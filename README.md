@@ -2,10 +2,10 @@
 
 A bare pasture lies between two scraps of forest, and a restorer has nine saplings to fill it with. Fruit bats have to plant the rest. Each night they fly their rounds of feeding stops, try small changes, and drop seeds on the way. Over the years their flyways come up as avenues and groves, in the colors of five fruits. A night takes 14 seconds, and a year is eight nights.
 
-- **Plant.** Choose a fruit and tap the pasture. Bats only smell a tree that's inside the gold line, so lay stepping stones, and mind each fruit's season. Until you plant one, the restorer chooses for herself.
-- **Follow a bat,** to see its round, the change that it's trying, what came of its last flight, and the seeds inside it. **Rounds** shows every bat's at once.
+- **Plant.** Choose a fruit and tap the pasture. Bats only smell a tree that's inside the gold line, so lay stepping stones, and mind each fruit's season. Until you plant one, the restorer chooses for herself. The basket goes away while all nine are planted.
+- **Follow a bat,** to see its round, the change that it's trying, what came of its last flight, and the seeds inside it. The stops of its kept round have the same numbers on its card and on the land. **Rounds** shows every bat's at once.
 - **Tap a tree,** to see which bat brought it, and all of its ancestors and descendants.
-- While a card is open, the land slides as far as it takes to keep that bat or tree in sight, though the rest of its round or family may be under a panel. A drag or a zoom takes the view over until the next pick. On a phone the basket makes way for the card. In the smallest windows the figures do too, and the card may scroll.
+- While a card is open, the land slides as far as it takes to keep that bat or tree in sight, though the rest of its round or family may be under a panel. A drag or a zoom takes the view over until the next pick. On a phone the basket makes way for the card. In the smallest windows the figures do too, and the card may scroll. Toasts keep off the card, from 320 by 568 upright and 667 by 375 sideways.
 - Zoom, drag, pause, hurry the years, or start over on an unplanted pasture, where she waits unless you turn on **Leave it to her**.
 - With a keyboard, Shift and the arrows move a cross, and `T` taps there. `?` lists the other keys.
 
@@ -31,6 +31,13 @@ Once the visitor has planted, gone back or started over, the browser keeps both 
 - If saving fails, the page says so once and plays on. It asks before leaving until a save works again, though a phone may not ask.
 - A save that can't be read, or that breaks a rule, gives the usual opening and a message. It stays in the browser until the next save replaces it.
 - Two tabs play on separately, and the last to save wins, whole.
+- Turning Leave it to her on or off isn't a save, so it's kept from the next one.
+
+A save is about a kilobyte: the seed, and each try's plantings and time. Reopening grows the tries again from their first dusk, shows its progress, and can be ended by Start over. Going back and switching have no wait, since a copy of the pasture is kept from before each planting.
+
+**A pasture in year 40 takes 21 seconds to reopen,** or 40 with an earlier try of the same age. One in year 5 takes 2. That was measured on the built page, in headless Chromium on a 4-core Linux machine, with the opening pasture left to her. The wait grows by about half a second for each year, and a phone will be slower.
+
+A change to how bats or trees behave would grow another forest from an old save. A test reopens a save from this version, to show up such a change.
 
 ## The rules that it keeps
 
@@ -53,11 +60,20 @@ Once the visitor has planted, gone back or started over, the browser keeps both 
 - Proved: she starts with six saplings and gets one more in each of the next three springs, so there are never more than nine planted trees. A sapling is accepted just when she has one, the spot is pasture, and it has room. No two trunks are less than 24 meters apart. When she chooses for herself, she picks a spot that will be accepted, within scent of some bat's stop. If one cave's bats can smell none of her trees, it's a spot that they can smell.
 - Only tested: that "pasture" leaves out both forests, the stream and her yard, and that she finds a spot at all.
 
+**Going back, switching or reopening gives exactly the pasture that there was, and the same plantings at the same moments grow the same forest.**
+- Proved: a try's trees, bats, rounds, seeds, chances and figures depend on nothing but its seed, its plantings and the time. Going back gives the try as it was just before that planting, or unplanted at its first dusk. Switching swaps the two whole.
+- Proved: a save reads back as it was written, and if it opens, it gives both tries as they were, with Leave it to her. A milestone is news just at the first dusk of its try that has reached it.
+- Only tested: that a save which the page wrote does open, when the page saves, and that each button goes to the moment that it names.
+
+**Each try keeps every other rule by itself, and nothing passes between them.**
+- Proved: the rules above hold in each try, whether it was played, gone back to or reopened, since all three only plant and let time pass. Playing or planting leaves the earlier try as it was, and going back keeps, whole, the try that was chosen.
+- Proved: the tries are compared at the last dusk that both reached, and an earlier sapling has a mark just when none stands within 24 meters of it now. Drawing the chart and the marks, and the notebook's dates and descendants, are only tested.
+
 **Until the visitor moves the view, they can see the bat or tree that the card tells of.**
 - Proved: any place that's found for it is in the window and clear of the boxes that were measured, and one that's clear already is kept.
 - Only tested: that there is such a place, in windows from 320 by 240, and that the nearest is found. So are measuring the panels and toasts, sliding the land there, and leaving alone a view that the visitor has moved.
 
-It's also proved that "bats cross" counts the bats of both caves that keep a stop on the far bank, though telling the banks apart is only tested. And the page starts over only after the visitor says yes, which is proved on Stet's experimental model of pages.
+It's also proved that "bats cross" counts the bats of both caves that keep a stop on the far bank, though telling the banks apart is only tested. And the page starts over, or erases its save, only after the visitor says yes, which is proved on Stet's experimental model of pages.
 
 These are only tested, on a few worlds:
 - Bats learn to visit a laden tree, whether it's old, planted or wild. Most come to keep a wild stop, and some keep one that grew from their own seed.
@@ -66,7 +82,8 @@ These are only tested, on a few worlds:
 - Left to herself, the restorer joins the forests within five years. She also did so on each of 400 unplanted pastures (seeds 0 to 399), measured once: 64 in the third year, 319 in the fourth and 17 in the fifth.
 - The widest gap is that of the best way across, and seedlings count for neither it nor the shade. Those two figures and "bats cross" are taken each dusk.
 - A tap finds a tree wherever its leaves are drawn, and in a pause a flying bat, so it plants only on open ground.
-- The keyboard can plant, pick and zoom, and the panels fit windows from 320 pixels wide.
+- The keyboard can plant, pick, zoom and work the notebook. The panels and the notebook fit windows from 320 pixels wide, and toasts keep off a card.
+- Each stop's number leads to its tree, and no two numbers overlap.
 - The picture has the stream, trees, fruit, bats, seeds, trails, rounds and landmarks where the world says they are, and the panels show its figures.
 
 Nothing is proved about the drawing, or about the page never panicking. It has only been run on Chromium's software GPU.
@@ -74,9 +91,14 @@ Nothing is proved about the drawing, or about the page never panicking. It has o
 ## The code
 
 It's all in site/src.
-- rules/ is the world, with no page or GPU in it. Start with world.stet. Most of the rules above are claimed there, and in bat.stet, memory.stet, woods.stet and gut.stet.
+- rules/ is the world, with no page or GPU in it. Start with world.stet. Most of the rules above are claimed there, and in bat.stet, memory.stet, woods.stet and gut.stet. Around a world go its figures (chronicle.stet), its plantings (tries.stet) and the earlier try (notes.stet), and saves.stet writes and regrows them.
 - picture/ draws it, from scene.stet. There are no images, since shaders cut out every shape.
-- panels/ has the views, visit.stet has their state, and app.stet runs the frames.
-- lens.stet says which part of the land shows, and clearing.stet finds room between the panels.
+- panels/ has the views, visit.stet has their state, keeping.stet saves it, and app.stet runs the frames.
+- lens.stet says which part of the land shows, clearing.stet finds room between the panels, and numbering.stet finds it for the stops' numbers.
 
-The page uses Stet's look, icons, dialog, toasts, tooltips, shortcuts and gestures. From extra/zoomable it takes the zoom's rules and leaves the view, which enlarges markup, because this canvas has to be drawn afresh to stay sharp. It has no table, list or menu that the other parts would fit.
+The page uses Stet's look, icons, dialog, toasts, tooltips, shortcuts and gestures. From extra/zoomable it takes the zoom's rules and leaves the view, which enlarges markup, because this canvas has to be drawn afresh to stay sharp. It leaves three other parts:
+- extra/data_table, since the saplings are a short list of buttons in a fixed order, with nothing to sort, filter or select.
+- extra/undo, which steps through one line of versions, where the notebook jumps to any planting and keeps a second try.
+- storage's slot, which keeps every tab the same, where these have to play on separately.
+
+Stet has no part for charts, so that one is plain SVG.
