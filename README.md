@@ -61,7 +61,7 @@ A change to how bats or trees behave would grow another forest from an old save.
 - Only tested: that "pasture" leaves out both forests, the stream and her yard, and that she finds a spot at all.
 
 **Going back, switching or reopening gives exactly the pasture that there was, and the same plantings at the same moments grow the same forest.**
-- Proved: a try's trees, bats, rounds, seeds, chances and figures depend on nothing but its seed, its plantings and the time. Going back gives the try as it was just before that planting, or unplanted at its first dusk. Switching swaps the two whole.
+- Proved: a try's trees, bats, rounds, seeds, figures and random numbers depend on nothing but its seed, its plantings and the time. Going back gives the try as it was just before that planting, or unplanted at its first dusk. Switching swaps the two whole.
 - Proved: a save reads back as it was written, and if it opens, it gives both tries as they were, with Leave it to her. A milestone is news just at the first dusk of its try that has reached it.
 - Only tested: that a save which the page wrote does open, when the page saves, and that each button goes to the moment that it names.
 
