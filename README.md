@@ -5,6 +5,7 @@ A bare pasture lies between two scraps of forest, and a restorer has nine saplin
 - **Plant.** Choose a fruit and tap the pasture. Bats only smell a tree that's inside the gold line, so lay stepping stones, and mind each fruit's season. Until you plant one, the restorer chooses for herself. The basket goes away while all nine are planted.
 - **Follow a bat,** to see its round, the change that it's trying, what came of its last flight, and the seeds inside it. The stops of its kept round have the same numbers on its card and on the land. **Rounds** shows every bat's at once.
 - **Tap a tree,** to see which bat brought it, and all of its ancestors and descendants.
+- A tap doesn't plant while a card is open, so the gold line is left out then, and so is the basket's advice on tapping and smelling.
 - While a card is open, the land slides as far as it takes to keep that bat or tree in sight, though the rest of its round or family may be under a panel. A drag or a zoom takes the view over until the next pick. On a phone the basket makes way for the card. In the smallest windows the figures do too, and the card may scroll. Toasts keep off the card, from 320 by 568 upright and 667 by 375 sideways.
 - Zoom, drag, pause, hurry the years, or start over on an unplanted pasture, where she waits unless you turn on **Leave it to her**.
 - With a keyboard, Shift and the arrows move a cross, and `T` taps there. `?` lists the other keys.
@@ -14,6 +15,14 @@ It's written in Stet, and needs a browser that has WebGPU.
     stet run      # serves it at http://127.0.0.1:8080
     stet prove
     stet test     # takes some minutes, since the GPU is drawn in software
+
+## Glades
+
+She mows a glade around each of her trees, from the moment that it's planted, whoever chose the spot. A seed that falls less than 60 meters from its trunk doesn't take root, and one at 60 or more has its usual chance.
+
+- Trees that already stand there stay. Old trees, wild trees and hollow marks have no glade.
+- Bats don't know about glades, so a seed still falls there, is shown falling, and is used up.
+- A sapling needs only its usual room, and may stand in another's glade.
 
 ## The notebook
 
@@ -32,6 +41,7 @@ Once the visitor has planted, gone back or started over, the browser keeps both 
 - A save that can't be read, or that breaks a rule, gives the usual opening and a message. It stays in the browser until the next save replaces it.
 - Two tabs play on separately, and the last to save wins, whole.
 - Turning Leave it to her on or off isn't a save, so it's kept from the next one.
+- A save from before there were glades reopens with every tree that it had, and she mows from that moment on. Going back in it gives the pasture that there was, too, and she mows from there.
 
 A save is about a kilobyte: the seed, and each try's plantings and time. Reopening grows the tries again from their first dusk, shows its progress, and can be ended by Start over. Going back and switching have no wait, since a copy of the pasture is kept from before each planting.
 
