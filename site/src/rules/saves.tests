@@ -46,6 +46,28 @@ test "a save as the first version wrote it gives both tries, which play on as if
   }
 }
 
+// The count of trees, and sums over their places, the bats' rounds and the seeds that have fallen.
+fn fingerprint(told: Try) -> (Int, Int, Int, Int) {
+  (forest, bats) = (told.now.pasture.woods, told.now.pasture.bats)
+  (
+    forest.trees.size,
+    forest.trees.sum(tree => Int(tree.at.x) * 1000 + tree.at.y),
+    bats.sum(flier => flier.memory.kept.sum()),
+    forest.guts.sum(gut => gut.dropped),
+  )
+}
+
+// These figures were taken from the version that wrote the save, so don't bring them up to date.
+test "a save from before there were glades gives the forests that it had, and so does going back" {
+  set_time_limit(2m)
+  reopened = reopen(two_against_nine)
+  nine = reopened.earlier else panic("it has two tries")
+  expect fingerprint(reopened.current) == (298, 243_419_980, 84_505, 13_157)
+  expect fingerprint(nine) == (552, 434_437_045, 119_880, 10_587)
+  expect fingerprint(nine.back_at(:before(8))) == (448, 358_154_211, 85_220, 7166)
+  expect fingerprint(nine.back_at(:before(2))) == (168, 128_074_626, 15_783, 583)
+}
+
 test "a save that's made as she plants doesn't give her that turn again" {
   var played = Notes(Try.opening(1))
   while played.play() is none {}
