@@ -124,6 +124,39 @@ test "a gold line marks how far bats can smell, until the basket is empty" {
   expect color_over(tab, on_the_line).r < with_line - 20
 }
 
+// How much redder the scent line's place is than the grass a little outside it, in a window of 1280
+// by 800, where a meter is 0.8 pixels.
+fn glow_of_scent_line(tab: BrowserTab) -> Int {
+  skip(tab, 250ms)
+  tab.set_gpu_drawing(false)
+  (x, y) = (F64(her_mango.x + 180) * 0.8, F64(her_mango.y - 240) * 0.8)
+  Int(tab.color_at(css("canvas"), x, y).r) - tab.color_at(css("canvas"), x + 3.0, y - 4.0).r
+}
+
+test "any card puts away the scent line, and the advice on tapping and smelling, until it closes" {
+  set_time_limit(20m)
+  tab = open_undrawn(1280, 800)
+  tab.click("Pause")
+  for is_of_a_bat in [true, false] {
+    if is_of_a_bat {
+      tab.click("Follow a bat")
+    } else {
+      aim_at_her_mango(tab)
+      tab.press("t")
+    }
+
+    expect tab.has_text(css(".story h2"), if is_of_a_bat { "Bat " } else { "Her mango" })
+    expect tab.texts(css(".advice")) == ["4 saplings left."]
+    expect glow_of_scent_line(tab) < 4
+
+    tab.click("Close")
+    expect tab.texts(css(".advice")) == [
+      "4 saplings left. Tap to plant, and draw the bats across. They smell fruit up to the gold line.",
+    ]
+    expect glow_of_scent_line(tab) > 20
+  }
+}
+
 test "morning comes, unless the world is paused" {
   set_time_limit(12m)
   tab = open_world()

@@ -10,7 +10,9 @@ pub view Basket() {
     <p class="advice">
       if visit.saplings_left > 0 {
         <strong>"{visit.saplings_left.with_noun("sapling", "saplings")} left. "</strong>
-        "Tap to plant, and draw the bats across. They smell fruit up to the gold line."
+        if visit.outlook.subject is none {
+          "Tap to plant, and draw the bats across. They smell fruit up to the gold line."
+        }
       } else {
         "The nursery sends another sapling in spring."
       }

@@ -43,9 +43,9 @@ pub fn draw(canvas: HTMLCanvasElement, shown: World, marked: [Planting], outlook
   light = Sky(shown.tick, F32(outlook.seconds), outlook.daylight, camera.size.x / F32(width))
   trees = gpu.Buffer.of(crowns.of_trees(shown.woods.trees, shown.tick))
   shelter = draw_shelter(edit frame, camera, trees)
-  has_sapling = shown.woods.saplings_left(shown.night()) > 0
+  can_plant = shown.woods.saplings_left(shown.night()) > 0 and outlook.subject is none
   range =
-    planting.draw_range(edit frame, camera, if has_sapling { shown.stops() } else { List<Spot>() })
+    planting.draw_range(edit frame, camera, if can_plant { shown.stops() } else { List<Spot>() })
 
   scene = frame.render_to_texture(width, height, transparent, (edit pass) => {
     pass.camera = camera
