@@ -10,6 +10,7 @@ import ./picture/crowns { Crown }
 import ./picture/restorer { Restorer }
 import ./rules/land { Spot }
 import ./rules/survey { Survey }
+import ./rules/tries { Try }
 import ./rules/woods { Tree }
 
 with test_tabs
@@ -451,6 +452,42 @@ test "a bat's card lists the seeds inside it, oldest first" {
   }
 
   expect has_seen_an_order
+}
+
+// Tuning the world may call for another bat and frame here.
+test "a mango seed that falls in her fig's glade is shown falling, and is gone from the bat's card" {
+  set_time_limit(12m)
+  tab = open_undrawn(800, 500)
+  skip(tab, 26750ms)
+  var twin = Try.opening(1)
+  for _ in 0..110 * 15 { _ = twin.play() }
+  seed = twin.now.pasture.droppings.last_where(
+    dropping => dropping.fruit == :mango and dropping.at.is_within(30, her_fig)
+  ) else panic("bat 39 has just dropped it")
+  expect twin.tick() - seed.tick < 15 and not seed.took_root
+
+  seeds_inside = css("[aria-label='Seeds inside, oldest first'] li")
+  unlit = color_over(tab, seed.at)
+  tab.set_gpu_drawing(false)
+  follow(tab, 39)
+  expect tab.texts(seeds_inside) == ["mango", "fig"]
+
+  tab.press("escape")
+  skip(tab, 250ms)
+  lit = color_over(tab, seed.at)
+  expect lit.r > lit.g > lit.b > 180 and lit.g > unlit.g + 40
+  follow(tab, 39)
+  expect tab.texts(seeds_inside) == ["fig"]
+  expect tab.texts(css(".progress dd"))[0] == "{twin.now.pasture.woods.trees.count(woods.is_wild)}"
+}
+
+fn follow(tab: BrowserTab, number: Int) {
+  for _ in 0..number {
+    tab.press("b")
+    if tab.has_text(css(".story h2"), "Bat {number},") { return }
+  }
+
+  panic("it's trying a change, so it has a turn")
 }
 
 test "every round can be shown at once, and a paused bat can be tapped" {

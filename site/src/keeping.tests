@@ -85,6 +85,18 @@ test "a reload resumes both tries at the last dusk, and they grow on as they wou
   expect saplings(tab).is_empty() and not tab.is_visible("Switch tries")
 }
 
+test "a save from before glades has all of its wild trees, and keeps them when it's saved again" {
+  set_time_limit(8m)
+  tab = open_with(two_against_nine)
+  wait_until_open(tab)
+  tab.press("n")
+  expect tab.is_visible("By early spring of year 5: 12% shaded, against 56% on the earlier try.")
+  tab.click("Switch tries")
+  before = readout(tab)
+  reopen(tab)
+  expect readout(tab) == before and tab.count(css(".toast")) == 0
+}
+
 test "someone who has only watched gets the opening again" {
   set_time_limit(12m)
   tab = left_until_year_five(800, 500)

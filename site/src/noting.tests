@@ -31,7 +31,7 @@ test "the notebook lists her saplings as their cards tell of them, the shade and
   expect tab.texts(css(".meetings dd")) == ["early summer of year 4"]
 
   shade = charted(tab, "current")
-  expect shade.size == 33 and [0, 8, 16, 24, 32].map(night => shade[night]) == [1, 7, 25, 41, 56]
+  expect shade.size == 33 and [0, 8, 16, 24, 32].map(night => shade[night]) == [1, 6, 25, 41, 53]
   expect tab.texts(css(".chart text")).join(" ") == "0% 25% 50% 75% 100% 1 2 3 4 5 Shaded Year"
 
   kinds = ["mango", "fig", "palm", "guava", "guava", "mango", "cecropia", "fig", "guava"]
@@ -88,7 +88,7 @@ test "going back, planting nothing, switching, and choosing which try to keep" {
   of_two = figures(tab)
   tab.press("n")
   expect saplings(tab).size == 2
-  expect tab.is_visible("By early spring of year 5: 12% shaded, against 56% on the earlier try.")
+  expect tab.is_visible("By early spring of year 5: 11% shaded, against 53% on the earlier try.")
   expect tab.texts(css(".meetings dd")) == ["not yet", "early summer of year 4"]
   expect (charted(tab, "current").size, charted(tab, "earlier").size) == (49, 33)
 
@@ -99,7 +99,7 @@ test "going back, planting nothing, switching, and choosing which try to keep" {
   before = readout(tab)
   go_back_to(tab, 9)
   expect tab.texts(css(".offer small")) == [
-    "9 saplings, and 56% shaded by early spring of year 5",
+    "9 saplings, and 53% shaded by early spring of year 5",
     "2 saplings, and {of_two[2]} shaded by early spring of year 7",
   ]
   tab.click("Cancel")
@@ -111,7 +111,7 @@ test "going back, planting nothing, switching, and choosing which try to keep" {
   expect is_paused_with_nothing_open(tab) and figures(tab)[0] == "early spring of year 4"
   expect tab.texts(css(".advice strong")) == ["1 sapling left."]
   tab.press("n")
-  expect tab.is_visible("By early spring of year 4: 41% shaded, against 11% on the earlier try.")
+  expect tab.is_visible("By early spring of year 4: 41% shaded, against 10% on the earlier try.")
 }
 
 test "she grows the same forest again, whatever the pace and whatever is looked at" {
@@ -147,11 +147,11 @@ fn has_color_of(kind: Fruit, color: TestColor) -> Bool {
   }
 }
 
-// Whether there's a ring of the fruit's color about this spot, with none of it in the middle.
+// Whether there's a ring of the fruit's color about this spot, with none of it in the middle. It's
+// read on the slant, since a ring at the edge of the land may touch the edge of the picture.
 fn is_marked(tab: BrowserTab, at: Spot, kind: Fruit) -> Bool {
-  reach = Spot.under(vec2(marks.radius, 0)).x
-  on_ring = [(reach, 0), (0, reach), (-reach, 0), (0, -reach)].map(
-    ((x, y)) => color_over(tab, Spot { x: i16(at.x + x), y: i16(at.y + y) })
+  on_ring = [vec2(0.6, 0.8), vec2(-0.8, 0.6), vec2(-0.6, -0.8), vec2(0.8, -0.6)].map(
+    way => color_over(tab, Spot.under(at.point() + way * marks.radius))
   )
   on_ring.all(color => has_color_of(kind, color)) and not has_color_of(kind, color_over(tab, at))
 }

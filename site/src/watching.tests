@@ -5,7 +5,7 @@ import extra/gestures { Motion }
 import ./clearing { Cover, whole }
 import ./lens { Lens }
 import ./looking {
-  go_back_to, hurry_to, midstream, tap_over, her_mango, is_gold, is_ringed, is_violet, moonlit_side,
+  go_back_to, hurry_to, tap_over, her_mango, is_gold, is_ringed, is_violet, moonlit_side,
   open_field, open_undrawn, skip, twin_after,
 }
 import ./picking
@@ -46,6 +46,10 @@ fn Watch.new(width: Int, height: Int) -> Watch {
 
 fn covers_of(tab: BrowserTab) -> List<BoundingBox> { tab.bounding_boxes(css(".panel, .toast")) }
 
+fn toasts_of(tab: BrowserTab) -> List<BoundingBox> {
+  if tab.count(css(".toast")) == 0 { [] } else { tab.bounding_boxes(css(".toast")) }
+}
+
 fn is_in_sight(square: BoundingBox, width: F64, height: F64, covers: [BoundingBox]) -> Bool {
   0.0 <= square.x <= width - square.width
     and 0.0 <= square.y <= height - square.height
@@ -80,6 +84,7 @@ fn Watch.ring(self) -> (F64, F64, F64) {
 
 // Lets one frame go by, in which all of the subject's ring has to be in sight.
 fn Watch.pass_frame(edit self) {
+  toasts = toasts_of(@tab)
   wait(250ms)
   for _ in 0..15 * @speed {
     @twin.step()
@@ -90,10 +95,13 @@ fn Watch.pass_frame(edit self) {
 
   picked = @subject else return
   (covers, (center, meters)) = (covers_of(@tab), picked.ring(@twin))
+
+  // A toast lasts a whole number of frames, so one that has just gone was still there for this one.
+  measured = if toasts_of(@tab).size < toasts.size { covers + toasts } else { covers }
   @lens.keep_in_sight(
     center,
     meters,
-    covers.map(box => Cover.around(box.x, box.y, box.x + box.width, box.y + box.height)),
+    measured.map(box => Cover.around(box.x, box.y, box.x + box.width, box.y + box.height)),
   )
 
   (x, y, radius) = @ring()
@@ -306,7 +314,7 @@ test "four toasts keep off a long card, in any window from a small phone's up" {
   // Two taps in the stream each get a toast, and going back gets a warning that isn't replaced.
   tab.set_storage_full(true)
   go_back_to(tab, 9)
-  for _ in 0..2 { tap_over(tab, midstream) }
+  for _ in 0..2 { tap_over(tab, Spot { x: 750, y: 600 }) }
   for key in ["b", "b", "b"] { tab.press(key) }
   expect tab.count(css(".fruits b")) >= 5 and tab.count(css(".toast")) == 4
   for width in [320, 390, 539, 540, 667, 760, 761, 900, 1280] {

@@ -1,4 +1,5 @@
-// What's shown while a tap could plant a sapling: how far the bats can smell, and where it would go.
+// What's shown while a tap could plant a sapling: how far the bats can smell, and where it would
+// go.
 import gpu
 import graphics { Frame, Texture }
 import shading { Camera2d, Quad, Rgb, Vec2, abs, gray, noise, rgb, smoothstep, transparent, vec2 }

@@ -14,11 +14,11 @@ pub fn Chronicle.new(seed: Int) -> Chronicle {
   Chronicle { surveys: [Survey(pasture)], pasture }
 }
 
-pub fn Chronicle.step(edit self) {
+pub fn Chronicle.step(edit self, is_mown: Bool) {
   claim @pasture.tick == old @pasture.tick + 1
   claim @surveys == old @surveys + if @is_dusk() { [Survey(@pasture)] } else { [] }
 
-  @pasture.step()
+  @pasture.step(is_mown: is_mown)
   if calendar.since_dusk(@pasture.tick) == 0 { @surveys.push(Survey(@pasture)) }
 }
 

@@ -8,6 +8,10 @@ pub type Notes { pub readonly current: Try, pub readonly earlier: Try? = none }
   claim if @earlier is some(other) { other.seed == @current.seed }
   // Nothing that happens in one try reaches the other.
   claim every method except [go_back, switch] { identical(@earlier, old @earlier) }
+  // While it's played, no seed takes root in a glade, however old the try is.
+  claim every method except [go_back, switch] {
+    woods.spares_the_glades(old @current.now.pasture.woods.trees, @current.now.pasture.woods.trees)
+  }
 
 pub fn Notes.new(take current: Try, take earlier: Try? = none) -> Notes {
   require earlier is none or earlier?.seed == current.seed

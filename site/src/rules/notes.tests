@@ -33,6 +33,7 @@ pub fn is_same(found: Try?, wanted: Try) -> Bool {
 fn looks_same(one: Try, other: Try) -> Bool {
   (ours, theirs) = (one.now.pasture, other.now.pasture)
   (one.seed, one.tick(), one.is_left_to_her) == (other.seed, other.tick(), other.is_left_to_her)
+    and one.mown_from == other.mown_from
     and one.plantings == other.plantings
     and one.now.surveys == other.now.surveys
     and ours.woods == theirs.woods
@@ -88,14 +89,14 @@ test "two saplings are compared with nine, whichever try is the longer or is kep
   expect played.marks() == nine.plantings[2..]
   _ = play_to(edit played, 48)
   two = copy played.current
-  expect played.comparison() == Comparison { night: 32, current: 12, earlier: 56 }
+  expect played.comparison() == Comparison { night: 32, current: 11, earlier: 53 }
   expect two.now.night_of(:joined) is none
 
   played.switch()
   expect is_same(played.current, nine) and is_same(played.earlier, two)
   played.go_back(:before(8), :earlier)
   expect is_same(played.earlier, two) and saplings_left(played) == 1
-  expect played.comparison() == Comparison { night: 24, current: 41, earlier: 11 }
+  expect played.comparison() == Comparison { night: 24, current: 41, earlier: 10 }
 }
 
 test "an unplanted pasture can go back to its start too, and the try that's left is kept" {
@@ -114,4 +115,16 @@ test "a sapling of any kind hides just the mark whose ground it takes up" {
   (x, mark_count) = each((430, 1), (453, 1), (454, 2))
   played.plant(Spot { x: i16(x), y: 500 }, :guava)
   expect played.marks().size == mark_count and played.marks().last()?.at.x == 670
+}
+
+test "a hollow mark has no glade" {
+  set_time_limit(2m)
+  var played = Notes(Try.opening(1))
+  _ = play_to(edit played, 40)
+  played.go_back(:start, :current)
+  expect played.marks().size == 9
+  for mark in played.marks() {
+    near = Spot { x: mark.at.x - 30, y: mark.at.y }
+    expect woods.takes_root(played.current.now.pasture.woods, near)
+  }
 }

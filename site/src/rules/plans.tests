@@ -52,19 +52,19 @@ const far_flung: List<(Int, Spot, Fruit)> = [
 // Late bats are rare, so tuning the world may call for another seed, night and bat here.
 test "a bat that's late home in a real pasture is judged on its whole flight" {
   set_time_limit(2m)
-  var tended = World(80)
+  var tended = World(475)
   for (night, at, kind) in far_flung {
     while tended.night() < night or not is_planting_time(tended.tick) { tended.step() }
     tended.plant(at, kind)
   }
 
-  while tended.night() < 20 { tended.step() }
-  late = copy tended.bats[58]
+  while tended.night() < 23 { tended.step() }
+  late = copy tended.bats[55]
   expect late.activity is :homing
 
   leave_to_her(edit tended, 1)
-  expect tended.bats[58].activity is :asleep
-  expect tended.bats[58].lesson
+  expect tended.bats[55].activity is :asleep
+  expect tended.bats[55].lesson
       is some(:usual(flown) | :kept(flown, _) | :given_up(flown, _) | :bare_stop(flown))
     and late.flight.meters < flown.meters < late.flight.meters + 200
 }

@@ -5,15 +5,26 @@ import ./calendar
 import ./notes { Notes }
 import ./tries { Planting, Try }
 
-// `tick` is how far the try had come.
-pub data Recipe is Json { plantings: List<Planting>, tick: Size, is_left_to_her: Bool }
+// `tick` is how far the try had come, and she mowed for the last `mown_ticks` of that. A save from
+// before there were glades has none.
+pub data Recipe is Json {
+  plantings: List<Planting>,
+  tick: Size,
+  is_left_to_her: Bool,
+  mown_ticks: Size = 0,
+}
 
 pub data Save { seed: Int, current: Recipe, earlier: Recipe? }
 
 Save is Json { is_saved = true }
 
 fn Recipe.of(saved: Try) -> Recipe {
-  Recipe { plantings: saved.plantings, tick: saved.tick(), is_left_to_her: saved.is_left_to_her }
+  Recipe {
+    plantings: saved.plantings,
+    tick: saved.tick(),
+    is_left_to_her: saved.is_left_to_her,
+    mown_ticks: saved.tick() - saved.mown_from,
+  }
 }
 
 pub fn Save.of(tried: Notes) -> Save {
@@ -36,6 +47,7 @@ pub proof fn nothing_is_left_out(one: Notes, other: Notes) {
 spec fn is_alike(one: Try, other: Try) -> Bool {
   identical(one.now, other.now)
     and one.plantings == other.plantings
+    and one.mown_from == other.mown_from
     and one.is_left_to_her == other.is_left_to_her
 }
 
@@ -45,7 +57,7 @@ pub fn write(tried: Notes) -> Text {
   json.encode(Save.of(tried))
 }
 
-// The save can't be read, or has a sapling that couldn't have been planted there and then.
+// The save can't be read, or has a sapling or some mowing that couldn't have been there and then.
 pub data BadSave {}
 
 // One try, on its way to being what its recipe says.
@@ -53,8 +65,10 @@ type Replay { recipe: Recipe, grown: Try }
   claim @grown.is_left_to_her == @recipe.is_left_to_her
   claim @grown.plantings.size <= @recipe.plantings.size
   claim @grown.plantings == @recipe.plantings[..@grown.plantings.size]
+  claim @grown.mown_from == min(@grown.tick(), @recipe.tick - @recipe.mown_ticks)
 
 fn Replay.new(seed: Int, take recipe: Recipe) -> Replay {
+  if recipe.mown_ticks > recipe.tick { fail BadSave {} }
   var grown = Try(seed)
   grown.leave_to_her(recipe.is_left_to_her)
   Replay { recipe, grown }
@@ -75,7 +89,11 @@ fn Replay.step(edit self) {
     }
   }
 
-  if now < @recipe.tick { @grown.step() }
+  if now < @recipe.tick - @recipe.mown_ticks {
+    @grown.step_unmown()
+  } else if now < @recipe.tick {
+    @grown.step()
+  }
 }
 
 // Both tries, which are grown a little at a time so that the page can show how far they've come.

@@ -1,5 +1,6 @@
 import ./fruit { Fruit }
 import ./land { Spot }
+import ./tries { intruders }
 import ./notes { Keep, hers_until_year_five, is_same, play_to }
 
 fn reopen(text: Str) -> Notes {
@@ -11,7 +12,8 @@ fn reopen(text: Str) -> Notes {
   }
 }
 
-// Two of her saplings in year 7, with all nine in year 5 as the earlier try.
+// Two of her saplings in year 7, with all nine in year 5 as the earlier try. It's from before there
+// were glades.
 pub const two_against_nine: Text = [
   `{"seed":1,"current":{"plantings":[`,
   `{"tick":0,"at":{"x":450,"y":470},"fruit":"mango"},`,
@@ -29,14 +31,33 @@ pub const two_against_nine: Text = [
   `],"tick":26880,"is_left_to_her":true}}`,
 ].join("")
 
-test "a save as the first version wrote it gives both tries, which play on as if never closed" {
+// The same two tries, as they go with glades.
+const mown_two_against_nine: Text = [
+  `{"seed":1,"current":{"plantings":[`,
+  `{"tick":0,"at":{"x":450,"y":470},"fruit":"mango"},`,
+  `{"tick":0,"at":{"x":1160,"y":560},"fruit":"fig"}`,
+  `],"tick":40320,"is_left_to_her":false,"mown_ticks":40320},"earlier":{"plantings":[`,
+  `{"tick":0,"at":{"x":450,"y":470},"fruit":"mango"},`,
+  `{"tick":0,"at":{"x":1160,"y":560},"fruit":"fig"},`,
+  `{"tick":4160,"at":{"x":740,"y":460},"fruit":"palm"},`,
+  `{"tick":5840,"at":{"x":900,"y":700},"fruit":"guava"},`,
+  `{"tick":7520,"at":{"x":980,"y":340},"fruit":"guava"},`,
+  `{"tick":9200,"at":{"x":580,"y":220},"fruit":"mango"},`,
+  `{"tick":10880,"at":{"x":780,"y":20},"fruit":"cecropia"},`,
+  `{"tick":14240,"at":{"x":1060,"y":60},"fruit":"fig"},`,
+  `{"tick":20960,"at":{"x":940,"y":980},"fruit":"guava"}`,
+  `],"tick":26880,"is_left_to_her":true,"mown_ticks":26880}}`,
+].join("")
+
+test "a save as this version writes it gives both tries, which play on as if never closed" {
   set_time_limit(2m)
   var played = hers_until_year_five()
   played.go_back(:before(2), :current)
   _ = play_to(edit played, 48)
-  expect write(played) == two_against_nine
+  expect write(played) == mown_two_against_nine
 
-  var reopened = reopen(two_against_nine)
+  var reopened = reopen(mown_two_against_nine)
+  expect fingerprint(reopened.current) == (273, 223_126_049, 80_998, 12_880)
   for _ in 0..2 {
     expect play_to(edit reopened, 50) == play_to(edit played, 50)
     expect is_same(reopened.current, played.current)
@@ -66,6 +87,29 @@ test "a save from before there were glades gives the forests that it had, and so
   expect fingerprint(nine) == (552, 434_437_045, 119_880, 10_587)
   expect fingerprint(nine.back_at(:before(8))) == (448, 358_154_211, 85_220, 7166)
   expect fingerprint(nine.back_at(:before(2))) == (168, 128_074_626, 15_783, 583)
+}
+
+test "she mows in a save from before glades once it's played, and it reopens as it was then" {
+  set_time_limit(4m)
+  var played = reopen(two_against_nine)
+  played.switch()
+  expect intruders(played.current) > 40
+
+  bookmark: tries.Bookmark? = each(none, :before(4))
+  if bookmark is some(to) {
+    played.go_back(to, :current)
+    played.leave_to_her(true)
+  }
+
+  (standing, night) =
+    (played.current.now.pasture.woods.trees.size, played.current.now.pasture.night())
+  _ = play_to(edit played, night + 8)
+  expect played.current.now.pasture.woods.trees.size > standing + 50
+  expect intruders(played.current, from: standing) == 0
+
+  reopened = reopen(write(played))
+  expect is_same(reopened.current, played.current)
+  expect is_same(reopened.earlier, played.earlier else panic("it has two tries"))
 }
 
 test "a save that's made as she plants doesn't give her that turn again" {
@@ -102,10 +146,14 @@ fn carry_out(edit played: Notes, deed: Deed) {
 
 test "whatever the visitor has done, reopening gives both tries as they were" (
   seed: u16,
+  unmown_ticks: u8,
   deeds: [Deed; 12],
 ) {
   set_time_limit(4m)
-  var played = Notes(Try(seed))
+  var begun = Try(seed)
+  for _ in 0..unmown_ticks { begun.step_unmown() }
+
+  var played = Notes(begun)
   for deed in deeds { carry_out(edit played, deed) }
   reopened = reopen(write(played))
   expect is_same(reopened.current, played.current)
@@ -143,6 +191,11 @@ test "a save is refused if either of its tries has a sapling that breaks a rule"
   unfair = Recipe { ..fair, plantings: each(unfair_plantings) }
   expect reopen(json.encode(Save { seed: 1, current: unfair, earlier: fair })) fails BadSave {}
   expect reopen(json.encode(Save { seed: 1, current: fair, earlier: unfair })) fails BadSave {}
+}
+
+test "a save is refused if she has mown for longer than its try has run" {
+  (was, now) = each((":40320\}", ":40321\}"), (":26880\}", ":26881\}"), (":26880\}", ":-1\}"))
+  expect Regrowth(mown_two_against_nine.replace(was, now)) fails BadSave {}
 }
 
 test "a save with a fruit or a time that there's no such thing as is refused" {

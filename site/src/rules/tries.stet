@@ -12,38 +12,45 @@ pub data Planting is Json { tick: Size, at: Spot, fruit: Fruit }
 // A moment to go back to: the first dusk, or just before the planting at this place in the order.
 pub type Bookmark = start | before(place: Size)
 
-// `pasts` has the chronicle as it was just before each planting.
+// `pasts` has the chronicle as it was just before each planting. She has mown since the tick
+// `mown_from`, which is 0 unless the try began before there were glades.
 pub type Try {
   pub readonly seed: Int,
   pub readonly plantings: List<Planting> = [],
+  pub readonly mown_from: Size = 0,
   pub readonly now: Chronicle,
   pub readonly is_left_to_her: Bool = false,
   pasts: List<Frozen<Chronicle>> = [],
 }
-  // Nothing but the seed, the plantings and the time decides what there is.
-  claim identical(some(@now), grown(@seed, @plantings, @now.pasture.tick))
+  // Nothing but the seed, the plantings, the mowing and the time decides what there is.
+  claim @mown_from <= @now.pasture.tick
+  claim identical(some(@now), grown(@seed, @plantings, @mown_from, @now.pasture.tick))
   claim every place, planting in @plantings {
     planting.tick <= @now.pasture.tick
       and every earlier in @plantings[..place] { earlier.tick <= planting.tick }
   }
-  // Its plantings are only ever added to.
+  // Its plantings are only ever added to, and no tick that has gone by becomes mown or unmown.
   claim every method {
     @seed == old @seed and @plantings[..old @plantings.size] == old @plantings
   }
+  claim every method { min(@mown_from, old @now.pasture.tick) == old @mown_from }
   claim @pasts.size == @plantings.size
   claim every place, past in @pasts {
     past.pasture.tick == @plantings[place].tick
-      and identical(some(past.value), grown(@seed, @plantings[..place], past.pasture.tick))
+      and identical(
+        some(past.value),
+        grown(@seed, @plantings[..place], min(@mown_from, past.pasture.tick), past.pasture.tick),
+      )
   }
 
 // What has come of a seed by this tick, if each of these saplings was planted at its own.
-pub spec fn grown(seed: Int, plantings: [Planting], tick: Size) -> Chronicle? {
+pub spec fn grown(seed: Int, plantings: [Planting], mown_from: Size, tick: Size) -> Chronicle? {
   decreases plantings.size + tick
 
   if plantings.last() is some(last) and last.tick == tick {
-    after_planting(try grown(seed, plantings[..plantings.size - 1], tick), last)
+    after_planting(try grown(seed, plantings[..plantings.size - 1], mown_from, tick), last)
   } else if tick > 0 {
-    after_a_tick(try grown(seed, plantings, tick - 1))
+    after_a_tick(try grown(seed, plantings, min(mown_from, tick - 1), tick - 1), mown_from < tick)
   } else {
     at_first(seed)
   }
@@ -51,8 +58,8 @@ pub spec fn grown(seed: Int, plantings: [Planting], tick: Size) -> Chronicle? {
 
 fn at_first(seed: Int) -> Chronicle? { Chronicle(seed) }
 
-fn after_a_tick(take then: Chronicle) -> Chronicle? {
-  then.step()
+fn after_a_tick(take then: Chronicle, is_mown: Bool) -> Chronicle? {
+  then.step(is_mown)
   then
 }
 
@@ -103,13 +110,22 @@ pub fn Try.plant(edit self, at: Spot, kind: Fruit) {
   @plantings.push(planting)
 }
 
-pub fn Try.step(edit self) { @now.step() }
+pub fn Try.step(edit self) { @now.step(true) }
+
+// A tick as it went by before there were glades. It's only for growing a save from then again.
+pub fn Try.step_unmown(edit self) {
+  require @mown_from == @tick()
+
+  @now.step(false)
+  @mown_from = @tick()
+}
 
 // Lets a tick go by, and returns the kind that the restorer planted in it, if any. Her turn opens
 // the tick, so between two ticks it's always either still to come or over.
 pub fn Try.play(edit self) -> Fruit? {
   claim @tick() == old @tick() + 1
   claim if result is none { @plantings == old @plantings } else { @is_left_to_her }
+  claim woods.spares_the_glades(old @now.pasture.woods.trees, @now.pasture.woods.trees)
 
   plan = if @is_left_to_her and plans.is_planting_time(@tick()) {
     plans.next_sapling(@now.pasture)
@@ -129,10 +145,12 @@ pub fn Try.has(self, bookmark: Bookmark) -> Bool {
   if bookmark is :before(place) { place < @plantings.size } else { true }
 }
 
-// This try as it was then, but with the planting left to the visitor.
+// This try as it was then, but with the planting left to the visitor. She mows from there on, even
+// if she didn't the first time.
 pub fn Try.back_at(self, bookmark: Bookmark) -> Try {
   require @has(bookmark)
   claim result.seed == @seed and not result.is_left_to_her
+  claim result.mown_from == min(@mown_from, result.tick())
   claim match bookmark {
     :start => result.tick() == 0 and result.plantings.is_empty()
     :before(place) =>
@@ -143,6 +161,7 @@ pub fn Try.back_at(self, bookmark: Bookmark) -> Try {
   Try {
     seed: @seed,
     plantings: @plantings[..place],
+    mown_from: min(@mown_from, @plantings[place].tick),
     now: @pasts[place].value,
     pasts: @pasts[..place],
   }
@@ -152,5 +171,6 @@ pub fn Try.back_at(self, bookmark: Bookmark) -> Try {
 pub proof fn goes_back_exactly(then: Try, later: Try, place: Size) {
   require later.seed == then.seed and place < later.plantings.size
   require later.plantings[..place] == then.plantings and later.plantings[place].tick == then.tick()
+  require min(later.mown_from, then.tick()) == then.mown_from
   claim identical(later.back_at(:before(place)).now, then.now)
 }

@@ -20,7 +20,7 @@ test "the opening pasture, left to her until year 5, has nine saplings and a sur
   expect hers.plantings.map(planting => calendar.night_at(planting.tick))
     == [0, 0, 4, 6, 8, 10, 12, 16, 24]
   expect [0, 8, 16, 24, 32].map(night => hers.now.surveys[night].shaded_percent)
-    == [1, 7, 25, 41, 56]
+    == [1, 6, 25, 41, 53]
   expect hers.now.night_of(:joined).map(calendar.date_of) == "early summer of year 4"
 }
 
@@ -28,4 +28,26 @@ test "a sapling that's refused isn't written down" {
   var refused = Try(1)
   expect refused.plant(Spot { x: 750, y: 500 }, :fig) fails :not_pasture
   expect refused.plantings.is_empty()
+}
+
+// The wild trees, from this place in the woods on, that are less than 60 meters from a sapling that
+// was planted before they came up.
+pub fn intruders(told: Try, from: Size = 0) -> Int {
+  trees = told.now.pasture.woods.trees
+  List
+    .filled_by(trees.size, id => Size(id))[from..]
+    .count(
+      id => woods.is_wild(trees[id])
+        and trees[..id].any(
+          hers => hers.origin is :planted and hers.at.distance(trees[id].at) < 60.0
+        )
+    )
+}
+
+test "the opening pasture, left to her until year 6, is joined and well shaded, with clear glades" {
+  set_time_limit(2m)
+  var hers = Try.opening(1)
+  expect play_until(edit hers, 40).has(:joined)
+  expect hers.plantings.size == 9 and hers.now.latest_survey().shaded_percent >= 45
+  expect intruders(hers) == 0
 }

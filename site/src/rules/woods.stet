@@ -9,6 +9,9 @@ import ./land { Spot }
 // No two trunks are closer than this many meters.
 pub const spacing = 24
 
+// She mows this many meters around the trunk of each of her trees.
+pub const glade_meters = 60
+
 // The restorer has this many saplings in her first year, and one more each year up to the most.
 const first_saplings = 6
 pub const most_saplings = 9
@@ -145,6 +148,23 @@ pub fn Woods.plant(edit self, at: Spot, kind: Fruit, night: Size) {
   @ripe.push(0)
 }
 
+fn Woods.is_in_a_glade(self, at: Spot) -> Bool {
+  @trees.any(tree => is_planted(tree) and tree.at.is_within(glade_meters, at))
+}
+
+// No tree that has come up is less than 60 meters from one of hers.
+pub spec fn spares_the_glades(was: [Tree], now: [Tree]) -> Bool {
+  every id in was.size..now.size {
+    if now[id].origin is :wild(_, _) { is_clear_of_hers(now[id].at, now) }
+  }
+}
+
+spec fn is_clear_of_hers(at: Spot, trees: [Tree]) -> Bool {
+  every tree in trees {
+    if tree.origin is :planted { tree.at.squared_distance(at) >= 60 * 60 }
+  }
+}
+
 // ## Fruit and seeds
 
 pub fn Woods.set_ripe(edit self, tree: Size, fruits: Size) {
@@ -191,14 +211,23 @@ pub fn Woods.feed(edit self, bat: Size, tree: Size, now: Size) -> Size {
   meal
 }
 
-// The bat drops its oldest seed here, if that's due. It takes root if it's lucky and has room.
-pub fn Woods.drop_seed(edit self, bat: Size, at: Spot, now: Size, is_lucky: Bool) -> Seed? {
+// The bat drops its oldest seed here, if that's due. It takes root if it's lucky, has room and is
+// in no glade. `is_mown` is false only for the part of a save that's from before there were glades.
+pub fn Woods.drop_seed(
+  edit self,
+  bat: Size,
+  at: Spot,
+  now: Size,
+  is_lucky: Bool,
+  is_mown: Bool = true,
+) -> Seed? {
   require bat < @guts.size
   claim (result is not none) == (old @guts[bat].seeds.first() is some(oldest) and oldest.due <= now)
   claim if result is some(seed) { [seed] + @guts[bat].seeds == old @guts[bat].seeds }
   claim if result is none { identical(self, old self) }
   claim every other in 0..@guts.size { other == bat or @guts[other] == (old @guts)[other] }
-  claim if result is some(seed) and is_lucky and old @has_room(at) {
+  spec is_spared = not is_mown or is_clear_of_hers(at, old @trees)
+  claim if result is some(seed) and is_lucky and old @has_room(at) and is_spared {
     @trees
       == old @trees
         + [Tree { at, fruit: seed.fruit, origin: :wild(bat, seed), born: calendar.night_at(now) }]
@@ -207,7 +236,7 @@ pub fn Woods.drop_seed(edit self, bat: Size, at: Spot, now: Size, is_lucky: Bool
   }
 
   seed = try @guts[bat].pass(now)
-  if is_lucky and @has_room(at) {
+  if is_lucky and @has_room(at) and not (is_mown and @is_in_a_glade(at)) {
     @trees.push(Tree {
       at,
       fruit: seed.fruit,

@@ -1,5 +1,6 @@
 import random
 import ./founding
+import ./growth
 
 const home: Spot = Spot { x: 100, y: 500 }
 const field: Spot = Spot { x: 500, y: 500 }
@@ -84,4 +85,58 @@ test "a tap finds the nearest trunk, if one is near enough" {
   woods = Woods([(field, Fruit.fig), (Spot { x: 530, y: 500 }, Fruit.fig)])
   found = [476, 477, 514, 516].map(x => woods.tree_at(Spot { x: i16(x), y: 500 }))
   expect found == [none, 0, 0, 1]
+}
+
+// A new bat eats from the first tree, and drops the seed here, where it's lucky. This returns
+// whether a tree came up.
+pub fn takes_root(take woods: Woods, at: Spot) -> Bool {
+  (carrier, tree_count) = (woods.add_bat(), woods.trees.size)
+  woods.set_ripe(0, 1)
+  _ = woods.feed(carrier, 0, 0)
+  expect woods.drop_seed(carrier, at, 100, true) is not none
+  woods.trees.size > tree_count
+}
+
+test "a seed takes root 60 meters from her tree, and no nearer" {
+  var woods = lone_mango()
+  woods.plant(field, each(Fruit.all), 0)
+  offsets: [(i16, i16); 6] = [(59, 0), (42, 42), (-59, -10), (60, 0), (36, 48), (0, -60)]
+  expect offsets.map(((x, y)) => takes_root(woods, Spot { x: 500 + x, y: 500 + y }))
+    == [false, false, false, true, true, true]
+}
+
+test "a seed that falls in a glade is used up, and the next stays in the bat" {
+  var woods = lone_mango()
+  woods.plant(field, :fig, 0)
+  woods.set_ripe(1, 1)
+  for tree in [0, 1] { _ = woods.feed(0, Size(tree), 0) }
+  expect woods.drop_seed(0, Spot { x: 530, y: 500 }, 100, true)?.fruit == :mango
+  expect woods.trees.size == 2 and woods.guts[0].seeds.map(seed => seed.fruit) == [Fruit.fig]
+}
+
+// The mango has a seedling in the field.
+fn with_a_seedling() -> Woods {
+  var woods = lone_mango()
+  _ = woods.feed(0, 0, 0)
+  _ = woods.drop_seed(0, field, 100, true)
+  woods
+}
+
+test "old trees and wild ones have no glade" {
+  expect takes_root(with_a_seedling(), Spot { x: each(home.x, field.x) + 30, y: 500 })
+}
+
+test "a sapling may stand near a seedling, which stays, or in another's glade, and has its own" {
+  var woods = with_a_seedling()
+  woods.plant(Spot { x: 540, y: 500 }, :guava, 0)
+  woods.plant(Spot { x: 590, y: 500 }, :palm, 0)
+  (seedling, summer) = (woods.trees[1], 11)
+  expect seedling.at == field
+    and growth.crop_of(seedling, summer, growth.Shade(woods.trees, summer)) > 0
+
+  // Each of these spots is well outside the other sapling's glade.
+  for x in [540, 590] {
+    expect not takes_root(woods, Spot { x: i16(x), y: 559 })
+    expect takes_root(woods, Spot { x: i16(x), y: 560 })
+  }
 }

@@ -102,9 +102,10 @@ pub fn World.plant(edit self, at: Spot, kind: Fruit) {
   @woods.set_ripe(id, growth.crop_of(@woods.trees[id], @night(), @shade))
 }
 
-pub fn World.step(edit self) {
+pub fn World.step(edit self, is_mown: Bool = true) {
   claim @tick == old @tick + 1
   claim every tree in @woods.trees[old @woods.trees.size..] { is_under_its_bat(tree, @bats) }
+  claim if is_mown { woods.spares_the_glades(old @woods.trees, @woods.trees) }
 
   // Seeds go in and come out by the world's own clock, and a pup starts with none.
   claim every id, flier in old @bats {
@@ -135,18 +136,18 @@ pub fn World.step(edit self) {
       is_under_its_bat(tree, @bats[..id])
     }
 
-    @step_bat(id)
+    @step_bat(id, is_mown)
   }
 
   @tick += 1
 }
 
-fn World.step_bat(edit self, id: Size) {
+fn World.step_bat(edit self, id: Size, is_mown: Bool) {
   claim digests_on_time((old @bats)[id], (old @woods.guts)[id], @woods.guts[id], @tick)
   claim every other, gut in @woods.guts { other == id or gut == (old @woods.guts)[other] }
 
   @bats[id].step(edit @woods, @tick)
-  if @bats[id].is_airborne() { @scatter(id) }
+  if @bats[id].is_airborne() { @scatter(id, is_mown) }
 }
 
 // In one tick, the only seed that can leave a bat is its oldest, once that's due. One that enters
@@ -245,7 +246,7 @@ fn World.raise_pup(edit self, side: Side) {
 }
 
 // A seed that's due comes out in the next second or so of flight, wherever the bat is by then.
-fn World.scatter(edit self, id: Size) {
+fn World.scatter(edit self, id: Size, is_mown: Bool) {
   // A dropping is the seed that left the bat, and it took root just if there's a new tree.
   claim if @woods.guts[id].dropped == old @woods.guts[id].dropped {
     @droppings == old @droppings
@@ -267,7 +268,7 @@ fn World.scatter(edit self, id: Size) {
   tree_count = @woods.trees.size
   nearby = @droppings.count(dropping => dropping.at.is_within(16, at))
   is_lucky = @rng.chance(growth.chance_of_rooting(at, @shade, nearby))
-  seed = @woods.drop_seed(id, at, @tick, is_lucky) else return
+  seed = @woods.drop_seed(id, at, @tick, is_lucky, is_mown: is_mown) else return
   @droppings.push(Dropping {
     at,
     fruit: seed.fruit,
