@@ -23,6 +23,7 @@ She mows a glade around each of her trees, from the moment that it's planted, wh
 - Trees that already stand there stay. Old trees, wild trees and hollow marks have no glade.
 - Bats don't know about glades, so a seed still falls there, is shown falling, and is used up.
 - A sapling needs only its usual room, and may stand in another's glade.
+- Glades can leave a few meters open between the forests for years. So when she chooses for herself, she keeps her last sapling until it would join them, or until they're sure to meet without it. After the fifth year she plants it anyway.
 
 ## The notebook
 

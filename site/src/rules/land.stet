@@ -75,11 +75,11 @@ pub fn is_pasture(spot: Spot) -> Bool {
   has_soil(spot) and Side.all.all(side => outside_forest(spot.point(), side) > 30)
 }
 
-// Spots that cover the pasture evenly, 40 meters apart.
-pub fn pasture_grid() -> List<Spot> {
+// Spots that cover the pasture evenly, this many meters apart.
+pub fn pasture_grid(apart: Int = 40) -> List<Spot> {
   var spots = List<Spot>()
-  for y in 20..height by 40 {
-    for x in 20..width by 40 { spots.push(Spot { x: i16(x), y: i16(y) }) }
+  for y in 20..height by apart {
+    for x in 20..width by apart { spots.push(Spot { x: i16(x), y: i16(y) }) }
   }
 
   spots.filter(is_pasture)

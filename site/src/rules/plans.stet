@@ -2,7 +2,9 @@
 import ./calendar
 import ./changes { scent_range }
 import ./fruit { Fruit }
+import ./growth
 import ./land { Side, Spot }
+import ./survey
 import ./woods { Tree }
 import ./world { World }
 
@@ -13,7 +15,11 @@ pub fn is_planting_time(tick: Size) -> Bool {
   calendar.night_at(tick) % 2 == 0 and calendar.since_dusk(tick) == calendar.ticks_per_night - 40
 }
 
-// It's none if her basket is empty, or if the bats could smell no open pasture.
+// She means the forests to have met by this night, which is the last of her fifth year.
+const deadline = 5 * calendar.nights_per_year - 1
+
+// It's none if her basket is empty, if the bats could smell no open pasture, or if she's keeping
+// her last sapling back.
 pub fn next_sapling(current: World) -> (Spot, Fruit)? {
   // She never picks a spot that would be refused, or one that no bat could smell.
   claim if result is some((at, _)) {
@@ -31,12 +37,31 @@ pub fn next_sapling(current: World) -> (Spot, Fruit)? {
   (trees, night, stops) = (current.woods.trees, current.night(), current.stops())
   hers = trees.filter(woods.is_planted)
   left_out = Side.all.filter(side => is_left_out(side, current))
-  choices = land.pasture_grid().filter(
+  is_last = hers.size == woods.most_saplings - 1 and night < deadline
+  spots = if is_last {
+    spots_that_join(trees.filter(tree => growth.is_grown(tree, deadline)))
+  } else {
+    land.pasture_grid()
+  }
+
+  choices = spots.filter(
     at => current.woods.refusal(at, night) is none
       and stops.any(stop => stop.is_within(scent_range, at))
       and (left_out.is_empty() or left_out.any(side => is_smelled_by(side, at, current)))
   )
   (try choices.max_by(at => promise_of(at, trees, hers)), try kind_for(night, hers))
+}
+
+// Glades slow the closing of the last few meters, mostly at the stream. So her last sapling has to
+// leave the forests joined, once these trees are grown. If they'll meet without it, any spot
+// will do. Otherwise the right ones are few and small, so she looks more closely.
+fn spots_that_join(trees: [Tree]) -> List<Spot> {
+  (west, east) = (survey.canopy_from(:west, trees), survey.canopy_from(:east, trees))
+  if west.any(trunk => east.has(trunk)) { return land.pasture_grid() }
+  land.pasture_grid(apart: 10).filter(
+    at => west.any(trunk => survey.crowns_touch(trunk, at))
+      and east.any(trunk => survey.crowns_touch(trunk, at))
+  )
 }
 
 // Whether the bats of this cave can smell none of her trees.

@@ -27,6 +27,27 @@ test "she joins the forests within five years from an unplanted pasture too" {
   expect Survey(tended).has_reached(:joined)
 }
 
+// In each of these, glades left a gap of a few meters into the sixth year.
+test "she keeps her last sapling until it joins the forests, within five years" {
+  set_time_limit(4m)
+  var tended = World(each(379, 683, 1880, 3422))
+  leave_to_her(edit tended, 39)
+  expect Survey(tended).has_reached(:joined)
+  expect tended.woods.trees.count(woods.is_planted) == 9
+}
+
+test "if no spot would join the forests, she plants her last sapling once the five years are out" {
+  set_time_limit(2m)
+  var tended = World(1)
+  for k, night in [0, 0, 0, 0, 0, 0, 8, 16] {
+    while tended.night() < night { tended.step() }
+    tended.plant(Spot { x: 700, y: i16(50 + k * 25) }, :fig)
+  }
+
+  leave_to_her(edit tended, 25)
+  expect tended.woods.trees.filter(woods.is_planted)[8..].map(tree => tree.born) == [40]
+}
+
 test "she plants every other day while she has a sapling, and picks kinds that are about to bear" {
   set_time_limit(2m)
   var tended = World(1)

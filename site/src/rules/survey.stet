@@ -60,6 +60,23 @@ fn widest_gap(trees: [Tree]) -> Int {
   }
 }
 
+// A gap is given in whole meters, so part of one doesn't count.
+pub fn crowns_touch(one: Spot, other: Spot) -> Bool { one.is_within(touching_meters + 1, other) }
+
+// The trunks that can be reached from this side's old forest, from crown to crown.
+pub fn canopy_from(side: Side, trees: [Tree]) -> List<Spot> {
+  var reached = trees.filter(tree => is_old_forest(tree, side)).map(tree => tree.at)
+  var others = trees.filter(tree => not is_old_forest(tree, side)).map(tree => tree.at), next = 0
+  while next < reached.size {
+    from = reached[next]
+    reached.extend(others.filter(at => crowns_touch(from, at)))
+    others.retain(at => not crowns_touch(from, at))
+    next += 1
+  }
+
+  reached
+}
+
 pub table Milestone | news: Str {
   crossed           | "A bat has made the far bank part of its round."
   joined            | "The two forests have met. A squirrel could cross without touching the ground."

@@ -15,6 +15,23 @@ test "the gap is the longest hop on the best way across" {
   expect widest_gap(forests + List.filled_by(19, k => fig(i16(260 + k * 60), 500))) == 0
 }
 
+test "a canopy reaches the far forest just when there's no gap" (shifts: [(u8, u8); 3]) {
+  // Each hop is from 56 to 63 meters east, and up to 15 north or south.
+  var trees: List<Tree> = [fig(700, 500, origin: :old_growth)]
+  for place, (east, south) in shifts {
+    trees.push(
+      fig(
+        trees[place].at.x + 56 + i16(east % 8),
+        500 + i16(south % 16),
+        origin: if place == 2 { :old_growth } else { :planted },
+      )
+    )
+  }
+
+  expect canopy_from(:west, trees).has(trees[3].at) == (widest_gap(trees) == 0)
+  expect canopy_from(:east, trees).has(trees[0].at) == (widest_gap(trees) == 0)
+}
+
 test "shade is measured over the pasture alone" {
   expect shaded_percent(Shade([fig(110, 500)], 0)) == 0
   expect shaded_percent(Shade(land.pasture_grid().map(at => fig(at.x, at.y)), 0)) == 100
