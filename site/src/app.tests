@@ -331,6 +331,10 @@ test "the help opens by its key, and closes" {
   tab = open_tab("/")
   tab.press("?")
   expect tab.has_text(css("dialog"), "nine saplings")
+  expect tab.has_text(
+    css("dialog"),
+    "a glade around each of her trees, so no seed takes root within 60 m of",
+  )
   expect tab.has_text(css("dialog"), "earlier try") and tab.is_visible("Open the notebook")
   tab.click("Back to the bats")
   expect tab.count(css("dialog")) == 0
@@ -397,12 +401,13 @@ test "a tapped tree tells where it came from, and stays bright with its family" 
   child = children.first_where(tree => picking.subject_at(twin, tree.at, true) is some(:tree(_)))
     else panic("bats don't hide them all")
   tap_over(tab, child.at)
-  expect tab.texts(css(".story h2")) == ["A wild mango"]
+  expect tab.texts(css(".story h2")) == ["A wild mango"] and not tab.has_text(css(".story"), "mows")
 
   tab.click("its parent")
   wait(250ms)
   expect tab.texts(css(".story p")) == [
     "She planted it in early spring of year 1.",
+    "She mows around it, so no seed takes root within 60 m.",
     "It has {twin.woods.ripe[mango]} ripe fruits, and {children.size} descendants.",
   ]
   expect is_mostly(tab, her_mango, color => color.r > 110)

@@ -168,6 +168,7 @@ test "a tree beside the west cave stays in sight as the phone is turned, and the
     trees.min_by(tree => tree.at.squared_distance(land.roost(:west))) else panic("it's a forest")
   watch.tap(beside.at)
   expect watch.tab.texts(css(".story h2")) == ["An old {beside.fruit.name}"]
+  expect not watch.tab.has_text(css(".story"), "mows")
   watch.subject = picking.subject_at(watch.twin, beside.at, false)
   watch.expect_drawn()
   watch.turn()

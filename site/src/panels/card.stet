@@ -4,6 +4,7 @@ import ../picture/spotlight { Subject }
 import ../rules/calendar
 import ../rules/family
 import ../rules/growth
+import ../rules/woods
 import ../visit
 import ./bat_story { BatStory }
 
@@ -45,6 +46,9 @@ view TreeStory(id: Size) {
       }
     }
   </p>
+  if woods.is_planted(@tree) {
+    <p>"She mows around it, so no seed takes root within {woods.glade_meters} m."</p>
+  }
   <p>
     if @is_grown {
       "It has {@ripe.with_noun("ripe fruit", "ripe fruits")}, and {@descendants.with_noun("descendant", "descendants")}."

@@ -4,6 +4,7 @@ import icons { Icon }
 import extra/gestures
 import widgets/dialog
 import widgets/shortcuts { Command }
+import ../rules/woods
 import ../visit { Pace }
 
 type Order =
@@ -126,6 +127,11 @@ view Help() {
       "The beads behind a bat are the seeds inside it. They fall in the order that they were "
       "swallowed, and take root best where many fall together. Crowded trees bear little, so the "
       "bats keep moving outward."
+    </p>
+    <p>
+      "She mows a glade around each of her trees, so no seed takes root within {woods.glade_meters} m "
+      "of its trunk. Trees that already stand there stay, and a sapling may go in another's glade. "
+      "Left to herself, she may keep her last sapling until it can join the forests."
     </p>
     <p>
       "Tap a tree to see its family, or pause and tap a bat. The view keeps it in sight until you "
