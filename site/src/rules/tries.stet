@@ -117,7 +117,7 @@ pub fn Try.step_unmown(edit self) {
   require @mown_from == @tick()
 
   @now.step(false)
-  @mown_from = @tick()
+  @mown_from = @now.pasture.tick
 }
 
 // Lets a tick go by, and returns the kind that the restorer planted in it, if any. Her turn opens
