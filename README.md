@@ -16,6 +16,10 @@ It's written in Stet, and needs a browser that has WebGPU.
     stet prove
     stet test     # takes some minutes, since the GPU is drawn in software
 
+## An open question
+
+Should going back in a pasture from before glades play out as it did the first time? It can't do that and also keep seeds out of the glades during play. For now she mows from the moment that's gone back to, so there the same plantings grow a different forest than they did.
+
 ## Glades
 
 She mows a glade around each of her trees, from the moment that it's planted, whoever chose the spot. A seed that falls less than 60 meters from its trunk doesn't take root, and one at 60 or more has its usual chance.
@@ -44,11 +48,11 @@ Once the visitor has planted, gone back or started over, the browser keeps both 
 - Turning Leave it to her on or off isn't a save, so it's kept from the next one.
 - A save from before there were glades reopens with every tree that it had, and she mows from that moment on. Going back in it gives the pasture that there was, too, and she mows from there.
 
-A save is about a kilobyte: the seed, and each try's plantings and time. Reopening grows the tries again from their first dusk, shows its progress, and can be ended by Start over. Going back and switching have no wait, since a copy of the pasture is kept from before each planting.
+A save is about a kilobyte: the seed, and each try's plantings, its time and how long she has mown. Reopening grows the tries again from their first dusk, shows its progress, and can be ended by Start over. Going back and switching have no wait, since a copy of the pasture is kept from before each planting.
 
-**A pasture in year 40 takes 21 seconds to reopen,** or 40 with an earlier try of the same age. One in year 5 takes 2. That was measured on the built page, in headless Chromium on a 4-core Linux machine, with the opening pasture left to her. The wait grows by about half a second for each year, and a phone will be slower.
+**A pasture in year 40 takes 21 seconds to reopen,** or 40 with an earlier try of the same age. One in year 5 takes 2. That was measured on the built page, in headless Chromium on a 4-core Linux machine, with the opening pasture left to her, before there were glades. They made no difference to the same work in node. The wait grows by about half a second for each year, and a phone will be slower.
 
-A change to how bats or trees behave would grow another forest from an old save. A test reopens a save from this version, to show up such a change.
+A change to how bats or trees behave would grow another forest from an old save. So the years before glades are grown again without them. Tests reopen a fixed save from before glades and one from after, to show up another such change.
 
 ## The rules that it keeps
 
@@ -69,15 +73,20 @@ A change to how bats or trees behave would grow another forest from an old save.
 
 **She plants only a few.**
 - Proved: she starts with six saplings and gets one more in each of the next three springs, so there are never more than nine planted trees. A sapling is accepted just when she has one, the spot is pasture, and it has room. No two trunks are less than 24 meters apart. When she chooses for herself, she picks a spot that will be accepted, within scent of some bat's stop. If one cave's bats can smell none of her trees, it's a spot that they can smell.
-- Only tested: that "pasture" leaves out both forests, the stream and her yard, and that she finds a spot at all.
+- Only tested: that "pasture" leaves out both forests, the stream and her yard, that she finds a spot at all, and when she keeps her last sapling back.
+
+**While it's played, no seed takes root less than 60 meters from one of her trees.**
+- Proved: that holds at every tick of play, in a new try, a reopened one or one that was gone back to, and from the very tick of a planting.
+- Proved: a seed that's lucky and has room takes root just when it's at least 60 meters from all of her trees, so no other tree has a glade. One that falls in a glade leaves its bat all the same.
+- Only tested: that the falling seed is drawn, and that a hollow mark has no glade.
 
 **Going back, switching or reopening gives exactly the pasture that there was, and the same plantings at the same moments grow the same forest.**
-- Proved: a try's trees, bats, rounds, seeds, figures and random numbers depend on nothing but its seed, its plantings and the time. Going back gives the try as it was just before that planting, or unplanted at its first dusk. Switching swaps the two whole.
+- Proved: a try's trees, bats, rounds, seeds, figures and random numbers depend on nothing but its seed, its plantings, the time, and when she began to mow. That's the first dusk unless the try is from before glades. Going back gives the try as it was just before that planting, or unplanted at its first dusk. Switching swaps the two whole.
 - Proved: a save reads back as it was written, and if it opens, it gives both tries as they were, with Leave it to her. A milestone is news just at the first dusk of its try that has reached it.
-- Only tested: that a save which the page wrote does open, when the page saves, and that each button goes to the moment that it names.
+- Only tested: that a save which the page wrote does open, that one from before glades grows the forest that it had, when the page saves, and that each button goes to the moment that it names.
 
 **Each try keeps every other rule by itself, and nothing passes between them.**
-- Proved: the rules above hold in each try, whether it was played, gone back to or reopened, since all three only plant and let time pass. Playing or planting leaves the earlier try as it was, and going back keeps, whole, the try that was chosen.
+- Proved: the rules above hold in each try, whether it was played, gone back to or reopened, since all three only plant and let time pass. Only the years that an old save had before glades are unmown. Playing or planting leaves the earlier try as it was, and going back keeps, whole, the try that was chosen.
 - Proved: the tries are compared at the last dusk that both reached, and an earlier sapling has a mark just when none stands within 24 meters of it now. Drawing the chart and the marks, and the notebook's dates and descendants, are only tested.
 
 **Until the visitor moves the view, they can see the bat or tree that the card tells of.**
@@ -90,7 +99,7 @@ These are only tested, on a few worlds:
 - Bats learn to visit a laden tree, whether it's old, planted or wild. Most come to keep a wild stop, and some keep one that grew from their own seed.
 - Every bat tries changes, and is nearly always home by dusk.
 - Stepping stones fill the middle of the pasture, and one tree that's out of scent doesn't.
-- Left to herself, the restorer joins the forests within five years. She also did so on each of 400 unplanted pastures (seeds 0 to 399), measured once: 64 in the third year, 319 in the fourth and 17 in the fifth.
+- Left to herself, the restorer joins the forests within five years. She also did so on each of 10,000 unplanted pastures (seeds 0 to 9,999), measured once: 73 in the third year, 9,351 in the fourth and 576 in the fifth. Two of those took until its last night, so a rare pasture may take longer.
 - The widest gap is that of the best way across, and seedlings count for neither it nor the shade. Those two figures and "bats cross" are taken each dusk.
 - A tap finds a tree wherever its leaves are drawn, and in a pause a flying bat, so it plants only on open ground.
 - The keyboard can plant, pick, zoom and work the notebook. The panels and the notebook fit windows from 320 pixels wide, and toasts keep off a card.
