@@ -56,50 +56,61 @@ A change to how bats or trees behave would grow another forest from an old save.
 
 ## The rules that it keeps
 
+The proofs are about the world and its saves. That the page shows them rightly, and that its buttons do what they say, is only tested. So is the lie of the land: where there's soil or pasture, and which bank a tree is on.
+
 **Every wild tree comes from one seed that a bat ate and carried.**
-- Proved: a bat gains a seed only by taking ripe fruit at the stop where it has landed, and holds it for at least that fruit's time in the gut. Each wild tree has a seed from an older tree of its kind, and sprouts on soil, right under the flying bat that carried it. No two trees have the same seed, and no tree dies or moves.
-- Only tested: that the place where a bat lands is within 17 meters of the trunk, the rounding of its position to a meter, and which ground counts as soil.
+- Proved: a bat gains a seed only by taking ripe fruit at the stop where it has landed, and carries it for at least that fruit's time in the gut. Each wild tree grew from the seed of an older tree of its kind, on soil, right under the bat that dropped it. No two trees have the same seed, and no tree dies or moves.
+- Only tested: that a bat lands within 17 meters of the trunk, and that "under" means to the nearest meter.
 
 **Seeds leave a bat in the order that they were swallowed.**
-- Proved: that order, and that the oldest seed comes out when it's asked for, if it's due.
-- Only tested: that every bat does ask, which it does at random moments in flight. One that holds more than eight asks at once, so none goes to bed with more.
+- Proved: no seed overtakes another.
+- Only tested: that bats do drop their seeds, at random moments in flight, and that none goes to bed with more than eight.
 
 **A bat keeps a changed round only if it yielded more food for the distance flown, and never one whose new stop gave it nothing.**
-- Proved: a bat's round changes only as it gets home from a trial in which it landed at every stop. The change is kept just when its fruits for each meter beat those of the flight before, on the old round, and any tree that it added or traded in gave the bat a fruit, on any of that flight's visits. A tie keeps the old round, and so does a night with no food. An old stop that was bare counts against no trial.
-- Proved: a bat that drops a change still remembers its old yield, and flies its old round once before it tries another.
-- Proved: each flight is counted from nothing, with just the fruits that the bat took off the trees, each for the stop that gave it, and five meters for each tick in the air. A bat that's still out at dusk flies on, and then sleeps until the next dusk.
-- Proved: a trial adds, trades or skips one stop, or swaps two neighbors. A bat only thinks of a new stop that has fruit and is within scent of its round. A pup is raised with the whole round of a well-fed bat of its own cave.
+- Proved: a bat's round changes only as it gets home from a trial in which it landed at every stop. It keeps the change just when that gave more fruit for each meter than its flight before, and any new stop gave it some. A tie keeps the old round, and so does a night with no food. Only a new stop has to give fruit.
+- Proved: a bat that drops a change flies its old round once before it tries another.
+- Proved: a flight counts just the fruits that the bat took on it, and five meters for each tick in the air. A tick is a sixtieth of a second at 1×. A bat that's still out at dusk finishes its flight, and then sleeps until the next dusk.
+- Proved: a trial adds, trades or skips one stop, or swaps two neighbors. A bat only tries a new stop that has fruit and is within scent of its round. A pup starts with the whole round of a well-fed bat of its own cave.
 - Only tested: that a tick really moves a bat five meters, and that it always gets where it's going.
 
 **She plants only a few.**
-- Proved: she starts with six saplings and gets one more in each of the next three springs, so there are never more than nine planted trees. A sapling is accepted just when she has one, the spot is pasture, and it has room. No two trunks are less than 24 meters apart. When she chooses for herself, she picks a spot that will be accepted, within scent of some bat's stop. If one cave's bats can smell none of her trees, it's a spot that they can smell.
-- Only tested: that "pasture" leaves out both forests, the stream and her yard, that she finds a spot at all, and when she keeps her last sapling back.
+- Proved: she starts with six saplings and gets one more in each of the next three springs, so there are never more than nine planted trees. A sapling is accepted just when she has one, the spot is pasture, and it has room. No two trunks are less than 24 meters apart.
+- Proved: any spot that she chooses for herself will be accepted, and is within scent of some bat's stop.
+- When she finds that a cave's bats can smell none of her trees, she plants for such a cave first. That's proved, but telling what a cave's bats can smell is only tested.
+- Only tested: that she finds a spot at all, and when she keeps her last sapling back.
 
 **While it's played, no seed takes root less than 60 meters from one of her trees.**
-- Proved: that holds at every tick of play, in a new try, a reopened one or one that was gone back to, and from the very tick of a planting.
-- Proved: a seed that's lucky and has room takes root just when it's at least 60 meters from all of her trees, so no other tree has a glade. One that falls in a glade leaves its bat all the same.
-- Only tested: that the falling seed is drawn, and that a hollow mark has no glade.
+- Proved: that holds from the moment of each planting, in a new try, a reopened one or one that was gone back to.
+- Proved: a seed that would otherwise take root does so at 60 meters or more from all of her trees. One that falls in a glade is used up.
+- Only tested: a seed's usual chance of taking root, that a hollow mark has no glade, and the glades in the opening's first three nights, which pass before the visitor arrives.
 
-**Going back, switching or reopening gives exactly the pasture that there was, and the same plantings at the same moments grow the same forest.**
-- Proved: a try's trees, bats, rounds, seeds, figures and random numbers depend on nothing but its seed, its plantings, the time, and when she began to mow. That's the first dusk unless the try is from before glades. Going back gives the try as it was just before that planting, or unplanted at its first dusk. Switching swaps the two whole.
-- Proved: a save reads back as it was written, and if it opens, it gives both tries as they were, with Leave it to her. A milestone is news just at the first dusk of its try that has reached it.
-- Only tested: that a save which the page wrote does open, that one from before glades grows the forest that it had, when the page saves, and that each button goes to the moment that it names.
+**Going back, switching or reopening gives exactly the pasture that there was.**
+- Proved: going back gives the try as it was just before that planting, or unplanted at its first dusk. Switching swaps the two whole. A save that opens gives both tries as they were when it was written, with Leave it to her.
+- Proved: a milestone, such as the forests meeting, is news just at the first dusk of its try that has reached it.
+- Only tested: when the page saves, that a save which it wrote does open, and that one from before glades grows the forest that it had.
+
+**On one pasture, the same plantings at the same moments grow the same forest.**
+- Proved, for two tries in which she began to mow at the same moment. She mows from the first dusk, except in a save from before glades. Going back in one of those grows a different forest than the first time.
 
 **Each try keeps every other rule by itself, and nothing passes between them.**
-- Proved: the rules above hold in each try, whether it was played, gone back to or reopened, since all three only plant and let time pass. Only the years that an old save had before glades are unmown. Playing or planting leaves the earlier try as it was, and going back keeps, whole, the try that was chosen.
-- Proved: the tries are compared at the last dusk that both reached, and an earlier sapling has a mark just when none stands within 24 meters of it now. Drawing the chart and the marks, and the notebook's dates and descendants, are only tested.
+- Proved: whatever is proved above holds in each try, whether it was played, gone back to or reopened. Playing or planting leaves the earlier try as it was, and going back keeps, whole, the try that was chosen.
+- Proved: the tries are compared at the last dusk that both reached, and an earlier sapling has a mark just when none stands within 24 meters of it now.
 
 **Until the visitor moves the view, they can see the bat or tree that the card tells of.**
-- Proved: any place that's found for it is in the window and clear of the boxes that were measured, and one that's clear already is kept.
-- Only tested: that there is such a place, in windows from 320 by 240, and that the nearest is found. So are measuring the panels and toasts, sliding the land there, and leaving alone a view that the visitor has moved.
+- Proved: if the page finds a place to show it, that's in the window and clear of the panels as they were measured. A place that's clear already is kept.
+- Only tested: that it finds one, in windows from 320 by 240, and that it's the nearest. So are measuring the panels and toasts, sliding the land there, and leaving alone a view that the visitor has moved.
 
-It's also proved that "bats cross" counts the bats of both caves that keep a stop on the far bank, though telling the banks apart is only tested. And the page starts over, or erases its save, only after the visitor says yes, which is proved on Stet's experimental model of pages.
+**Start over asks first.**
+- Proved, on Stet's experimental model of pages: it forgets the pasture and its save only after the visitor says yes.
+- Saving doesn't ask. It replaces whatever was there, even another tab's pasture or a save that couldn't be opened.
+
+It's also proved that "bats cross" counts the bats of both caves that keep a stop on the far bank.
 
 These are only tested, on a few worlds:
 - Bats learn to visit a laden tree, whether it's old, planted or wild. Most come to keep a wild stop, and some keep one that grew from their own seed.
 - Every bat tries changes, and is nearly always home by dusk.
 - Stepping stones fill the middle of the pasture, and one tree that's out of scent doesn't.
-- Left to herself, the restorer joins the forests within five years. She also did so on each of 10,000 unplanted pastures (seeds 0 to 9,999), measured once: 73 in the third year, 9,351 in the fourth and 576 in the fifth. Two of those took until its last night, so a rare pasture may take longer.
+- Left to herself, the restorer joins the forests within five years, usually in the fourth. She did so on all but one of 28,705 unplanted pastures, measured once. That one took until the seventh year, which is a bug in REVIEWS.md.
 - The widest gap is that of the best way across, and seedlings count for neither it nor the shade. Those two figures and "bats cross" are taken each dusk.
 - A tap finds a tree wherever its leaves are drawn, and in a pause a flying bat, so it plants only on open ground.
 - The keyboard can plant, pick, zoom and work the notebook. The panels and the notebook fit windows from 320 pixels wide, and toasts keep off a card.
