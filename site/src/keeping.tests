@@ -1,7 +1,7 @@
 import test_tabs { BrowserTab, becomes_true, css, open_blank_tab, open_tab, wait }
 import ./looking {
   bat_cards, figures, go_back_to, hurry_to, is_paused_with_nothing_open, left_until_year_five,
-  open_field, open_undrawn, readout, saplings, tap_over,
+  open_field, open_undrawn, readout, saplings, tap_over, wait_until_open,
 }
 import ./rules/land { Spot }
 import ./rules/notes { hers_until_year_five, play_to }
@@ -12,8 +12,6 @@ with test_tabs
 
 const cannot_save = "This browser can't save the pasture."
 const cannot_open = "The saved pasture couldn't be opened."
-
-fn wait_until_open(tab: BrowserTab) { expect becomes_true(5s, () => tab.count(css(".date")) == 1) }
 
 fn reopen(tab: BrowserTab) {
   tab.reload()

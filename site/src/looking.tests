@@ -18,8 +18,9 @@ pub fn open_world() -> BrowserTab {
   tab
 }
 
-fn open_window(width: Int, height: Int) -> BrowserTab {
+fn open_window(width: Int, height: Int, saved: Str? = none) -> BrowserTab {
   tab = open_blank_tab()
+  if saved is some(text) { tab.store(:local, "pasture", text) }
   tab.add_gpu()
   tab.resize(width, height)
   tab.visit("/")
@@ -33,6 +34,19 @@ pub fn open_undrawn(width: Int, height: Int) -> BrowserTab {
   tab.set_gpu_drawing(false)
   wait(500ms)
   tab
+}
+
+// The same on a saved pasture, which is paused.
+pub fn reopen_undrawn(width: Int, height: Int, saved: Str) -> BrowserTab {
+  tab = open_window(width, height, saved: saved)
+  tab.set_gpu_drawing(false)
+  wait_until_open(tab)
+  wait(500ms)
+  tab
+}
+
+pub fn wait_until_open(tab: BrowserTab) {
+  expect becomes_true(5s, () => tab.count(css(".date")) == 1)
 }
 
 pub fn color_over(tab: BrowserTab, spot: Spot) -> TestColor {
