@@ -1,5 +1,7 @@
 // Which bat or tree the visitor is asking for.
+import shading { Vec2 }
 import ./picture/crowns { Crown }
+import ./picture/scene { Outlook }
 import ./picture/spotlight { Subject }
 import ./picture/wings { Pose }
 import ./rules/bat { Bat }
@@ -7,7 +9,8 @@ import ./rules/land { Spot }
 import ./rules/world { World }
 
 // Bats are too quick to aim at, so a tap finds one only while the world is paused.
-pub fn subject_at(shown: World, at: Spot, is_paused: Bool) -> Subject? {
+pub fn subject_at(shown: World, point: Vec2, outlook: Outlook, is_paused: Bool) -> Subject? {
+  at = Spot.under(point)
   if is_paused and bat_at(shown, at) is some(id) { return :bat(id) }
   :tree(shown.woods.tree_at(at) else try crown_at(shown, at))
 }

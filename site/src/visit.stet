@@ -173,7 +173,7 @@ pub fn keep_in_sight(subject: Subject, covers: [Cover]) {
 fn spot_at(x: F64, y: F64) -> Spot { Spot.under(@outlook.lens.point_at(x, y)) }
 
 fn subject_at(x: F64, y: F64) -> Subject? {
-  picking.subject_at(@pasture, spot_at(x, y), @is_paused)
+  picking.subject_at(@pasture, @outlook.lens.point_at(x, y), @outlook, @is_paused)
 }
 
 // A tap on open ground plants only if no card is open, so that closing one can't waste a sapling.

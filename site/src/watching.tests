@@ -10,6 +10,7 @@ import ./looking {
 }
 import ./picking
 import ./picture/crowns { Crown }
+import ./picture/scene { Outlook }
 import ./picture/spotlight { Subject }
 import ./rules/bat { Bat }
 import ./rules/calendar
@@ -169,7 +170,7 @@ test "a tree beside the west cave stays in sight as the phone is turned, and the
   watch.tap(beside.at)
   expect watch.tab.texts(css(".story h2")) == ["An old {beside.fruit.name}"]
   expect not watch.tab.has_text(css(".story"), "mows")
-  watch.subject = picking.subject_at(watch.twin, beside.at, false)
+  watch.subject = picking.subject_at(watch.twin, beside.at.point(), Outlook {}, false)
   watch.expect_drawn()
   watch.turn()
   watch.expect_drawn()
@@ -192,7 +193,7 @@ test "a tree's parent is brought into sight, and the land goes back when the car
       .max_by(tree => tree.at.x)
     else panic("it has borne seeds")
   watch.tap(child.at)
-  watch.subject = picking.subject_at(watch.twin, child.at, false)
+  watch.subject = picking.subject_at(watch.twin, child.at.point(), Outlook {}, false)
   watch.pass_frame()
   watch.tab.click("its parent")
   expect watch.tab.texts(css(".story h2")) == ["Her mango"]
