@@ -4,7 +4,7 @@ A bare pasture lies between two scraps of forest, and a restorer has nine saplin
 
 - **Plant.** Choose a fruit and tap the pasture. Bats only smell a tree that's inside the gold line, so lay stepping stones, and mind each fruit's season. Until you plant one, the restorer chooses for herself. The basket goes away while all nine are planted.
 - **Follow a bat,** to see its round, the change that it's trying, what came of its last flight, and the seeds inside it. The stops of its kept round have the same numbers on its card and on the land. **Rounds** shows every bat's at once.
-- **Tap a tree,** to see which bat brought it, and all of its ancestors and descendants.
+- **Tap a tree,** to see which bat brought it, and all of its ancestors and descendants. A tap picks the tree whose leaves are on top there, and while a card is open its bright trees are on top. Between leaves, it picks the nearest trunk whose crown or ground it's in.
 - A tap doesn't plant while a card is open, so the gold line is left out then, and so is the basket's advice on tapping and smelling.
 - While a card is open, the land slides as far as it takes to keep that bat or tree in sight, though the rest of its round or family may be under a panel. A drag or a zoom takes the view over until the next pick. On a phone the basket makes way for the card. In the smallest windows the figures do too, and the card may scroll. Toasts keep off the card, from 320 by 568 upright and 667 by 375 sideways.
 - Zoom, drag, pause, hurry the years, or start over on an unplanted pasture, where she waits unless you turn on **Leave it to her**.
@@ -112,7 +112,7 @@ These are only tested, on a few worlds:
 - Stepping stones fill the middle of the pasture, and one tree that's out of scent doesn't.
 - Left to herself, the restorer joins the forests within five years, usually in the fourth. She did so on all but one of 28,705 unplanted pastures, measured once. That one took until the seventh year, which is a bug in REVIEWS.md.
 - The widest gap is that of the best way across, and seedlings count for neither it nor the shade. Those two figures and "bats cross" are taken each dusk.
-- A tap finds a tree wherever its leaves are drawn, and in a pause a flying bat, so it plants only on open ground.
+- A tap on leaves picks the tree that shows there, or in a pause a bat that's flying over it, so it plants only on open ground.
 - The keyboard can plant, pick, zoom and work the notebook. The panels and the notebook fit windows from 320 pixels wide, and toasts keep off a card.
 - Each stop's number leads to its tree, and no two numbers overlap.
 - The picture has the stream, trees, fruit, bats, seeds, trails, rounds and landmarks where the world says they are, and the panels show its figures.

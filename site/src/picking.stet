@@ -2,6 +2,7 @@
 import shading { Vec2 }
 import ./picture/crowns { Crown }
 import ./picture/scene { Outlook }
+import ./picture/sky { Sky }
 import ./picture/spotlight { Subject }
 import ./picture/wings { Pose }
 import ./rules/bat { Bat }
@@ -12,6 +13,7 @@ import ./rules/world { World }
 pub fn subject_at(shown: World, point: Vec2, outlook: Outlook, is_paused: Bool) -> Subject? {
   at = Spot.under(point)
   if is_paused and bat_at(shown, at) is some(id) { return :bat(id) }
+  if leaves_at(shown, point, outlook) is some(id) { return :tree(id) }
   :tree(shown.woods.tree_at(at) else try crown_at(shown, at))
 }
 
@@ -19,6 +21,18 @@ fn bat_at(shown: World, at: Spot) -> Size? {
   shown.bats
     .filter(flier => flier.is_airborne() and Pose(flier, shown.tick).covers(at.point()))
     .min_by(flier => at.squared_distance(Spot.under(flier.flight.at)))?.id
+}
+
+// The tree whose leaves are on top here. A card's trees are drawn last, in their own order. Of the
+// rest a larger lies over a smaller, or else a newer over an older.
+fn leaves_at(shown: World, point: Vec2, outlook: Outlook) -> Size? {
+  (trees, light) = (shown.woods.trees, Sky(shown.tick, F32(outlook.seconds), outlook.daylight, 1))
+  leafy = List
+    .filled_by(trees.size, id => Size(id))
+    .filter(id => Crown(id, trees[id], shown.tick).has_leaves_at(point, light))
+  bright = outlook.subject?.trees(shown) else []
+  bright.last_where(id => leafy.has(id))
+    else try leafy.max_by(id => (Crown(id, trees[id], shown.tick).radius, id))
 }
 
 // A large crown spreads well past the ground that its trunk takes up.

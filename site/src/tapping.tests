@@ -33,11 +33,8 @@ test "a mango is picked over the palm that it hides, until the palm is drawn bri
 
   var zoomed = whole_land
   zoom_in = gestures.key(KeyEvent { key: "+", target_is_self: true }, 1280.0, 800.0)
-  for _ in 0..2 {
-    tab.press("+")
-    zoomed.follow(zoom_in else panic("+ zooms in"))
-  }
-
+  tab.press("+")
+  zoomed.follow(zoom_in else panic("+ zooms in"))
   for point in [vec2(689, 394), vec2(687, 387)] {
     click_land(tab, point, lens: zoomed)
     wait(250ms)

@@ -75,6 +75,10 @@ pub fn Crown.color_at(self, at: Vec2, light: Sky) -> Rgba? {
   lit.with_alpha(light.coverage(foliage.outside * @radius))
 }
 
+pub fn Crown.has_leaves_at(self, point: Vec2, light: Sky) -> Bool {
+  @color_at(point, light) is some(color) and color.a > 0.5
+}
+
 // Turning by this angle each time spreads things evenly over a disc.
 const golden_angle: F32 = 2.4
 
