@@ -399,8 +399,9 @@ test "a tapped tree tells where it came from, and stays bright with its family" 
   tab.click("Pause")
   mango = twin.woods.tree_at(her_mango) else panic("she planted it")
   children = twin.woods.trees.filter(tree => tree.origin is :wild(_, seed) and seed.parent == mango)
-  child = children.first_where(tree => picking.subject_at(twin, tree.at.point(), Outlook {}, true) is some(:tree(_)))
-    else panic("bats don't hide them all")
+  child = children.first_where(
+    tree => picking.subject_at(twin, tree.at.point(), Outlook {}, true) is some(:tree(_))
+  ) else panic("bats don't hide them all")
   tap_over(tab, child.at)
   expect tab.texts(css(".story h2")) == ["A wild mango"] and not tab.has_text(css(".story"), "mows")
 

@@ -1,12 +1,16 @@
 // Tests of what a tap on the land does, and of when it does nothing. The window is 1280 by 800.
 import json
 import shading { Vec2, vec2 }
-import test_tabs { BrowserTab, css, wait }
+import test_tabs { BoundingBox, BrowserTab, css, wait }
 import extra/gestures
 import ./lens { Lens }
-import ./looking { open_undrawn, reopen_undrawn, saplings }
-import ./rules/notes { hers_until_year_five }
+import ./looking {
+  go_back_to, midstream, open_field, open_undrawn, reopen_undrawn, saplings, wait_until_open,
+}
+import ./rules/land { Spot }
+import ./rules/notes { Notes, hers_until_year_five }
 import ./rules/saves { Save }
+import ./rules/tries { Try }
 
 with test_tabs
 
@@ -120,4 +124,178 @@ test "a double-click on New pasture leaves it unplanted" {
   tab.double_click("New pasture")
   expect left_in_basket(tab) == "6 saplings left." and saved_fruits(tab).is_empty()
   expect cards(tab).is_empty() and tab.count(css(".toast")) == 0
+}
+
+// All that a tap on the land can change. It plants, is refused, or opens or closes a card.
+fn outcome(tab: BrowserTab) -> List<Text> {
+  tab.texts(css(".advice strong, .story h2, .toast")) + saved_fruits(tab)
+}
+
+// Each part of the page that has buttons, and where they are.
+table Screen | holder: Str {
+  controls   | ".controls"
+  basket     | ".basket"
+  card       | ".story"
+  toast      | ".toast"
+  notebook   | ".notebook"
+  which_try  | ".keeping"
+  help       | ".help"
+  start_over | "dialog"
+}
+
+// The card is of this wild tree, since that has a button for its parent.
+fn Screen.bring_up(self, tab: BrowserTab, wild: Spot) {
+  match self {
+    :controls | :basket => {}
+    :card => click_land(tab, wild.point())
+    :toast => click_land(tab, midstream.point())
+    :notebook => tab.press("n")
+    :which_try => go_back_to(tab, 1)
+    :help => {
+      tab.resize(1280, 1800)  // Otherwise its button is over the basket.
+      tab.press("?")
+    }
+    :start_over => tab.click("Start over")
+  }
+
+  wait(750ms)
+}
+
+// Reloads the page on this save.
+fn reset(tab: BrowserTab, saved: Str) {
+  tab.store(:local, "pasture", saved)
+  tab.reload()
+  wait_until_open(tab)
+  wait(500ms)
+}
+
+test "whichever button is clicked or tapped, the land beside it ignores the next half second" {
+  set_time_limit(20m)
+  screen = each(Screen.all)
+  var opening = Try.opening(1)
+  opening.leave_to_her(false)
+  wild = opening.now.pasture.woods.trees.last() else panic("some seeds have come up")
+  saved = saves.write(Notes(opening, earlier: Try(1)))
+  tab = reopen_undrawn(1280, 800, saved)
+  screen.bring_up(tab, wild.at)
+  buttons = tab.bounding_boxes(css("{screen.holder} :is(button, label)"))
+  var tried = 0
+  for place, button in buttons {
+    if place > 0 {
+      reset(tab, saved)
+      screen.bring_up(tab, wild.at)
+    }
+
+    // This is near the button's foot, so that there's land close below it even if it stays.
+    (x, y) = (button.x + button.width / 2.0, button.y + button.height - 4.0)
+    hand = Hand.all[place % 2]
+    hand.tap(tab, css(screen.holder), x, y)
+    if tab.count(css("dialog")) > 0 { continue }
+    panels = tab.bounding_boxes(css(".panel"))
+    below = [0.0, 18.0, 29.0]
+        .map(down => BoundingBox { x, y: y + down, width: 1.0, height: 1.0 })
+        .first_where(pixel => not panels.any(panel => panel.overlaps(pixel)))
+      else continue
+
+    before = outcome(tab)
+    hand.tap(tab, css("canvas"), below.x, below.y)
+    expect outcome(tab) == before
+    wait(750ms)
+    hand.tap(tab, css("canvas"), below.x, below.y)
+    expect outcome(tab) != before
+    tried += 1
+  }
+
+  expect tried > 0
+}
+
+test "a double-click outside the notebook or the help only closes it" {
+  set_time_limit(12m)
+  (tab, hand) = (open_undrawn(1280, 800), each(Hand.all))
+  tab.press("p")
+  for key in ["n", "?"] {
+    before = outcome(tab)
+    tab.press(key)
+    for target in ["dialog", "canvas"] { hand.tap(tab, css(target), 1100.0, 620.0) }
+    expect tab.count(css("dialog")) == 0 and outcome(tab) == before
+    wait(1s)
+  }
+}
+
+// Each is how long after a card is closed the next press begins, how far across and down it is, how
+// long it's held, and whether it counts.
+const second_presses: List<(Duration, F64, F64, Duration, Bool)> = [
+  (490ms, 0.0, 0.0, 0s, false),
+  (510ms, 0.0, 0.0, 0s, true),
+  (400ms, 0.0, 0.0, 1s, false),
+  (0s, -29.0, 0.0, 0s, false),
+  (0s, -31.0, 0.0, 0s, true),
+  (490ms, 21.0, -21.0, 0s, false),
+  (0s, 22.0, -22.0, 0s, true),
+]
+
+test "a press is ignored just if it begins within half a second and 30 pixels of closing a card" {
+  set_time_limit(12m)
+  tab = open_undrawn(1280, 800)
+  tab.press("p")
+  for (delay, across, down, held, counts) in second_presses {
+    tab.press("b")
+    wait(1s)
+    Hand.mouse.tap(tab, css("canvas"), 800.0, 400.0)
+    before = outcome(tab)
+    wait(delay)
+    tab.point_at(css("canvas"), 800.0 + across, 400.0 + down)
+    tab.pointer_down()
+    wait(held)
+    tab.pointer_up()
+    expect (outcome(tab) != before) == counts
+    if counts { reset(tab, saves.write(Notes(Try.opening(1)))) }
+  }
+}
+
+test "a quick second click still counts after one that pressed no button and closed nothing" {
+  set_time_limit(12m)
+  tab = open_undrawn(1280, 800)
+  tab.press("p")
+  for _ in 0..2 { click_land(tab, open_field.point()) }
+  expect left_in_basket(tab) == "3 saplings left." and cards(tab) == ["Her fig"]
+
+  tab.press_in("Close", "enter")
+  click_land(tab, open_field.point())
+  expect cards(tab) == ["Her fig"]
+
+  tab.press("escape")
+  basket = tab.bounding_box(css(".basket"))
+  Hand.mouse.tap(tab, css(".basket"), 500.0, basket.y + 4.0)
+  Hand.mouse.tap(tab, css("canvas"), 500.0, basket.y - 10.0)
+  expect left_in_basket(tab) == "2 saplings left."
+}
+
+// The stops' numbers go with the land, so they show whether it has moved.
+fn place_of_land(tab: BrowserTab) -> Text? {
+  tab.attribute(css(".stop-numbers line:first-of-type"), "x1")
+}
+
+test "a drag, a pinch and the keyboard all work straight after a click" {
+  set_time_limit(12m)
+  tab = open_undrawn(1280, 800)
+  tab.press("p")
+  (x, y) = middle_of(tab, "Follow a bat")
+  for fingers in [2, 1] {
+    Hand.finger.tap(tab, "Follow a bat", x, y)
+    before = place_of_land(tab)
+    for finger in 1..=fingers {
+      tab.finger_down(css("canvas"), x - F64(finger - 1) * 10.0, y + 27.0, finger: finger)
+    }
+
+    tab.finger_move(css("canvas"), x + 100.0, y + 200.0)
+    for finger in 1..=fingers { tab.finger_up(finger: finger) }
+    expect place_of_land(tab) != before
+  }
+
+  // This click closes the card, and the cross then comes up 26 pixels from it.
+  tab.press("0")
+  Hand.mouse.tap(tab, css("canvas"), 640.0, 400.0)
+  for key in ["shift+right", "t"] { tab.press(key) }
+  expect left_in_basket(tab) == "3 saplings left."
 }
