@@ -55,7 +55,11 @@ task play {
 }
 
 view Page() {
-  <main class="dark" on.keydown={if not visit.is_reopening { controls.press(event) }}>
+  <main
+    class="dark"
+    on.keydown={if not visit.is_reopening { controls.press(event) }}
+    on.pointerup={stage.note_click(event)}
+  >
     if visit.is_reopening {
       <Waiting percent={visit.percent_regrown}/>
     } else {
