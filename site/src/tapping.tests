@@ -1,7 +1,7 @@
 // Tests of what a tap on the land does, and of when it does nothing. The window is 1280 by 800.
 import json
 import shading { Vec2, vec2 }
-import test_tabs { BoundingBox, BrowserTab, css, wait }
+import test_tabs { BoundingBox, BrowserTab, css, open_blank_tab, wait }
 import extra/gestures
 import ./lens { Lens }
 import ./looking {
@@ -298,4 +298,43 @@ test "a drag, a pinch and the keyboard all work straight after a click" {
   Hand.mouse.tap(tab, css("canvas"), 640.0, 400.0)
   for key in ["shift+right", "t"] { tab.press(key) }
   expect left_in_basket(tab) == "3 saplings left."
+}
+
+// ## While the land isn't drawn
+
+const advice = "Tap to plant, and draw the bats across. They smell fruit up to the gold line."
+const no_gpu = "This page needs a browser with WebGPU."
+
+// This click is on open ground, and so is the cross.
+fn click_and_press_t(tab: BrowserTab) {
+  Hand.mouse.tap(tab, css("canvas"), 640.0, 250.0)
+  for _ in 0..2 { tab.press("t") }
+}
+
+test "without WebGPU, a saved pasture gets no advice on tapping, and a click leaves it as it was" {
+  set_time_limit(4m)
+  (tab, saved) = (open_blank_tab(), saves.write(Notes(Try.opening(1))))
+  tab.resize(1280, 800)
+  tab.store(:local, "pasture", saved)
+  tab.visit("/")
+  wait_until_open(tab)
+  click_and_press_t(tab)
+  expect tab.stored(:local, "pasture") == saved and cards(tab).is_empty()
+  expect tab.is_visible(no_gpu) and tab.texts(css(".advice")) == ["4 saplings left."]
+}
+
+test "it's the same while the GPU is lost in a pause, until the land is drawn again" {
+  set_time_limit(12m)
+  saved = saves.write(Notes(Try.opening(1)))
+  tab = reopen_undrawn(1280, 800, saved)
+  tab.lose_gpu(missing_for: 3s)
+  wait(2500ms)
+  click_and_press_t(tab)
+  expect tab.stored(:local, "pasture") == saved and cards(tab).is_empty()
+  expect tab.is_visible(no_gpu) and tab.texts(css(".advice")) == ["4 saplings left."]
+
+  wait(3s)
+  expect tab.texts(css(".advice")) == ["4 saplings left. {advice}"]
+  Hand.mouse.tap(tab, css("canvas"), 640.0, 250.0)
+  expect saved_fruits(tab) == ["mango", "fig", "fig"]
 }
