@@ -14,11 +14,15 @@ import ./panels/stage
 import ./panels/stop_numbers { StopNumbers }
 import ./panels/waiting { Waiting }
 import ./picture/scene
+import ./rules/notes { Notes }
 import ./visit
 
 // A pasture can't be brought back, so the visitor has to agree to lose it.
 claim before visit.start_over() { dialog.confirm returned true }
 claim before keeping.forget() { dialog.confirm returned true }
+
+// The visitor plants in no way but by a tap, which needs land that they can see.
+claim never uses Notes.plant except [visit.tap]
 
 var has_gpu: Bool? = none
 
@@ -38,6 +42,7 @@ task find_gpu {
 task play {
   run while @has_gpu == true and stage.screen is some(canvas)
 
+  on_exit(() => visit.set_land_drawn(false))
   var last_frame = await Window.next_frame()
   loop {
     now = await Window.next_frame()
@@ -51,6 +56,7 @@ task play {
     if visit.watched is some(subject) { visit.keep_in_sight(subject, stage.covers()) }
     graphics.resize_to_display(canvas)
     scene.draw(canvas, visit.pasture, visit.tried.marks(), visit.outlook)
+    visit.set_land_drawn(true)
   }
 }
 

@@ -5,7 +5,8 @@ import test_tabs { BoundingBox, BrowserTab, css, open_blank_tab, wait }
 import extra/gestures
 import ./lens { Lens }
 import ./looking {
-  go_back_to, midstream, open_field, open_undrawn, reopen_undrawn, saplings, wait_until_open,
+  go_back_to, her_mango, midstream, open_field, open_undrawn, reopen_undrawn, saplings,
+  wait_until_open,
 }
 import ./rules/land { Spot }
 import ./rules/notes { Notes, hers_until_year_five }
@@ -337,4 +338,48 @@ test "it's the same while the GPU is lost in a pause, until the land is drawn ag
   expect tab.texts(css(".advice")) == ["4 saplings left. {advice}"]
   Hand.mouse.tap(tab, css("canvas"), 640.0, 250.0)
   expect saved_fruits(tab) == ["mango", "fig", "fig"]
+}
+
+type Blank = no_webgpu | before_the_first_frame | gpu_just_lost | gpu_gone
+
+fn Blank.open(self) -> BrowserTab {
+  tab = open_blank_tab()
+  if self != :no_webgpu { tab.add_gpu() }
+  tab.resize(1280, 800)
+  tab.visit("/")
+  tab.set_frame_rate(4)
+  if self is :gpu_just_lost | :gpu_gone {
+    tab.set_gpu_drawing(false)
+    wait(500ms)
+    tab.lose_gpu()
+  }
+
+  if self is :no_webgpu | :gpu_gone { wait(3s) }
+  tab
+}
+
+test "whenever the page is blank, no tap does anything, on any ground and with a card or without" {
+  set_time_limit(12m)
+  tab = each(Blank.all).open()
+  for key in ["escape", "b"] {
+    tab.press(key)
+    before = outcome(tab)
+    for hand in Hand.all {
+      for at in [open_field, midstream, her_mango] {
+        (x, y) = whole_land.pixel_of(at.point())
+        hand.tap(tab, css("canvas"), x, y)
+        expect outcome(tab) == before
+      }
+    }
+
+    // The cross goes over open ground, the stream and her mango.
+    tab.press("shift+up")
+    for _ in 0..12 {
+      for pressed in ["t", "shift+left"] { tab.press(pressed) }
+      expect outcome(tab) == before
+    }
+
+    for _ in 0..12 { tab.press("shift+right") }
+    expect tab.texts(css(".advice")) == ["4 saplings left."]
+  }
 }

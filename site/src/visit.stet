@@ -43,6 +43,9 @@ pub var percent_regrown = 0
 var has_moved_since_pick = false
 pub live watched = if @has_moved_since_pick { none } else { @outlook.subject }
 
+// There's no picture without a GPU, or until its first frame.
+pub var is_land_drawn = false
+
 // Where the pointer is in the window, since the land can move under it.
 var pointer: (F64, F64)? = none
 
@@ -86,6 +89,8 @@ fn step() {
 
   if is_dusk or planted is not none { keeping.save(@tried) }
 }
+
+pub fn set_land_drawn(is_drawn: Bool) { @is_land_drawn = is_drawn }
 
 pub fn toggle_pause() { @is_paused = not @is_paused }
 
@@ -186,6 +191,8 @@ pub fn hover(x: F64, y: F64) { (@pointer, @cross) = ((x, y), none) }
 pub fn end_hover() { @pointer = none }
 
 pub fn tap(x: F64, y: F64) {
+  claim if not old @is_land_drawn { Notes.plant never called and pick never called }
+
   if planting_spot(x, y) is some(at) { plant(at) } else { pick(subject_at(x, y)) }
 }
 
