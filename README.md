@@ -6,6 +6,7 @@ A bare pasture lies between two scraps of forest, and a restorer has nine saplin
 - **Follow a bat,** to see its round, the change that it's trying, what came of its last flight, and the seeds inside it. The stops of its kept round have the same numbers on its card and on the land. **Rounds** shows every bat's at once.
 - **Tap a tree,** to see which bat brought it, and all of its ancestors and descendants. A tap picks the tree whose leaves are on top there, and while a card is open its bright trees are on top. Between leaves, it picks the nearest trunk whose crown or ground it's in.
 - A tap doesn't plant while a card is open, so the gold line is left out then, and so is the basket's advice on tapping and smelling.
+- While the land isn't drawn, as without WebGPU or when the GPU is lost, a tap neither plants nor picks, and that advice is left out too.
 - After a click or tap on any button, or one that closes a card or a dialog, a tap on the land that begins within half a second and 30 pixels of it does nothing. Drags, pinches and keys still work then, and so do buttons, so a double-click on Follow a bat moves on by two.
 - While a card is open, the land slides as far as it takes to keep that bat or tree in sight, though the rest of its round or family may be under a panel. A drag or a zoom takes the view over until the next pick. On a phone the basket makes way for the card. In the smallest windows the figures do too, and the card may scroll. Toasts keep off the card, from 320 by 568 upright and 667 by 375 sideways.
 - Zoom, drag, pause, hurry the years, or start over on an unplanted pasture, where she waits unless you turn on **Leave it to her**.
@@ -100,6 +101,10 @@ The proofs are about the world and its saves. That the page shows them rightly, 
 **Until the visitor moves the view, they can see the bat or tree that the card tells of.**
 - Proved: if the page finds a place to show it, that's in the window and clear of the panels as they were measured. A place that's clear already is kept.
 - Only tested: that it finds one, in windows from 320 by 240, and that it's the nearest. So are measuring the panels and toasts, sliding the land there, and leaving alone a view that the visitor has moved.
+
+**The visitor plants only on land that's drawn.**
+- Proved, on Stet's experimental model of pages: they can plant only by a tap, and a tap neither plants nor picks while the page takes the land to be undrawn.
+- Only tested: that it does so without WebGPU, and from the loss of the GPU until the next frame, when taps work again.
 
 **Start over asks first.**
 - Proved, on Stet's experimental model of pages: it forgets the pasture and its save only after the visitor says yes.

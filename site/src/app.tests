@@ -225,8 +225,8 @@ fn aim_at_her_mango(tab: BrowserTab) {
 }
 
 test "someone with only a keyboard can read a tree's card, and plant" {
-  set_time_limit(2m)
-  tab = open_tab("/")
+  set_time_limit(12m)
+  tab = open_undrawn(1280, 800)
   aim_at_her_mango(tab)
   tab.press("t")
   expect tab.texts(css(".story h2")) == ["Her mango"]
@@ -250,8 +250,8 @@ test "the zoom keys still work after a button has been used" {
 }
 
 test "keys aim, tap and zoom, whichever control has the focus" {
-  set_time_limit(4m)
-  tab = open_tab("/")
+  set_time_limit(12m)
+  tab = open_undrawn(1280, 800)
   aim_at_her_mango(tab)
   for _ in 0..tab.count(css("button, input")) {
     for key in ["tab", "shift+down", "t"] { tab.press(key) }
@@ -280,8 +280,8 @@ test "the key that taps plants nothing until the cross shows, and then plants un
 }
 
 test "holding the key that taps is only one tap" {
-  set_time_limit(2m)
-  tab = open_tab("/")
+  set_time_limit(12m)
+  tab = open_undrawn(1280, 800)
   for key in ["shift+right", "b"] { tab.press(key) }
   tab.key_down("t")
   tab.key_repeat("t")

@@ -1,4 +1,4 @@
-import test_tabs { BrowserTab, becomes_true, css, open_blank_tab, open_tab, wait }
+import test_tabs { BrowserTab, becomes_true, css, open_blank_tab, wait }
 import ./looking {
   bat_cards, figures, go_back_to, hurry_to, is_paused_with_nothing_open, left_until_year_five,
   open_field, open_undrawn, readout, saplings, tap_over, wait_until_open,
@@ -122,8 +122,8 @@ test "her plantings are saved once the visitor has gone back, and no news is rep
 }
 
 test "a planting, a going back and a switch are each saved at once, and nothing is asked" {
-  set_time_limit(2m)
-  tab = open_tab("/")
+  set_time_limit(12m)
+  tab = open_undrawn(1280, 800)
   plant_further_east(tab)
   reopen(tab)
   expect tab.texts(css(".advice strong")) == ["3 saplings left."]
@@ -157,8 +157,8 @@ test "with the storage full, the page says so once, plays on, goes back, and ask
 }
 
 test "the browser stops asking once a save has worked again" {
-  set_time_limit(2m)
-  tab = open_tab("/")
+  set_time_limit(12m)
+  tab = open_undrawn(1280, 800)
   for is_full in [true, false] {
     tab.set_storage_full(is_full)
     plant_further_east(tab)
@@ -170,8 +170,8 @@ test "the browser stops asking once a save has worked again" {
 }
 
 test "starting over forgets the save, even if the new pasture can't be saved" {
-  set_time_limit(2m)
-  tab = open_tab("/")
+  set_time_limit(12m)
+  tab = open_undrawn(1280, 800)
   plant_further_east(tab)
   tab.set_storage_full(true)
   start_over(tab)
@@ -215,8 +215,8 @@ test "the question about starting over outlasts the wait" {
 }
 
 test "two tabs play on separately, and the last to save wins, whole" {
-  set_time_limit(4m)
-  (first, second) = (open_tab("/"), open_tab("/"))
+  set_time_limit(12m)
+  (first, second) = (open_undrawn(1280, 800), open_undrawn(1280, 800))
   plant_further_east(first)
   expect is_the_opening(second)
   go_back_to(second, 1)

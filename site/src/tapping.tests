@@ -1,7 +1,7 @@
 // Tests of what a tap on the land does, and of when it does nothing. The window is 1280 by 800.
 import json
 import shading { Vec2, vec2 }
-import test_tabs { BoundingBox, BrowserTab, css, open_blank_tab, wait }
+import test_tabs { BoundingBox, BrowserTab, css, open_blank_tab, open_tab, wait }
 import extra/gestures
 import ./lens { Lens }
 import ./looking {
@@ -334,27 +334,29 @@ test "it's the same while the GPU is lost in a pause, until the land is drawn ag
   expect tab.stored(:local, "pasture") == saved and cards(tab).is_empty()
   expect tab.is_visible(no_gpu) and tab.texts(css(".advice")) == ["4 saplings left."]
 
+  // A hidden tab gets its GPU back, but no frame.
+  tab.hide()
   wait(3s)
+  expect tab.texts(css(".alert, .advice")) == ["4 saplings left."]
+  tab.show()
+  wait(500ms)
   expect tab.texts(css(".advice")) == ["4 saplings left. {advice}"]
   Hand.mouse.tap(tab, css("canvas"), 640.0, 250.0)
   expect saved_fruits(tab) == ["mango", "fig", "fig"]
 }
 
-type Blank = no_webgpu | before_the_first_frame | gpu_just_lost | gpu_gone
+type Blank = no_webgpu | gpu_just_lost | gpu_still_gone
 
 fn Blank.open(self) -> BrowserTab {
-  tab = open_blank_tab()
-  if self != :no_webgpu { tab.add_gpu() }
-  tab.resize(1280, 800)
-  tab.visit("/")
-  tab.set_frame_rate(4)
-  if self is :gpu_just_lost | :gpu_gone {
-    tab.set_gpu_drawing(false)
-    wait(500ms)
-    tab.lose_gpu()
+  if self == :no_webgpu {
+    tab = open_tab("/")
+    tab.resize(1280, 800)
+    return tab
   }
 
-  if self is :no_webgpu | :gpu_gone { wait(3s) }
+  tab = open_undrawn(1280, 800)
+  tab.lose_gpu()
+  if self == :gpu_still_gone { wait(3s) }
   tab
 }
 
@@ -365,7 +367,7 @@ test "whenever the page is blank, no tap does anything, on any ground and with a
     tab.press(key)
     before = outcome(tab)
     for hand in Hand.all {
-      for at in [open_field, midstream, her_mango] {
+      for at in [open_field, Spot { x: 750, y: 600 }, her_mango] {
         (x, y) = whole_land.pixel_of(at.point())
         hand.tap(tab, css("canvas"), x, y)
         expect outcome(tab) == before

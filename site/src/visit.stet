@@ -193,6 +193,7 @@ pub fn end_hover() { @pointer = none }
 pub fn tap(x: F64, y: F64) {
   claim if not old @is_land_drawn { Notes.plant never called and pick never called }
 
+  if not @is_land_drawn { return }
   if planting_spot(x, y) is some(at) { plant(at) } else { pick(subject_at(x, y)) }
 }
 

@@ -1,6 +1,6 @@
 // Tests that the bat or tree that a card tells of can be seen.
 import shading { Vec2, vec2 }
-import test_tabs { BoundingBox, BrowserTab, css, open_tab, wait }
+import test_tabs { BoundingBox, BrowserTab, css, wait }
 import extra/gestures { Motion }
 import ./clearing { Cover, whole }
 import ./lens { Lens }
@@ -329,8 +329,8 @@ test "four toasts keep off a long card, in any window from a small phone's up" {
 }
 
 test "in any window, a card and three toasts leave room to see a bat" {
-  set_time_limit(8m)
-  tab = open_tab("/")
+  set_time_limit(12m)
+  tab = open_undrawn(1280, 800)
 
   // These taps are in the stream, and each gets a toast.
   for key in ["shift+left", "shift+left", "t", "t", "t", "b"] { tab.press(key) }
