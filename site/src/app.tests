@@ -1,4 +1,4 @@
-import shading { direction }
+import shading { Vec2, direction }
 import test_tabs { BrowserTab, becomes_true, css, open_blank_tab, open_tab, wait }
 import ./looking {
   brightness, color_over, her_fig, her_mango, is_gold, is_mostly, is_violet, middle_of_first_leg,
@@ -9,6 +9,7 @@ import ./picking
 import ./picture/crowns { Crown }
 import ./picture/restorer { Restorer }
 import ./picture/scene { Outlook }
+import ./rules/changes
 import ./rules/land { Spot }
 import ./rules/survey { Survey }
 import ./rules/tries { Try }
@@ -156,6 +157,47 @@ test "any card puts away the scent line, and the advice on tapping and smelling,
       "4 saplings left. Tap to plant, and draw the bats across. They smell fruit up to the gold line.",
     ]
     expect glow_of_scent_line(tab) > 20
+  }
+}
+
+// The window is 1280 by 800.
+fn redness(tab: BrowserTab, point: Vec2) -> Int {
+  tab.color_at(css("canvas"), F64(point.x) * 0.8, F64(point.y) * 0.8).r
+}
+
+// How many of eight places on each of the three rings about her fig are redder than just outside
+// it, one second after the page has opened.
+fn glow_of_scent_rings(tab: BrowserTab) -> List<Int> {
+  skip(tab, 250ms)
+  tab.set_gpu_drawing(false)
+  List.filled_by(3, ring => {
+    meters = (0.5 - F32(ring) * 0.16).sqrt() * changes.scent_range
+    [0, 1, 2, 3, 4, 5, 6, 7].count(eighth => {
+      way = direction(F32(eighth) * 0.785)
+      redness(tab, her_fig.point() + way * meters)
+        > redness(tab, her_fig.point() + way * (meters + 6)) + 20
+    })
+  })
+}
+
+test "any card puts away a new sapling's rings of scent, until it closes" {
+  set_time_limit(20m)
+  tab = open_undrawn(1280, 800)
+  wait(500ms)
+  tab.click("Pause")
+  expect glow_of_scent_rings(tab).all(places => places >= 6)
+  for is_of_a_bat in [true, false] {
+    if is_of_a_bat {
+      tab.click("Follow a bat")
+    } else {
+      aim_at_her_mango(tab)
+      tab.press("t")
+    }
+
+    expect tab.has_text(css(".story h2"), if is_of_a_bat { "Bat " } else { "Her mango" })
+    expect glow_of_scent_rings(tab) == [0, 0, 0]
+    tab.click("Close")
+    expect glow_of_scent_rings(tab).all(places => places >= 6)
   }
 }
 
