@@ -5,7 +5,7 @@ A bare pasture lies between two scraps of forest, and a restorer has nine saplin
 - **Plant.** Choose a fruit and tap the pasture. Bats only smell a tree that's inside the gold line, so lay stepping stones, and mind each fruit's season. Until you plant one, the restorer chooses for herself. The basket goes away while all nine are planted.
 - **Follow a bat,** to see its round, the change that it's trying, what came of its last flight, and the seeds inside it. The stops of its kept round have the same numbers on its card and on the land. **Rounds** shows every bat's at once.
 - **Tap a tree,** to see which bat brought it, and all of its ancestors and descendants. A tap picks the tree whose leaves are on top there, and while a card is open its bright trees are on top. Between leaves, it picks the nearest trunk whose crown or ground it's in.
-- A tap doesn't plant while a card is open, so the gold line is left out then, and so is the basket's advice on tapping and smelling.
+- A tap doesn't plant while a card is open, so the gold line is left out then, and so are a new sapling's rings of scent and the basket's advice on tapping and smelling.
 - While the land isn't drawn, as without WebGPU or when the GPU is lost, a tap neither plants nor picks, and that advice is left out too.
 - After a click or tap on any button, or one that closes a card or a dialog, a tap on the land that begins within half a second and 30 pixels of it does nothing. Drags, pinches and keys still work then, and so do buttons, so a double-click on Follow a bat moves on by two.
 - While a card is open, the land slides as far as it takes to keep that bat or tree in sight, though the rest of its round or family may be under a panel. A drag or a zoom takes the view over until the next pick. On a phone the basket makes way for the card. In the smallest windows the figures do too, and the card may scroll. Toasts keep off the card, from 320 by 568 upright and 667 by 375 sideways.

@@ -173,7 +173,7 @@ fn glows_in_the_air(shown: World, outlook: Outlook) -> Glows {
   if outlook.shows_rounds { spotlight.add_all_rounds(edit lights, shown) }
   outlook.trails.add_to(edit lights, shown.tick)
   outlook.walker.add_lamps(edit lights)
-  outlook.walker.add_scent(edit lights)
+  if outlook.subject is none { outlook.walker.add_scent(edit lights) }
   if outlook.planting_spot is some(at) {
     planting.add_preview(edit lights, shown, at, outlook.sapling)
   }
