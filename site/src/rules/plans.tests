@@ -1,6 +1,6 @@
 import ./memory { Yield }
 import ./survey { Survey }
-import ./tries { Try }
+import ./tries { Try, play_until }
 
 fn leave_to_her(edit tended: World, nights: Int) {
   for _ in 0..nights * calendar.ticks_per_night {
@@ -36,7 +36,41 @@ test "she keeps her last sapling until it joins the forests, within five years" 
   expect tended.woods.trees.count(woods.is_planted) == 9
 }
 
-test "if no spot would join the forests, she plants her last sapling once the five years are out" {
+// An unplanted pasture, which is handed to her at the dusk of this night and played into year 7.
+fn handed_over(seed: Int, night: Size) -> Try {
+  var hers = Try(seed)
+  _ = play_until(edit hers, night)
+  hers.leave_to_her(true)
+  _ = play_until(edit hers, 49)
+  hers
+}
+
+test "when she has missed the five years, her last sapling still joins the forests" {
+  set_time_limit(4m)
+  (seed, night) = each((31_200, 0), (500_178, 5))
+  hers = handed_over(seed, Size(night))
+  expect calendar.date_of(calendar.night_at(hers.plantings[8].tick)) == "early summer of year 6"
+  expect hers.now.night_of(:joined).map(calendar.date_of) == "late summer of year 6"
+}
+
+test "her first five years on pasture 31200 are as they always were" {
+  set_time_limit(2m)
+  expect handed_over(31_200, 0).plantings[..8].map(
+    planted => "{calendar.night_at(planted.tick)} {planted.fruit.name} {planted.at.x} {planted.at.y}"
+  )
+    == [
+      "0 guava 540 380",
+      "2 mango 1100 700",
+      "4 palm 820 460",
+      "6 cecropia 620 660",
+      "8 fig 740 180",
+      "10 mango 1020 260",
+      "12 palm 860 820",
+      "16 guava 620 940",
+    ]
+}
+
+test "if no spot would join the forests, she plants her last sapling as year 7 begins" {
   set_time_limit(2m)
   var tended = World(1)
   for k, night in [0, 0, 0, 0, 0, 0, 8, 16] {
@@ -44,8 +78,8 @@ test "if no spot would join the forests, she plants her last sapling once the fi
     tended.plant(Spot { x: 700, y: i16(50 + k * 25) }, :fig)
   }
 
-  leave_to_her(edit tended, 25)
-  expect tended.woods.trees.filter(woods.is_planted)[8..].map(tree => tree.born) == [40]
+  leave_to_her(edit tended, 33)
+  expect tended.woods.trees.filter(woods.is_planted)[8..].map(tree => tree.born) == [48]
 }
 
 test "she plants every other day while she has a sapling, and picks kinds that are about to bear" {
