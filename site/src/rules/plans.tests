@@ -53,6 +53,42 @@ test "when she has missed the five years, her last sapling still joins the fores
   expect hers.now.night_of(:joined).map(calendar.date_of) == "late summer of year 6"
 }
 
+// She's handed these so late that she often still has a sapling in year 6.
+test "in year 6 her last sapling leaves the forests joined at the next dusk, or waits for year 7" {
+  set_time_limit(10m)
+  var joined_by_it = 0, kept_to_the_end = 0
+  for seed in 0..24 {
+    hers = handed_over(seed, Size(10 + seed % 12 * 2))
+    [.., eighth, ninth] =
+      hers.plantings.map(planted => calendar.night_at(planted.tick)) else panic("she has planted")
+    gaps = hers.now.surveys.map(found => found.gap)
+    expect hers.plantings.size == 9 and ninth <= 48
+
+    // She lets no turn go by once they've met, or are about to.
+    for turn in max(eighth + 2, 40)..ninth by 2 { expect gaps[turn + 1] > 0 }
+    if ninth == 48 {
+      kept_to_the_end += 1
+    } else if ninth >= 40 {
+      expect gaps[ninth + 1] == 0
+      joined_by_it += 1
+    }
+  }
+
+  expect joined_by_it > 0 and kept_to_the_end > 0
+}
+
+test "if the forests have met by year 6, her last sapling goes at once to the most promising spot" {
+  set_time_limit(2m)
+  var hers = Try.opening(1)
+  for (is_left, night) in [(true, 24), (false, 40), (true, 41)] {
+    hers.leave_to_her(is_left)
+    _ = play_until(edit hers, Size(night))
+  }
+
+  expect hers.now.surveys[40].gap == 0
+  expect hers.plantings[8..].map(planted => planted.at) == [Spot { x: 940, y: 980 }]
+}
+
 test "her first five years on pasture 31200 are as they always were" {
   set_time_limit(2m)
   expect handed_over(31_200, 0).plantings[..8].map(
