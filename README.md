@@ -29,7 +29,8 @@ She mows a glade around each of her trees, from the moment that it's planted, wh
 - Trees that already stand there stay. Old trees, wild trees and hollow marks have no glade.
 - Bats don't know about glades, so a seed still falls there, is shown falling, and is used up.
 - A sapling needs only its usual room, and may stand in another's glade.
-- Glades can leave a few meters open between the forests for years. So when she chooses for herself, she keeps her last sapling until it would join them, or until they're sure to meet without it. After the fifth year she plants it anyway.
+- Glades can leave a few meters open between the forests for years. So when she chooses for herself, she keeps her last sapling until it would join them by the end of year 5, or until they're sure to meet by then without it. In year 6 she keeps it until her first turn at which she finds a spot that leaves them joined at the next dusk, and any spot does if they've met. From year 7 she plants it anyway.
+- The five years are her aim, and they count from the first dusk. She misses them rarely, or more often if she's handed the pasture late.
 
 ## The notebook
 
@@ -116,7 +117,7 @@ These are only tested, on a few worlds:
 - Bats learn to visit a laden tree, whether it's old, planted or wild. Most come to keep a wild stop, and some keep one that grew from their own seed.
 - Every bat tries changes, and is nearly always home by dusk.
 - Stepping stones fill the middle of the pasture, and one tree that's out of scent doesn't.
-- Left to herself, the restorer joins the forests within five years, usually in the fourth. She did so on all but one of 28,705 unplanted pastures, measured once. That one took until the seventh year, which is a bug in REVIEWS.md.
+- Left to herself, the restorer nearly always joins the forests within five years, usually in the fourth. Measured once, she missed on one of 28,705 unplanted pastures, and on 17 of 1,500 that she was handed five nights late. If she plants her last sapling in year 6, they're joined at the next dusk.
 - The widest gap is that of the best way across, and seedlings count for neither it nor the shade. Those two figures and "bats cross" are taken each dusk.
 - A tap on leaves picks the tree that shows there, or in a pause a bat that's flying over it, so it plants only on open ground.
 - The second half of a double-click on a button, or of one that closes something, neither plants nor picks on the land.

@@ -18,6 +18,9 @@ pub fn is_planting_time(tick: Size) -> Bool {
 // She means the forests to have met by this night, which is the last of her fifth year.
 const deadline = 5 * calendar.nights_per_year - 1
 
+// If they haven't, she watches for a way to join them by the next dusk, until this year is out.
+const last_year_of_waiting = 6
+
 // It's none if her basket is empty, if the bats could smell no open pasture, or if she's keeping
 // her last sapling back.
 pub fn next_sapling(current: World) -> (Spot, Fruit)? {
@@ -37,9 +40,9 @@ pub fn next_sapling(current: World) -> (Spot, Fruit)? {
   (trees, night, stops) = (current.woods.trees, current.night(), current.stops())
   hers = trees.filter(woods.is_planted)
   left_out = Side.all.filter(side => is_left_out(side, current))
-  is_last = hers.size == woods.most_saplings - 1 and night < deadline
-  spots = if is_last {
-    spots_that_join(trees.filter(tree => growth.is_grown(tree, deadline)))
+  is_last = hers.size == woods.most_saplings - 1
+  spots = if is_last and calendar.year_of(night) <= last_year_of_waiting {
+    spots_that_join(trees.filter(tree => growth.is_grown(tree, max(deadline, night + 1))))
   } else {
     land.pasture_grid()
   }
