@@ -18,10 +18,6 @@ It's written in Stet, and needs a browser that has WebGPU.
     stet prove
     stet test     # takes some minutes, since the GPU is drawn in software
 
-## An open question
-
-Should going back in a pasture from before glades play out as it did the first time? It can't do that and also keep seeds out of the glades during play. For now she mows from the moment that's gone back to, so there the same plantings grow a different forest than they did.
-
 ## Glades
 
 She mows a glade around each of her trees, from the moment that it's planted, whoever chose the spot. A seed that falls less than 60 meters from its trunk doesn't take root, and one at 60 or more has its usual chance.
@@ -47,13 +43,13 @@ Once the visitor has planted, gone back or started over, the browser keeps both 
 
 - If saving fails, the page says so once and plays on. It asks before leaving until a save works again, though a phone may not ask.
 - A save that can't be read, or that breaks a rule, gives the usual opening and a message. It stays in the browser until the next save replaces it.
-- Two tabs play on separately, and the last to save wins, whole.
+- Two tabs play on separately, and the last to save wins, whole and without asking.
 - Turning Leave it to her on or off isn't a save, so it's kept from the next one.
-- A save from before there were glades reopens with every tree that it had, and she mows from that moment on. Going back in it gives the pasture that there was, too, and she mows from there.
+- A save from before there were glades reopens with every tree that it had, and she mows from that moment on. Going back in it gives the pasture that there was, too, and she mows from there, so the same plantings then grow a different forest than they did.
 
 A save is about a kilobyte: the seed, and each try's plantings, its time and how long she has mown. Reopening grows the tries again from their first dusk, shows its progress, and can be ended by Start over. Going back and switching have no wait, since a copy of the pasture is kept from before each planting.
 
-**A pasture in year 40 takes 21 seconds to reopen,** or 40 with an earlier try of the same age. One in year 5 takes 2. That was measured on the built page, in headless Chromium on a 4-core Linux machine, with the opening pasture left to her, before there were glades. They made no difference to the same work in node. The wait grows by about half a second for each year, and a phone will be slower.
+**A pasture in year 40 takes 21 seconds to reopen,** or 40 with an earlier try of the same age. One in year 5 takes 2. That was measured on the built page, in headless Chromium on a 4-core Linux machine, with the opening pasture left to her, before there were glades. They made no difference to the same work in node. The wait grows by about half a second for each year, and a phone will be slower. It's far slower in a background tab, where a pasture that took 11 seconds in front had reached only 21% after 100.
 
 A change to how bats or trees behave would grow another forest from an old save. So the years before glades are grown again without them. Tests reopen a fixed save from before glades and one from after, to show up another such change.
 
