@@ -223,6 +223,31 @@ test "a double-click outside the notebook or the help only closes it" {
   }
 }
 
+test "the second half of a double-click picks no tree by a button that has come up under it" {
+  set_time_limit(12m)
+  (hers, hand) = (hers_until_year_five().current, each(Hand.all))
+  tab = reopen_undrawn(1280, 800, saves.write(Notes(hers, earlier: Try(1))))
+  go_back_to(tab, 1)
+  wait(1s)
+  (x, y) = (tab.bounding_box(css(".saplings")).x + 20.0, middle_of(tab, "Cancel").1)
+  for target in ["Cancel", css(".saplings")] { hand.tap(tab, target, x, y) }
+  expect tab.count(css("dialog")) == 1 and cards(tab).is_empty()
+  wait(1s)
+  hand.tap(tab, css(".saplings"), x, y)
+  expect tab.count(css("dialog")) == 0 and cards(tab).size == 1
+
+  // This palm's parent is wild too, so its card has the same button.
+  tab.press("escape")
+  click_land(tab, vec2(689, 394))
+  (link_x, link_y) = middle_of(tab, "its parent")
+  hand.tap(tab, "its parent", link_x, link_y)
+  of_parent = tab.texts(css(".story"))
+  hand.tap(tab, "its parent", link_x, link_y)
+  expect tab.texts(css(".story")) == of_parent
+  tab.press_in("its parent", "enter")
+  expect tab.texts(css(".story")) != of_parent
+}
+
 // Each is how long after a card is closed the next press begins, how far across and down it is, how
 // long it's held, and whether it counts.
 const second_presses: List<(Duration, F64, F64, Duration, Bool)> = [
