@@ -7,7 +7,7 @@ A bare pasture lies between two scraps of forest, and a restorer has nine saplin
 - **Tap a tree,** to see which bat brought it, and all of its ancestors and descendants. A tap picks the tree whose leaves are on top there, and while a card is open its bright trees are on top. Between leaves, it picks the nearest trunk whose crown or ground it's in.
 - A tap doesn't plant while a card is open, so the gold line is left out then, and so are a new sapling's rings of scent and the basket's advice on tapping and smelling.
 - While the land isn't drawn, as without WebGPU or when the GPU is lost, a tap neither plants nor picks, and that advice is left out too.
-- After a click or tap on any button, or one that closes a card or a dialog, a tap on the land that begins within half a second and 30 pixels of it does nothing. Drags, pinches and keys still work then, and so do buttons, so a double-click on Follow a bat moves on by two.
+- After a click or tap on any button, or one that closes a card or a dialog, a second that begins within half a second and 30 pixels of it neither plants nor picks. That goes for the land, and for the buttons that pick a tree. Drags, pinches, keys and other buttons still work then, so a double-click on Follow a bat moves on by two.
 - While a card is open, the land slides as far as it takes to keep that bat or tree in sight, though the rest of its round or family may be under a panel. A drag or a zoom takes the view over until the next pick. On a phone the basket makes way for the card. In the smallest windows the figures do too, and the card may scroll. Toasts keep off the card, from 320 by 568 upright and 667 by 375 sideways.
 - Zoom, drag, pause, hurry the years, or start over on an unplanted pasture, where she waits unless you turn on **Leave it to her**.
 - With a keyboard, Shift and the arrows move a cross, and `T` taps there. `?` lists the other keys.
@@ -116,7 +116,7 @@ These are only tested, on a few worlds:
 - Left to herself, the restorer nearly always joins the forests within five years, usually in the fourth. Measured once, she missed on one of 28,705 unplanted pastures, and on 17 of 1,500 that she was handed five nights late. If she plants her last sapling in year 6, they're joined at the next dusk.
 - The widest gap is that of the best way across, and seedlings count for neither it nor the shade. Those two figures and "bats cross" are taken each dusk.
 - A tap on leaves picks the tree that shows there, or in a pause a bat that's flying over it, so it plants only on open ground.
-- The second half of a double-click on a button, or of one that closes something, neither plants nor picks on the land.
+- The second half of a double-click on a button, or of one that closes something, does nothing on the land, and picks no tree.
 - The keyboard can plant, pick, zoom and work the notebook. The panels and the notebook fit windows from 320 pixels wide, and toasts keep off a card.
 - Each stop's number leads to its tree, and no two numbers overlap.
 - The picture has the stream, trees, fruit, bats, seeds, trails, rounds and landmarks where the world says they are, and the panels show its figures.
@@ -129,10 +129,11 @@ It's all in site/src.
 - rules/ is the world, with no page or GPU in it. Start with world.stet. Most of the rules above are claimed there, and in bat.stet, memory.stet, woods.stet and gut.stet. Around a world go its figures (chronicle.stet), its plantings (tries.stet) and the earlier try (notes.stet), and saves.stet writes and regrows them.
 - picture/ draws it, from scene.stet. There are no images, since shaders cut out every shape.
 - panels/ has the views, visit.stet has their state, keeping.stet saves it, and app.stet runs the frames.
+- picking.stet says what a tap is on, and double_clicks.stet which clicks to ignore.
 - lens.stet says which part of the land shows, clearing.stet finds room between the panels, and numbering.stet finds it for the stops' numbers.
 
 The page uses Stet's look, icons, dialog, toasts, tooltips, shortcuts and gestures. From extra/zoomable it takes the zoom's rules and leaves the view, which enlarges markup, because this canvas has to be drawn afresh to stay sharp. It leaves four other parts:
-- gestures' Taps, which tells a double tap by its own limits as the second one ends, where the land goes by when that begins.
+- gestures' Taps, which tells a double tap by its own limits as the second one ends, where this page goes by when that begins.
 - extra/data_table, since the saplings are a short list of buttons in a fixed order, with nothing to sort, filter or select.
 - extra/undo, which steps through one line of versions, where the notebook jumps to any planting and keeps a second try.
 - storage's slot, which keeps every tab the same, where these have to play on separately.

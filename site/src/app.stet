@@ -4,6 +4,7 @@ import graphics
 import widgets/dialog
 import widgets/toasts
 import widgets/tooltips
+import ./double_clicks
 import ./keeping
 import ./panels/basket { Basket }
 import ./panels/card { Card }
@@ -64,7 +65,7 @@ view Page() {
   <main
     class="dark"
     on.keydown={if not visit.is_reopening { controls.press(event) }}
-    on.pointerup={stage.note_click(event)}
+    on.pointerup={double_clicks.lift(event)}
   >
     if visit.is_reopening {
       <Waiting percent={visit.percent_regrown}/>

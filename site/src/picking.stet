@@ -9,7 +9,8 @@ import ./rules/bat { Bat }
 import ./rules/land { Spot }
 import ./rules/world { World }
 
-// Bats are too quick to aim at, so a tap finds one only while the world is paused.
+// Bats are too quick to aim at, so a tap finds one only while the world is paused. Between leaves,
+// it finds the nearest trunk whose ground or crown it's in.
 pub fn subject_at(shown: World, point: Vec2, outlook: Outlook, is_paused: Bool) -> Subject? {
   at = Spot.under(point)
   if is_paused and bat_at(shown, at) is some(id) { return :bat(id) }

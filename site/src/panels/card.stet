@@ -1,5 +1,6 @@
 // The card that tells the story of whatever has been picked out.
 import icons { Icon }
+import ../double_clicks
 import ../picture/spotlight { Subject }
 import ../rules/calendar
 import ../rules/family
@@ -41,7 +42,13 @@ view TreeStory(id: Size) {
       :planted => "She planted it in {date}."
       :wild(carrier, seed) => {
         "Bat {carrier + 1} ate from "
-        <button class="link" on.click={visit.pick(:tree(seed.parent))}>"its parent"</button>
+        <button
+          class="link"
+          on.pointerdown={double_clicks.press(event)}
+          on.click={if not double_clicks.ends_one(event) { visit.pick(:tree(seed.parent)) }}
+        >
+          "its parent"
+        </button>
         " and dropped the seed here in {date}."
       }
     }

@@ -1,6 +1,7 @@
 // The restorer's notebook: her saplings, how the pasture has come on, and the ways back.
 import icons { Icon }
 import widgets/dialog
+import ../double_clicks
 import ../rules/calendar
 import ../rules/family
 import ../rules/notes { Comparison }
@@ -80,7 +81,9 @@ view Sapling(place: Size, id: Size, on.go_back) {
   <li class="fruit-{@tree.fruit.name}">
     <button
       class="plain sapling"
+      on.pointerdown={double_clicks.press(event)}
       on.click={
+        if double_clicks.ends_one(event) { return }
         visit.close_notebook()
         visit.pick(:tree(id))
       }

@@ -3,43 +3,24 @@ import browser
 import icons { Icon }
 import extra/gestures
 import ../clearing { Cover }
+import ../double_clicks
 import ../visit
 
 const main_button = 0
 
-// The second half of a double-click begins this soon after the first, and this near to it.
-const double_click_ms = 500.0
-const double_click_pixels = 30.0
-
 pub var screen: HTMLCanvasElement? = none
 var pointers = gestures.Pointers()
 
-// The latest click that pressed a button or closed something. A second half of that is meant for
-// what was there, and not for the land.
-var first_half: PointerEvent? = none
-var is_second_half = false
-
-// It has to hear every lift on the page. A click outside a dialog closes it, and is aimed at it.
-pub fn note_click(event: PointerEvent) {
-  target = browser.event_of(event.handle)?.target?.as<browser.Element>() else return
-  if event.button == main_button and target.closest("button, label, dialog") is not none {
-    @first_half = event
-  }
-}
-
 fn press(event: PointerEvent) {
   @pointers.press(event)
-  @is_second_half = @first_half is some(first)
-    and event.time_stamp - first.time_stamp <= double_click_ms
-    and (event.client_x - first.client_x).hypot(event.client_y - first.client_y)
-      <= double_click_pixels
+  double_clicks.press(event)
 }
 
 fn lift(event: PointerEvent) {
-  if not @pointers.lift(event) or @is_second_half { return }
+  if not @pointers.lift(event) or double_clicks.is_second_half { return }
   had_card = visit.outlook.subject is not none
   visit.tap(event.x, event.y)
-  if had_card and visit.outlook.subject is none { @first_half = event }
+  if had_card and visit.outlook.subject is none { double_clicks.note_first_half(event) }
 }
 
 fn move(event: PointerEvent) {
