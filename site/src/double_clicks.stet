@@ -14,8 +14,7 @@ var first_half: PointerEvent? = none
 // Whether the latest press that it heard was the second half of that.
 pub var is_second_half = false
 
-// Whatever would ignore a second half calls this itself, since a dialog doesn't pass its presses
-// on.
+// Whatever ignores a second half calls this itself, since a dialog doesn't pass presses on.
 pub fn press(event: PointerEvent) {
   @is_second_half = @first_half is some(first)
     and event.time_stamp - first.time_stamp <= most_ms

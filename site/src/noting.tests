@@ -41,6 +41,7 @@ test "the notebook lists her saplings as their cards tell of them, the shade and
     expect tab.texts(css(".story h2")) == ["Her {kinds[place]}"]
     expect tab.has_text(css(".story"), " and {descendants}.")
     tab.press("n")
+    wait(750ms)  // Otherwise the next click could be the second half of this one.
   }
 }
 
