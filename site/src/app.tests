@@ -2,9 +2,9 @@ import shading { Vec2, direction }
 import test_tabs { BrowserTab, becomes_true, css, open_blank_tab, open_tab, wait }
 import ./looking {
   brightness, color_over, her_fig, her_mango, is_gold, is_mostly, is_violet, middle_of_first_leg,
-  midstream, moonlit_side, open_field, open_undrawn, open_world, point_over, skip, tap_over,
-  twin_after,
+  midstream, moonlit_side, open_field, open_undrawn, open_world, skip, twin_after,
 }
+import ./page_tests/helpers/pointing { middle_of, point_over, tap_over }
 import ./picking
 import ./picture/crowns { Crown }
 import ./picture/restorer { Restorer }
@@ -115,10 +115,12 @@ test "the mark for a sapling shows just where a tap would plant one" {
   }
 }
 
+// This is 300 meters from her mango.
+const on_the_line: Spot = Spot { x: her_mango.x + 180, y: her_mango.y - 240 }
+
 test "a gold line marks how far bats can smell, until the basket is empty" {
   set_time_limit(12m)
   tab = open_world()
-  on_the_line = Spot { x: her_mango.x + 180, y: her_mango.y - 240 }
   with_line = color_over(tab, on_the_line).r
   for k in 0..4 { tap_over(tab, Spot { x: 1000, y: i16(250 + k * 100) }) }
 
@@ -127,13 +129,12 @@ test "a gold line marks how far bats can smell, until the basket is empty" {
   expect color_over(tab, on_the_line).r < with_line - 20
 }
 
-// How much redder the scent line's place is than the grass a little outside it, in a window of 1280
-// by 800, where a meter is 0.8 pixels.
+// How much redder the scent line's place is than the grass a little outside it.
 fn glow_of_scent_line(tab: BrowserTab) -> Int {
   skip(tab, 250ms)
   tab.set_gpu_drawing(false)
-  (x, y) = (F64(her_mango.x + 180) * 0.8, F64(her_mango.y - 240) * 0.8)
-  Int(tab.color_at(css("canvas"), x, y).r) - tab.color_at(css("canvas"), x + 3.0, y - 4.0).r
+  outside = Spot { x: on_the_line.x + 4, y: on_the_line.y - 5 }
+  color_over(tab, on_the_line).r - color_over(tab, outside).r
 }
 
 test "any card puts away the scent line, and the advice on tapping and smelling, until it closes" {
@@ -160,11 +161,6 @@ test "any card puts away the scent line, and the advice on tapping and smelling,
   }
 }
 
-// The window is 1280 by 800.
-fn redness(tab: BrowserTab, point: Vec2) -> Int {
-  tab.color_at(css("canvas"), F64(point.x) * 0.8, F64(point.y) * 0.8).r
-}
-
 // How many of eight places on each of the three rings about her fig are redder than just outside
 // it, one second after the page has opened.
 fn glow_of_scent_rings(tab: BrowserTab) -> List<Int> {
@@ -174,8 +170,8 @@ fn glow_of_scent_rings(tab: BrowserTab) -> List<Int> {
     meters = (0.5 - F32(ring) * 0.16).sqrt() * changes.scent_range
     [0, 1, 2, 3, 4, 5, 6, 7].count(eighth => {
       way = direction(F32(eighth) * 0.785)
-      redness(tab, her_fig.point() + way * meters)
-        > redness(tab, her_fig.point() + way * (meters + 6)) + 20
+      color_over(tab, Spot.under(her_fig.point() + way * meters)).r
+        > color_over(tab, Spot.under(her_fig.point() + way * (meters + 6))).r + 20
     })
   })
 }
@@ -235,7 +231,7 @@ test "the view zooms, pans without planting, and turns to fit a phone" {
   tab.press("0")
   tab.resize(500, 800)
   wait(250ms)
-  expect is_mostly(tab, Spot { x: her_fig.y, y: her_fig.x }, is_violet)
+  expect is_mostly(tab, her_fig, is_violet)
 }
 
 test "the world outlasts a lost GPU, and starting over clears it" {
@@ -313,8 +309,8 @@ test "the key that taps plants nothing until the cross shows, and then plants un
   expect tab.texts(css(".advice strong")) == ["4 saplings left."]
 
   for key in ["shift+right", "shift+right", "shift+up", "t"] { tab.press(key) }
-  cross = tab.bounding_box(css(".cross"))
-  tab.point_at(css("canvas"), cross.x + cross.width / 2.0, cross.y + cross.height / 2.0)
+  (x, y) = middle_of(tab, css(".cross"))
+  tab.point_at(css("canvas"), x, y)
   expect tab.count(css(".cross")) == 0
   tab.pointer_down()
   tab.pointer_up()

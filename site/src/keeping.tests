@@ -1,8 +1,9 @@
 import test_tabs { BrowserTab, becomes_true, css, open_blank_tab, wait }
 import ./looking {
   bat_cards, figures, go_back_to, hurry_to, is_paused_with_nothing_open, left_until_year_five,
-  open_field, open_undrawn, readout, saplings, tap_over, wait_until_open,
+  open_field, open_undrawn, readout, saplings, wait_until_open,
 }
+import ./page_tests/helpers/pointing { tap_over }
 import ./rules/land { Spot }
 import ./rules/notes { hers_until_year_five, play_to }
 import ./rules/saves { two_against_nine }

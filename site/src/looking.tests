@@ -1,6 +1,7 @@
 // Helpers for the tests that open the page and look at its picture.
 import shading { Vec2 }
 import test_tabs { BrowserTab, TestColor, becomes_true, css, open_blank_tab, wait }
+import ./page_tests/helpers/pointing { pixel_over }
 import ./rules/land { Spot }
 import ./rules/tries { Try }
 import ./rules/world { World }
@@ -11,7 +12,7 @@ pub const open_field: Spot = Spot { x: 620, y: 400 }
 pub const her_mango: Spot = Spot { x: 450, y: 470 }
 pub const her_fig: Spot = Spot { x: 1160, y: 560 }
 
-// The window is 800 by 500, so a pixel is two meters.
+// The window is small, since drawing is slow.
 pub fn open_world() -> BrowserTab {
   tab = open_window(800, 500)
   wait(500ms)
@@ -50,7 +51,8 @@ pub fn wait_until_open(tab: BrowserTab) {
 }
 
 pub fn color_over(tab: BrowserTab, spot: Spot) -> TestColor {
-  tab.color_at(css("canvas"), F64(spot.x) / 2.0, F64(spot.y) / 2.0)
+  (x, y) = pixel_over(tab, spot)
+  tab.color_at(css("canvas"), x, y)
 }
 
 // Whether most of five places on the moonlit side of a crown have such a color, since a bat may be
@@ -75,16 +77,6 @@ pub fn twin_after(frames: Int) -> World {
 pub fn brightness(tab: BrowserTab, point: Vec2) -> Int {
   color = color_over(tab, Spot.under(point))
   max(color.r, max(color.g, color.b))
-}
-
-pub fn point_over(tab: BrowserTab, spot: Spot) {
-  tab.point_at(css("canvas"), F64(spot.x) / 2.0, F64(spot.y) / 2.0)
-}
-
-pub fn tap_over(tab: BrowserTab, spot: Spot) {
-  point_over(tab, spot)
-  tab.pointer_down()
-  tab.pointer_up()
 }
 
 // Lets time pass without drawing, which is far quicker, and then draws one frame.

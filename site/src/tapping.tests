@@ -1,6 +1,6 @@
 // Tests of what a tap on the land does, and of when it does nothing. The window is 1280 by 800.
 import json
-import shading { Vec2, vec2 }
+import shading { vec2 }
 import test_tabs { BoundingBox, BrowserTab, css, open_blank_tab, open_tab, wait }
 import extra/gestures
 import ./lens { Lens }
@@ -8,42 +8,13 @@ import ./looking {
   go_back_to, her_mango, midstream, open_field, open_undrawn, reopen_undrawn, saplings,
   wait_until_open,
 }
+import ./page_tests/helpers/pointing { Hand, middle_of, tap_at, tap_over }
 import ./rules/land { Spot }
 import ./rules/notes { Notes, hers_until_year_five }
 import ./rules/saves { Save }
 import ./rules/tries { Try }
 
 with test_tabs
-
-const whole_land: Lens = Lens { width: 1280.0, height: 800.0 }
-
-type Hand = mouse | finger
-
-// Clicks or taps this pixel of the window, where the target has to be.
-fn Hand.tap(self, tab: BrowserTab, target: Str, x: F64, y: F64) {
-  box = tab.bounding_box(target)
-  match self {
-    :mouse => {
-      tab.point_at(target, x - box.x, y - box.y)
-      tab.pointer_down()
-      tab.pointer_up()
-    }
-    :finger => {
-      tab.finger_down(target, x - box.x, y - box.y)
-      tab.finger_up()
-    }
-  }
-}
-
-fn click_land(tab: BrowserTab, point: Vec2, lens: Lens = whole_land) {
-  (x, y) = lens.pixel_of(point)
-  Hand.mouse.tap(tab, css("canvas"), x, y)
-}
-
-fn middle_of(tab: BrowserTab, target: Str) -> (F64, F64) {
-  box = tab.bounding_box(target)
-  (box.x + box.width / 2.0, box.y + box.height / 2.0)
-}
 
 fn left_in_basket(tab: BrowserTab) -> Text { tab.texts(css(".advice strong")).join("") }
 
@@ -59,18 +30,18 @@ fn cards(tab: BrowserTab) -> List<Text> { tab.texts(css(".story h2")) }
 test "a mango is picked over the palm that it hides, until the palm is drawn bright over it" {
   set_time_limit(12m)
   tab = reopen_undrawn(1280, 800, saves.write(hers_until_year_five()))
-  for point in [vec2(690, 376), vec2(687, 387)] {
-    click_land(tab, point)
+  for at in [Spot { x: 690, y: 376 }, Spot { x: 687, y: 387 }] {
+    tap_over(tab, at)
     expect cards(tab) == ["A wild mango"]
     tab.press("escape")
   }
 
-  var zoomed = whole_land
+  var zoomed = Lens { width: 1280.0, height: 800.0 }
   zoom_in = gestures.key(KeyEvent { key: "+", target_is_self: true }, 1280.0, 800.0)
   tab.press("+")
   zoomed.follow(zoom_in else panic("+ zooms in"))
   for point in [vec2(689, 394), vec2(687, 387)] {
-    click_land(tab, point, lens: zoomed)
+    tap_at(tab, zoomed.pixel_of(point))
     wait(250ms)
     expect cards(tab) == ["A wild palm"]
   }
@@ -82,21 +53,24 @@ test "a double-click on Go back only goes back, and a click there a second later
   set_time_limit(12m)
   (tab, hand) = (open_undrawn(1280, 800), each(Hand.all))
   tab.click("Notebook")
-  (x, y) = middle_of(tab, "Go back to sapling 2")
-  for target in ["Go back to sapling 2", css("canvas")] { hand.tap(tab, target, x, y) }
+  pixel = middle_of(tab, "Go back to sapling 2")
+  for target in ["Go back to sapling 2", css("canvas")] {
+    tap_at(tab, pixel, target: target, hand: hand)
+  }
+
   expect left_in_basket(tab) == "5 saplings left." and saved_fruits(tab) == ["mango"]
   tab.press("n")
   expect saplings(tab) == ["1. Mango, early spring of year 1"]
 
   tab.press("escape")
   wait(1s)
-  hand.tap(tab, css("canvas"), x, y)
+  tap_at(tab, pixel, hand: hand)
   expect left_in_basket(tab) == "4 saplings left." and saved_fruits(tab) == ["mango", "fig"]
 }
 
 test "a double-click that closes a card plants nothing, but a quick click far from Close does" {
   set_time_limit(12m)
-  (tab, open_ground) = (open_undrawn(1280, 800), vec2(800, 313))
+  (tab, open_ground) = (open_undrawn(1280, 800), Spot { x: 800, y: 313 })
   tab.click("Pause")
   for is_on_close in [true, false] {
     tab.click("Follow a bat")
@@ -104,7 +78,7 @@ test "a double-click that closes a card plants nothing, but a quick click far fr
     if is_on_close {
       tab.double_click("Close")
     } else {
-      for _ in 0..2 { click_land(tab, open_ground) }
+      for _ in 0..2 { tap_over(tab, open_ground) }
     }
 
     expect cards(tab).is_empty() and left_in_basket(tab) == "4 saplings left."
@@ -114,7 +88,7 @@ test "a double-click that closes a card plants nothing, but a quick click far fr
   tab.click("Follow a bat")
   tab.click("Close")
   wait(100ms)
-  click_land(tab, open_ground)
+  tap_over(tab, open_ground)
   expect left_in_basket(tab) == "3 saplings left." and saved_fruits(tab) == ["mango", "fig", "fig"]
 }
 
@@ -148,8 +122,8 @@ table Screen | holder: Str {
 fn Screen.bring_up(self, tab: BrowserTab, wild: Spot) {
   match self {
     :controls | :basket => {}
-    :card => click_land(tab, wild.point())
-    :toast => click_land(tab, midstream.point())
+    :card => tap_over(tab, wild)
+    :toast => tap_over(tab, midstream)
     :notebook => tab.press("n")
     :which_try => go_back_to(tab, 1)
     :help => {
@@ -190,7 +164,7 @@ test "whichever button is clicked or tapped, the land beside it ignores the next
     // This is near the button's foot, so that there's land close below it even if it stays.
     (x, y) = (button.x + button.width / 2.0, button.y + button.height - 4.0)
     hand = Hand.all[place % 2]
-    hand.tap(tab, css(screen.holder), x, y)
+    tap_at(tab, (x, y), target: css(screen.holder), hand: hand)
     if tab.count(css("dialog")) > 0 { continue }
     panels = tab.bounding_boxes(css(".panel"))
     below = [0.0, 18.0, 29.0]
@@ -199,10 +173,10 @@ test "whichever button is clicked or tapped, the land beside it ignores the next
       else continue
 
     before = outcome(tab)
-    hand.tap(tab, css("canvas"), below.x, below.y)
+    tap_at(tab, (below.x, below.y), hand: hand)
     expect outcome(tab) == before
     wait(750ms)
-    hand.tap(tab, css("canvas"), below.x, below.y)
+    tap_at(tab, (below.x, below.y), hand: hand)
     expect outcome(tab) != before
     tried += 1
   }
@@ -217,7 +191,10 @@ test "a double-click outside the notebook or the help only closes it" {
   for key in ["n", "?"] {
     before = outcome(tab)
     tab.press(key)
-    for target in ["dialog", "canvas"] { hand.tap(tab, css(target), 1100.0, 620.0) }
+    for target in ["dialog", "canvas"] {
+      tap_at(tab, (1100.0, 620.0), target: css(target), hand: hand)
+    }
+
     expect tab.count(css("dialog")) == 0 and outcome(tab) == before
     wait(1s)
   }
@@ -229,20 +206,20 @@ test "the second half of a double-click picks no tree by a button that has come 
   tab = reopen_undrawn(1280, 800, saves.write(Notes(hers, earlier: Try(1))))
   go_back_to(tab, 1)
   wait(1s)
-  (x, y) = (tab.bounding_box(css(".saplings")).x + 20.0, middle_of(tab, "Cancel").1)
-  for target in ["Cancel", css(".saplings")] { hand.tap(tab, target, x, y) }
+  pixel = (tab.bounding_box(css(".saplings")).x + 20.0, middle_of(tab, "Cancel").1)
+  for target in ["Cancel", css(".saplings")] { tap_at(tab, pixel, target: target, hand: hand) }
   expect tab.count(css("dialog")) == 1 and cards(tab).is_empty()
   wait(1s)
-  hand.tap(tab, css(".saplings"), x, y)
+  tap_at(tab, pixel, target: css(".saplings"), hand: hand)
   expect tab.count(css("dialog")) == 0 and cards(tab).size == 1
 
   // This palm's parent is wild too, so its card has the same button.
   tab.press("escape")
-  click_land(tab, vec2(689, 394))
-  (link_x, link_y) = middle_of(tab, "its parent")
-  hand.tap(tab, "its parent", link_x, link_y)
+  tap_over(tab, Spot { x: 689, y: 394 })
+  link = middle_of(tab, "its parent")
+  tap_at(tab, link, target: "its parent", hand: hand)
   of_parent = tab.texts(css(".story"))
-  hand.tap(tab, "its parent", link_x, link_y)
+  tap_at(tab, link, target: "its parent", hand: hand)
   expect tab.texts(css(".story")) == of_parent
   tab.press_in("its parent", "enter")
   expect tab.texts(css(".story")) != of_parent
@@ -267,7 +244,7 @@ test "a press is ignored just if it begins within half a second and 30 pixels of
   for (delay, across, down, held, counts) in second_presses {
     tab.press("b")
     wait(1s)
-    Hand.mouse.tap(tab, css("canvas"), 800.0, 400.0)
+    tap_at(tab, (800.0, 400.0))
     before = outcome(tab)
     wait(delay)
     tab.point_at(css("canvas"), 800.0 + across, 400.0 + down)
@@ -283,17 +260,17 @@ test "a quick second click still counts after one that pressed no button and clo
   set_time_limit(12m)
   tab = open_undrawn(1280, 800)
   tab.press("p")
-  for _ in 0..2 { click_land(tab, open_field.point()) }
+  for _ in 0..2 { tap_over(tab, open_field) }
   expect left_in_basket(tab) == "3 saplings left." and cards(tab) == ["Her fig"]
 
   tab.press_in("Close", "enter")
-  click_land(tab, open_field.point())
+  tap_over(tab, open_field)
   expect cards(tab) == ["Her fig"]
 
   tab.press("escape")
   basket = tab.bounding_box(css(".basket"))
-  Hand.mouse.tap(tab, css(".basket"), 500.0, basket.y + 4.0)
-  Hand.mouse.tap(tab, css("canvas"), 500.0, basket.y - 10.0)
+  tap_at(tab, (500.0, basket.y + 4.0), target: css(".basket"))
+  tap_at(tab, (500.0, basket.y - 10.0))
   expect left_in_basket(tab) == "2 saplings left."
 }
 
@@ -308,7 +285,7 @@ test "a drag, a pinch and the keyboard all work straight after a click" {
   tab.press("p")
   (x, y) = middle_of(tab, "Follow a bat")
   for fingers in [2, 1] {
-    Hand.finger.tap(tab, "Follow a bat", x, y)
+    tap_at(tab, (x, y), target: "Follow a bat", hand: :finger)
     before = place_of_land(tab)
     for finger in 1..=fingers {
       tab.finger_down(css("canvas"), x - F64(finger - 1) * 10.0, y + 27.0, finger: finger)
@@ -321,7 +298,7 @@ test "a drag, a pinch and the keyboard all work straight after a click" {
 
   // This click closes the card, and the cross then comes up 26 pixels from it.
   tab.press("0")
-  Hand.mouse.tap(tab, css("canvas"), 640.0, 400.0)
+  tap_at(tab, (640.0, 400.0))
   for key in ["shift+right", "t"] { tab.press(key) }
   expect left_in_basket(tab) == "3 saplings left."
 }
@@ -333,7 +310,7 @@ const no_gpu = "This page needs a browser with WebGPU."
 
 // This click is on open ground, and so is the cross.
 fn click_and_press_t(tab: BrowserTab) {
-  Hand.mouse.tap(tab, css("canvas"), 640.0, 250.0)
+  tap_at(tab, (640.0, 250.0))
   for _ in 0..2 { tab.press("t") }
 }
 
@@ -366,7 +343,7 @@ test "it's the same while the GPU is lost in a pause, until the land is drawn ag
   tab.show()
   wait(500ms)
   expect tab.texts(css(".advice")) == ["4 saplings left. {advice}"]
-  Hand.mouse.tap(tab, css("canvas"), 640.0, 250.0)
+  tap_at(tab, (640.0, 250.0))
   expect saved_fruits(tab) == ["mango", "fig", "fig"]
 }
 
@@ -393,8 +370,7 @@ test "whenever the page is blank, no tap does anything, on any ground and with a
     before = outcome(tab)
     for hand in Hand.all {
       for at in [open_field, Spot { x: 750, y: 600 }, her_mango] {
-        (x, y) = whole_land.pixel_of(at.point())
-        hand.tap(tab, css("canvas"), x, y)
+        tap_over(tab, at, hand: hand)
         expect outcome(tab) == before
       }
     }

@@ -5,9 +5,10 @@ import extra/gestures { Motion }
 import ./clearing { Cover, whole }
 import ./lens { Lens }
 import ./looking {
-  go_back_to, hurry_to, tap_over, her_mango, is_gold, is_ringed, is_violet, moonlit_side,
+  go_back_to, hurry_to, color_over, her_mango, is_gold, is_ringed, is_violet, moonlit_side,
   open_field, open_undrawn, skip, twin_after,
 }
+import ./page_tests/helpers/pointing { tap_at, tap_over }
 import ./picking
 import ./picture/crowns { Crown }
 import ./picture/scene { Outlook }
@@ -130,13 +131,6 @@ fn Watch.follow_a_bat(edit self) -> Size {
   id
 }
 
-fn Watch.tap(self, at: Spot) {
-  (x, y, _) = @place_of(at.point())
-  @tab.point_at(css("canvas"), x, y)
-  @tab.pointer_down()
-  @tab.pointer_up()
-}
-
 fn Watch.turn(edit self) {
   (width, height) = (@lens.height, @lens.width)
   @lens.resize(width, height)
@@ -167,7 +161,7 @@ test "a tree beside the west cave stays in sight as the phone is turned, and the
   trees = watch.twin.woods.trees
   beside =
     trees.min_by(tree => tree.at.squared_distance(land.roost(:west))) else panic("it's a forest")
-  watch.tap(beside.at)
+  tap_over(watch.tab, beside.at)
   expect watch.tab.texts(css(".story h2")) == ["An old {beside.fruit.name}"]
   expect not watch.tab.has_text(css(".story"), "mows")
   watch.subject = picking.subject_at(watch.twin, beside.at.point(), Outlook {}, false)
@@ -176,11 +170,9 @@ test "a tree beside the west cave stays in sight as the phone is turned, and the
   watch.expect_drawn()
 
   watch.tab.click("Close")
-  (watch.subject, watch.lens) = (none, Lens { width: 780.0, height: 390.0 })
-  watch.tap(open_field)
+  tap_over(watch.tab, open_field)
   skip(watch.tab, 250ms)
-  (x, y, _) = watch.place_of(moonlit_side(open_field).point())
-  expect is_violet(watch.tab.color_at(css("canvas"), x, y))
+  expect is_violet(color_over(watch.tab, moonlit_side(open_field)))
 }
 
 test "a tree's parent is brought into sight, and the land goes back when the card closes" {
@@ -192,7 +184,7 @@ test "a tree's parent is brought into sight, and the land goes back when the car
       .filter(tree => tree.origin is :wild(_, seed) and seed.parent == mango)
       .max_by(tree => tree.at.x)
     else panic("it has borne seeds")
-  watch.tap(child.at)
+  tap_over(watch.tab, child.at)
   watch.subject = picking.subject_at(watch.twin, child.at.point(), Outlook {}, false)
   watch.pass_frame()
   watch.tab.click("its parent")
@@ -200,13 +192,10 @@ test "a tree's parent is brought into sight, and the land goes back when the car
   watch.subject = :tree(mango)
   watch.expect_drawn()
 
-  // With no card, the land is back in the middle of the window, at 0.32 pixels to a meter.
+  // With no card, the land is back in the middle of the window.
   watch.tab.press("escape")
   skip(watch.tab, 250ms)
-  leaves = moonlit_side(her_mango)
-  expect is_gold(
-    watch.tab.color_at(css("canvas"), F64(leaves.y) * 0.32, 28.0 + F64(leaves.x) * 0.32)
-  )
+  expect is_gold(color_over(watch.tab, moonlit_side(her_mango)))
 }
 
 test "a view that's been moved stays put, until the next bat is followed" {
@@ -363,12 +352,7 @@ test "the finger that closes a card presses nothing in the basket that comes bac
   tab.press("p")
   for control in tab.bounding_boxes(css(".basket button, .basket input")) {
     tab.press("b")
-    tab.finger_down(
-      css("canvas"),
-      control.x + control.width / 2.0,
-      control.y + control.height / 2.0,
-    )
-    tab.finger_up()
+    tap_at(tab, (control.x + control.width / 2.0, control.y + control.height / 2.0), hand: :finger)
     tab.press("escape")
     expect tab.texts(css(".kind[aria-pressed=true]")) == ["Fig"]
     expect tab.is_checked("Leave it to her")
