@@ -1,9 +1,10 @@
-import shading { Vec2, direction }
+import shading { direction }
 import test_tabs { BrowserTab, becomes_true, css, open_blank_tab, open_tab, wait }
 import ./looking {
   brightness, color_over, her_fig, her_mango, is_gold, is_mostly, is_violet, middle_of_first_leg,
-  midstream, moonlit_side, open_field, open_undrawn, open_world, skip, twin_after,
+  midstream, moonlit_side, open_field, skip, twin_after,
 }
+import ./page_tests/helpers/opening { open_undrawn, open_world }
 import ./page_tests/helpers/pointing { middle_of, point_over, tap_over }
 import ./picking
 import ./picture/crowns { Crown }

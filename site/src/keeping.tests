@@ -1,11 +1,12 @@
-import test_tabs { BrowserTab, becomes_true, css, open_blank_tab, wait }
+import test_tabs { BrowserTab, becomes_true, css, open_tab, wait }
 import ./looking {
   bat_cards, figures, go_back_to, hurry_to, is_paused_with_nothing_open, left_until_year_five,
-  open_field, open_undrawn, readout, saplings, wait_until_open,
+  open_field, readout, saplings,
 }
+import ./page_tests/helpers/opening { open_save, open_undrawn, reopen, save_key }
 import ./page_tests/helpers/pointing { tap_over }
 import ./rules/land { Spot }
-import ./rules/notes { hers_until_year_five, play_to }
+import ./rules/notes { Notes, hers_until_year_five, play_to }
 import ./rules/saves { two_against_nine }
 import ./rules/woods
 
@@ -13,18 +14,6 @@ with test_tabs
 
 const cannot_save = "This browser can't save the pasture."
 const cannot_open = "The saved pasture couldn't be opened."
-
-fn reopen(tab: BrowserTab) {
-  tab.reload()
-  wait_until_open(tab)
-}
-
-fn open_with(saved: Str) -> BrowserTab {
-  tab = open_blank_tab()
-  tab.store(:local, key, saved)
-  tab.visit("/")
-  tab
-}
 
 // Each step of the cross is 32 meters, and it starts near the stream's east bank.
 fn plant_further_east(tab: BrowserTab) {
@@ -86,8 +75,8 @@ test "a reload resumes both tries at the last dusk, and they grow on as they wou
 
 test "a save from before glades has all of its wild trees, and keeps them when it's saved again" {
   set_time_limit(8m)
-  tab = open_with(two_against_nine)
-  wait_until_open(tab)
+  tab = open_tab("/")
+  open_save(tab, two_against_nine)
   tab.press("n")
   expect tab.is_visible("By early spring of year 5: 12% shaded, against 56% on the earlier try.")
   tab.click("Switch tries")
@@ -176,29 +165,29 @@ test "starting over forgets the save, even if the new pasture can't be saved" {
   plant_further_east(tab)
   tab.set_storage_full(true)
   start_over(tab)
-  expect tab.stored(:local, key) is none
+  expect tab.stored(:local, save_key) is none
 }
 
 test "a save that's cut short, or has a sapling in the stream, gives the opening and a message" {
   set_time_limit(4m)
-  tab = open_with(
-    each(
-      two_against_nine.first_bytes(200),
-      two_against_nine.replace(`"x":900,"y":420`, `"x":750,"y":500`),
-    )
+  broken = each(
+    two_against_nine.first_bytes(200),
+    two_against_nine.replace(`"x":900,"y":420`, `"x":750,"y":500`),
   )
 
-  wait_until_open(tab)
+  tab = open_tab("/")
+  open_save(tab, broken)
   expect is_the_opening(tab) and tab.is_visible(cannot_open)
 }
 
 test "a long wait shows its progress, takes no keys, and can be ended by starting over" {
   set_time_limit(4m)
   saved = two_against_nine.replace(":40320", ":268800")
-  tab = open_with(saved)
+  tab = open_tab("/")
+  open_save(tab, saved, waits: false)
   expect becomes_true(5s, () => tab.is_visible("Growing your pasture again: 3%"))
   for pressed in ["n", "b", "t", "t"] { tab.press(pressed) }
-  expect tab.count(css("dialog, .alert")) == 0 and tab.stored(:local, key) == saved
+  expect tab.count(css("dialog, .alert")) == 0 and tab.stored(:local, save_key) == saved
 
   start_over(tab)
   wait(5s)
@@ -208,7 +197,8 @@ test "a long wait shows its progress, takes no keys, and can be ended by startin
 
 test "the question about starting over outlasts the wait" {
   set_time_limit(4m)
-  tab = open_with(two_against_nine)
+  tab = open_tab("/")
+  open_save(tab, two_against_nine, waits: false)
   tab.click("Start over")
   wait(5s)
   tab.click("Cancel")

@@ -1,6 +1,7 @@
 // Helpers for the tests that open the page and look at its picture.
 import shading { Vec2 }
-import test_tabs { BrowserTab, TestColor, becomes_true, css, open_blank_tab, wait }
+import test_tabs { BrowserTab, TestColor, becomes_true, css, wait }
+import ./page_tests/helpers/opening { open_undrawn }
 import ./page_tests/helpers/pointing { pixel_over }
 import ./rules/land { Spot }
 import ./rules/tries { Try }
@@ -11,44 +12,6 @@ pub const open_field: Spot = Spot { x: 620, y: 400 }
 
 pub const her_mango: Spot = Spot { x: 450, y: 470 }
 pub const her_fig: Spot = Spot { x: 1160, y: 560 }
-
-// The window is small, since drawing is slow.
-pub fn open_world() -> BrowserTab {
-  tab = open_window(800, 500)
-  wait(500ms)
-  tab
-}
-
-fn open_window(width: Int, height: Int, saved: Str? = none) -> BrowserTab {
-  tab = open_blank_tab()
-  if saved is some(text) { tab.store(:local, "pasture", text) }
-  tab.add_gpu()
-  tab.resize(width, height)
-  tab.visit("/")
-  tab.set_frame_rate(4)
-  tab
-}
-
-// The same in any window, where nothing is drawn until a test calls `skip`.
-pub fn open_undrawn(width: Int, height: Int) -> BrowserTab {
-  tab = open_window(width, height)
-  tab.set_gpu_drawing(false)
-  wait(500ms)
-  tab
-}
-
-// The same on a saved pasture, which is paused.
-pub fn reopen_undrawn(width: Int, height: Int, saved: Str) -> BrowserTab {
-  tab = open_window(width, height, saved: saved)
-  tab.set_gpu_drawing(false)
-  wait_until_open(tab)
-  wait(500ms)
-  tab
-}
-
-pub fn wait_until_open(tab: BrowserTab) {
-  expect becomes_true(5s, () => tab.count(css(".date")) == 1)
-}
 
 pub fn color_over(tab: BrowserTab, spot: Spot) -> TestColor {
   (x, y) = pixel_over(tab, spot)

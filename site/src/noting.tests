@@ -1,15 +1,16 @@
 // Tests of the notebook, and of going back, on the page.
 import shading { vec2 }
 import test_tabs { BoundingBox, BrowserTab, TestColor, becomes_true, css, open_tab, wait }
+import ./looking {
+  bat_cards, charted, color_over, figures, go_back_to, hurry_to, is_paused_with_nothing_open,
+  left_until_year_five, readout, saplings, skip,
+}
+import ./page_tests/helpers/opening { open_undrawn }
 import ./page_tests/helpers/pointing { tap_over }
 import ./picture/marks
 import ./rules/fruit { Fruit }
 import ./rules/land { Spot }
 import ./rules/notes { hers_until_year_five }
-import ./looking {
-  color_over, skip, bat_cards, charted, figures, go_back_to, hurry_to, is_paused_with_nothing_open,
-  left_until_year_five, open_undrawn, readout, saplings,
-}
 
 with test_tabs
 

@@ -1,13 +1,11 @@
 // Tests of what a tap on the land does, and of when it does nothing. The window is 1280 by 800.
 import json
 import shading { vec2 }
-import test_tabs { BoundingBox, BrowserTab, css, open_blank_tab, open_tab, wait }
+import test_tabs { BoundingBox, BrowserTab, css, open_tab, wait }
 import extra/gestures
 import ./lens { Lens }
-import ./looking {
-  go_back_to, her_mango, midstream, open_field, open_undrawn, reopen_undrawn, saplings,
-  wait_until_open,
-}
+import ./looking { go_back_to, her_mango, midstream, open_field, saplings }
+import ./page_tests/helpers/opening { open_save, open_undrawn, save_key }
 import ./page_tests/helpers/pointing { Hand, middle_of, tap_at, tap_over }
 import ./rules/land { Spot }
 import ./rules/notes { Notes, hers_until_year_five }
@@ -19,7 +17,7 @@ with test_tabs
 fn left_in_basket(tab: BrowserTab) -> Text { tab.texts(css(".advice strong")).join("") }
 
 fn saved_fruits(tab: BrowserTab) -> List<Text> {
-  saved = json.decode<Save>(tab.stored(:local, "pasture") else return [])
+  saved = json.decode<Save>(tab.stored(:local, save_key) else return [])
   saved.current.plantings.map(planting => "{planting.fruit.name}")
 }
 
@@ -29,7 +27,8 @@ fn cards(tab: BrowserTab) -> List<Text> { tab.texts(css(".story h2")) }
 
 test "a mango is picked over the palm that it hides, until the palm is drawn bright over it" {
   set_time_limit(12m)
-  tab = reopen_undrawn(1280, 800, saves.write(hers_until_year_five()))
+  tab = open_undrawn(1280, 800)
+  open_save(tab, saves.write(hers_until_year_five()))
   for at in [Spot { x: 690, y: 376 }, Spot { x: 687, y: 387 }] {
     tap_over(tab, at)
     expect cards(tab) == ["A wild mango"]
@@ -136,14 +135,6 @@ fn Screen.bring_up(self, tab: BrowserTab, wild: Spot) {
   wait(750ms)
 }
 
-// Reloads the page on this save.
-fn reset(tab: BrowserTab, saved: Str) {
-  tab.store(:local, "pasture", saved)
-  tab.reload()
-  wait_until_open(tab)
-  wait(500ms)
-}
-
 test "whichever button is clicked or tapped, the land beside it ignores the next half second" {
   set_time_limit(20m)
   screen = each(Screen.all)
@@ -151,13 +142,14 @@ test "whichever button is clicked or tapped, the land beside it ignores the next
   opening.leave_to_her(false)
   wild = opening.now.pasture.woods.trees.last() else panic("some seeds have come up")
   saved = saves.write(Notes(opening, earlier: Try(1)))
-  tab = reopen_undrawn(1280, 800, saved)
+  tab = open_undrawn(1280, 800)
+  open_save(tab, saved)
   screen.bring_up(tab, wild.at)
   buttons = tab.bounding_boxes(css("{screen.holder} :is(button, label)"))
   var tried = 0
   for place, button in buttons {
     if place > 0 {
-      reset(tab, saved)
+      open_save(tab, saved)
       screen.bring_up(tab, wild.at)
     }
 
@@ -203,7 +195,8 @@ test "a double-click outside the notebook or the help only closes it" {
 test "the second half of a double-click picks no tree by a button that has come up under it" {
   set_time_limit(12m)
   (hers, hand) = (hers_until_year_five().current, each(Hand.all))
-  tab = reopen_undrawn(1280, 800, saves.write(Notes(hers, earlier: Try(1))))
+  tab = open_undrawn(1280, 800)
+  open_save(tab, saves.write(Notes(hers, earlier: Try(1))))
   go_back_to(tab, 1)
   wait(1s)
   pixel = (tab.bounding_box(css(".saplings")).x + 20.0, middle_of(tab, "Cancel").1)
@@ -252,7 +245,7 @@ test "a press is ignored just if it begins within half a second and 30 pixels of
     wait(held)
     tab.pointer_up()
     expect (outcome(tab) != before) == counts
-    if counts { reset(tab, saves.write(Notes(Try.opening(1)))) }
+    if counts { open_save(tab, saves.write(Notes(Try.opening(1)))) }
   }
 }
 
@@ -316,24 +309,22 @@ fn click_and_press_t(tab: BrowserTab) {
 
 test "without WebGPU, a saved pasture gets no advice on tapping, and a click leaves it as it was" {
   set_time_limit(4m)
-  (tab, saved) = (open_blank_tab(), saves.write(Notes(Try.opening(1))))
-  tab.resize(1280, 800)
-  tab.store(:local, "pasture", saved)
-  tab.visit("/")
-  wait_until_open(tab)
+  (tab, saved) = (open_tab("/"), saves.write(Notes(Try.opening(1))))
+  open_save(tab, saved)
   click_and_press_t(tab)
-  expect tab.stored(:local, "pasture") == saved and cards(tab).is_empty()
+  expect tab.stored(:local, save_key) == saved and cards(tab).is_empty()
   expect tab.is_visible(no_gpu) and tab.texts(css(".advice")) == ["4 saplings left."]
 }
 
 test "it's the same while the GPU is lost in a pause, until the land is drawn again" {
   set_time_limit(12m)
   saved = saves.write(Notes(Try.opening(1)))
-  tab = reopen_undrawn(1280, 800, saved)
+  tab = open_undrawn(1280, 800)
+  open_save(tab, saved)
   tab.lose_gpu(missing_for: 3s)
   wait(2500ms)
   click_and_press_t(tab)
-  expect tab.stored(:local, "pasture") == saved and cards(tab).is_empty()
+  expect tab.stored(:local, save_key) == saved and cards(tab).is_empty()
   expect tab.is_visible(no_gpu) and tab.texts(css(".advice")) == ["4 saplings left."]
 
   // A hidden tab gets its GPU back, but no frame.

@@ -5,9 +5,10 @@ import extra/gestures { Motion }
 import ./clearing { Cover, whole }
 import ./lens { Lens }
 import ./looking {
-  go_back_to, hurry_to, color_over, her_mango, is_gold, is_ringed, is_violet, moonlit_side,
-  open_field, open_undrawn, skip, twin_after,
+  color_over, go_back_to, her_mango, hurry_to, is_gold, is_ringed, is_violet, moonlit_side,
+  open_field, skip, twin_after,
 }
+import ./page_tests/helpers/opening { open_undrawn }
 import ./page_tests/helpers/pointing { tap_at, tap_over }
 import ./picking
 import ./picture/crowns { Crown }
