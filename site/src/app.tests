@@ -1,11 +1,15 @@
 import shading { direction }
 import test_tabs { BrowserTab, becomes_true, css, open_blank_tab, open_tab, wait }
-import ./looking {
-  brightness, color_over, her_fig, her_mango, is_gold, is_mostly, is_violet, middle_of_first_leg,
-  midstream, moonlit_side, open_field, skip, twin_after,
+import ./page_tests/helpers/looking {
+  brightness, color_over, is_gold, is_mostly, is_violet, moonlit_side, skip,
 }
 import ./page_tests/helpers/opening { open_undrawn, open_world }
+import ./page_tests/helpers/pasture {
+  her_fig, her_mango, middle_of_first_leg, midstream, open_field, twin_after,
+}
 import ./page_tests/helpers/pointing { middle_of, point_over, tap_over }
+import ./page_tests/helpers/reading { advice, cards, left_in_basket, no_gpu, tapping_advice }
+import ./page_tests/helpers/working { aim_at_her_mango, start_over }
 import ./picking
 import ./picture/crowns { Crown }
 import ./picture/restorer { Restorer }
@@ -25,9 +29,7 @@ test "a blue stream runs through the pasture" {
   expect water.b > water.r + 20 and water.b > grass.b + 20
 }
 
-test "a browser without WebGPU is told so" {
-  expect open_tab("/").is_visible("This page needs a browser with WebGPU.")
-}
+test "a browser without WebGPU is told so" { expect open_tab("/").is_visible(no_gpu) }
 
 test "her trees have the colors of their fruit, and the old forest is green" {
   set_time_limit(12m)
@@ -59,7 +61,7 @@ test "a tap plants the chosen kind under the pointer, but not in the stream" {
   tab = open_world()
   tap_over(tab, midstream)
   expect tab.is_visible("She can only plant in the open pasture.")
-  expect tab.texts(css(".advice strong")) == ["4 saplings left."]
+  expect left_in_basket(tab) == "4 saplings left."
   expect not is_mostly(tab, open_field, is_gold)
 
   tab.click("Mango")
@@ -70,7 +72,7 @@ test "a tap plants the chosen kind under the pointer, but not in the stream" {
   tap_over(tab, open_field)
   wait(250ms)
   expect is_mostly(tab, open_field, is_gold)
-  expect tab.texts(css(".advice strong")) == ["3 saplings left."]
+  expect left_in_basket(tab) == "3 saplings left."
   expect not tab.is_checked("Leave it to her")
 }
 
@@ -79,10 +81,10 @@ test "a right click plants nothing" {
   tab = open_world()
   point_over(tab, open_field)
   tab.right_click(css("canvas"))
-  expect tab.texts(css(".advice strong")) == ["4 saplings left."]
+  expect left_in_basket(tab) == "4 saplings left."
 
   tap_over(tab, open_field)
-  expect tab.texts(css(".advice strong")) == ["3 saplings left."]
+  expect left_in_basket(tab) == "3 saplings left."
 }
 
 test "the mark for a sapling stays under the pointer when a key moves the view" {
@@ -112,7 +114,7 @@ test "the mark for a sapling shows just where a tap would plant one" {
     expect (color_over(tab, at) != unmarked) == plants
 
     tap_over(tab, at)
-    expect tab.texts(css(".advice strong")) == ["{if plants { 3 } else { 4 }} saplings left."]
+    expect left_in_basket(tab) == "{if plants { 3 } else { 4 }} saplings left."
   }
 }
 
@@ -126,7 +128,7 @@ test "a gold line marks how far bats can smell, until the basket is empty" {
   for k in 0..4 { tap_over(tab, Spot { x: 1000, y: i16(250 + k * 100) }) }
 
   wait(250ms)
-  expect tab.texts(css(".advice")) == ["The nursery sends another sapling in spring."]
+  expect advice(tab) == "The nursery sends another sapling in spring."
   expect color_over(tab, on_the_line).r < with_line - 20
 }
 
@@ -151,13 +153,11 @@ test "any card puts away the scent line, and the advice on tapping and smelling,
     }
 
     expect tab.has_text(css(".story h2"), if is_of_a_bat { "Bat " } else { "Her mango" })
-    expect tab.texts(css(".advice")) == ["4 saplings left."]
+    expect advice(tab) == "4 saplings left."
     expect glow_of_scent_line(tab) < 4
 
     tab.click("Close")
-    expect tab.texts(css(".advice")) == [
-      "4 saplings left. Tap to plant, and draw the bats across. They smell fruit up to the gold line.",
-    ]
+    expect advice(tab) == "4 saplings left. {tapping_advice}"
     expect glow_of_scent_line(tab) > 20
   }
 }
@@ -227,7 +227,7 @@ test "the view zooms, pans without planting, and turns to fit a phone" {
   tab.pointer_up()
   wait(250ms)
   expect color_over(tab, midstream) != before_drag
-  expect tab.texts(css(".advice strong")) == ["4 saplings left."]
+  expect left_in_basket(tab) == "4 saplings left."
 
   tab.press("0")
   tab.resize(500, 800)
@@ -247,20 +247,13 @@ test "the world outlasts a lost GPU, and starting over clears it" {
 
   // The open card is of a tree that the new world won't have.
   tap_over(tab, open_field)
-  expect tab.texts(css(".story h2")) == ["Her fig"]
-  tab.click("Start over")
-  tab.click("New pasture")
+  expect cards(tab) == ["Her fig"]
+  start_over(tab)
   wait(250ms)
   expect not is_mostly(tab, open_field, is_violet)
-  expect tab.texts(css(".advice strong")) == ["6 saplings left."]
+  expect left_in_basket(tab) == "6 saplings left."
   expect not tab.is_checked("Leave it to her")
-  expect tab.count(css(".story")) == 0
-}
-
-// The cross starts in the middle of the land, and each step is 32 meters across or 20 down.
-fn aim_at_her_mango(tab: BrowserTab) {
-  for _ in 0..11 { tab.press("shift+left") }
-  tab.press("shift+up")
+  expect cards(tab).is_empty()
 }
 
 test "someone with only a keyboard can read a tree's card, and plant" {
@@ -268,15 +261,15 @@ test "someone with only a keyboard can read a tree's card, and plant" {
   tab = open_undrawn(1280, 800)
   aim_at_her_mango(tab)
   tab.press("t")
-  expect tab.texts(css(".story h2")) == ["Her mango"]
+  expect cards(tab) == ["Her mango"]
 
   tab.press_in("Guava", "enter")
   for _ in 0..5 { tab.press("shift+right") }
   tab.press("shift+down")
   tab.press("t")
-  expect tab.texts(css(".advice strong")) == ["3 saplings left."]
+  expect left_in_basket(tab) == "3 saplings left."
   tab.press("t")
-  expect tab.texts(css(".story h2")) == ["Her guava"]
+  expect cards(tab) == ["Her guava"]
 }
 
 test "the zoom keys still work after a button has been used" {
@@ -294,11 +287,11 @@ test "keys aim, tap and zoom, whichever control has the focus" {
   aim_at_her_mango(tab)
   for _ in 0..tab.count(css("button, input")) {
     for key in ["tab", "shift+down", "t"] { tab.press(key) }
-    expect tab.texts(css(".story h2")) == ["Her mango"]
+    expect cards(tab) == ["Her mango"]
 
     // The zoom takes the tree from under the cross, so this tap is on grass, and closes the card.
     for key in ["+", "t"] { tab.press(key) }
-    expect tab.count(css(".story")) == 0
+    expect cards(tab).is_empty()
     for key in ["0", "shift+up"] { tab.press(key) }
   }
 }
@@ -307,7 +300,7 @@ test "the key that taps plants nothing until the cross shows, and then plants un
   set_time_limit(12m)
   tab = open_world()
   for key in ["p", "t"] { tab.press(key) }
-  expect tab.texts(css(".advice strong")) == ["4 saplings left."]
+  expect left_in_basket(tab) == "4 saplings left."
 
   for key in ["shift+right", "shift+right", "shift+up", "t"] { tab.press(key) }
   (x, y) = middle_of(tab, css(".cross"))
@@ -315,7 +308,7 @@ test "the key that taps plants nothing until the cross shows, and then plants un
   expect tab.count(css(".cross")) == 0
   tab.pointer_down()
   tab.pointer_up()
-  expect tab.texts(css(".story h2")) == ["Her fig"]
+  expect cards(tab) == ["Her fig"]
 }
 
 test "holding the key that taps is only one tap" {
@@ -324,8 +317,8 @@ test "holding the key that taps is only one tap" {
   for key in ["shift+right", "b"] { tab.press(key) }
   tab.key_down("t")
   tab.key_repeat("t")
-  expect tab.count(css(".story")) == 0
-  expect tab.texts(css(".advice strong")) == ["4 saplings left."]
+  expect cards(tab).is_empty()
+  expect left_in_basket(tab) == "4 saplings left."
 }
 
 test "on a phone that's held sideways, a bat's card leaves most of the land in sight" {
@@ -442,7 +435,7 @@ test "a tapped tree tells where it came from, and stays bright with its family" 
     tree => picking.subject_at(twin, tree.at.point(), Outlook {}, true) is some(:tree(_))
   ) else panic("bats don't hide them all")
   tap_over(tab, child.at)
-  expect tab.texts(css(".story h2")) == ["A wild mango"] and not tab.has_text(css(".story"), "mows")
+  expect cards(tab) == ["A wild mango"] and not tab.has_text(css(".story"), "mows")
 
   tab.click("its parent")
   wait(250ms)
@@ -455,8 +448,8 @@ test "a tapped tree tells where it came from, and stays bright with its family" 
   expect is_mostly(tab, her_fig, color => color.r < 110)
 
   tap_over(tab, open_field)
-  expect tab.count(css(".story")) == 0
-  expect tab.texts(css(".advice strong")) == ["4 saplings left."]
+  expect cards(tab).is_empty()
+  expect left_in_basket(tab) == "4 saplings left."
 }
 
 test "a followed bat shows its round, on its card and on the land" {
@@ -467,7 +460,7 @@ test "a followed bat shows its round, on its card and on the land" {
   tab.click("Pause")
   tab.click("Follow a bat")
   wait(250ms)
-  expect tab.texts(css(".story h2")) == ["Bat {flier.id + 1}, of the west cave"]
+  expect cards(tab) == ["Bat {flier.id + 1}, of the west cave"]
   expect tab.texts(css("[aria-label='Its round'] li")) == List.filled_by(
     flier.memory.kept.size,
     place => "{place + 1} {twin.woods.trees[flier.memory.kept[place]].fruit.name}",
@@ -479,7 +472,7 @@ test "a followed bat shows its round, on its card and on the land" {
   expect brightness(tab, open_field.point()) < 60
 
   tab.press("escape")
-  expect tab.count(css(".story")) == 0
+  expect cards(tab).is_empty()
 }
 
 // It waits a while, for some bat that's trying a change to have eaten two kinds of fruit.
@@ -492,7 +485,7 @@ test "a bat's card lists the seeds inside it, oldest first" {
   for flier in twin.bats.filter(other => other.memory.trial is not none) {
     tab.click("Follow a bat")
     kinds = twin.woods.guts[flier.id].seeds.map(seed => "{seed.fruit.name}")
-    expect tab.texts(css(".story h2")) == ["Bat {flier.id + 1}, of the {flier.home.name} cave"]
+    expect cards(tab) == ["Bat {flier.id + 1}, of the {flier.home.name} cave"]
     expect tab.texts(css("[aria-label='Seeds inside, oldest first'] li")) == kinds
     if kinds != kinds.reversed() { has_seen_an_order = true }
   }
@@ -548,7 +541,7 @@ test "every round can be shown at once, and a paused bat can be tapped" {
 
   flier = twin.bats.first_where(other => other.is_airborne()) else panic("it's night")
   tap_over(tab, Spot.under(flier.flight.at))
-  expect tab.texts(css(".story h2")) == ["Bat {flier.id + 1}, of the west cave"]
+  expect cards(tab) == ["Bat {flier.id + 1}, of the west cave"]
 }
 
 test "ripe fruit, falling seeds and the bats' trails all shine" {

@@ -1,10 +1,11 @@
 import test_tabs { BrowserTab, becomes_true, css, open_tab, wait }
-import ./looking {
-  bat_cards, figures, go_back_to, hurry_to, is_paused_with_nothing_open, left_until_year_five,
-  open_field, readout, saplings,
-}
 import ./page_tests/helpers/opening { open_save, open_undrawn, reopen, save_key }
+import ./page_tests/helpers/pasture { open_field }
 import ./page_tests/helpers/pointing { tap_over }
+import ./page_tests/helpers/reading {
+  bat_cards, figures, is_paused_with_nothing_open, left_in_basket, readout, saplings,
+}
+import ./page_tests/helpers/working { go_back_to, hurry_to, left_until_year_five, start_over }
 import ./rules/land { Spot }
 import ./rules/notes { Notes, hers_until_year_five, play_to }
 import ./rules/saves { two_against_nine }
@@ -20,16 +21,11 @@ fn plant_further_east(tab: BrowserTab) {
   for pressed in ["shift+right", "shift+right", "t"] { tab.press(pressed) }
 }
 
-fn start_over(tab: BrowserTab) {
-  tab.click("Start over")
-  tab.click("New pasture")
-}
-
 fn is_the_opening(tab: BrowserTab) -> Bool {
   figures(tab)[0] == "late summer of year 1"
     and tab.is_visible("Pause")
     and tab.is_checked("Leave it to her")
-    and tab.texts(css(".advice strong")) == ["4 saplings left."]
+    and left_in_basket(tab) == "4 saplings left."
 }
 
 // The figures have to be those of this try.
@@ -101,7 +97,7 @@ test "her plantings are saved once the visitor has gone back, and no news is rep
   tab.click("1×")
   wait(250ms)
   reopen(tab)
-  expect tab.texts(css(".advice strong")) == ["3 saplings left."]
+  expect left_in_basket(tab) == "3 saplings left."
   expect tab.is_checked("Leave it to her") and is_paused_with_nothing_open(tab)
 
   tab.press("n")
@@ -116,17 +112,17 @@ test "a planting, a going back and a switch are each saved at once, and nothing 
   tab = open_undrawn(1280, 800)
   plant_further_east(tab)
   reopen(tab)
-  expect tab.texts(css(".advice strong")) == ["3 saplings left."]
+  expect left_in_basket(tab) == "3 saplings left."
   expect not tab.is_checked("Leave it to her")
 
   go_back_to(tab, 2)
   reopen(tab)
-  expect tab.texts(css(".advice strong")) == ["5 saplings left."]
+  expect left_in_basket(tab) == "5 saplings left."
 
   tab.press("n")
   tab.click("Switch tries")
   reopen(tab)
-  expect tab.texts(css(".advice strong")) == ["3 saplings left."]
+  expect left_in_basket(tab) == "3 saplings left."
   expect tab.browser_messages().is_empty()
 }
 
@@ -139,7 +135,7 @@ test "with the storage full, the page says so once, plays on, goes back, and ask
   wait(10s)
   hurry_to(tab, "Early winter of year 1")
   go_back_to(tab, 4)
-  expect tab.texts(css(".advice strong")) == ["3 saplings left."]
+  expect left_in_basket(tab) == "3 saplings left."
   expect not tab.is_visible(cannot_save)
 
   tab.reload()
@@ -156,7 +152,7 @@ test "the browser stops asking once a save has worked again" {
 
   reopen(tab)
   expect tab.browser_messages().is_empty()
-  expect tab.texts(css(".advice strong")) == ["2 saplings left."]
+  expect left_in_basket(tab) == "2 saplings left."
 }
 
 test "starting over forgets the save, even if the new pasture can't be saved" {
@@ -192,7 +188,7 @@ test "a long wait shows its progress, takes no keys, and can be ended by startin
   start_over(tab)
   wait(5s)
   expect figures(tab)[0] == "early spring of year 1" and tab.count(css(".waiting")) == 0
-  expect tab.texts(css(".advice strong")) == ["6 saplings left."]
+  expect left_in_basket(tab) == "6 saplings left."
 }
 
 test "the question about starting over outlasts the wait" {
@@ -212,9 +208,9 @@ test "two tabs play on separately, and the last to save wins, whole" {
   expect is_the_opening(second)
   go_back_to(second, 1)
   plant_further_east(first)
-  expect second.texts(css(".advice strong")) == ["6 saplings left."]
+  expect left_in_basket(second) == "6 saplings left."
 
   reopen(second)
   expect readout(second) == readout(first)
-  expect second.texts(css(".advice strong")) == ["2 saplings left."]
+  expect left_in_basket(second) == "2 saplings left."
 }

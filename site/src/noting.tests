@@ -1,12 +1,14 @@
 // Tests of the notebook, and of going back, on the page.
 import shading { vec2 }
 import test_tabs { BoundingBox, BrowserTab, TestColor, becomes_true, css, open_tab, wait }
-import ./looking {
-  bat_cards, charted, color_over, figures, go_back_to, hurry_to, is_paused_with_nothing_open,
-  left_until_year_five, readout, saplings, skip,
-}
+import ./page_tests/helpers/looking { color_over, skip }
 import ./page_tests/helpers/opening { open_undrawn }
 import ./page_tests/helpers/pointing { tap_over }
+import ./page_tests/helpers/reading {
+  bat_cards, cards, charted, figures, is_paused_with_nothing_open, left_in_basket, readout,
+  saplings,
+}
+import ./page_tests/helpers/working { go_back_to, hurry_to, left_until_year_five, start_over }
 import ./picture/marks
 import ./rules/fruit { Fruit }
 import ./rules/land { Spot }
@@ -40,7 +42,7 @@ test "the notebook lists her saplings as their cards tell of them, the shade and
   for place, descendants in tab.texts(css(".sapling span")) {
     tab.click(css(".saplings li:nth-child({place + 1}) .sapling"))
     expect tab.count(css("dialog")) == 0
-    expect tab.texts(css(".story h2")) == ["Her {kinds[place]}"]
+    expect cards(tab) == ["Her {kinds[place]}"]
     expect tab.has_text(css(".story"), " and {descendants}.")
     tab.press("n")
     wait(750ms)  // Otherwise the next click could be the second half of this one.
@@ -65,13 +67,12 @@ test "the keyboard opens the notebook and chooses a sapling" {
   tab.press("n")
   expect tab.texts(css(".meetings dd")) == ["not yet"]
   for key in ["tab", "tab", "enter"] { tab.press(key) }
-  expect tab.texts(css(".story h2")) == ["Her mango"]
+  expect cards(tab) == ["Her mango"]
 }
 
 test "an unplanted pasture's notebook says so" {
   tab = open_tab("/")
-  tab.click("Start over")
-  tab.click("New pasture")
+  start_over(tab)
   tab.click("Notebook")
   expect tab.is_visible("Nothing has been planted yet.") and saplings(tab).is_empty()
   expect charted(tab, "current").size == 1
@@ -85,7 +86,7 @@ test "going back, planting nothing, switching, and choosing which try to keep" {
   go_back_to(tab, 3)
   expect is_paused_with_nothing_open(tab) and not tab.is_checked("Leave it to her")
   expect figures(tab)[0] == "early autumn of year 1" and figures(tab)[2..4] == ["2%", "655 m"]
-  expect tab.texts(css(".advice strong")) == ["4 saplings left."]
+  expect left_in_basket(tab) == "4 saplings left."
 
   hurry_to(tab, "Early spring of year 7")
   of_two = figures(tab)
@@ -112,7 +113,7 @@ test "going back, planting nothing, switching, and choosing which try to keep" {
   go_back_to(tab, 9)
   tab.click(css(".offer", showing: "2 saplings"))
   expect is_paused_with_nothing_open(tab) and figures(tab)[0] == "early spring of year 4"
-  expect tab.texts(css(".advice strong")) == ["1 sapling left."]
+  expect left_in_basket(tab) == "1 sapling left."
   tab.press("n")
   expect tab.is_visible("By early spring of year 4: 41% shaded, against 10% on the earlier try.")
 }
@@ -166,7 +167,7 @@ test "back at the start, the nine saplings are hollow marks, and a tap on one pl
   tab.click("Back to the start")
   skip(tab, 10s)
   expect figures(tab) == ["early spring of year 1", "0", "1%", "985 m", "0 of 48"]
-  expect tab.texts(css(".advice strong")) == ["6 saplings left."]
+  expect left_in_basket(tab) == "6 saplings left."
   for planting in nine { expect is_marked(tab, planting.at, planting.fruit) }
 
   palm = nine[2].at
@@ -177,18 +178,18 @@ test "back at the start, the nine saplings are hollow marks, and a tap on one pl
   expect not has_color_of(:palm, color_over(tab, Spot { x: palm.x + 20, y: palm.y }))
   tab.set_gpu_drawing(false)
   tap_over(tab, palm)
-  expect tab.texts(css(".story h2")) == ["Her guava"]
+  expect cards(tab) == ["Her guava"]
 
   go_back_to(tab, 1)
   tab.click(css(".offer", showing: "9 saplings"))
   skip(tab, 250ms)
-  expect tab.texts(css(".advice strong")) == ["6 saplings left."] and is_marked(tab, palm, :palm)
+  expect left_in_basket(tab) == "6 saplings left." and is_marked(tab, palm, :palm)
 }
 
 test "the keyboard can go back, cancel, choose a try to keep, and switch" {
   tab = open_tab("/")
   for key in ["n", "tab", "tab", "tab", "tab", "tab", "enter"] { tab.press(key) }
-  expect tab.texts(css(".advice strong")) == ["5 saplings left."]
+  expect left_in_basket(tab) == "5 saplings left."
   expect not tab.is_checked("Leave it to her")
 
   // Escape only puts the question away.
@@ -197,7 +198,7 @@ test "the keyboard can go back, cancel, choose a try to keep, and switch" {
   tab.press("escape")
   expect tab.count(css("dialog")) == 1 and tab.is_focused("Go back to sapling 1")
   for key in ["enter", "shift+tab", "enter"] { tab.press(key) }
-  expect tab.texts(css(".advice strong")) == ["6 saplings left."]
+  expect left_in_basket(tab) == "6 saplings left."
 
   for key in ["n", "tab", "tab", "enter"] { tab.press(key) }
   expect is_paused_with_nothing_open(tab) and figures(tab)[0] == "late summer of year 1"

@@ -1,27 +1,21 @@
 // Tests of what a tap on the land does, and of when it does nothing. The window is 1280 by 800.
-import json
 import shading { vec2 }
 import test_tabs { BoundingBox, BrowserTab, css, open_tab, wait }
 import extra/gestures
 import ./lens { Lens }
-import ./looking { go_back_to, her_mango, midstream, open_field, saplings }
 import ./page_tests/helpers/opening { open_save, open_undrawn, save_key }
+import ./page_tests/helpers/pasture { her_mango, midstream, open_field }
 import ./page_tests/helpers/pointing { Hand, middle_of, tap_at, tap_over }
+import ./page_tests/helpers/reading {
+  advice, cards, left_in_basket, no_gpu, outcome, saplings, saved_fruits, tapping_advice,
+}
+import ./page_tests/helpers/working { go_back_to }
 import ./rules/land { Spot }
 import ./rules/notes { Notes, hers_until_year_five }
-import ./rules/saves { Save }
+import ./rules/saves
 import ./rules/tries { Try }
 
 with test_tabs
-
-fn left_in_basket(tab: BrowserTab) -> Text { tab.texts(css(".advice strong")).join("") }
-
-fn saved_fruits(tab: BrowserTab) -> List<Text> {
-  saved = json.decode<Save>(tab.stored(:local, save_key) else return [])
-  saved.current.plantings.map(planting => "{planting.fruit.name}")
-}
-
-fn cards(tab: BrowserTab) -> List<Text> { tab.texts(css(".story h2")) }
 
 // ## Which tree
 
@@ -98,11 +92,6 @@ test "a double-click on New pasture leaves it unplanted" {
   tab.double_click("New pasture")
   expect left_in_basket(tab) == "6 saplings left." and saved_fruits(tab).is_empty()
   expect cards(tab).is_empty() and tab.count(css(".toast")) == 0
-}
-
-// All that a tap on the land can change. It plants, is refused, or opens or closes a card.
-fn outcome(tab: BrowserTab) -> List<Text> {
-  tab.texts(css(".advice strong, .story h2, .toast")) + saved_fruits(tab)
 }
 
 // Each part of the page that has buttons, and where they are.
@@ -298,9 +287,6 @@ test "a drag, a pinch and the keyboard all work straight after a click" {
 
 // ## While the land isn't drawn
 
-const advice = "Tap to plant, and draw the bats across. They smell fruit up to the gold line."
-const no_gpu = "This page needs a browser with WebGPU."
-
 // This click is on open ground, and so is the cross.
 fn click_and_press_t(tab: BrowserTab) {
   tap_at(tab, (640.0, 250.0))
@@ -313,7 +299,7 @@ test "without WebGPU, a saved pasture gets no advice on tapping, and a click lea
   open_save(tab, saved)
   click_and_press_t(tab)
   expect tab.stored(:local, save_key) == saved and cards(tab).is_empty()
-  expect tab.is_visible(no_gpu) and tab.texts(css(".advice")) == ["4 saplings left."]
+  expect tab.is_visible(no_gpu) and advice(tab) == "4 saplings left."
 }
 
 test "it's the same while the GPU is lost in a pause, until the land is drawn again" {
@@ -325,7 +311,7 @@ test "it's the same while the GPU is lost in a pause, until the land is drawn ag
   wait(2500ms)
   click_and_press_t(tab)
   expect tab.stored(:local, save_key) == saved and cards(tab).is_empty()
-  expect tab.is_visible(no_gpu) and tab.texts(css(".advice")) == ["4 saplings left."]
+  expect tab.is_visible(no_gpu) and advice(tab) == "4 saplings left."
 
   // A hidden tab gets its GPU back, but no frame.
   tab.hide()
@@ -333,7 +319,7 @@ test "it's the same while the GPU is lost in a pause, until the land is drawn ag
   expect tab.texts(css(".alert, .advice")) == ["4 saplings left."]
   tab.show()
   wait(500ms)
-  expect tab.texts(css(".advice")) == ["4 saplings left. {advice}"]
+  expect advice(tab) == "4 saplings left. {tapping_advice}"
   tap_at(tab, (640.0, 250.0))
   expect saved_fruits(tab) == ["mango", "fig", "fig"]
 }
@@ -374,6 +360,6 @@ test "whenever the page is blank, no tap does anything, on any ground and with a
     }
 
     for _ in 0..12 { tab.press("shift+right") }
-    expect tab.texts(css(".advice")) == ["4 saplings left."]
+    expect advice(tab) == "4 saplings left."
   }
 }

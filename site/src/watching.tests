@@ -4,12 +4,14 @@ import test_tabs { BoundingBox, BrowserTab, css, wait }
 import extra/gestures { Motion }
 import ./clearing { Cover, whole }
 import ./lens { Lens }
-import ./looking {
-  color_over, go_back_to, her_mango, hurry_to, is_gold, is_ringed, is_violet, moonlit_side,
-  open_field, skip, twin_after,
+import ./page_tests/helpers/looking {
+  color_over, is_gold, is_ringed, is_violet, moonlit_side, skip,
 }
 import ./page_tests/helpers/opening { open_undrawn }
+import ./page_tests/helpers/pasture { her_mango, open_field, twin_after }
 import ./page_tests/helpers/pointing { tap_at, tap_over }
+import ./page_tests/helpers/reading { cards }
+import ./page_tests/helpers/working { go_back_to, hurry_to }
 import ./picking
 import ./picture/crowns { Crown }
 import ./picture/scene { Outlook }
@@ -27,7 +29,7 @@ test "on a phone, a bat of the west cave shows between its card and the controls
   (tab, flier) = (open_undrawn(390, 780), twin_after(0).bats[0])
   for key in ["p", "b"] { tab.press(key) }
   skip(tab, 250ms)
-  expect tab.texts(css(".story h2")) == ["Bat 1, of the west cave"]
+  expect cards(tab) == ["Bat 1, of the west cave"]
 
   // A meter is 0.39 pixels, and the bat is looked for all the way down.
   (card, controls) = (tab.bounding_box(css(".story")), tab.bounding_box(css(".controls")))
@@ -163,7 +165,7 @@ test "a tree beside the west cave stays in sight as the phone is turned, and the
   beside =
     trees.min_by(tree => tree.at.squared_distance(land.roost(:west))) else panic("it's a forest")
   tap_over(watch.tab, beside.at)
-  expect watch.tab.texts(css(".story h2")) == ["An old {beside.fruit.name}"]
+  expect cards(watch.tab) == ["An old {beside.fruit.name}"]
   expect not watch.tab.has_text(css(".story"), "mows")
   watch.subject = picking.subject_at(watch.twin, beside.at.point(), Outlook {}, false)
   watch.expect_drawn()
@@ -189,7 +191,7 @@ test "a tree's parent is brought into sight, and the land goes back when the car
   watch.subject = picking.subject_at(watch.twin, child.at.point(), Outlook {}, false)
   watch.pass_frame()
   watch.tab.click("its parent")
-  expect watch.tab.texts(css(".story h2")) == ["Her mango"]
+  expect cards(watch.tab) == ["Her mango"]
   watch.subject = :tree(mango)
   watch.expect_drawn()
 
