@@ -1,15 +1,16 @@
+// Tests of saving the pasture in the browser, and of reopening it.
 import test_tabs { BrowserTab, becomes_true, css, open_tab, wait }
-import ./page_tests/helpers/opening { open_save, open_undrawn, reopen, save_key }
-import ./page_tests/helpers/pasture { open_field }
-import ./page_tests/helpers/pointing { tap_over }
-import ./page_tests/helpers/reading {
+import ../rules/land { Spot }
+import ../rules/notes { Notes, hers_until_year_five, play_to }
+import ../rules/saves { two_against_nine }
+import ../rules/woods
+import ./helpers/opening { open_save, open_undrawn, reopen, save_key }
+import ./helpers/pasture { open_field }
+import ./helpers/pointing { tap_over }
+import ./helpers/reading {
   bat_cards, figures, is_paused_with_nothing_open, left_in_basket, readout, saplings,
 }
-import ./page_tests/helpers/working { go_back_to, hurry_to, left_until_year_five, start_over }
-import ./rules/land { Spot }
-import ./rules/notes { Notes, hers_until_year_five, play_to }
-import ./rules/saves { two_against_nine }
-import ./rules/woods
+import ./helpers/working { go_back_to, hurry_to, left_until_year_five, start_over }
 
 with test_tabs
 

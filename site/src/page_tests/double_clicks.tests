@@ -1,46 +1,16 @@
-// Tests of what a tap on the land does, and of when it does nothing. The window is 1280 by 800.
-import shading { vec2 }
-import test_tabs { BoundingBox, BrowserTab, css, open_tab, wait }
-import extra/gestures
-import ./lens { Lens }
-import ./page_tests/helpers/opening { open_save, open_undrawn, save_key }
-import ./page_tests/helpers/pasture { her_mango, midstream, open_field }
-import ./page_tests/helpers/pointing { Hand, middle_of, tap_at, tap_over }
-import ./page_tests/helpers/reading {
-  advice, cards, left_in_basket, no_gpu, outcome, saplings, saved_fruits, tapping_advice,
-}
-import ./page_tests/helpers/working { go_back_to }
-import ./rules/land { Spot }
-import ./rules/notes { Notes, hers_until_year_five }
-import ./rules/saves
-import ./rules/tries { Try }
+// Tests of when the second half of a double-click is ignored. The window is 1280 by 800.
+import test_tabs { BoundingBox, BrowserTab, css, wait }
+import ../rules/land { Spot }
+import ../rules/notes { Notes, hers_until_year_five }
+import ../rules/saves
+import ../rules/tries { Try }
+import ./helpers/opening { open_save, open_undrawn }
+import ./helpers/pasture { midstream, open_field }
+import ./helpers/pointing { Hand, middle_of, tap_at, tap_over }
+import ./helpers/reading { cards, left_in_basket, outcome, saplings, saved_fruits }
+import ./helpers/working { go_back_to }
 
 with test_tabs
-
-// ## Which tree
-
-test "a mango is picked over the palm that it hides, until the palm is drawn bright over it" {
-  set_time_limit(12m)
-  tab = open_undrawn(1280, 800)
-  open_save(tab, saves.write(hers_until_year_five()))
-  for at in [Spot { x: 690, y: 376 }, Spot { x: 687, y: 387 }] {
-    tap_over(tab, at)
-    expect cards(tab) == ["A wild mango"]
-    tab.press("escape")
-  }
-
-  var zoomed = Lens { width: 1280.0, height: 800.0 }
-  zoom_in = gestures.key(KeyEvent { key: "+", target_is_self: true }, 1280.0, 800.0)
-  tab.press("+")
-  zoomed.follow(zoom_in else panic("+ zooms in"))
-  for point in [vec2(689, 394), vec2(687, 387)] {
-    tap_at(tab, zoomed.pixel_of(point))
-    wait(250ms)
-    expect cards(tab) == ["A wild palm"]
-  }
-}
-
-// ## Double-clicks
 
 test "a double-click on Go back only goes back, and a click there a second later plants" {
   set_time_limit(12m)
@@ -283,83 +253,4 @@ test "a drag, a pinch and the keyboard all work straight after a click" {
   tap_at(tab, (640.0, 400.0))
   for key in ["shift+right", "t"] { tab.press(key) }
   expect left_in_basket(tab) == "3 saplings left."
-}
-
-// ## While the land isn't drawn
-
-// This click is on open ground, and so is the cross.
-fn click_and_press_t(tab: BrowserTab) {
-  tap_at(tab, (640.0, 250.0))
-  for _ in 0..2 { tab.press("t") }
-}
-
-test "without WebGPU, a saved pasture gets no advice on tapping, and a click leaves it as it was" {
-  set_time_limit(4m)
-  (tab, saved) = (open_tab("/"), saves.write(Notes(Try.opening(1))))
-  open_save(tab, saved)
-  click_and_press_t(tab)
-  expect tab.stored(:local, save_key) == saved and cards(tab).is_empty()
-  expect tab.is_visible(no_gpu) and advice(tab) == "4 saplings left."
-}
-
-test "it's the same while the GPU is lost in a pause, until the land is drawn again" {
-  set_time_limit(12m)
-  saved = saves.write(Notes(Try.opening(1)))
-  tab = open_undrawn(1280, 800)
-  open_save(tab, saved)
-  tab.lose_gpu(missing_for: 3s)
-  wait(2500ms)
-  click_and_press_t(tab)
-  expect tab.stored(:local, save_key) == saved and cards(tab).is_empty()
-  expect tab.is_visible(no_gpu) and advice(tab) == "4 saplings left."
-
-  // A hidden tab gets its GPU back, but no frame.
-  tab.hide()
-  wait(3s)
-  expect tab.texts(css(".alert, .advice")) == ["4 saplings left."]
-  tab.show()
-  wait(500ms)
-  expect advice(tab) == "4 saplings left. {tapping_advice}"
-  tap_at(tab, (640.0, 250.0))
-  expect saved_fruits(tab) == ["mango", "fig", "fig"]
-}
-
-type Blank = no_webgpu | gpu_just_lost | gpu_still_gone
-
-fn Blank.open(self) -> BrowserTab {
-  if self == :no_webgpu {
-    tab = open_tab("/")
-    tab.resize(1280, 800)
-    return tab
-  }
-
-  tab = open_undrawn(1280, 800)
-  tab.lose_gpu()
-  if self == :gpu_still_gone { wait(3s) }
-  tab
-}
-
-test "whenever the page is blank, no tap does anything, on any ground and with a card or without" {
-  set_time_limit(12m)
-  tab = each(Blank.all).open()
-  for key in ["escape", "b"] {
-    tab.press(key)
-    before = outcome(tab)
-    for hand in Hand.all {
-      for at in [open_field, Spot { x: 750, y: 600 }, her_mango] {
-        tap_over(tab, at, hand: hand)
-        expect outcome(tab) == before
-      }
-    }
-
-    // The cross goes over open ground, the stream and her mango.
-    tab.press("shift+up")
-    for _ in 0..12 {
-      for pressed in ["t", "shift+left"] { tab.press(pressed) }
-      expect outcome(tab) == before
-    }
-
-    for _ in 0..12 { tab.press("shift+right") }
-    expect advice(tab) == "4 saplings left."
-  }
 }

@@ -1,18 +1,18 @@
 // Tests of the notebook, and of going back, on the page.
 import shading { vec2 }
 import test_tabs { BoundingBox, BrowserTab, TestColor, becomes_true, css, open_tab, wait }
-import ./page_tests/helpers/looking { color_over, skip }
-import ./page_tests/helpers/opening { open_undrawn }
-import ./page_tests/helpers/pointing { tap_over }
-import ./page_tests/helpers/reading {
+import ../picture/marks
+import ../rules/fruit { Fruit }
+import ../rules/land { Spot }
+import ../rules/notes { hers_until_year_five }
+import ./helpers/looking { color_over, skip }
+import ./helpers/opening { open_undrawn }
+import ./helpers/pointing { tap_over }
+import ./helpers/reading {
   bat_cards, cards, charted, figures, is_paused_with_nothing_open, left_in_basket, readout,
   saplings,
 }
-import ./page_tests/helpers/working { go_back_to, hurry_to, left_until_year_five, start_over }
-import ./picture/marks
-import ./rules/fruit { Fruit }
-import ./rules/land { Spot }
-import ./rules/notes { hers_until_year_five }
+import ./helpers/working { go_back_to, hurry_to, left_until_year_five, start_over }
 
 with test_tabs
 

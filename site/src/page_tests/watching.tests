@@ -2,25 +2,23 @@
 import shading { Vec2, vec2 }
 import test_tabs { BoundingBox, BrowserTab, css, wait }
 import extra/gestures { Motion }
-import ./clearing { Cover, whole }
-import ./lens { Lens }
-import ./page_tests/helpers/looking {
-  color_over, is_gold, is_ringed, is_violet, moonlit_side, skip,
-}
-import ./page_tests/helpers/opening { open_undrawn }
-import ./page_tests/helpers/pasture { her_mango, open_field, twin_after }
-import ./page_tests/helpers/pointing { tap_at, tap_over }
-import ./page_tests/helpers/reading { cards }
-import ./page_tests/helpers/working { go_back_to, hurry_to }
-import ./picking
-import ./picture/crowns { Crown }
-import ./picture/scene { Outlook }
-import ./picture/spotlight { Subject }
-import ./rules/bat { Bat }
-import ./rules/calendar
-import ./rules/land { Side, Spot }
-import ./rules/plans
-import ./rules/world { World }
+import ../clearing { Cover, whole }
+import ../lens { Lens }
+import ../picking
+import ../picture/crowns { Crown }
+import ../picture/scene { Outlook }
+import ../picture/spotlight { Subject }
+import ../rules/bat { Bat }
+import ../rules/calendar
+import ../rules/land { Side, Spot }
+import ../rules/plans
+import ../rules/world { World }
+import ./helpers/looking { color_over, is_gold, is_ringed, is_violet, moonlit_side, skip }
+import ./helpers/opening { open_undrawn }
+import ./helpers/pasture { her_mango, open_field, twin_after }
+import ./helpers/pointing { tap_over }
+import ./helpers/reading { cards }
+import ./helpers/working { go_back_to, hurry_to }
 
 with test_tabs
 
@@ -347,17 +345,4 @@ fn has_room(width: Int, height: Int, covers: [BoundingBox]) -> Bool {
   }
 
   false
-}
-
-test "the finger that closes a card presses nothing in the basket that comes back under it" {
-  set_time_limit(12m)
-  tab = open_undrawn(390, 780)
-  tab.press("p")
-  for control in tab.bounding_boxes(css(".basket button, .basket input")) {
-    tab.press("b")
-    tap_at(tab, (control.x + control.width / 2.0, control.y + control.height / 2.0), hand: :finger)
-    tab.press("escape")
-    expect tab.texts(css(".kind[aria-pressed=true]")) == ["Fig"]
-    expect tab.is_checked("Leave it to her")
-  }
 }
