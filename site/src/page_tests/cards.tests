@@ -3,6 +3,7 @@ import test_tabs { BrowserTab, css, wait }
 import ../picking
 import ../picture/scene { Outlook }
 import ../rules/bat { Bat }
+import ../rules/land { Spot }
 import ../rules/tries { Try }
 import ../rules/woods
 import ./helpers/looking { brightness, color_over, is_mostly, skip }
@@ -38,6 +39,48 @@ test "a tapped tree tells where it came from, and stays bright with its family" 
   tap_over(tab, open_field)
   expect cards(tab).is_empty()
   expect left_in_basket(tab) == "4 saplings left."
+}
+
+test "a seedling's card names the bat that brought it, and leads to its parent" {
+  set_time_limit(12m)
+  tab = open_undrawn(1280, 800)
+  tab.click("Pause")
+  tap_over(tab, Spot { x: 1273, y: 333 })
+  expect cards(tab) == ["A wild fig"]
+  expect tab.texts(css(".story p")) == [
+    "Bat 47 ate from its parent and dropped the seed here in late spring of year 1.",
+    "It's too young to bear.",
+  ]
+
+  tab.click("its parent")
+  expect cards(tab) == ["Her fig"]
+}
+
+test "an old tree's card says that it was there first" {
+  set_time_limit(12m)
+  tab = open_undrawn(1280, 800)
+  tab.click("Pause")
+  tap_over(tab, Spot { x: 100, y: 780 })
+  expect cards(tab) == ["An old guava"]
+  expect tab.is_visible("It stood here before the pasture was cleared.")
+}
+
+test "a bat's card follows it through its first night" {
+  set_time_limit(12m)
+  tab = open_undrawn(1280, 800)
+  tab.press("n")
+  tab.click("Back to the start")
+  tab.press("b")
+  expect cards(tab) == ["Bat 1, of the west cave"]
+  expect tab.texts(css("[aria-label='Its round'] li")) == ["1 fig", "2 palm", "3 fig"]
+  doings = css(".tonight, .lesson")
+  expect tab.texts(doings) == ["It's asleep."]
+
+  tab.click("1×")
+  wait(2s)
+  expect tab.texts(doings) == ["Tonight it keeps to that round."]
+  wait(11s)
+  expect tab.texts(doings) == ["It's asleep.", "Its last flight gave 0.4 fruits a km."]
 }
 
 test "a followed bat shows its round, on its card and on the land" {

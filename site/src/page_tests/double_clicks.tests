@@ -254,3 +254,11 @@ test "a drag, a pinch and the keyboard all work straight after a click" {
   for key in ["shift+right", "t"] { tab.press(key) }
   expect left_in_basket(tab) == "3 saplings left."
 }
+
+test "a button that picks no tree takes both halves, so Follow a bat moves on by two" {
+  set_time_limit(12m)
+  tab = open_undrawn(1280, 800)
+  tab.click("Pause")
+  tab.double_click("Follow a bat")
+  expect cards(tab) == ["Bat 2, of the west cave"]
+}

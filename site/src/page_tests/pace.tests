@@ -1,8 +1,8 @@
 // Tests of how time passes on the page, and of the figures and the news that come with it.
-import test_tabs { becomes_true, css, open_blank_tab }
+import test_tabs { becomes_true, css, open_blank_tab, open_tab, wait }
 import ../rules/survey { Survey }
 import ./helpers/looking { color_over, skip }
-import ./helpers/opening { open_world }
+import ./helpers/opening { open_undrawn, open_world }
 import ./helpers/pasture { open_field, twin_after }
 
 with test_tabs
@@ -54,4 +54,41 @@ test "someone who only watches sees her plant, and is told when the forests meet
   expect becomes_true(3s, () => tab.is_visible("The restorer has planted a palm."))
   expect becomes_true(35s, () => tab.texts(css(".progress dd"))[2] == "none")
   expect tab.has_text(css(".toasts"), "The two forests have met.")
+}
+
+test "F and S each change the pace by a step as far as it goes, and F ends a pause" {
+  tab = open_tab("/")
+  chosen = css(".controls [aria-pressed=true]")
+  paces = ["f", "f", "f", "s", "s", "s"].map(key => {
+    tab.press(key)
+    tab.texts(chosen).join("")
+  })
+
+  expect paces == ["4×", "16×", "16×", "4×", "1×", "1×"]
+
+  tab.press("p")
+  expect tab.is_visible("Play")
+  tab.press("f")
+  expect tab.is_visible("Pause") and tab.texts(chosen) == ["4×"]
+}
+
+// README.md gives this as its example.
+test "in 26 seconds at the fastest pace, a bat crosses, the forests meet and half is shaded" {
+  set_time_limit(12m)
+  tab = open_undrawn(1280, 800)
+  tab.click("16×")
+  var news = List<Text>()
+  for _ in 0..26 {
+    wait(1s)
+    for toast in tab.texts(css(".toast")) {
+      message = toast.strip_suffix(" ×") else panic("it ends with its button")
+      if not message.starts_with("The restorer has planted") { news.push_unique(message) }
+    }
+  }
+
+  expect news == [
+    "A bat has made the far bank part of its round.",
+    "The two forests have met. A squirrel could cross without touching the ground.",
+    "Half of the pasture is in the shade of trees.",
+  ]
 }

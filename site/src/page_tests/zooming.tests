@@ -1,10 +1,12 @@
 // Tests of zooming and dragging the view.
-import test_tabs { wait }
+import test_tabs { css, wait }
+import ../rules/fruit { Fruit }
+import ../rules/land { Spot }
 import ./helpers/looking { color_over, is_gold, is_mostly, is_violet }
-import ./helpers/opening { open_world }
+import ./helpers/opening { open_undrawn, open_world }
 import ./helpers/pasture { her_fig, her_mango, midstream, open_field }
-import ./helpers/pointing { point_over }
-import ./helpers/reading { left_in_basket }
+import ./helpers/pointing { point_over, tap_at }
+import ./helpers/reading { cards, left_in_basket, saved_plantings }
 
 with test_tabs
 
@@ -30,4 +32,21 @@ test "the view zooms, pans without planting, and turns to fit a phone" {
   tab.resize(500, 800)
   wait(250ms)
   expect is_mostly(tab, her_fig, is_violet)
+}
+
+test "the wheel zooms in on the pointer, and out as far as the whole land" {
+  set_time_limit(12m)
+  (tab, zooms_out) = (open_undrawn(1280, 800), each(false, true))
+  tab.click("Pause")
+  tab.scroll_by(css("canvas"), 0.0, -300.0)
+  if zooms_out { tab.scroll_by(css("canvas"), 0.0, 900.0) }
+
+  // This is where her mango is while the whole land shows.
+  tap_at(tab, (360.0, 376.0))
+  if zooms_out {
+    expect cards(tab) == ["Her mango"]
+  } else {
+    expect saved_plantings(tab)[2..].map(planted => (planted.fruit, planted.at))
+      == [(Fruit.fig, Spot { x: 541, y: 478 })]
+  }
 }

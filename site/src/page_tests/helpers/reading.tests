@@ -2,6 +2,7 @@
 import json
 import test_tabs { BrowserTab, css }
 import ../../rules/saves { Save }
+import ../../rules/tries { Planting }
 import ./opening { save_key }
 
 pub const no_gpu = "This page needs a browser with WebGPU."
@@ -38,9 +39,12 @@ pub fn bat_cards(tab: BrowserTab) -> List<Text> {
   told
 }
 
+pub fn saved_plantings(tab: BrowserTab) -> List<Planting> {
+  json.decode<Save>(tab.stored(:local, save_key) else return []).current.plantings
+}
+
 pub fn saved_fruits(tab: BrowserTab) -> List<Text> {
-  saved = json.decode<Save>(tab.stored(:local, save_key) else return [])
-  saved.current.plantings.map(planting => "{planting.fruit.name}")
+  saved_plantings(tab).map(planting => "{planting.fruit.name}")
 }
 
 // All that a tap on the land can change. It plants, is refused, or opens or closes a card.
