@@ -56,7 +56,7 @@ task play {
     if visit.watched is not none { await next_draw() }
     if visit.watched is some(subject) { visit.keep_in_sight(subject, stage.covers()) }
     graphics.resize_to_display(canvas)
-    scene.draw(canvas, visit.pasture, visit.tried.marks(), visit.outlook)
+    scene.draw(canvas, visit.pasture, visit.her_notes.marks(), visit.outlook)
     visit.set_land_drawn(true)
   }
 }

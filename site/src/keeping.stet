@@ -7,19 +7,13 @@ import ./rules/saves
 
 const key = "pasture"
 
-// Someone who has only watched has nothing to keep.
-var is_wanted = false
 var is_unsaved = false
 var has_warned = false
 
 pub fn load() -> Text? { Storage.get(:local, key) }
 
-// From now on, this visit's pasture is kept.
-pub fn begin() { @is_wanted = true }
-
-pub fn save(tried: Notes) {
-  if not @is_wanted { return }
-  @is_unsaved = not Storage.set(:local, key, saves.write(tried))
+pub fn save(her_notes: Notes) {
+  @is_unsaved = not Storage.set(:local, key, saves.write(her_notes))
   if not @is_unsaved or @has_warned { return }
   @has_warned = true
   toasts.show("This browser can't save the pasture.", kind: :warning, duration: 9s)

@@ -26,14 +26,18 @@ pub table Pace | speed: Int | daylight: F32 {
 
 pub var pace = Pace.nights
 pub var is_paused = Window.matches_media("(prefers-reduced-motion: reduce)")
-pub var tried = Notes(Try.opening(1))
+pub var her_notes = Notes(Try.opening(1))
 pub var outlook = Outlook {}
-pub live pasture = @tried.current.now.pasture
-pub live progress = @tried.current.now.latest_survey()
+pub live has_card = @outlook.has_card()
+pub live pasture = @her_notes.current.now.pasture
+pub live progress = @her_notes.current.now.latest_survey()
 pub live saplings_left = @pasture.woods.saplings_left(@pasture.night())
-pub live has_more_to_plant = @tried.current.plantings.size < woods.most_saplings
-pub live is_left_to_her = @tried.current.is_left_to_her
+pub live has_more_to_plant = @her_notes.current.plantings.size < woods.most_saplings
+pub live is_left_to_her = @her_notes.current.is_left_to_her
 pub var shows_notebook = false
+
+// Someone who has only watched has nothing to save.
+var is_worth_saving = false
 
 // A saved pasture has to be grown again before it can be shown.
 pub var is_reopening = keeping.load() is not none
@@ -77,17 +81,17 @@ pub fn pass_time(frame_seconds: F64) {
 }
 
 fn step() {
-  planted = @tried.play()
-  is_dusk = @tried.current.now.is_dusk()
-  @outlook.trails.extend(@tried.current.now.pasture)
+  planted = @her_notes.play()
+  is_dusk = @her_notes.current.now.is_dusk()
+  @outlook.trails.extend(@her_notes.current.now.pasture)
   if planted is some(kind) { toasts.show("The restorer has planted a {kind.name}.") }
   if is_dusk {
-    for milestone in @tried.current.now.news() {
+    for milestone in @her_notes.current.now.news() {
       toasts.show(milestone.news, kind: :success, duration: 9s)
     }
   }
 
-  if is_dusk or planted is not none { keeping.save(@tried) }
+  if @is_worth_saving and (is_dusk or planted is not none) { keeping.save(@her_notes) }
 }
 
 pub fn set_land_drawn(is_drawn: Bool) { @is_land_drawn = is_drawn }
@@ -98,19 +102,19 @@ pub fn set_pace(chosen: Pace) { (@pace, @is_paused) = (chosen, false) }
 
 // This time nothing has been planted, so every sapling is the visitor's to place.
 pub fn start_over() {
-  @tried = Notes(Try(Random.below(1_000_000)))
+  @her_notes = Notes(Try(Random.below(1_000_000)))
   @outlook = Outlook {}
   (@pace, @is_reopening) = (:nights, false)
   keeping.forget()
-  keep()
+  save_from_now_on()
 }
 
 // ## Keeping the pasture
 
-// The visitor has had a hand in this pasture.
-fn keep() {
-  keeping.begin()
-  keeping.save(@tried)
+// The visitor has just had a hand in this pasture.
+fn save_from_now_on() {
+  @is_worth_saving = true
+  keeping.save(@her_notes)
 }
 
 task reopen {
@@ -128,8 +132,8 @@ fn regrow(saved: Str) {
   var regrowth = Regrowth(saved)
   loop {
     if regrowth.advance() is some(whole) {
-      @tried = whole
-      keeping.begin()
+      @her_notes = whole
+      @is_worth_saving = true
       return arrive()
     }
 
@@ -145,15 +149,15 @@ pub fn open_notebook() { @shows_notebook = true }
 pub fn close_notebook() { @shows_notebook = false }
 
 pub fn go_back(to: Bookmark, kept: Keep) {
-  @tried.go_back(to, kept)
+  @her_notes.go_back(to, kept)
   arrive()
-  keep()
+  save_from_now_on()
 }
 
 pub fn switch_tries() {
-  @tried.switch()
+  @her_notes.switch()
   arrive()
-  keep()
+  save_from_now_on()
 }
 
 // The pasture has been put at another moment, where the last one's card and trails don't belong.
@@ -166,7 +170,7 @@ fn arrive() {
 // ## The pointer
 
 pub fn move_view(motion: Motion) {
-  if @outlook.subject is none { @outlook.lens.follow(motion) } else { @outlook.lens.roam(motion) }
+  if @has_card { @outlook.lens.roam(motion) } else { @outlook.lens.follow(motion) }
   @has_moved_since_pick = true
 }
 
@@ -183,7 +187,7 @@ fn subject_at(x: F64, y: F64) -> Subject? {
 
 // A tap on open ground plants only if no card is open, so that closing one can't waste a sapling.
 fn planting_spot(x: F64, y: F64) -> Spot? {
-  if @outlook.subject is none and subject_at(x, y) is none { spot_at(x, y) } else { none }
+  if not @has_card and subject_at(x, y) is none { spot_at(x, y) } else { none }
 }
 
 pub fn hover(x: F64, y: F64) { (@pointer, @cross) = ((x, y), none) }
@@ -237,13 +241,13 @@ pub fn choose(kind: Fruit) {
   pick(none)
 }
 
-pub fn leave_to_her(is_left: Bool) { @tried.leave_to_her(is_left) }
+pub fn leave_to_her(is_left: Bool) { @her_notes.leave_to_her(is_left) }
 
 // The visitor's sapling takes the planting over from her. If it can't go there, this says why.
 fn plant(at: Spot) {
-  @tried.plant(at, @outlook.sapling) catch refusal { return toasts.show(excuse_for(refusal)) }
+  @her_notes.plant(at, @outlook.sapling) catch refusal { return toasts.show(excuse_for(refusal)) }
   leave_to_her(false)
-  keep()
+  save_from_now_on()
 }
 
 table excuse_for(refusal: Refusal) -> Str {

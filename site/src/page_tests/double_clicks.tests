@@ -105,7 +105,7 @@ test "whichever button is clicked or tapped, the land beside it ignores the next
   open_save(tab, saved)
   screen.bring_up(tab, wild.at)
   buttons = tab.bounding_boxes(css("{screen.holder} :is(button, label)"))
-  var tried = 0
+  var buttons_tested = 0
   for place, button in buttons {
     if place > 0 {
       open_save(tab, saved)
@@ -129,10 +129,10 @@ test "whichever button is clicked or tapped, the land beside it ignores the next
     wait(750ms)
     tap_at(tab, (below.x, below.y), hand: hand)
     expect outcome(tab) != before
-    tried += 1
+    buttons_tested += 1
   }
 
-  expect tried > 0
+  expect buttons_tested > 0
 }
 
 test "a double-click outside the notebook or the help only closes it" {

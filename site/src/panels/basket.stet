@@ -10,7 +10,7 @@ pub view Basket() {
     <p class="advice">
       if visit.saplings_left > 0 {
         <strong>"{visit.saplings_left.with_noun("sapling", "saplings")} left. "</strong>
-        if visit.is_land_drawn and visit.outlook.subject is none {
+        if visit.is_land_drawn and not visit.has_card {
           "Tap to plant, and draw the bats across. They smell fruit up to the gold line."
         }
       } else {

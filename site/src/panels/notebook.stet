@@ -14,7 +14,7 @@ pub view Notebook() {
   var going_to: Bookmark? = none
 
   fn ask_to_go_back(to: Bookmark) {
-    if visit.tried.earlier is none { visit.go_back(to, :current) } else { @going_to = to }
+    if visit.her_notes.earlier is none { visit.go_back(to, :current) } else { @going_to = to }
   }
 
   <dialog.Dialog class="notebook" aria-label="Notebook" on.close={visit.close_notebook()}>
@@ -30,24 +30,24 @@ pub view Notebook() {
     </header>
     <Results/>
     <section aria-label="Her saplings">
-      if visit.tried.current.plantings.is_empty() {
+      if visit.her_notes.current.plantings.is_empty() {
         <p class="muted">"Nothing has been planted yet."</p>
       }
       <ol class="saplings">
-        for place, tree in visit.tried.current.saplings() key place {
+        for place, tree in visit.her_notes.current.saplings() key place {
           <Sapling place={place} id={tree} on.go_back={ask_to_go_back(:before(place))}/>
         }
       </ol>
       <button class="small" on.click={ask_to_go_back(:start)}>"Back to the start"</button>
     </section>
   </dialog.Dialog>
-  if @going_to is some(to) and visit.tried.earlier is some(earlier) {
+  if @going_to is some(to) and visit.her_notes.earlier is some(earlier) {
     <dialog.AlertDialog class="keeping" aria-label="Which try to keep" on.close={@going_to = none}>
       <h2>"Which try do you want to keep?"</h2>
       <p>"The notebook has room for one earlier try. The other will be forgotten."</p>
       <Offer
         label="Keep this try"
-        offered={visit.tried.current}
+        offered={visit.her_notes.current}
         on.keep={visit.go_back(to, :current)}
       />
       <Offer label="Keep the earlier try" offered={earlier} on.keep={visit.go_back(to, :earlier)}/>
@@ -57,17 +57,17 @@ pub view Notebook() {
 }
 
 view Results() {
-  live current = visit.tried.current
+  live current = visit.her_notes.current
 
   <section aria-label="Results">
-    <Chart current={@current.now.surveys} earlier={visit.tried.earlier?.now.surveys else []}/>
+    <Chart current={@current.now.surveys} earlier={visit.her_notes.earlier?.now.surveys else []}/>
     <dl class="meetings">
       <div><dt>"The forests met"</dt><dd>{meeting_of(@current)}</dd></div>
-      if visit.tried.earlier is some(earlier) {
+      if visit.her_notes.earlier is some(earlier) {
         <div><dt>"On the earlier try"</dt><dd>{meeting_of(earlier)}</dd></div>
       }
     </dl>
-    if visit.tried.comparison() is some(compared) {
+    if visit.her_notes.comparison() is some(compared) {
       <p class="comparison">{describe(compared)}</p>
       <button class="small" on.click={visit.switch_tries()}>"Switch tries"</button>
     }

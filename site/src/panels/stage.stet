@@ -18,9 +18,9 @@ fn press(event: PointerEvent) {
 
 fn lift(event: PointerEvent) {
   if not @pointers.lift(event) or double_clicks.is_second_half { return }
-  had_card = visit.outlook.subject is not none
+  had_card = visit.has_card
   visit.tap(event.x, event.y)
-  if had_card and visit.outlook.subject is none { double_clicks.note_first_half(event) }
+  if had_card and not visit.has_card { double_clicks.note_first_half(event) }
 }
 
 fn move(event: PointerEvent) {

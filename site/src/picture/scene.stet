@@ -36,6 +36,9 @@ pub data Outlook {
   shows_rounds: Bool = false,
 }
 
+// A card is open for as long as a bat or a tree is picked, and a tap doesn't plant then.
+pub fn Outlook.has_card(self) -> Bool { @subject is not none }
+
 pub fn draw(canvas: HTMLCanvasElement, shown: World, marked: [Planting], outlook: Outlook) {
   var frame = Frame(canvas)
   (camera, is_tall) = (outlook.lens.camera(), outlook.lens.is_tall())
@@ -43,7 +46,7 @@ pub fn draw(canvas: HTMLCanvasElement, shown: World, marked: [Planting], outlook
   light = Sky(shown.tick, F32(outlook.seconds), outlook.daylight, camera.size.x / F32(width))
   trees = gpu.Buffer.of(crowns.of_trees(shown.woods.trees, shown.tick))
   shelter = draw_shelter(edit frame, camera, trees)
-  can_plant = shown.woods.saplings_left(shown.night()) > 0 and outlook.subject is none
+  can_plant = shown.woods.saplings_left(shown.night()) > 0 and not outlook.has_card()
   range =
     planting.draw_range(edit frame, camera, if can_plant { shown.stops() } else { List<Spot>() })
 
@@ -173,7 +176,7 @@ fn glows_in_the_air(shown: World, outlook: Outlook) -> Glows {
   if outlook.shows_rounds { spotlight.add_all_rounds(edit lights, shown) }
   outlook.trails.add_to(edit lights, shown.tick)
   outlook.walker.add_lamps(edit lights)
-  if outlook.subject is none { outlook.walker.add_scent(edit lights) }
+  if not outlook.has_card() { outlook.walker.add_scent(edit lights) }
   if outlook.planting_spot is some(at) {
     planting.add_preview(edit lights, shown, at, outlook.sapling)
   }

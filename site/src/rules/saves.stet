@@ -27,11 +27,11 @@ fn Recipe.of(saved: Try) -> Recipe {
   }
 }
 
-pub fn Save.of(tried: Notes) -> Save {
+pub fn Save.of(her_notes: Notes) -> Save {
   Save {
-    seed: tried.current.seed,
-    current: Recipe.of(tried.current),
-    earlier: tried.earlier.map(other => Recipe.of(other)),
+    seed: her_notes.current.seed,
+    current: Recipe.of(her_notes.current),
+    earlier: her_notes.earlier.map(other => Recipe.of(other)),
   }
 }
 
@@ -51,10 +51,10 @@ spec fn is_alike(one: Try, other: Try) -> Bool {
     and one.is_left_to_her == other.is_left_to_her
 }
 
-pub fn write(tried: Notes) -> Text {
-  claim json.try_decode<Save>(result) == Save.of(tried)
+pub fn write(her_notes: Notes) -> Text {
+  claim json.try_decode<Save>(result) == Save.of(her_notes)
 
-  json.encode(Save.of(tried))
+  json.encode(Save.of(her_notes))
 }
 
 // The save can't be read, or has a sapling or some mowing that couldn't have been there and then.

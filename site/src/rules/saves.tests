@@ -6,7 +6,7 @@ import ./notes { Keep, hers_until_year_five, is_same, play_to }
 fn reopen(text: Str) -> Notes {
   var regrowth = Regrowth(text), percent = 0
   loop {
-    if regrowth.advance() is some(tried) { return tried }
+    if regrowth.advance() is some(whole) { return whole }
     expect percent <= regrowth.percent_done() <= 100
     percent = regrowth.percent_done()
   }
