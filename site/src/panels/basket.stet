@@ -1,7 +1,9 @@
 // The restorer's basket of saplings, and the choice of which kind to plant next.
 import ../rules/calendar { Season }
 import ../rules/fruit { Fruit }
-import ../visit
+import ../state/aiming
+import ../state/viewing
+import ../state/visit
 
 pub view Basket() {
   live season = calendar.season_of(visit.pasture.night())
@@ -10,7 +12,7 @@ pub view Basket() {
     <p class="advice">
       if visit.saplings_left > 0 {
         <strong>"{visit.saplings_left.with_noun("sapling", "saplings")} left. "</strong>
-        if visit.is_land_drawn and not visit.has_card {
+        if aiming.is_land_drawn and not viewing.has_card {
           "Tap to plant, and draw the bats across. They smell fruit up to the gold line."
         }
       } else {
@@ -36,9 +38,9 @@ pub view Basket() {
 view Kind(kind: Fruit, now: Season) {
   <button
     class="plain kind fruit-{kind.name}"
-    aria-pressed={visit.outlook.sapling == kind}
+    aria-pressed={viewing.outlook.sapling == kind}
     data-tip={habits_of(kind)}
-    on.click={visit.choose(kind)}
+    on.click={viewing.choose_sapling(kind)}
   >
     {kind.title}
     <span class="year" aria-hidden="true">

@@ -4,7 +4,7 @@ import ../rules/changes { Change }
 import ../rules/fruit { Fruit }
 import ../rules/memory { Lesson, Yield }
 import ../rules/woods { Tree }
-import ../visit
+import ../state/visit
 
 pub view BatStory(id: Size) {
   live flier = visit.pasture.bats[id]

@@ -6,12 +6,13 @@ import ../rules/calendar
 import ../rules/family
 import ../rules/growth
 import ../rules/woods
-import ../visit
+import ../state/viewing
+import ../state/visit
 import ./bat_story { BatStory }
 
 pub view Card(subject: Subject) {
   <aside class="panel story">
-    <button class="ghost small icon close" aria-label="Close" on.click={visit.pick(none)}>
+    <button class="ghost small icon close" aria-label="Close" on.click={viewing.pick(none)}>
       <Icon name={icons.x}/>
     </button>
     match subject {
@@ -45,7 +46,7 @@ view TreeStory(id: Size) {
         <button
           class="link"
           on.pointerdown={double_clicks.press(event)}
-          on.click={if not double_clicks.ends_one(event) { visit.pick(:tree(seed.parent)) }}
+          on.click={if not double_clicks.ends_one(event) { viewing.pick(:tree(seed.parent)) }}
         >
           "its parent"
         </button>

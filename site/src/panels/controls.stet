@@ -5,7 +5,11 @@ import extra/gestures
 import widgets/dialog
 import widgets/shortcuts { Command }
 import ../rules/woods
-import ../visit { Pace }
+import ../state/aiming
+import ../state/clock { Pace }
+import ../state/viewing
+import ../state/visit
+import ./notebook
 
 type Order =
   | pause
@@ -41,23 +45,23 @@ var shows_help = false
 pub fn press(event: KeyEvent) {
   order = @listener.press(event, commands) else return move_view(event)
   match order {
-    :pause => visit.toggle_pause()
-    :slower => visit.set_pace(if visit.pace == :years { :seasons } else { :nights })
-    :faster => visit.set_pace(if visit.pace == :nights { :seasons } else { :years })
-    :follow => visit.follow_a_bat()
-    :rounds => visit.toggle_rounds()
-    :notebook => visit.open_notebook()
-    :aim(across, down) => visit.move_cross(across, down)
-    :tap => if not event.repeat { visit.tap_at_cross() }
-    :close => visit.pick(none)
+    :pause => clock.toggle_pause()
+    :slower => clock.play_at(if clock.pace == :years { :seasons } else { :nights })
+    :faster => clock.play_at(if clock.pace == :nights { :seasons } else { :years })
+    :follow => viewing.follow_a_bat()
+    :rounds => viewing.toggle_rounds()
+    :notebook => notebook.open()
+    :aim(across, down) => aiming.move_cross(across, down)
+    :tap => if not event.repeat { aiming.tap_at_cross() }
+    :close => viewing.pick(none)
     :help => @shows_help = true
   }
 }
 
 // No control has a use for the keys that pan and zoom, so they work wherever the focus is.
 fn move_view(event: KeyEvent) {
-  (key, lens) = (KeyEvent { ..event, target_is_self: true }, visit.outlook.lens)
-  if gestures.key(key, lens.width, lens.height) is some(motion) { visit.move_view(motion) }
+  (key, lens) = (KeyEvent { ..event, target_is_self: true }, viewing.outlook.lens)
+  if gestures.key(key, lens.width, lens.height) is some(motion) { viewing.move_view(motion) }
 }
 
 pub action ask_to_start_over() {
@@ -74,26 +78,26 @@ pub action ask_to_start_over() {
 
 pub view Controls() {
   <section class="panel controls" aria-label="Controls">
-    <button class="ghost small" on.click={visit.follow_a_bat()}>"Follow a bat"</button>
+    <button class="ghost small" on.click={viewing.follow_a_bat()}>"Follow a bat"</button>
     <button
       class="ghost small"
-      aria-pressed={visit.outlook.shows_rounds}
+      aria-pressed={viewing.outlook.shows_rounds}
       data-tip="Every round: amber for the west cave, and blue for the east"
-      on.click={visit.toggle_rounds()}
+      on.click={viewing.toggle_rounds()}
     >
       "Rounds"
     </button>
-    <button class="ghost small jotter" aria-label="Notebook" on.click={visit.open_notebook()}>
+    <button class="ghost small jotter" aria-label="Notebook" on.click={notebook.open()}>
       <Icon name={icons.notebook_pen}/>
       <span>"Notebook"</span>
     </button>
     <Tool
-      label={if visit.is_paused { "Play" } else { "Pause" }}
-      icon={if visit.is_paused { icons.play } else { icons.pause }}
-      on.use={visit.toggle_pause()}
+      label={if clock.is_paused { "Play" } else { "Pause" }}
+      icon={if clock.is_paused { icons.play } else { icons.pause }}
+      on.use={clock.toggle_pause()}
     />
     for pace in Pace.all {
-      <button class="ghost small" aria-pressed={visit.pace == pace} on.click={visit.set_pace(pace)}>
+      <button class="ghost small" aria-pressed={clock.pace == pace} on.click={clock.play_at(pace)}>
         "{pace.speed}×"
       </button>
     }

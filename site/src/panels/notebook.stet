@@ -4,27 +4,41 @@ import widgets/dialog
 import ../double_clicks
 import ../rules/calendar
 import ../rules/family
-import ../rules/notes { Comparison }
+import ../rules/notes { Comparison, Keep }
 import ../rules/tries { Bookmark, Try }
-import ../visit
+import ../state/viewing
+import ../state/visit
 import ./chart { Chart }
+
+// No time passes while it's open.
+pub var is_open = false
+
+pub fn open() { @is_open = true }
+
+fn close() { @is_open = false }
+
+fn go_back(to: Bookmark, kept: Keep) {
+  visit.go_back(to, kept)
+  close()
+}
+
+fn switch_tries() {
+  visit.switch_tries()
+  close()
+}
 
 pub view Notebook() {
   // Where the visitor is going back to, while they're being asked which try to keep.
   var going_to: Bookmark? = none
 
   fn ask_to_go_back(to: Bookmark) {
-    if visit.her_notes.earlier is none { visit.go_back(to, :current) } else { @going_to = to }
+    if visit.her_notes.earlier is none { go_back(to, :current) } else { @going_to = to }
   }
 
-  <dialog.Dialog class="notebook" aria-label="Notebook" on.close={visit.close_notebook()}>
+  <dialog.Dialog class="notebook" aria-label="Notebook" on.close={close()}>
     <header>
       <h2 tabindex="-1" autofocus>"Her notebook"</h2>
-      <button
-        class="ghost small icon"
-        aria-label="Close the notebook"
-        on.click={visit.close_notebook()}
-      >
+      <button class="ghost small icon" aria-label="Close the notebook" on.click={close()}>
         <Icon name={icons.x}/>
       </button>
     </header>
@@ -48,9 +62,9 @@ pub view Notebook() {
       <Offer
         label="Keep this try"
         offered={visit.her_notes.current}
-        on.keep={visit.go_back(to, :current)}
+        on.keep={go_back(to, :current)}
       />
-      <Offer label="Keep the earlier try" offered={earlier} on.keep={visit.go_back(to, :earlier)}/>
+      <Offer label="Keep the earlier try" offered={earlier} on.keep={go_back(to, :earlier)}/>
       <button autofocus on.click={@going_to = none}>"Cancel"</button>
     </dialog.AlertDialog>
   }
@@ -69,7 +83,7 @@ view Results() {
     </dl>
     if visit.her_notes.comparison() is some(compared) {
       <p class="comparison">{describe(compared)}</p>
-      <button class="small" on.click={visit.switch_tries()}>"Switch tries"</button>
+      <button class="small" on.click={switch_tries()}>"Switch tries"</button>
     }
   </section>
 }
@@ -84,8 +98,8 @@ view Sapling(place: Size, id: Size, on.go_back) {
       on.pointerdown={double_clicks.press(event)}
       on.click={
         if double_clicks.ends_one(event) { return }
-        visit.close_notebook()
-        visit.pick(:tree(id))
+        close()
+        viewing.pick(:tree(id))
       }
     >
       <strong>"{place + 1}. {@tree.fruit.title}"</strong>

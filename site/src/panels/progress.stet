@@ -1,7 +1,7 @@
 // The title, the date, and how far the restoration has come.
 import ../rules/calendar
 import ../rules/woods
-import ../visit
+import ../state/visit
 
 pub view Progress() {
   live night = visit.pasture.night()

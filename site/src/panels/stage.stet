@@ -4,7 +4,8 @@ import icons { Icon }
 import extra/gestures
 import ../clearing { Cover }
 import ../double_clicks
-import ../visit
+import ../state/aiming
+import ../state/viewing
 
 const main_button = 0
 
@@ -18,14 +19,14 @@ fn press(event: PointerEvent) {
 
 fn lift(event: PointerEvent) {
   if not @pointers.lift(event) or double_clicks.is_second_half { return }
-  had_card = visit.has_card
-  visit.tap(event.x, event.y)
-  if had_card and not visit.has_card { double_clicks.note_first_half(event) }
+  had_card = viewing.has_card
+  aiming.tap(event.x, event.y)
+  if had_card and not viewing.has_card { double_clicks.note_first_half(event) }
 }
 
 fn move(event: PointerEvent) {
-  if @pointers.move(event) is some(motion) { visit.move_view(motion) }
-  visit.hover(event.x, event.y)
+  if @pointers.move(event) is some(motion) { viewing.move_view(motion) }
+  aiming.hover(event.x, event.y)
 }
 
 // Whatever lies over the canvas just now. A panel that's hidden has no width.
@@ -47,10 +48,10 @@ pub view Stage() {
     on.pointercancel={@pointers.cancel(event)}
     // Otherwise a finger would also click whatever its tap has just brought up under it.
     on.touchend={event.prevent_default()}
-    on.pointerleave={visit.end_hover()}
-    on.wheel.prevent={visit.move_view(gestures.wheel(event, always_zooms: true))}
+    on.pointerleave={aiming.end_hover()}
+    on.wheel.prevent={viewing.move_view(gestures.wheel(event, always_zooms: true))}
   ></canvas>
-  if visit.cross is some(cross) {
+  if aiming.cross is some(cross) {
     <div class="cross" style.left="{cross.across}%" style.top="{cross.down}%">
       <Icon name={icons.crosshair}/>
     </div>

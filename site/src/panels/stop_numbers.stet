@@ -1,10 +1,11 @@
 // The numbers of a followed bat's stops, which lie over the land and under the panels.
 import shading { Vec2, vec2 }
 import ../numbering
-import ../visit
+import ../state/viewing
+import ../state/visit
 
 pub view StopNumbers(id: Size) {
-  (flier, trees, lens) = (visit.pasture.bats[id], visit.pasture.woods.trees, visit.outlook.lens)
+  (flier, trees, lens) = (visit.pasture.bats[id], visit.pasture.woods.trees, viewing.outlook.lens)
   trunks = flier.memory.kept.map(stop => in_window(trees[stop].at.point()))
   places = numbering.places_for(trunks, vec2(F32(lens.width), F32(lens.height)))
   bat_at = in_window(flier.flight.at)
@@ -25,6 +26,6 @@ pub view StopNumbers(id: Size) {
 }
 
 fn in_window(point: Vec2) -> Vec2 {
-  (x, y) = visit.outlook.lens.pixel_of(point)
+  (x, y) = viewing.outlook.lens.pixel_of(point)
   vec2(F32(x), F32(y))
 }

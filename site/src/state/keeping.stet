@@ -2,8 +2,8 @@
 // page opens, so tabs play on separately and the last to save wins, whole.
 import router
 import widgets/toasts
-import ./rules/notes { Notes }
-import ./rules/saves
+import ../rules/notes { Notes }
+import ../rules/saves
 
 const key = "pasture"
 
