@@ -4,10 +4,10 @@ import graphics
 import widgets/dialog
 import widgets/toasts
 import widgets/tooltips
-import ./double_clicks
 import ./panels/basket { Basket }
 import ./panels/card { Card }
 import ./panels/controls
+import ./panels/double_clicks
 import ./panels/notebook { Notebook }
 import ./panels/progress { Progress }
 import ./panels/stage
@@ -78,7 +78,7 @@ view Page() {
   <main
     class="dark"
     on.keydown={if not reopening.is_under_way { controls.press(event) }}
-    on.pointerup={double_clicks.lift(event)}
+    on.pointerup={double_clicks.hear_lift(event)}
   >
     if reopening.is_under_way {
       <Waiting percent={reopening.percent_done}/>

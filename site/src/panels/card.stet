@@ -1,6 +1,5 @@
 // The card that tells the story of whatever has been picked out.
 import icons { Icon }
-import ../double_clicks
 import ../picture/spotlight { Subject }
 import ../rules/calendar
 import ../rules/family
@@ -9,6 +8,7 @@ import ../rules/woods
 import ../state/viewing
 import ../state/visit
 import ./bat_story { BatStory }
+import ./double_clicks { TreeButton }
 
 pub view Card(subject: Subject) {
   <aside class="panel story">
@@ -43,13 +43,9 @@ view TreeStory(id: Size) {
       :planted => "She planted it in {date}."
       :wild(carrier, seed) => {
         "Bat {carrier + 1} ate from "
-        <button
-          class="link"
-          on.pointerdown={double_clicks.press(event)}
-          on.click={if not double_clicks.ends_one(event) { viewing.pick(:tree(seed.parent)) }}
-        >
+        <TreeButton class="link" on.pick={viewing.pick(:tree(seed.parent))}>
           "its parent"
-        </button>
+        </TreeButton>
         " and dropped the seed here in {date}."
       }
     }

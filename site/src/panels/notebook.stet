@@ -1,7 +1,6 @@
 // The restorer's notebook: her saplings, how the pasture has come on, and the ways back.
 import icons { Icon }
 import widgets/dialog
-import ../double_clicks
 import ../rules/calendar
 import ../rules/family
 import ../rules/notes { Comparison, Keep }
@@ -9,6 +8,7 @@ import ../rules/tries { Bookmark, Try }
 import ../state/viewing
 import ../state/visit
 import ./chart { Chart }
+import ./double_clicks { TreeButton }
 
 // No time passes while it's open.
 pub var is_open = false
@@ -16,6 +16,11 @@ pub var is_open = false
 pub fn open() { @is_open = true }
 
 fn close() { @is_open = false }
+
+fn show_tree(id: Size) {
+  close()
+  viewing.pick(:tree(id))
+}
 
 fn go_back(to: Bookmark, kept: Keep) {
   visit.go_back(to, kept)
@@ -93,19 +98,11 @@ view Sapling(place: Size, id: Size, on.go_back) {
   live descendants = family.descendants(visit.pasture.woods.trees, id).size
 
   <li class="fruit-{@tree.fruit.name}">
-    <button
-      class="plain sapling"
-      on.pointerdown={double_clicks.press(event)}
-      on.click={
-        if double_clicks.ends_one(event) { return }
-        close()
-        viewing.pick(:tree(id))
-      }
-    >
+    <TreeButton class="plain sapling" on.pick={show_tree(id)}>
       <strong>"{place + 1}. {@tree.fruit.title}"</strong>
       <span>{@descendants.with_noun("descendant", "descendants")}</span>
       <small>{calendar.date_of(@tree.born)}</small>
-    </button>
+    </TreeButton>
     <button class="small" aria-label="Go back to sapling {place + 1}" on.click={on.go_back()}>
       "Go back"
     </button>

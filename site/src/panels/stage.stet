@@ -3,25 +3,20 @@ import browser
 import icons { Icon }
 import extra/gestures
 import ../clearing { Cover }
-import ../double_clicks
 import ../state/aiming
 import ../state/viewing
-
-const main_button = 0
+import ./double_clicks
 
 pub var screen: HTMLCanvasElement? = none
 var pointers = gestures.Pointers()
 
 fn press(event: PointerEvent) {
   @pointers.press(event)
-  double_clicks.press(event)
+  double_clicks.hear_press(event)
 }
 
 fn lift(event: PointerEvent) {
-  if not @pointers.lift(event) or double_clicks.is_second_half { return }
-  had_card = viewing.has_card
-  aiming.tap(event.x, event.y)
-  if had_card and not viewing.has_card { double_clicks.note_first_half(event) }
+  if @pointers.lift(event) { double_clicks.tap_land(event) }
 }
 
 fn move(event: PointerEvent) {
@@ -42,7 +37,7 @@ pub view Stage() {
     role="img"
     aria-label="A pasture between two scraps of forest, seen from above, with fruit bats flying over it."
     on.mount={@screen = element}
-    on.pointerdown={if event.button == main_button { press(event) }}
+    on.pointerdown={if event.button == aiming.main_button { press(event) }}
     on.pointermove={move(event)}
     on.pointerup={lift(event)}
     on.pointercancel={@pointers.cancel(event)}

@@ -7,6 +7,9 @@ import ./clock
 import ./viewing
 import ./visit
 
+// Only this button of a mouse taps. A finger counts as it too.
+pub const main_button = 0
+
 // There's no picture without a GPU, or until its first frame.
 pub var is_land_drawn = false
 
@@ -22,15 +25,21 @@ pub var cross: Cross? = none
 
 pub fn set_land_drawn(is_drawn: Bool) { @is_land_drawn = is_drawn }
 
-pub fn tap(x: F64, y: F64) {
+// What a tap did. A sapling that it offered may still have been refused.
+pub type Outcome = nothing | offered_sapling | picked | closed_card
+
+pub fn tap(x: F64, y: F64) -> Outcome {
   claim if not old @is_land_drawn { Notes.plant never called and viewing.pick never called }
 
-  if not @is_land_drawn { return }
+  if not @is_land_drawn { return :nothing }
   if planting_spot(x, y) is some(at) {
     visit.plant(at, viewing.outlook.sapling)
-  } else {
-    viewing.pick(subject_at(x, y))
+    return :offered_sapling
   }
+
+  subject = subject_at(x, y)
+  viewing.pick(subject)
+  if subject is none { :closed_card } else { :picked }
 }
 
 // A tap on open ground plants only if no card is open, so that closing one can't waste a sapling.
@@ -75,7 +84,7 @@ pub fn move_cross(across: Int, down: Int) {
 pub fn tap_at_cross() {
   if @cross is some(shown) {
     (x, y) = pixel_of(shown)
-    tap(x, y)
+    _ = tap(x, y)
   } else {
     @cross = Cross {}
   }
