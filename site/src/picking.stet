@@ -6,16 +6,21 @@ import ./picture/sky { Sky }
 import ./picture/spotlight { Subject }
 import ./picture/wings { Pose }
 import ./rules/bat { Bat }
+import ./rules/ids
 import ./rules/land { Spot }
 import ./rules/world { World }
+
+// A pixel's size only sets how softly a leaf's edge is drawn, and not where that edge is.
+const any_pixel_size: F32 = 1
 
 // Bats are too quick to aim at, so a tap finds one only while the world is paused. Between leaves,
 // it finds the nearest trunk whose ground or crown it's in.
 pub fn subject_at(shown: World, point: Vec2, outlook: Outlook, is_paused: Bool) -> Subject? {
   at = Spot.under(point)
   if is_paused and bat_at(shown, at) is some(id) { return :bat(id) }
-  if leaves_at(shown, point, outlook) is some(id) { return :tree(id) }
-  :tree(shown.woods.tree_at(at) else try crown_at(shown, at))
+  all = crowns.by_id(shown.woods.trees, shown.tick)
+  if leaves_at(shown, all, point, outlook) is some(id) { return :tree(id) }
+  :tree(shown.woods.tree_at(at) else try crown_at(shown, all, at))
 }
 
 fn bat_at(shown: World, at: Spot) -> Size? {
@@ -24,25 +29,19 @@ fn bat_at(shown: World, at: Spot) -> Size? {
     .min_by(flier => at.squared_distance(Spot.under(flier.flight.at)))?.id
 }
 
-// The tree whose leaves are on top here. A card's trees are drawn last, in their own order. Of the
-// rest a larger lies over a smaller, or else a newer over an older.
-fn leaves_at(shown: World, point: Vec2, outlook: Outlook) -> Size? {
-  (trees, light) = (shown.woods.trees, Sky(shown.tick, F32(outlook.seconds), outlook.daylight, 1))
-  leafy = List
-    .filled_by(trees.size, id => Size(id))
-    .filter(id => Crown(id, trees[id], shown.tick).has_leaves_at(point, light))
+// The tree whose leaves are on top here. A card's bright trees are drawn over the rest.
+fn leaves_at(shown: World, all: [Crown], point: Vec2, outlook: Outlook) -> Size? {
+  light = Sky(shown.tick, F32(outlook.seconds), outlook.daylight, any_pixel_size)
+  leafy = ids.matching(all, crown => crown.has_leaves_at(point, light))
   bright = outlook.subject?.trees(shown) else []
-  bright.last_where(id => leafy.has(id))
-    else try leafy.max_by(id => (Crown(id, trees[id], shown.tick).radius, id))
+  bright.last_where(id => leafy.has(id)) else try crowns.from_the_bottom(leafy, all).last()
 }
 
 // A large crown spreads well past the ground that its trunk takes up.
-fn crown_at(shown: World, at: Spot) -> Size? {
-  trees = shown.woods.trees
-  List
-    .filled_by(trees.size, id => Size(id))
-    .filter(id => Crown(id, trees[id], shown.tick).covers(at.point()))
-    .min_by(id => at.squared_distance(trees[id].at))
+fn crown_at(shown: World, all: [Crown], at: Spot) -> Size? {
+  ids
+    .matching(all, crown => crown.covers(at.point()))
+    .min_by(id => at.squared_distance(shown.woods.trees[id].at))
 }
 
 // The next bat that's trying a change, or just the next one if none is.
@@ -53,7 +52,7 @@ pub fn next_bat(bats: [Bat], picked: Subject?) -> Size {
     }
   }
 
-  ids = List.filled_by(bats.size, id => Size(id))
-  in_turn = if picked is some(:bat(id)) { ids[id + 1..] + ids[..id] } else { ids }
+  all = ids.of(bats)
+  in_turn = if picked is some(:bat(id)) { all[id + 1..] + all[..id] } else { all }
   in_turn.first_where(id => bats[id].memory.trial is not none) else in_turn[0]
 }

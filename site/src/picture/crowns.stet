@@ -7,6 +7,7 @@ import shading {
 import ../rules/calendar
 import ../rules/fruit { Fruit }
 import ../rules/growth
+import ../rules/ids
 import ../rules/woods { Tree }
 import ./colors
 import ./scatter { Strewn }
@@ -15,9 +16,20 @@ import ./sky { Sky }
 // `turn` is an angle that's different for each tree, so that no two look alike.
 pub data Crown { at: Vec2, radius: F32, color: Rgb, kind: Fruit, turn: F32 }
 
-// Small trees come first, so that tall ones are drawn over them.
+// Every tree's crown, in the order that they're drawn.
 pub fn of_trees(trees: [Tree], tick: Size) -> List<Crown> {
-  List.filled_by(trees.size, id => Crown(id, trees[id], tick)).sorted_by(crown => crown.radius)
+  all = by_id(trees, tick)
+  from_the_bottom(ids.of(all), all).map(id => all[id])
+}
+
+pub fn by_id(trees: [Tree], tick: Size) -> List<Crown> {
+  List.filled_by(trees.size, id => Crown(id, trees[id], tick))
+}
+
+// Puts these ids in the order that their crowns are drawn, which a tap goes by too. Small trees
+// come first, so that tall ones are drawn over them, and equal ones stay in order.
+pub fn from_the_bottom(take chosen: List<Size>, all: [Crown]) -> List<Size> {
+  chosen.sorted_by(id => all[id].radius)
 }
 
 pub fn Crown.new(id: Int, tree: Tree, tick: Size) -> Crown {

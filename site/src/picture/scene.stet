@@ -150,7 +150,8 @@ fn draw_bats(edit pass: RenderPass, bats: [Bat], tick: Size, light: Sky) {
   )
 }
 
-// Dims everything, and then draws what belongs to the subject over again.
+// Dims everything, and then draws what belongs to the subject over again. A tap picks the tree
+// that's on top, so if these trees are layered another way, picking.leaves_at has to follow.
 fn draw_spotlight(edit pass: RenderPass, shown: World, subject: Subject, light: Sky) {
   pass.fill_with_alpha(:multiply, _ => shading.rgba(0.2, 0.24, 0.33, 1))
   trees = subject.trees(shown).map(id => Crown(id, shown.woods.trees[id], shown.tick))

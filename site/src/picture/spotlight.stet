@@ -13,7 +13,8 @@ pub type Subject = tree(Size) | bat(Size)
 
 const trial_color: Rgb = rgb(1, 0.62, 0.15)
 
-// The trees that stay bright while the rest of the land is dimmed.
+// The trees that stay bright while the rest of the land is dimmed. They're drawn over all the
+// others, in this order, and a tap goes by it too.
 pub fn Subject.trees(self, shown: World) -> List<Size> {
   match self {
     :bat(id) => shown.bats[id].memory.tonight()

@@ -1,4 +1,5 @@
 import ./gut { Seed }
+import ./ids
 import ./land { Spot }
 
 fn child_of(parent: Size?) -> Tree {
@@ -25,8 +26,7 @@ test "a tree's descendants are just those that have it as an ancestor" (picks: L
   }
 
   expect ancestors(trees, 3) == [2, 1, 0]
-  ids = List.filled_by(trees.size, id => Size(id))
-  for id in ids {
-    expect descendants(trees, id) == ids.filter(other => ancestors(trees, other).has(id))
+  for id in ids.of(trees) {
+    expect descendants(trees, id) == ids.of(trees).filter(other => ancestors(trees, other).has(id))
   }
 }

@@ -2,6 +2,7 @@
 import random { Rng }
 import ./bat { Bat }
 import ./fruit { Fruit }
+import ./ids
 import ./land { Side, Spot }
 import ./memory { Round }
 import ./woods { Woods }
@@ -29,9 +30,7 @@ pub fn first_bats(edit forest: Woods, edit rng: Rng) -> List<Bat> {
 
   var bats = List<Bat>()
   for side in Side.all {
-    nearby = List
-      .filled_by(forest.trees.size, id => Size(id))
-      .filter(id => land.bank_of(forest.trees[id].at) == side)
+    nearby = ids.matching(forest.trees, tree => land.bank_of(tree.at) == side)
     for _ in 0..founders_per_cave {
       bats.push(Bat(forest.add_bat(), side, Round(rng.sample(nearby, 3))))
     }

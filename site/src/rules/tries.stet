@@ -3,6 +3,7 @@ import json { Json }
 import ./calendar
 import ./chronicle { Chronicle }
 import ./fruit { Fruit }
+import ./ids
 import ./land { Spot }
 import ./plans
 import ./woods
@@ -90,10 +91,7 @@ pub fn Try.opening(seed: Int) -> Try {
 pub fn Try.tick(self) -> Size { @now.pasture.tick }
 
 // Her trees, by their ids in the woods, in the order that they were planted.
-pub fn Try.saplings(self) -> List<Size> {
-  trees = @now.pasture.woods.trees
-  List.filled_by(trees.size, id => Size(id)).filter(id => woods.is_planted(trees[id]))
-}
+pub fn Try.saplings(self) -> List<Size> { ids.matching(@now.pasture.woods.trees, woods.is_planted) }
 
 pub fn Try.leave_to_her(edit self, is_left: Bool) { @is_left_to_her = is_left }
 

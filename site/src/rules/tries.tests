@@ -34,14 +34,10 @@ test "a sapling that's refused isn't written down" {
 // was planted before they came up.
 pub fn intruders(told: Try, from: Size = 0) -> Int {
   trees = told.now.pasture.woods.trees
-  List
-    .filled_by(trees.size, id => Size(id))[from..]
-    .count(
-      id => woods.is_wild(trees[id])
-        and trees[..id].any(
-          hers => hers.origin is :planted and hers.at.distance(trees[id].at) < 60.0
-        )
-    )
+  ids.of(trees)[from..].count(
+    id => woods.is_wild(trees[id])
+      and trees[..id].any(hers => hers.origin is :planted and hers.at.distance(trees[id].at) < 60.0)
+  )
 }
 
 test "the opening pasture, left to her until year 6, is joined and well shaded, with clear glades" {
