@@ -1,9 +1,8 @@
 import math { tau }
 import random { Rng }
 import shading { direction, vec2 }
+import ./rules/helpers/playing { run_nights }
 import ./rules/tries { Try }
-import ./picture/sky { Sky }
-import ./rules/calendar
 
 test "a tap on the outer leaves of her mango picks it" {
   opened = Try.opening(1).now.pasture
@@ -11,9 +10,9 @@ test "a tap on the outer leaves of her mango picks it" {
     and opened.woods.trees[id].at == Spot { x: 450, y: 470 }
 }
 
-fn after_nights(nights: Int) -> World {
+fn opening_after(nights: Int) -> World {
   var shown = Try.opening(1).now.pasture
-  for _ in 0..nights * calendar.ticks_per_night { shown.step() }
+  run_nights(edit shown, nights)
   shown
 }
 
@@ -45,7 +44,7 @@ fn seen_at(point: Vec2, painted: [Crown], light: Sky) -> Crown? {
 // These three ask the shaders where things are, since that's what a visitor aims at.
 test "wherever leaves show, a tap picks their tree, in any wind and whatever card is open" {
   set_time_limit(4m)
-  shown = after_nights(each(0, 20, 45))
+  shown = opening_after(each(0, 20, 45))
   trees = shown.woods.trees
   var rng = random.new(1), leafy = 0
   for round in 0..30 {
@@ -74,7 +73,7 @@ test "wherever leaves show, a tap picks their tree, in any wind and whatever car
 
 test "in a gap between leaves, a tap picks the nearest trunk whose ground or crown it's in" {
   set_time_limit(2m)
-  shown = after_nights(each(0, 20))
+  shown = opening_after(each(0, 20))
   (all, light) = (crowns.of_trees(shown.woods.trees, shown.tick), Sky(shown.tick, 0, 1, 0.2))
   var rng = random.new(1), gaps = 0
   for _ in 0..4000 {
@@ -97,7 +96,7 @@ test "in a gap between leaves, a tap picks the nearest trunk whose ground or cro
 
 test "wherever a flying bat is drawn in a pause, a tap picks it or one that's nearer" {
   set_time_limit(2m)
-  shown = after_nights(each(0, 20))
+  shown = opening_after(each(0, 20))
   light = Sky(shown.tick, 0, 1, 0.2)
   for flier in shown.bats.filter(other => other.is_airborne()) {
     pose = Pose(flier, shown.tick)

@@ -1,7 +1,8 @@
 // Tests of when the second half of a double-click is ignored. The window is 1280 by 800.
 import test_tabs { BoundingBox, BrowserTab, css, wait }
+import ../rules/helpers/playing { hers_until_year_five }
 import ../rules/land { Spot }
-import ../rules/notes { Notes, hers_until_year_five }
+import ../rules/notes { Notes }
 import ../rules/saves
 import ../rules/tries { Try }
 import ./helpers/opening { open_save, open_undrawn }

@@ -1,8 +1,9 @@
 // Tests of saving the pasture in the browser, and of reopening it.
 import test_tabs { BrowserTab, becomes_true, css, open_tab, wait }
+import ../rules/helpers/fixed_saves { two_against_nine }
+import ../rules/helpers/playing { hers_until_year_five, play_until }
 import ../rules/land { Spot }
-import ../rules/notes { Notes, hers_until_year_five, play_to }
-import ../rules/saves { two_against_nine }
+import ../rules/notes { Notes }
 import ../rules/woods
 import ./helpers/opening { open_save, open_undrawn, reopen, save_key }
 import ./helpers/pasture { open_field }
@@ -53,13 +54,13 @@ test "a reload resumes both tries at the last dusk, and they grow on as they wou
 
   var twin = hers_until_year_five()
   twin.go_back(:before(2), :current)
-  _ = play_to(edit twin, 48)
+  _ = play_until(edit twin, 48)
   expect_shown(tab, twin)
 
   // A year is 28 frames, so the last one ends at a dusk.
   wait(1s)
   hurry_to(tab, "Early spring of year 8")
-  _ = play_to(edit twin, 56)
+  _ = play_until(edit twin, 56)
   expect_shown(tab, twin)
 
   start_over(tab)

@@ -3,8 +3,8 @@ import shading { vec2 }
 import test_tabs { BoundingBox, BrowserTab, TestColor, becomes_true, css, open_tab, wait }
 import ../picture/marks
 import ../rules/fruit { Fruit }
+import ../rules/helpers/playing { hers_until_year_five }
 import ../rules/land { Spot }
-import ../rules/notes { hers_until_year_five }
 import ./helpers/looking { color_over, skip }
 import ./helpers/opening { open_undrawn }
 import ./helpers/pointing { tap_over }

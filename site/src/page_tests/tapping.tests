@@ -3,8 +3,8 @@ import shading { vec2 }
 import test_tabs { css, wait }
 import extra/gestures
 import ../lens { Lens }
+import ../rules/helpers/playing { hers_until_year_five }
 import ../rules/land { Spot }
-import ../rules/notes { hers_until_year_five }
 import ../rules/saves
 import ./helpers/looking { brightness, color_over, is_gold, is_mostly }
 import ./helpers/opening { open_save, open_undrawn, open_world }

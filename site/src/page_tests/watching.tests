@@ -11,7 +11,7 @@ import ../picture/spotlight { Subject }
 import ../rules/bat { Bat }
 import ../rules/calendar
 import ../rules/land { Side, Spot }
-import ../rules/plans
+import ../rules/tries { Try }
 import ../rules/world { World }
 import ./helpers/looking { color_over, is_gold, is_ringed, is_violet, moonlit_side, skip }
 import ./helpers/opening { open_undrawn }
@@ -40,11 +40,20 @@ test "on a phone, a bat of the west cave shows between its card and the controls
 
 // A page, with twins of its world and its lens to say where things should be. Drawing is slow, so
 // `expect_drawn` checks them against the picture on only a few frames.
-data Watch { tab: BrowserTab, twin: World, lens: Lens, subject: Subject? = none, speed: Int = 1 }
+data Watch { tab: BrowserTab, played: Try, lens: Lens, subject: Subject? = none, speed: Int = 1 }
 
 fn Watch.new(width: Int, height: Int) -> Watch {
   lens = Lens { width: F64(width), height: F64(height) }
-  Watch { tab: open_undrawn(width, height), twin: twin_after(0), lens }
+  var watch = Watch { tab: open_undrawn(width, height), played: Try.opening(1), lens }
+  for _ in 0..2 { watch.play_frame() }
+  watch
+}
+
+fn Watch.twin(self) -> read World { @played.now.pasture }
+
+// The twin takes the ticks that the page does in a frame.
+fn Watch.play_frame(edit self) {
+  for _ in 0..15 * @speed { _ = @played.play() }
 }
 
 fn covers_of(tab: BrowserTab) -> List<BoundingBox> { tab.bounding_boxes(css(".panel, .toast")) }
@@ -74,9 +83,9 @@ fn Watch.place_of(self, point: Vec2) -> (F64, F64, F64) {
 // The middle and the radius of the subject's ring, in pixels.
 fn Watch.ring(self) -> (F64, F64, F64) {
   (at, meters) = match @subject else panic("no card is open") {
-    :bat(id) => (@twin.bats[id].flight.at, F32(23))
+    :bat(id) => (@twin().bats[id].flight.at, F32(23))
     :tree(id) => {
-      crown = Crown(id, @twin.woods.trees[id], @twin.tick)
+      crown = Crown(id, @twin().woods.trees[id], @twin().tick)
       (crown.at, crown.radius + 8)
     }
   }
@@ -89,15 +98,10 @@ fn Watch.ring(self) -> (F64, F64, F64) {
 fn Watch.pass_frame(edit self) {
   toasts = toasts_of(@tab)
   wait(250ms)
-  for _ in 0..15 * @speed {
-    @twin.step()
-    if plans.is_planting_time(@twin.tick) and plans.next_sapling(@twin) is some((at, kind)) {
-      @twin.plant(at, kind)
-    }
-  }
+  @play_frame()
 
   picked = @subject else return
-  (covers, (center, meters)) = (covers_of(@tab), picked.ring(@twin))
+  (covers, (center, meters)) = (covers_of(@tab), picked.ring(@twin()))
 
   // A toast lasts a whole number of frames, so one that has just gone was still there for this one.
   measured = if toasts_of(@tab).size < toasts.size { covers + toasts } else { covers }
@@ -125,7 +129,7 @@ fn Watch.expect_drawn(edit self) {
 }
 
 fn Watch.follow_a_bat(edit self) -> Size {
-  id = picking.next_bat(@twin.bats, @subject)
+  id = picking.next_bat(@twin().bats, @subject)
   @tab.press("b")
   expect @tab.has_text(css(".story h2"), "Bat {id + 1},")
   @subject = :bat(id)
@@ -143,11 +147,11 @@ test "a followed bat of either cave is in sight from dusk until it's home" {
   (width, height) = each((390, 780), (320, 568), (667, 375), (1280, 800))
   var watch = Watch(width, height)
   for side in Side.all {
-    while calendar.since_dusk(watch.twin.tick) >= 15 { watch.pass_frame() }
+    while calendar.since_dusk(watch.twin().tick) >= 15 { watch.pass_frame() }
 
     var id = watch.follow_a_bat(), frames = 0
-    while watch.twin.bats[id].home != side { id = watch.follow_a_bat() }
-    while watch.twin.bats[id].activity is not :asleep {
+    while watch.twin().bats[id].home != side { id = watch.follow_a_bat() }
+    while watch.twin().bats[id].activity is not :asleep {
       if frames % 30 == 10 { watch.expect_drawn() } else { watch.pass_frame() }
       frames += 1
     }
@@ -159,13 +163,13 @@ test "a followed bat of either cave is in sight from dusk until it's home" {
 test "a tree beside the west cave stays in sight as the phone is turned, and then a tap plants true" {
   set_time_limit(12m)
   var watch = Watch(390, 780)
-  trees = watch.twin.woods.trees
+  trees = watch.twin().woods.trees
   beside =
     trees.min_by(tree => tree.at.squared_distance(land.roost(:west))) else panic("it's a forest")
   tap_over(watch.tab, beside.at)
   expect cards(watch.tab) == ["An old {beside.fruit.name}"]
   expect not watch.tab.has_text(css(".story"), "mows")
-  watch.subject = picking.subject_at(watch.twin, beside.at.point(), Outlook {}, false)
+  watch.subject = picking.subject_at(watch.twin(), beside.at.point(), Outlook {}, false)
   watch.expect_drawn()
   watch.turn()
   watch.expect_drawn()
@@ -179,14 +183,14 @@ test "a tree beside the west cave stays in sight as the phone is turned, and the
 test "a tree's parent is brought into sight, and the land goes back when the card closes" {
   set_time_limit(12m)
   var watch = Watch(320, 568)
-  trees = watch.twin.woods.trees
-  mango = watch.twin.woods.tree_at(her_mango) else panic("she planted it")
+  trees = watch.twin().woods.trees
+  mango = watch.twin().woods.tree_at(her_mango) else panic("she planted it")
   child = trees
       .filter(tree => tree.origin is :wild(_, seed) and seed.parent == mango)
       .max_by(tree => tree.at.x)
     else panic("it has borne seeds")
   tap_over(watch.tab, child.at)
-  watch.subject = picking.subject_at(watch.twin, child.at.point(), Outlook {}, false)
+  watch.subject = picking.subject_at(watch.twin(), child.at.point(), Outlook {}, false)
   watch.pass_frame()
   watch.tab.click("its parent")
   expect cards(watch.tab) == ["Her mango"]
@@ -219,7 +223,7 @@ test "a view that's been moved stays put, until the next bat is followed" {
   watch.subject = none
   for _ in 0..8 { watch.pass_frame() }
   watch.draw_frame()
-  expect watch.place_of(watch.twin.bats[id].flight.at).1 < 0.0
+  expect watch.place_of(watch.twin().bats[id].flight.at).1 < 0.0
   for south in [300, 500] {
     (x, y, _) = watch.place_of(vec2(land.stream_x(F32(south)), F32(south)))
     (water, bank) =
@@ -251,11 +255,11 @@ test "when the card says that a bat is skipping stop 2, the tree that it leaves 
   set_time_limit(20m)
   (width, height) = each((320, 568), (667, 375))
   var watch = Watch(width, height)
-  while not watch.twin.bats.any(skips_stop_two) { watch.pass_frame() }
+  while not watch.twin().bats.any(skips_stop_two) { watch.pass_frame() }
 
   var id = watch.follow_a_bat()
-  while not skips_stop_two(watch.twin.bats[id]) { id = watch.follow_a_bat() }
-  memory = copy watch.twin.bats[id].memory
+  while not skips_stop_two(watch.twin().bats[id]) { id = watch.follow_a_bat() }
+  memory = copy watch.twin().bats[id].memory
   left_out =
     memory.kept.first_where(stop => not memory.tonight().has(stop)) else panic("it skips one")
 
@@ -265,7 +269,7 @@ test "when the card says that a bat is skipping stop 2, the tree that it leaves 
     expect watch.tab.texts(css(".tonight")) == ["Tonight it tries skipping stop 2."]
     expect watch.tab.texts(css(".stop-numbers text")) == watch.tab.texts(css(".fruits b"))
     for place, stop in memory.kept {
-      (x, y, _) = watch.place_of(watch.twin.woods.trees[stop].at.point())
+      (x, y, _) = watch.place_of(watch.twin().woods.trees[stop].at.point())
       numbered = tree_numbered(watch.tab, if stop == left_out { 2 } else { place + 1 })
       expect (numbered.0 - x).abs() < 1.0 and (numbered.1 - y).abs() < 1.0
     }
@@ -288,7 +292,7 @@ test "on a phone, no toast covers the card or its bat while she plants and the f
   watch.tab.press("f")
   watch.tab.press("f")
   watch.speed = 16
-  while watch.twin.night() < 28 {
+  while watch.twin().night() < 28 {
     watch.pass_frame()
     expect is_card_clear_of_toasts(watch.tab)
     most_toasts = max(most_toasts, watch.tab.count(css(".toast")))

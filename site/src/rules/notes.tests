@@ -1,45 +1,6 @@
 import ./calendar
-import ./survey { Milestone }
-
-// Plays on to the dusk of this night, and returns the news that came on the way.
-pub fn play_to(edit played: Notes, night: Size) -> List<Milestone> {
-  var news = List<Milestone>()
-  while played.current.now.pasture.night() < night {
-    _ = played.play()
-    if played.current.now.is_dusk() { news.extend(played.current.now.news()) }
-  }
-
-  news
-}
-
-pub fn hers_until_year_five() -> Notes {
-  var hers = Notes(Try.opening(1))
-  _ = play_to(edit hers, 32)
-  hers
-}
-
-// A world's random numbers can't be compared, so the two also have to be alike a while later.
-pub fn is_same(found: Try?, wanted: Try) -> Bool {
-  var one = copy (found else return false), other = copy wanted
-  if not looks_same(one, other) { return false }
-  for _ in 0..300 {
-    one.step()
-    other.step()
-  }
-
-  looks_same(one, other)
-}
-
-fn looks_same(one: Try, other: Try) -> Bool {
-  (ours, theirs) = (one.now.pasture, other.now.pasture)
-  (one.seed, one.tick(), one.is_left_to_her) == (other.seed, other.tick(), other.is_left_to_her)
-    and one.mown_from == other.mown_from
-    and one.plantings == other.plantings
-    and one.now.surveys == other.now.surveys
-    and ours.woods == theirs.woods
-    and ours.bats == theirs.bats
-    and ours.droppings == theirs.droppings
-}
+import ./helpers/checking { is_same, takes_root }
+import ./helpers/playing { hers_until_year_five, play_until }
 
 fn saplings_left(played: Notes) -> Int {
   pasture = played.current.now.pasture
@@ -55,7 +16,7 @@ test "going back gives the very pasture that there was before each sapling" {
     played.plant(Spot { x: i16(x), y: 500 }, :fig)
   }
 
-  _ = play_to(edit played, 6)
+  _ = play_until(edit played, 6)
   for place, moment in moments {
     expect is_same(played.current.back_at(:before(Size(place))), moment)
   }
@@ -72,7 +33,7 @@ test "after going back and leaving it to her, she grows the same forest, with th
   played.leave_to_her(true)
 
   // Bats had crossed before the last sapling was planted.
-  expect play_to(edit played, 32)
+  expect play_until(edit played, 32)
     == if place == 2 { [:crossed, :joined, :half_shaded] } else { [:joined, :half_shaded] }
   expect is_same(played.earlier, played.current) and played.marks().is_empty()
 }
@@ -87,7 +48,7 @@ test "two saplings are compared with nine, whichever try is the longer or is kep
   found = played.current.now.latest_survey()
   expect (found.shaded_percent, found.gap, saplings_left(played)) == (2, 655, 4)
   expect played.marks() == nine.plantings[2..]
-  _ = play_to(edit played, 48)
+  _ = play_until(edit played, 48)
   two = copy played.current
   expect played.comparison() == Comparison { night: 32, current: 11, earlier: 53 }
   expect two.now.night_of(:joined) is none
@@ -101,7 +62,7 @@ test "two saplings are compared with nine, whichever try is the longer or is kep
 
 test "an unplanted pasture can go back to its start too, and the try that's left is kept" {
   var played = Notes(Try(2))
-  _ = play_to(edit played, 1)
+  _ = play_until(edit played, 1)
   played.go_back(:start, each(Keep.all))
   expect is_same(played.current, Try(2)) and played.earlier?.tick() == calendar.ticks_per_night
 }
@@ -120,11 +81,11 @@ test "a sapling of any kind hides just the mark whose ground it takes up" {
 test "a hollow mark has no glade" {
   set_time_limit(2m)
   var played = Notes(Try.opening(1))
-  _ = play_to(edit played, 40)
+  _ = play_until(edit played, 40)
   played.go_back(:start, :current)
   expect played.marks().size == 9
   for mark in played.marks() {
     near = Spot { x: mark.at.x - 30, y: mark.at.y }
-    expect woods.takes_root(played.current.now.pasture.woods, near)
+    expect takes_root(played.current.now.pasture.woods, near)
   }
 }

@@ -1,54 +1,44 @@
+import ./helpers/playing { play_until, run_nights }
 import ./memory { Yield }
-import ./survey { Survey }
-import ./tries { Try, play_until }
+import ./notes { Notes }
+import ./tries { Try }
 
-fn leave_to_her(edit tended: World, nights: Int) {
-  for _ in 0..nights * calendar.ticks_per_night {
-    tended.step()
-    if is_planting_time(tended.tick) and next_sapling(tended) is some((at, kind)) {
-      tended.plant(at, kind)
-    }
-  }
+// An unplanted pasture, which is handed to her at one night's dusk and played until another's.
+fn handed_over(seed: Int, from: Size = 0, until: Size = 49) -> Try {
+  var played = Notes(Try(seed))
+  _ = play_until(edit played, from)
+  played.leave_to_her(true)
+  _ = play_until(edit played, until)
+  played.current
 }
 
 test "from the opening's two saplings, she joins the forests within five years" {
   set_time_limit(2m)
-  var tended = Try.opening(each(1..=4)).now.pasture
-  leave_to_her(edit tended, 5 * calendar.nights_per_year)
-  found = Survey(tended)
+  var played = Notes(Try.opening(each(1..=4)))
+  _ = play_until(edit played, played.current.now.pasture.night() + 5 * calendar.nights_per_year)
+  found = played.current.now.latest_survey()
   expect found.has_reached(:joined) and found.has_reached(:crossed)
 }
 
 // In the last two, all of the most open spots are out of one cave's scent.
 test "she joins the forests within five years from an unplanted pasture too" {
   set_time_limit(4m)
-  var tended = World(each(0, 1, 2, 16, 346))
-  leave_to_her(edit tended, 5 * calendar.nights_per_year)
-  expect Survey(tended).has_reached(:joined)
+  hers = handed_over(each(0, 1, 2, 16, 346), until: 5 * calendar.nights_per_year)
+  expect hers.now.latest_survey().has_reached(:joined)
 }
 
 // In each of these, glades left a gap of a few meters into the sixth year.
 test "she keeps her last sapling until it joins the forests, within five years" {
   set_time_limit(4m)
-  var tended = World(each(379, 683, 1880, 3422))
-  leave_to_her(edit tended, 39)
-  expect Survey(tended).has_reached(:joined)
-  expect tended.woods.trees.count(woods.is_planted) == 9
-}
-
-// An unplanted pasture, which is handed to her at the dusk of this night and played into year 7.
-fn handed_over(seed: Int, night: Size) -> Try {
-  var hers = Try(seed)
-  _ = play_until(edit hers, night)
-  hers.leave_to_her(true)
-  _ = play_until(edit hers, 49)
-  hers
+  hers = handed_over(each(379, 683, 1880, 3422), until: 39)
+  expect hers.now.latest_survey().has_reached(:joined)
+  expect hers.now.pasture.woods.trees.count(woods.is_planted) == 9
 }
 
 test "when she has missed the five years, her last sapling still joins the forests" {
   set_time_limit(4m)
   (seed, night) = each((31_200, 0), (500_178, 5))
-  hers = handed_over(seed, Size(night))
+  hers = handed_over(seed, from: Size(night))
   expect calendar.date_of(calendar.night_at(hers.plantings[8].tick)) == "early summer of year 6"
   expect hers.now.night_of(:joined).map(calendar.date_of) == "late summer of year 6"
 }
@@ -58,7 +48,7 @@ test "in year 6 her last sapling leaves the forests joined at the next dusk, or 
   set_time_limit(10m)
   var joined_by_it = 0, kept_to_the_end = 0
   for seed in 0..24 {
-    hers = handed_over(seed, Size(10 + seed % 12 * 2))
+    hers = handed_over(seed, from: Size(10 + seed % 12 * 2))
     [.., eighth, ninth] =
       hers.plantings.map(planted => calendar.night_at(planted.tick)) else panic("she has planted")
     gaps = hers.now.surveys.map(found => found.gap)
@@ -79,19 +69,20 @@ test "in year 6 her last sapling leaves the forests joined at the next dusk, or 
 
 test "if the forests have met by year 6, her last sapling goes at once to the most promising spot" {
   set_time_limit(2m)
-  var hers = Try.opening(1)
+  var played = Notes(Try.opening(1))
   for (is_left, night) in [(true, 24), (false, 40), (true, 41)] {
-    hers.leave_to_her(is_left)
-    _ = play_until(edit hers, Size(night))
+    played.leave_to_her(is_left)
+    _ = play_until(edit played, Size(night))
   }
 
+  hers = played.current
   expect hers.now.surveys[40].gap == 0
   expect hers.plantings[8..].map(planted => planted.at) == [Spot { x: 940, y: 980 }]
 }
 
 test "her first five years on pasture 31200 are as they always were" {
   set_time_limit(2m)
-  expect handed_over(31_200, 0).plantings[..8].map(
+  expect handed_over(31_200).plantings[..8].map(
     planted => "{calendar.night_at(planted.tick)} {planted.fruit.name} {planted.at.x} {planted.at.y}"
   )
     == [
@@ -108,21 +99,21 @@ test "her first five years on pasture 31200 are as they always were" {
 
 test "if no spot would join the forests, she plants her last sapling as year 7 begins" {
   set_time_limit(2m)
-  var tended = World(1)
+  var played = Notes(Try(1))
   for k, night in [0, 0, 0, 0, 0, 0, 8, 16] {
-    while tended.night() < night { tended.step() }
-    tended.plant(Spot { x: 700, y: i16(50 + k * 25) }, :fig)
+    _ = play_until(edit played, Size(night))
+    played.plant(Spot { x: 700, y: i16(50 + k * 25) }, :fig)
   }
 
-  leave_to_her(edit tended, 33)
-  expect tended.woods.trees.filter(woods.is_planted)[8..].map(tree => tree.born) == [48]
+  played.leave_to_her(true)
+  _ = play_until(edit played, 49)
+  trees = played.current.now.pasture.woods.trees
+  expect trees.filter(woods.is_planted)[8..].map(tree => tree.born) == [48]
 }
 
 test "she plants every other day while she has a sapling, and picks kinds that are about to bear" {
   set_time_limit(2m)
-  var tended = World(1)
-  leave_to_her(edit tended, 34)
-  hers = tended.woods.trees.filter(woods.is_planted)
+  hers = handed_over(1, until: 34).now.pasture.woods.trees.filter(woods.is_planted)
   expect hers.map(tree => tree.born) == [0, 2, 4, 6, 8, 10, 12, 16, 24]
   expect hers.all(tree => tree.fruit.ripeness(calendar.season_of(tree.born + 1)) > 0)
   expect Fruit.all.all(kind => hers.any(tree => tree.fruit == kind))
@@ -153,7 +144,7 @@ test "a bat that's late home in a real pasture is judged on its whole flight" {
   late = copy tended.bats[55]
   expect late.activity is :homing
 
-  leave_to_her(edit tended, 1)
+  run_nights(edit tended, 1)
   expect tended.bats[55].activity is :asleep
   expect tended.bats[55].lesson
       is some(:usual(flown) | :kept(flown, _) | :given_up(flown, _) | :bare_stop(flown))
@@ -162,12 +153,10 @@ test "a bat that's late home in a real pasture is judged on its whole flight" {
 
 test "a bat drops an extra stop that was bare, on a night when its old stops did better" {
   set_time_limit(2m)
-  var tended = World(0)
-  leave_to_her(edit tended, 1)
-  earlier = copy tended.bats[4].memory
+  earlier = handed_over(0, until: 1).now.pasture.bats[4].memory
   expect earlier.record == Yield { fruits: 1, meters: 2325 }
 
-  leave_to_her(edit tended, 1)
-  expect tended.bats[4].change is some(:add(_)) and tended.bats[4].flight.meters == 2315
-  expect tended.bats[4].memory == earlier
+  flier = handed_over(0, until: 2).now.pasture.bats[4]
+  expect flier.change is some(:add(_)) and flier.flight.meters == 2315
+  expect flier.memory == earlier
 }

@@ -1,7 +1,9 @@
 import ./fruit { Fruit }
+import ./helpers/checking { intruders, is_same }
+import ./helpers/fixed_saves { mown_two_against_nine, two_against_nine }
+import ./helpers/playing { hers_until_year_five, play_until }
 import ./land { Spot }
-import ./tries { intruders }
-import ./notes { Keep, hers_until_year_five, is_same, play_to }
+import ./notes { Keep }
 
 fn reopen(text: Str) -> Notes {
   var regrowth = Regrowth(text), percent = 0
@@ -12,54 +14,17 @@ fn reopen(text: Str) -> Notes {
   }
 }
 
-// Two of her saplings in year 7, with all nine in year 5 as the earlier try. It's from before there
-// were glades.
-pub const two_against_nine: Text = [
-  `{"seed":1,"current":{"plantings":[`,
-  `{"tick":0,"at":{"x":450,"y":470},"fruit":"mango"},`,
-  `{"tick":0,"at":{"x":1160,"y":560},"fruit":"fig"}`,
-  `],"tick":40320,"is_left_to_her":false},"earlier":{"plantings":[`,
-  `{"tick":0,"at":{"x":450,"y":470},"fruit":"mango"},`,
-  `{"tick":0,"at":{"x":1160,"y":560},"fruit":"fig"},`,
-  `{"tick":4160,"at":{"x":900,"y":420},"fruit":"palm"},`,
-  `{"tick":5840,"at":{"x":660,"y":260},"fruit":"guava"},`,
-  `{"tick":7520,"at":{"x":700,"y":620},"fruit":"guava"},`,
-  `{"tick":9200,"at":{"x":900,"y":140},"fruit":"mango"},`,
-  `{"tick":10880,"at":{"x":700,"y":20},"fruit":"cecropia"},`,
-  `{"tick":14240,"at":{"x":620,"y":900},"fruit":"fig"},`,
-  `{"tick":20960,"at":{"x":860,"y":860},"fruit":"guava"}`,
-  `],"tick":26880,"is_left_to_her":true}}`,
-].join("")
-
-// The same two tries, as they go with glades.
-const mown_two_against_nine: Text = [
-  `{"seed":1,"current":{"plantings":[`,
-  `{"tick":0,"at":{"x":450,"y":470},"fruit":"mango"},`,
-  `{"tick":0,"at":{"x":1160,"y":560},"fruit":"fig"}`,
-  `],"tick":40320,"is_left_to_her":false,"mown_ticks":40320},"earlier":{"plantings":[`,
-  `{"tick":0,"at":{"x":450,"y":470},"fruit":"mango"},`,
-  `{"tick":0,"at":{"x":1160,"y":560},"fruit":"fig"},`,
-  `{"tick":4160,"at":{"x":740,"y":460},"fruit":"palm"},`,
-  `{"tick":5840,"at":{"x":900,"y":700},"fruit":"guava"},`,
-  `{"tick":7520,"at":{"x":980,"y":340},"fruit":"guava"},`,
-  `{"tick":9200,"at":{"x":580,"y":220},"fruit":"mango"},`,
-  `{"tick":10880,"at":{"x":780,"y":20},"fruit":"cecropia"},`,
-  `{"tick":14240,"at":{"x":1060,"y":60},"fruit":"fig"},`,
-  `{"tick":20960,"at":{"x":940,"y":980},"fruit":"guava"}`,
-  `],"tick":26880,"is_left_to_her":true,"mown_ticks":26880}}`,
-].join("")
-
 test "a save as this version writes it gives both tries, which play on as if never closed" {
   set_time_limit(2m)
   var played = hers_until_year_five()
   played.go_back(:before(2), :current)
-  _ = play_to(edit played, 48)
+  _ = play_until(edit played, 48)
   expect write(played) == mown_two_against_nine
 
   var reopened = reopen(mown_two_against_nine)
   expect fingerprint(reopened.current) == (273, 223_126_049, 80_998, 12_880)
   for _ in 0..2 {
-    expect play_to(edit reopened, 50) == play_to(edit played, 50)
+    expect play_until(edit reopened, 50) == play_until(edit played, 50)
     expect is_same(reopened.current, played.current)
     expect is_same(reopened.current.back_at(:before(1)), played.current.back_at(:before(1)))
     reopened.switch()
@@ -103,7 +68,7 @@ test "she mows in a save from before glades once it's played, and it reopens as 
 
   (standing, night) =
     (played.current.now.pasture.woods.trees.size, played.current.now.pasture.night())
-  _ = play_to(edit played, night + 8)
+  _ = play_until(edit played, night + 8)
   expect played.current.now.pasture.woods.trees.size > standing + 50
   expect intruders(played.current, from: standing) == 0
 
@@ -130,7 +95,7 @@ type Deed =
 fn carry_out(edit played: Notes, deed: Deed) {
   match deed {
     :wait(ticks) => for _ in 0..ticks { _ = played.play() }
-    :wait_for_dusk => _ = play_to(edit played, played.current.now.pasture.night() + 1)
+    :wait_for_dusk => _ = play_until(edit played, played.current.now.pasture.night() + 1)
     :plant(east, south, kind) => played.plant(
       Spot { x: 300 + i16(east) * 4, y: i16(south) * 4 },
       kind,

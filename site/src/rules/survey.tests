@@ -1,4 +1,5 @@
 import ./calendar
+import ./helpers/playing { run_nights }
 
 fn fig(x: i16, y: i16, origin: woods.Origin = :planted) -> Tree {
   Tree { at: Spot { x, y }, fruit: :fig, origin, born: 0 }
@@ -72,8 +73,7 @@ test "year by year, the figures agree with a plain count of bats and a plain sea
   var grown = World(each(1, 2)), from_west = 0, from_east = 0
   for x in [430, 670, 930, 1180] { grown.plant(Spot { x: i16(x), y: 500 }, :fig) }
   for _ in 0..4 {
-    for _ in 0..calendar.nights_per_year * calendar.ticks_per_night { grown.step() }
-
+    run_nights(edit grown, calendar.nights_per_year)
     (found, trees) = (Survey(grown), grown.woods.trees)
     is_east = trees.map(tree => F32(tree.at.x) > land.stream_x(F32(tree.at.y)))
     from_west = grown.bats.count(

@@ -1,6 +1,7 @@
 import random
 import ./founding
 import ./growth
+import ./helpers/checking { takes_root }
 
 const home: Spot = Spot { x: 100, y: 500 }
 const field: Spot = Spot { x: 500, y: 500 }
@@ -81,20 +82,10 @@ test "the pasture stays clear of the old trees, and reaches nearly to them" (see
   }
 }
 
-test "a tap finds the nearest trunk, if one is near enough" {
+test "the tree at a spot is the nearest of those that leave it no room" {
   woods = Woods([(field, Fruit.fig), (Spot { x: 530, y: 500 }, Fruit.fig)])
   found = [476, 477, 514, 516].map(x => woods.tree_at(Spot { x: i16(x), y: 500 }))
   expect found == [none, 0, 0, 1]
-}
-
-// A new bat eats from the first tree, and drops the seed here, where it's lucky. This returns
-// whether a tree came up.
-pub fn takes_root(take woods: Woods, at: Spot) -> Bool {
-  (carrier, tree_count) = (woods.add_bat(), woods.trees.size)
-  woods.set_ripe(0, 1)
-  _ = woods.feed(carrier, 0, 0)
-  expect woods.drop_seed(carrier, at, 100, true) is not none
-  woods.trees.size > tree_count
 }
 
 test "a seed takes root 60 meters from her tree, and no nearer" {

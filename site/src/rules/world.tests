@@ -1,8 +1,5 @@
+import ./helpers/playing { run_nights, run_ticks }
 import ./memory { Round }
-
-fn run_nights(edit world: World, nights: Int) {
-  for _ in 0..nights * calendar.ticks_per_night { world.step() }
-}
 
 // A world with a fig at each of these distances from the west edge, in a line between the caves.
 fn with_figs(seed: Int, distances: [i16]) -> World {
@@ -196,7 +193,7 @@ test "a cave has one pup a night at most, with the whole round of a well-fed bat
       longest = max(longest, pup.memory.kept.size)
     }
 
-    for _ in 1..calendar.ticks_per_night { world.step() }
+    run_ticks(edit world, calendar.ticks_per_night - 1)
   }
 
   expect longest > 3
@@ -210,7 +207,7 @@ test "each dusk the shade catches up with the trees, and old droppings are forgo
     world.step()
     expect world.shade == Shade(world.woods.trees, night)
     expect world.droppings.all(dropping => calendar.night_at(dropping.tick) >= night - 2)
-    for _ in 1..calendar.ticks_per_night { world.step() }
+    run_ticks(edit world, calendar.ticks_per_night - 1)
   }
 }
 
@@ -221,15 +218,15 @@ test "in a full colony, every bat tries changes, drops its seeds and is home by 
   run_nights(edit world, 32)
   for _ in 0..16 {
     swallowed = world.woods.guts.map(gut => gut.dropped + gut.seeds.size)
-    for _ in 0..200 { world.step() }
+    run_ticks(edit world, 200)
     for flier in world.bats {
       if flier.is_out() and flier.memory.trial is not none { _ = triers.add(flier.id) }
     }
 
-    for _ in 200..550 { world.step() }
+    run_ticks(edit world, 350)
     expect world.bats.count(flier => flier.is_out()) > 70
 
-    for _ in 550..calendar.ticks_per_night { world.step() }
+    run_ticks(edit world, calendar.ticks_per_night - 550)
     late += world.bats.count(flier => flier.is_out())
     for id, gut in world.woods.guts { expect gut.dropped >= swallowed[id] }
   }

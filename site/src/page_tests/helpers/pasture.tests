@@ -1,5 +1,6 @@
 // What's where in the pasture that a new visitor finds.
 import shading { Vec2 }
+import ../../rules/helpers/playing { run_ticks }
 import ../../rules/land { Spot }
 import ../../rules/tries { Try }
 import ../../rules/world { World }
@@ -14,7 +15,7 @@ pub const her_fig: Spot = Spot { x: 1160, y: 560 }
 // open_world lets two go by.
 pub fn twin_after(frames: Int) -> World {
   var twin = Try.opening(1).now.pasture
-  for _ in 0..(2 + frames) * 15 { twin.step() }
+  run_ticks(edit twin, (2 + frames) * 15)
   twin
 }
 
