@@ -44,7 +44,7 @@ fn mixed_grove(kind: Fruit) -> Woods {
   carrier = forest.add_bat()
   forest.set_ripe(2, 1)
   _ = forest.feed(carrier, 2, 0)
-  _ = forest.drop_seed(carrier, Spot { x: 500, y: 560 }, 100, true)
+  _ = forest.drop_seed(carrier, Spot { x: 500, y: 560 }, 100, true, :mown)
   forest
 }
 

@@ -2,6 +2,7 @@
 import ./calendar
 import ./fruit { Fruit }
 import ./land { Spot }
+import ./mowing { Mowing }
 import ./survey { Milestone, Survey }
 import ./world { World }
 
@@ -14,11 +15,11 @@ pub fn Chronicle.new(seed: Int) -> Chronicle {
   Chronicle { surveys: [Survey(pasture)], pasture }
 }
 
-pub fn Chronicle.step(edit self, is_mown: Bool) {
+pub fn Chronicle.step(edit self, mowing: Mowing) {
   claim @pasture.tick == old @pasture.tick + 1
   claim @surveys == old @surveys + if @is_dusk() { [Survey(@pasture)] } else { [] }
 
-  @pasture.step(is_mown: is_mown)
+  @pasture.step(mowing)
   if calendar.since_dusk(@pasture.tick) == 0 { @surveys.push(Survey(@pasture)) }
 }
 

@@ -136,11 +136,11 @@ test "a bat that's late home in a real pasture is judged on its whole flight" {
   set_time_limit(2m)
   var tended = World(475)
   for (night, at, kind) in far_flung {
-    while tended.night() < night or not is_planting_time(tended.tick) { tended.step() }
+    while tended.night() < night or not is_planting_time(tended.tick) { tended.step(:mown) }
     tended.plant(at, kind)
   }
 
-  while tended.night() < 23 { tended.step() }
+  while tended.night() < 23 { tended.step(:mown) }
   late = copy tended.bats[55]
   expect late.activity is :homing
 

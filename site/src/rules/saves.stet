@@ -5,8 +5,8 @@ import ./calendar
 import ./notes { Notes }
 import ./tries { Planting, Try }
 
-// `tick` is how far the try had come, and she mowed for the last `mown_ticks` of that. A save from
-// before there were glades has none.
+// `tick` is how far the try had come, and she mowed for the last `mown_ticks` of that. mowing.stet
+// says why they're counted from the end.
 pub data Recipe is Json {
   plantings: List<Planting>,
   tick: Size,
@@ -26,6 +26,8 @@ fn Recipe.of(saved: Try) -> Recipe {
     mown_ticks: saved.tick() - saved.mown_from,
   }
 }
+
+fn Recipe.mown_from(self) -> Int { Int(@tick) - @mown_ticks }
 
 pub fn Save.of(her_notes: Notes) -> Save {
   Save {
@@ -89,11 +91,7 @@ fn Replay.step(edit self) {
     }
   }
 
-  if now < @recipe.tick - @recipe.mown_ticks {
-    @grown.step_unmown()
-  } else if now < @recipe.tick {
-    @grown.step()
-  }
+  if now < @recipe.mown_from() { @grown.step_unmown() } else if now < @recipe.tick { @grown.step() }
 }
 
 // Both tries, which are grown a little at a time so that the page can show how far they've come.

@@ -5,6 +5,7 @@ import ./chronicle { Chronicle }
 import ./fruit { Fruit }
 import ./ids
 import ./land { Spot }
+import ./mowing { Mowing }
 import ./plans
 import ./woods
 
@@ -14,7 +15,7 @@ pub data Planting is Json { tick: Size, at: Spot, fruit: Fruit }
 pub type Bookmark = start | before(place: Size)
 
 // `pasts` has the chronicle as it was just before each planting. She has mown since the tick
-// `mown_from`, which is 0 unless the try began before there were glades.
+// `mown_from`, as mowing.stet explains.
 pub type Try {
   pub readonly seed: Int,
   pub readonly plantings: List<Planting> = [],
@@ -51,7 +52,8 @@ pub spec fn grown(seed: Int, plantings: [Planting], mown_from: Size, tick: Size)
   if plantings.last() is some(last) and last.tick == tick {
     after_planting(try grown(seed, plantings[..plantings.size - 1], mown_from, tick), last)
   } else if tick > 0 {
-    after_a_tick(try grown(seed, plantings, min(mown_from, tick - 1), tick - 1), mown_from < tick)
+    earlier = try grown(seed, plantings, min(mown_from, tick - 1), tick - 1)
+    after_a_tick(earlier, if mown_from < tick { :mown } else { :unmown })
   } else {
     at_first(seed)
   }
@@ -59,8 +61,8 @@ pub spec fn grown(seed: Int, plantings: [Planting], mown_from: Size, tick: Size)
 
 fn at_first(seed: Int) -> Chronicle? { Chronicle(seed) }
 
-fn after_a_tick(take then: Chronicle, is_mown: Bool) -> Chronicle? {
-  then.step(is_mown)
+fn after_a_tick(take then: Chronicle, mowing: Mowing) -> Chronicle? {
+  then.step(mowing)
   then
 }
 
@@ -108,13 +110,13 @@ pub fn Try.plant(edit self, at: Spot, kind: Fruit) {
   @plantings.push(planting)
 }
 
-pub fn Try.step(edit self) { @now.step(true) }
+pub fn Try.step(edit self) { @now.step(:mown) }
 
-// A tick as it went by before there were glades. It's only for growing a save from then again.
+// This is only for growing an old save again. Unmown ticks all come before the first mown one.
 pub fn Try.step_unmown(edit self) {
   require @mown_from == @tick()
 
-  @now.step(false)
+  @now.step(:unmown)
   @mown_from = @now.pasture.tick
 }
 

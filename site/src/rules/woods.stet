@@ -5,6 +5,7 @@ import ./calendar
 import ./fruit { Fruit }
 import ./gut { Gut, Seed }
 import ./land { Spot }
+import ./mowing { Mowing }
 
 // No two trunks are closer than this many meters.
 pub const spacing = 24
@@ -212,21 +213,21 @@ pub fn Woods.feed(edit self, bat: Size, tree: Size, now: Size) -> Size {
 }
 
 // The bat drops its oldest seed here, if that's due. It takes root if it's lucky, has room and is
-// in no glade. `is_mown` is false only for the part of a save that's from before there were glades.
+// in no glade that she's mowing.
 pub fn Woods.drop_seed(
   edit self,
   bat: Size,
   at: Spot,
   now: Size,
   is_lucky: Bool,
-  is_mown: Bool = true,
+  mowing: Mowing,
 ) -> Seed? {
   require bat < @guts.size
   claim (result is not none) == (old @guts[bat].seeds.first() is some(oldest) and oldest.due <= now)
   claim if result is some(seed) { [seed] + @guts[bat].seeds == old @guts[bat].seeds }
   claim if result is none { identical(self, old self) }
   claim every other in 0..@guts.size { other == bat or @guts[other] == (old @guts)[other] }
-  spec is_spared = not is_mown or is_clear_of_hers(at, old @trees)
+  spec is_spared = mowing == :unmown or is_clear_of_hers(at, old @trees)
   claim if result is some(seed) and is_lucky and old @has_room(at) and is_spared {
     @trees
       == old @trees
@@ -236,7 +237,7 @@ pub fn Woods.drop_seed(
   }
 
   seed = try @guts[bat].pass(now)
-  if is_lucky and @has_room(at) and not (is_mown and @is_in_a_glade(at)) {
+  if is_lucky and @has_room(at) and not (mowing == :mown and @is_in_a_glade(at)) {
     @trees.push(Tree {
       at,
       fruit: seed.fruit,

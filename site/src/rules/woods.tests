@@ -24,16 +24,16 @@ test "a bat eats what there is, and gets no seed from a bare tree" {
 test "a seed is carried for a while, and grows where it's dropped" {
   var woods = lone_mango()
   _ = woods.feed(0, 0, 800)
-  expect woods.drop_seed(0, field, 841, true) is none
-  seed = woods.drop_seed(0, field, 842, true) else panic("the seed is due")
+  expect woods.drop_seed(0, field, 841, true, :mown) is none
+  seed = woods.drop_seed(0, field, 842, true, :mown) else panic("the seed is due")
   expect woods.trees[1..] == [Tree { at: field, fruit: :mango, origin: :wild(0, seed), born: 1 }]
 }
 
 test "a seed is lost if it's unlucky, or falls beside a trunk" {
   var woods = lone_mango()
   for _ in 0..2 { _ = woods.feed(0, 0, 0) }
-  expect woods.drop_seed(0, field, 100, false) is not none
-  expect woods.drop_seed(0, Spot { x: 123, y: 500 }, 100, true) is not none
+  expect woods.drop_seed(0, field, 100, false, :mown) is not none
+  expect woods.drop_seed(0, Spot { x: 123, y: 500 }, 100, true, :mown) is not none
   expect woods.trees.size == 1 and woods.guts[0].seeds.is_empty()
 }
 
@@ -101,7 +101,7 @@ test "a seed that falls in a glade is used up, and the next stays in the bat" {
   woods.plant(field, :fig, 0)
   woods.set_ripe(1, 1)
   for tree in [0, 1] { _ = woods.feed(0, Size(tree), 0) }
-  expect woods.drop_seed(0, Spot { x: 530, y: 500 }, 100, true)?.fruit == :mango
+  expect woods.drop_seed(0, Spot { x: 530, y: 500 }, 100, true, :mown)?.fruit == :mango
   expect woods.trees.size == 2 and woods.guts[0].seeds.map(seed => seed.fruit) == [Fruit.fig]
 }
 
@@ -109,7 +109,7 @@ test "a seed that falls in a glade is used up, and the next stays in the bat" {
 fn with_a_seedling() -> Woods {
   var woods = lone_mango()
   _ = woods.feed(0, 0, 0)
-  _ = woods.drop_seed(0, field, 100, true)
+  _ = woods.drop_seed(0, field, 100, true, :mown)
   woods
 }
 

@@ -7,6 +7,7 @@ import ./fruit { Fruit }
 import ./growth { Shade }
 import ./gut { Gut }
 import ./land { Side, Spot }
+import ./mowing { Mowing }
 import ./woods { Tree, Woods }
 
 const bats_per_cave = 50
@@ -102,10 +103,10 @@ pub fn World.plant(edit self, at: Spot, kind: Fruit) {
   @woods.set_ripe(id, growth.crop_of(@woods.trees[id], @night(), @shade))
 }
 
-pub fn World.step(edit self, is_mown: Bool = true) {
+pub fn World.step(edit self, mowing: Mowing) {
   claim @tick == old @tick + 1
   claim every tree in @woods.trees[old @woods.trees.size..] { is_under_its_bat(tree, @bats) }
-  claim if is_mown { woods.spares_the_glades(old @woods.trees, @woods.trees) }
+  claim if mowing == :mown { woods.spares_the_glades(old @woods.trees, @woods.trees) }
 
   // Seeds go in and come out by the world's own clock, and a pup starts with none.
   claim every id, flier in old @bats {
@@ -136,18 +137,18 @@ pub fn World.step(edit self, is_mown: Bool = true) {
       is_under_its_bat(tree, @bats[..id])
     }
 
-    @step_bat(id, is_mown)
+    @step_bat(id, mowing)
   }
 
   @tick += 1
 }
 
-fn World.step_bat(edit self, id: Size, is_mown: Bool) {
+fn World.step_bat(edit self, id: Size, mowing: Mowing) {
   claim digests_on_time((old @bats)[id], (old @woods.guts)[id], @woods.guts[id], @tick)
   claim every other, gut in @woods.guts { other == id or gut == (old @woods.guts)[other] }
 
   @bats[id].step(edit @woods, @tick)
-  if @bats[id].is_airborne() { @scatter(id, is_mown) }
+  if @bats[id].is_airborne() { @scatter(id, mowing) }
 }
 
 // In one tick, the only seed that can leave a bat is its oldest, once that's due. One that enters
@@ -246,7 +247,7 @@ fn World.raise_pup(edit self, side: Side) {
 }
 
 // A seed that's due comes out in the next second or so of flight, wherever the bat is by then.
-fn World.scatter(edit self, id: Size, is_mown: Bool) {
+fn World.scatter(edit self, id: Size, mowing: Mowing) {
   // A dropping is the seed that left the bat, and it took root just if there's a new tree.
   claim if @woods.guts[id].dropped == old @woods.guts[id].dropped {
     @droppings == old @droppings
@@ -268,7 +269,7 @@ fn World.scatter(edit self, id: Size, is_mown: Bool) {
   tree_count = @woods.trees.size
   nearby = @droppings.count(dropping => dropping.at.is_within(16, at))
   is_lucky = @rng.chance(growth.chance_of_rooting(at, @shade, nearby))
-  seed = @woods.drop_seed(id, at, @tick, is_lucky, is_mown: is_mown) else return
+  seed = @woods.drop_seed(id, at, @tick, is_lucky, mowing) else return
   @droppings.push(Dropping {
     at,
     fruit: seed.fruit,

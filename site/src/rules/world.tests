@@ -45,7 +45,7 @@ test "a tree that's too far out to smell is never visited" {
   var world = with_figs(each(1, 2, 3), [830])
   fig = Size(world.woods.trees.size - 1)
   for _ in 0..24 * calendar.ticks_per_night {
-    world.step()
+    world.step(:mown)
     expect not world.bats.any(flier => flier.memory.tonight().has(fig))
   }
 
@@ -60,7 +60,7 @@ test "each wild tree sprouts under a flying bat, from the oldest meal that it ha
   var sown_homeward = 0
   for _ in 0..32 * calendar.ticks_per_night {
     tree_count = world.woods.trees.size
-    world.step()
+    world.step(:mown)
     for id, flier in world.bats {
       gut = world.woods.guts[id]
       if gut.dropped + gut.seeds.size == meals[id].size { continue }
@@ -181,7 +181,7 @@ test "a cave has one pup a night at most, with the whole round of a well-fed bat
   expect world.bats.size == 48
   for _ in 0..40 {
     elders = world.bats
-    world.step()
+    world.step(:mown)
     pups = world.bats[elders.size..]
     for pup in pups {
       expect pups.count(other => other.home == pup.home) == 1
@@ -204,7 +204,7 @@ test "each dusk the shade catches up with the trees, and old droppings are forgo
   set_time_limit(2m)
   var world = with_figs(1, stepping_stones)
   for night in 0..32 {
-    world.step()
+    world.step(:mown)
     expect world.shade == Shade(world.woods.trees, night)
     expect world.droppings.all(dropping => calendar.night_at(dropping.tick) >= night - 2)
     run_ticks(edit world, calendar.ticks_per_night - 1)

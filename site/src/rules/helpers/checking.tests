@@ -43,6 +43,6 @@ pub fn takes_root(take forest: Woods, at: Spot) -> Bool {
   (carrier, tree_count) = (forest.add_bat(), forest.trees.size)
   forest.set_ripe(0, 1)
   _ = forest.feed(carrier, 0, 0)
-  expect forest.drop_seed(carrier, at, 100, true) is not none
+  expect forest.drop_seed(carrier, at, 100, true, :mown) is not none
   forest.trees.size > tree_count
 }

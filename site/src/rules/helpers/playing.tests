@@ -8,7 +8,7 @@ import ../world { World }
 // ## A world by itself, where nobody plants
 
 pub fn run_ticks(edit world: World, ticks: Int) {
-  for _ in 0..ticks { world.step() }
+  for _ in 0..ticks { world.step(:mown) }
 }
 
 pub fn run_nights(edit world: World, nights: Int) {
