@@ -34,7 +34,7 @@ fn leaves_at(shown: World, all: [Crown], point: Vec2, outlook: Outlook) -> Size?
   light = Sky(shown.tick, F32(outlook.seconds), outlook.daylight, any_pixel_size)
   leafy = ids.matching(all, crown => crown.has_leaves_at(point, light))
   bright = outlook.subject?.trees(shown) else []
-  bright.last_where(id => leafy.has(id)) else try crowns.from_the_bottom(leafy, all).last()
+  bright.last_where(id => leafy.has(id)) else try crowns.on_top(leafy, all)
 }
 
 // A large crown spreads well past the ground that its trunk takes up.

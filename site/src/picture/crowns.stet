@@ -7,7 +7,6 @@ import shading {
 import ../rules/calendar
 import ../rules/fruit { Fruit }
 import ../rules/growth
-import ../rules/ids
 import ../rules/woods { Tree }
 import ./colors
 import ./scatter { Strewn }
@@ -16,20 +15,21 @@ import ./sky { Sky }
 // `turn` is an angle that's different for each tree, so that no two look alike.
 pub data Crown { at: Vec2, radius: F32, color: Rgb, kind: Fruit, turn: F32 }
 
-// Every tree's crown, in the order that they're drawn.
-pub fn of_trees(trees: [Tree], tick: Size) -> List<Crown> {
-  all = by_id(trees, tick)
-  from_the_bottom(ids.of(all), all).map(id => all[id])
-}
-
 pub fn by_id(trees: [Tree], tick: Size) -> List<Crown> {
   List.filled_by(trees.size, id => Crown(id, trees[id], tick))
 }
 
-// Puts these ids in the order that their crowns are drawn, which a tap goes by too. Small trees
-// come first, so that tall ones are drawn over them, and equal ones stay in order.
-pub fn from_the_bottom(take chosen: List<Size>, all: [Crown]) -> List<Size> {
-  chosen.sorted_by(id => all[id].radius)
+// Tall trees are drawn over small ones. The drawing and a tap both go by this.
+fn Crown.layer(self) -> F32 { @radius }
+
+// Every tree's crown, in the order that they're drawn. Within a layer, a newer lies over an older.
+pub fn of_trees(trees: [Tree], tick: Size) -> List<Crown> {
+  by_id(trees, tick).sorted_by(crown => crown.layer())
+}
+
+// The one of these ids that of_trees puts last, which is the one that a tap picks.
+pub fn on_top(among: [Size], all: [Crown]) -> Size? {
+  try among.max_by(id => (all[id].layer(), id))
 }
 
 pub fn Crown.new(id: Int, tree: Tree, tick: Size) -> Crown {
@@ -88,7 +88,7 @@ pub fn Crown.color_at(self, at: Vec2, light: Sky) -> Rgba? {
 }
 
 pub fn Crown.has_leaves_at(self, point: Vec2, light: Sky) -> Bool {
-  @color_at(point, light) is some(color) and color.a > 0.5
+  @covers(point) and @color_at(point, light) is some(color) and color.a > 0.5
 }
 
 // Turning by this angle each time spreads things evenly over a disc.

@@ -4,7 +4,12 @@ pub fn of<T>(items: [T]) -> List<Size> { List.filled_by(items.size, id => Size(i
 
 // The ids of the items that pass this test, in order.
 pub fn matching<T>(items: [T], is_wanted: fn(T) -> Bool) -> List<Size> {
-  of(items).filter(id => is_wanted(items[id]))
+  var found = List<Size>()
+  for id, item in items {
+    if is_wanted(item) { found.push(id) }
+  }
+
+  found
 }
 
 expect of([7, 8, 9]) == [0, 1, 2] and matching([7, 8, 9], number => number != 8) == [0, 2]
