@@ -18,7 +18,7 @@ You need Stet, the language that it's written in, and a browser that has WebGPU.
 
 1. Press **Start over** for an unplanted pasture, where she waits unless you turn on **Leave it to her**.
 2. Choose a fruit, and tap the pasture inside the gold line, which is as far as the bats can smell. A fruit's tip says when it's in season.
-3. The line moves out once bats visit your tree. Plant the next one farther on, and so lay stepping stones from both forests.
+3. The line moves out once a bat keeps your tree on its round. Plant the next one farther on, and so lay stepping stones from both forests.
 4. Hurry the years until the widest gap is "none". If the plan fails, open the **Notebook**, go back, and try another.
 
 **Follow a bat** shows one bat's round, the change that it's trying, what came of its last flight, and the seeds inside it. **Rounds** shows every round at once. Tap a tree to see which bat brought it, and all of its ancestors and descendants. You can pause, zoom and drag at any time. On a keyboard, Shift and the arrows move a cross, `T` taps there, and `?` lists the other keys.
@@ -75,7 +75,7 @@ The proofs are about the world and its saves, apart from the last three rules he
 
 **The visitor plants only on land that's drawn.**
 - It is proved, on Stet's experimental model of pages, that they can plant only by a tap, and that a tap neither plants nor picks while the page takes the land to be undrawn.
-- It is only tested that the page does so without WebGPU, and from the loss of the GPU until the next frame, when taps work again.
+- It is only tested that the page takes it so without WebGPU, and from the loss of the GPU until the next frame, when taps work again.
 
 **Start over asks first.**
 - It is proved, on the same model, that it forgets both tries and their save only after the visitor says yes.
@@ -140,7 +140,7 @@ Such a save reopens with every tree that it had, since its years are grown again
 
 ## Limits
 
-- Reopening takes about half a second for each year of each try, on a 4-core desktop machine. That's 2 seconds in year 5 and 21 in year 40, or 40 with an earlier try of the same age. A phone will be slower, and a background tab can be dozens of times slower.
+- Reopening takes about half a second for each year of each try, on a 4-core Linux machine. That's 2 seconds in year 5 and 21 in year 40, or 40 with an earlier try of the same age. A phone will be slower, and a background tab can be dozens of times slower.
 - The panels and the notebook fit windows from 320 pixels wide. Toasts keep off the card from 320 by 568 upright, and from 667 by 375 sideways.
 - The page has only been run on Chromium's software GPU.
 
